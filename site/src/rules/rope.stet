@@ -1,0 +1,41 @@
+// What a rope is, apart from how it happens to hang. Lengths here are in whole centimeters.
+
+pub const longest_rope = 8000
+
+pub type RopeId = Int
+pub type Length = Int where 1 <= it <= longest_rope
+
+// A place on a rope is how far it is from the rope's start.
+pub type Place = Int where 0 <= it <= longest_rope
+
+pub type Side = left | right
+
+// A fixed point on one of the cliffs, measured from the scene's top left corner.
+pub data Anchor { side: Side, x: i16, y: i16 }
+pub data Knot { rope: RopeId, place: Place }
+pub type End = loose | anchor(Anchor) | knot(Knot)
+
+pub data Rope { length: Length, start: End, finish: End }
+
+pub fn End.is_on(self, host: RopeId) -> Bool { self is :knot(knot) and knot.rope == host }
+
+pub fn Rope.is_anchored(self) -> Bool { @start is :anchor(_) or @finish is :anchor(_) }
+
+pub fn Rope.is_tied_to(self, host: RopeId) -> Bool { @start.is_on(host) or @finish.is_on(host) }
+
+// This rope, with an end left loose if it was tied to one of these ropes or anchors.
+pub fn Rope.untied_from(self, ropes: [RopeId], anchors: [Anchor]) -> Rope {
+  Rope {
+    ..self,
+    start: @start.untied_from(ropes, anchors),
+    finish: @finish.untied_from(ropes, anchors),
+  }
+}
+
+fn End.untied_from(self, ropes: [RopeId], anchors: [Anchor]) -> End {
+  match self {
+    :knot(knot) if ropes.has(knot.rope) => :loose
+    :anchor(anchor) if anchors.has(anchor) => :loose
+    else => self
+  }
+}
