@@ -14,19 +14,21 @@ pub type Rigging {
   claim every id, _ in @ropes { @order.has(id) }
   claim each_hangs_from_an_earlier(@ropes, @order)
 
-  // Every knot is somewhere along a rope that's here.
+  // Every knot is somewhere along an older rope that's still here.
   claim has_sound_knots(@ropes)
 
   // Whatever is done to the rigging, no rope changes its length and no knot slides.
   claim every method { keeps_lengths_and_knots(old @ropes, @ropes) }
 
-fn can_tie(ropes: Map<RopeId, Rope>, end: End) -> Bool {
+fn can_tie(ropes: Map<RopeId, Rope>, id: RopeId, end: End) -> Bool {
   :knot(knot) = end else return true
-  ropes.get(knot.rope) is some(host) and knot.place <= host.length
+  knot.rope < id and ropes.get(knot.rope) is some(host) and knot.place <= host.length
 }
 
 fn has_sound_knots(ropes: Map<RopeId, Rope>) -> Bool {
-  every _, rope in ropes { can_tie(ropes, rope.start) and can_tie(ropes, rope.finish) }
+  every id, rope in ropes {
+    can_tie(ropes, id, rope.start) and can_tie(ropes, id, rope.finish)
+  }
 }
 
 spec fn keeps_lengths_and_knots(before: Map<RopeId, Rope>, after: Map<RopeId, Rope>) -> Bool {
@@ -52,13 +54,15 @@ pub fn Rigging.new() -> Rigging { Rigging {} }
 pub fn Rigging.add(edit self, rope: Rope) -> RopeId? {
   spec is_tied = rope.start != :loose or rope.finish != :loose
   claim (result is not none)
-    == (is_tied and can_tie(old @ropes, rope.start) and can_tie(old @ropes, rope.finish))
+    == (is_tied
+      and can_tie(old @ropes, old @next_id, rope.start)
+      and can_tie(old @ropes, old @next_id, rope.finish))
   claim if result is some(id) { @ropes.get(id) == rope and not (old @ropes).has(id) }
   claim every id, other in old @ropes { @ropes.get(id) == other }
 
   if rope.start == :loose and rope.finish == :loose { return none }
-  if not can_tie(@ropes, rope.start) or not can_tie(@ropes, rope.finish) { return none }
   id = @next_id
+  if not can_tie(@ropes, id, rope.start) or not can_tie(@ropes, id, rope.finish) { return none }
   @ropes[id] = rope
   @order.push(id)
   @next_id += 1

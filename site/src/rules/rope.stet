@@ -1,9 +1,11 @@
 // What a rope is, apart from how it happens to hang. Lengths here are in whole centimeters.
+import ./point { Point, meters }
 
+pub const shortest_rope = 10
 pub const longest_rope = 8000
 
 pub type RopeId = Int
-pub type Length = Int where 1 <= it <= longest_rope
+pub type Length = Int where shortest_rope <= it <= longest_rope
 
 // A place on a rope is how far it is from the rope's start.
 pub type Place = Int where 0 <= it <= longest_rope
@@ -16,6 +18,8 @@ pub data Knot { rope: RopeId, place: Place }
 pub type End = loose | anchor(Anchor) | knot(Knot)
 
 pub data Rope { length: Length, start: End, finish: End }
+
+pub fn Anchor.point(self) -> Point { Point { x: meters(@x), y: meters(@y) } }
 
 pub fn End.is_on(self, host: RopeId) -> Bool { self is :knot(knot) and knot.rope == host }
 

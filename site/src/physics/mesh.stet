@@ -1,0 +1,130 @@
+// The rigging as the physics sees it: nodes, joined by short links.
+//
+// A knot is one node that both of its ropes share, so it has no way to slide or come apart.
+import ../rules/point { meters }
+import ../rules/rigging { Rigging }
+import ../rules/rope { Anchor, End, Knot, Length, Place, Rope, RopeId }
+import ./sparse
+
+const longest_link = 50
+const cable_kilograms_per_meter = 1.0
+
+pub type Node = i32
+
+// A place on a rope that has a node.
+pub data Station { place: Place, node: Node }
+
+// The piece of a rope between two stations. `start` is the place of the first.
+pub data Link { from: Node, to: Node, length: F64, rope: RopeId, start: Place }
+
+pub type Mesh {
+  pub readonly stations: Map<RopeId, List<Station>> = Map(),
+  pub readonly links: List<Link> = [],
+  // These two have an item for each node.
+  pub readonly anchors: List<Anchor?> = [],
+  pub readonly kilograms: List<F64> = [],
+  // Node n has the unknowns 2n and 2n + 1, for its x and its y.
+  pub readonly plan: sparse.Plan = sparse.Plan(0, []),
+}
+
+pub fn Mesh.new(rigging: Rigging) -> Mesh {
+  var mesh = Mesh {}
+  for id in rigging.ropes.keys().sorted() {
+    rope = rigging.ropes.get(id) else continue
+    mesh.add_rope(id, rope, station_places(rope.length, knots_on(rigging, id)))
+  }
+
+  mesh.plan = sparse.Plan(2 * mesh.size(), mesh.couplings())
+  mesh
+}
+
+pub fn Mesh.size(self) -> Size { @anchors.size }
+
+fn knots_on(rigging: Rigging, host: RopeId) -> List<Place> {
+  var places = List<Place>()
+  for _, rope in rigging.ropes {
+    for end in [rope.start, rope.finish] {
+      if end is :knot(knot) and knot.rope == host { places.push(knot.place) }
+    }
+  }
+
+  places
+}
+
+// Where a rope gets its nodes. Even the shortest has one in the middle, so that it can bend.
+fn station_places(length: Length, knots: [Place]) -> List<Place> {
+  // The links run from end to end with no gap or overlap, so they add up to the rope's length.
+  claim result.first() == 0 and result.last() == length
+  claim every i in 1..result.size { 0 < result[i] - result[i - 1] <= longest_link }
+
+  // A knot gets a node at exactly its place.
+  claim every knot in knots {
+    if knot <= length { result.has(knot) }
+  }
+
+  spacing = min(longest_link, length / 2)
+  var places: List<Place> = [0]
+  var last = 0
+  while last < length {
+    var next = min((last / spacing + 1) * spacing, length)
+    for knot in knots {
+      if last < knot < next { next = knot }
+    }
+
+    places.push(next)
+    last = next
+  }
+
+  places
+}
+
+fn Mesh.add_rope(edit self, id: RopeId, rope: Rope, places: [Place]) {
+  var stations = List<Station>()
+  for place in places {
+    end = if place == 0 {
+      rope.start
+    } else if place == rope.length {
+      rope.finish
+    } else {
+      End.loose
+    }
+
+    station = Station { place, node: @node_for(end) }
+    if stations.last() is some(previous) { @add_link(id, previous, station) }
+    stations.push(station)
+  }
+
+  @stations[id] = stations
+}
+
+fn Mesh.node_for(edit self, end: End) -> Node {
+  if end is :knot(knot) { return @node_at(knot) }
+  @anchors.push(if end is :anchor(anchor) { some(anchor) } else { none })
+  @kilograms.push(0.0)
+  Node(@size() - 1)
+}
+
+pub fn Mesh.node_at(self, knot: Knot) -> Node {
+  stations = @stations.get(knot.rope) else panic("a knot is on a rope that isn't in the mesh")
+  station = stations.first_where(it => it.place == knot.place) else panic("a knot has no node")
+  station.node
+}
+
+fn Mesh.add_link(edit self, rope: RopeId, first: Station, second: Station) {
+  length = meters(second.place - first.place)
+  @links.push(Link { from: first.node, to: second.node, length, rope, start: first.place })
+  for node in [first.node, second.node] {
+    @kilograms[node] += cable_kilograms_per_meter * length / 2.0
+  }
+}
+
+// Each node couples its x to its y. After those, each link couples xx, xy, yx and yy.
+fn Mesh.couplings(self) -> List<(Int, Int)> {
+  var couplings = List.filled_by(@size(), node => (2 * node, 2 * node + 1))
+  for link in @links {
+    (a, b) = (2 * Int(link.from), 2 * Int(link.to))
+    couplings.extend([(a, b), (a, b + 1), (a + 1, b), (a + 1, b + 1)])
+  }
+
+  couplings
+}
