@@ -1,0 +1,19 @@
+fn at(x: F64, y: F64) -> Point { Point { x, y } }
+
+const corner = Course.through([at(0.0, 0.0), at(4.0, 0.0), at(4.0, 0.0), at(4.0, 2.0)])
+
+expect corner.length() == 6.0
+
+expect [-1.0, 1.0, 4.0, 5.0, 9.0].map(along => corner.point_at(along))
+  == [at(0.0, 0.0), at(1.0, 0.0), at(4.0, 0.0), at(4.0, 1.0), at(4.0, 2.0)]
+
+expect corner.sampled(3.5) == [at(0.0, 0.0), at(3.0, 0.0), at(4.0, 2.0)]
+expect corner.nearest(at(5.0, 1.5)) == Mark { along: 5.5, point: at(4.0, 1.5) }
+expect Course.through([at(1.0, 1.0)]).sampled(1.0) == [at(1.0, 1.0), at(1.0, 1.0)]
+
+test "a slack piece bends downward, whichever way it runs" (x: i8) {
+  ends = [Mark { along: 0.0, point: at(0.0, 0.0) }, Mark { along: 130.0, point: at(F64(x), 0.0) }]
+  shown = Course { marks: ends }.with_slack_shown().marks.map(mark => mark.point)
+  expect Course.through(shown).length().is_near(130.0, 1e-9)
+  expect shown[1].y > 0.0
+}
