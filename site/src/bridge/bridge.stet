@@ -1,0 +1,78 @@
+// A design together with its hanging ropes, and the changes that a stroke can make to the two.
+import ../physics/mesh { Mesh }
+import ../physics/net { Burden, Net, Tug }
+import ../rules/cliff { Cliff, gap_between }
+import ../rules/course { Course }
+import ../rules/design { Design }
+import ../rules/point { Point }
+import ../rules/rope { Length, Rope, RopeId }
+import ./refusal { Refusal }
+import ./tying { Draft }
+
+const shortest_stroke = 0.5
+const narrowest_gap = 2.0
+
+// This much rope, in centimeters, still moves smoothly.
+const most_rope = 70_000
+
+pub type Bridge { pub readonly design: Frozen<Design>, pub readonly net: Net }
+
+pub fn Bridge.new() -> Bridge {
+  Bridge.at_rest(Design {}) else panic("nothing can't be too tight")
+}
+
+pub fn Bridge.at_rest(take design: Design) -> Bridge? {
+  Bridge { net: try Net.at_rest(Frozen.of(Mesh(design.rigging))), design: Frozen.of(design) }
+}
+
+pub fn Bridge.advance(edit self, seconds: F64, burdens: [Burden], tug: Tug?) {
+  require seconds > 0.0
+
+  // However the ropes move, every length and every knot's place stays as it was drawn.
+  claim identical(@design, old @design) and identical(@net.mesh, old @net.mesh)
+
+  @net.advance(seconds, burdens, tug)
+}
+
+pub fn Bridge.draw_cliff(edit self, stroke: Course) {
+  if stroke.length() < 3.0 * shortest_stroke { fail Refusal.tiny_cliff }
+  var design: Design = copy @design
+  design.set_cliff(Cliff.traced(stroke))
+  if design.left is some(left)
+      and design.right is some(right)
+      and gap_between(left, right) < narrowest_gap {
+    fail Refusal.no_gap
+  }
+
+  @rebuild(design, @net.courses())
+}
+
+pub fn Bridge.draft_rope(self, stroke: [Point], reach: F64) -> Draft {
+  tying.draft_rope(@design, @net.courses(), stroke, reach)
+}
+
+pub fn Bridge.hang(edit self, draft: Draft) {
+  if draft.course.length() < shortest_stroke { fail Refusal.too_short }
+  length = Length.of(whole_centimeters(draft.course.length())) else fail Refusal.too_long
+  var design: Design = copy @design, courses = @net.courses()
+  id = design.rigging.add(Rope { length, start: draft.start, finish: draft.finish })
+    else fail Refusal.unheld
+  courses[id] = draft.course
+  @rebuild(design, courses)
+}
+
+// A length is rounded up, so that a rope always reaches its knots.
+fn whole_centimeters(length: F64) -> Int { (length * 100.0 - 1e-6).ceil().to_int_clamped() }
+
+pub fn Bridge.untie(edit self, ropes: [RopeId]) {
+  var design: Design = copy @design
+  design.rigging.release(ropes, [])
+  @rebuild(design, @net.courses())
+}
+
+// The ropes go on from where they are. If this fails, the bridge is left as it was.
+fn Bridge.rebuild(edit self, take design: Design, courses: Map<RopeId, Course>) {
+  if design.rope_used() > most_rope { fail Refusal.out_of_grass }
+  @net = Net.laid_along(Frozen.of(Mesh(design.rigging)), courses) else fail Refusal.too_taut
+  @design = Frozen.of(design)
+}

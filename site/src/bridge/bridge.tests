@@ -1,0 +1,68 @@
+import ../rules/rope { Anchor, End, Knot }
+import ./helpers { course_of, draw, gorge, line, rope_of, settle }
+
+// Each half of this V is 8 across and 6 down, so it's 10 long.
+const vee = [(8.0, 6.0), (16.0, 12.0), (24.0, 6.0)]
+
+const left_peg = End.anchor(Anchor { side: :left, x: 800, y: 600 })
+const right_peg = End.anchor(Anchor { side: :right, x: 2400, y: 600 })
+
+test "a line becomes a rope of its own length, tied to the cliffs that it touches" {
+  var bridge = gorge()
+  draw(edit bridge, vee)
+  expect rope_of(bridge, 0) == Rope { length: 2000, start: left_peg, finish: right_peg }
+
+  // A catenary that's 20 long over a span of 16 sags by 5.31.
+  settle(edit bridge)
+  expect course_of(bridge, 0).point_at(10.0).distance_to(Point { x: 16.0, y: 11.31 }) < 0.02
+}
+
+test "a knot is tied where the line touches a rope, and stays there as both settle" {
+  var bridge = gorge()
+  draw(edit bridge, vee)
+  draw(edit bridge, [(12.0, 9.0), (12.0, 12.995)])
+  expect rope_of(bridge, 1)
+    == Rope { length: 400, start: :knot(Knot { rope: 0, place: 500 }), finish: :loose }
+
+  settle(edit bridge)
+  expect course_of(bridge, 1).point_at(0.0) == course_of(bridge, 0).point_at(5.0)
+  expect course_of(bridge, 1).point_at(0.0).y > 9.3
+}
+
+test "an end beside another rope's anchor shares it, and one a little lower gets its own" {
+  var bridge = gorge()
+  draw(edit bridge, vee)
+  draw(edit bridge, [(8.1, 6.1), (16.0, 14.0), (24.1, 6.5)])
+  expect rope_of(bridge, 1).start == left_peg
+  expect rope_of(bridge, 1).finish == :anchor(Anchor { side: :right, x: 2410, y: 650 })
+}
+
+test "strokes that make nothing are refused, and change nothing" {
+  var bridge = gorge()
+  expect draw(edit bridge, [(12.0, 3.0), (20.0, 3.0)]) fails Refusal.unheld
+  expect draw(edit bridge, [(7.0, 7.0)]) fails Refusal.too_short
+  expect draw(edit bridge, [
+    (1.0, 7.0), (31.0, 7.0), (1.0, 8.0), (31.0, 8.0),
+  ]) fails Refusal.too_long
+  expect bridge.draw_cliff(line([(3.0, 3.0), (3.5, 3.0)])) fails Refusal.tiny_cliff
+  expect bridge.draw_cliff(line([(1.0, 5.0), (23.0, 5.0)])) fails Refusal.no_gap
+  expect bridge.design == gorge().design
+}
+
+test "the grass runs out at 700 m" {
+  var bridge = gorge()
+  for _ in 0..35 { draw(edit bridge, vee) }
+  expect draw(edit bridge, vee) fails Refusal.out_of_grass
+}
+
+test "a redrawn cliff keeps the anchors that it still holds, and lets go of the rest" {
+  var bridge = gorge()
+  draw(edit bridge, vee)
+  draw(edit bridge, [(7.0, 14.0), (7.0, 16.0)])
+  bridge.draw_cliff(line([(2.0, 10.0), (8.0, 10.0), (8.0, 19.0)]))
+  expect rope_of(bridge, 0) == Rope { length: 2000, start: :loose, finish: right_peg }
+  expect rope_of(bridge, 1).start is :anchor(_)
+
+  bridge.draw_cliff(line([(28.0, 6.0), (28.0, 19.0)]))
+  expect bridge.net.courses().keys() == [1]
+}

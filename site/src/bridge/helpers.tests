@@ -1,0 +1,32 @@
+import ../rules/course { Course }
+import ../rules/point { Point }
+import ../rules/rope { Rope, RopeId }
+import ./bridge { Bridge }
+
+pub fn points(pairs: [(F64, F64)]) -> List<Point> { pairs.map(((x, y)) => Point { x, y }) }
+
+pub fn line(pairs: [(F64, F64)]) -> Course { Course.through(points(pairs)) }
+
+// Two square cliffs, whose lips are at (8, 6) and (24, 6).
+pub fn gorge() -> Bridge {
+  var bridge = Bridge()
+  bridge.draw_cliff(line([(2.0, 6.0), (8.0, 6.0), (8.0, 19.0)]))
+  bridge.draw_cliff(line([(30.0, 6.0), (24.0, 6.0), (24.0, 19.0)]))
+  bridge
+}
+
+pub fn draw(edit bridge: Bridge, pairs: [(F64, F64)]) {
+  bridge.hang(bridge.draft_rope(points(pairs), 0.5))
+}
+
+pub fn settle(edit bridge: Bridge) {
+  for _ in 0..300 { bridge.advance(1.0 / 30.0, [], none) }
+}
+
+pub fn rope_of(bridge: Bridge, id: RopeId) -> Rope {
+  bridge.design.rigging.ropes.get(id) else panic("no such rope")
+}
+
+pub fn course_of(bridge: Bridge, id: RopeId) -> Course {
+  bridge.net.courses().get(id) else panic("no such rope")
+}
