@@ -1,0 +1,6 @@
+// What a stroke on the scene does.
+import icons
+
+pub table Tool | label: Str | key: Str | icon: icons.Drawing {
+  cliff        | "Cliff"    | "1"      | icons.mountain
+}
