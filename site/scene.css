@@ -22,3 +22,29 @@
 .tufts { fill: none; stroke: #79893c; stroke-width: 0.05; }
 
 .pencil { fill: none; stroke: #35291f; stroke-width: 0.07; }
+.afterimage { stroke-width: 0.04; animation: fade-out 2.5s ease-in forwards; }
+.grip { fill: #fff6; stroke: #fff; stroke-width: 0.09; }
+
+.caption {
+  font-size: 16px;
+  font-weight: 600;
+  text-anchor: middle;
+  fill: #35291f;
+  stroke: #fffaf0;
+  stroke-width: 5px;
+  paint-order: stroke;
+}
+
+.cord { fill: none; }
+.cord .edge { stroke: #573a17; }
+.cord .fiber { stroke: #e9c267; }
+.cord .twist { stroke: #85591d; }
+.knot { fill: #d2a548; stroke: #573a17; stroke-width: 0.035; }
+.fray { stroke: #a87a2c; stroke-width: 0.035; }
+.peg { fill: #b9b3a6; stroke: #55493e; stroke-width: 0.05; }
+.post { fill: #7b5636; stroke: #46301c; stroke-width: 0.04; }
+
+@keyframes fade-out {
+  from { opacity: 0.6; }
+  to { opacity: 0; }
+}

@@ -1,5 +1,6 @@
 // Steps and readings that the page tests share. Positions are in the scene's meters.
-import test_tabs { BrowserTab, css }
+import test_tabs { BrowserTab, css, open_tab }
+import ./rules/course { Course }
 import ./rules/point { Point }
 
 pub const scene = css(".scene")
@@ -27,4 +28,22 @@ pub fn corners_of(tab: BrowserTab, selector: Str) -> List<Point> {
     (x, y) = pair.cut(' ')
     Point { x: x.to_float() else panic("no x"), y: y?.to_float() else panic("no y") }
   })
+}
+
+// Two square cliffs, whose lips are at (8, 6) and (24, 6), with the rope tool in hand.
+pub fn open_gorge() -> BrowserTab {
+  tab = open_tab("/")
+  tab.set_frame_rate(20)
+  draw(tab, [(2.0, 6.0), (8.0, 6.0), (8.0, 18.5)])
+  draw(tab, [(30.0, 6.0), (24.0, 6.0), (24.0, 18.5)])
+  tab.click("Rope")
+  tab
+}
+
+// Each half of this V is 8 across and 6 down, so it's 20 m long.
+pub const vee = [(8.0, 6.0), (16.0, 12.0), (24.0, 6.0)]
+
+// A rope's line, measured from the picture.
+pub fn drawn_rope(tab: BrowserTab, id: Int) -> Course {
+  Course.through(corners_of(tab, ".hanging[data-rope='{id}'] .fiber"))
 }

@@ -7,9 +7,8 @@ import ../rules/design { Design }
 import ../rules/point { Point }
 import ../rules/rope { Length, Rope, RopeId }
 import ./refusal { Refusal }
-import ./tying { Draft }
+import ./tying { Draft, shortest_stroke }
 
-const shortest_stroke = 0.5
 const narrowest_gap = 2.0
 
 // This much rope, in centimeters, still moves smoothly.

@@ -4,10 +4,16 @@ import ../rules/design { Design }
 import ../rules/point { Point, centimeters, meters }
 import ../rules/rope { End, Knot, RopeId }
 
+pub const shortest_stroke = 0.5
+
 pub data Grip { end: End, point: Point }
 
 // A rope as it would be made from a stroke, with its ends moved onto what they touch.
 pub data Draft { course: Course, start: End, finish: End }
+
+pub fn Draft.would_fall(self) -> Bool {
+  @start == :loose and @finish == :loose and @course.length() >= shortest_stroke
+}
 
 pub fn draft_rope(
   design: Design,

@@ -5,7 +5,7 @@ import ../rules/rope { RopeId }
 import ./mesh { Mesh, Node }
 import ./solver { Pose, Pull }
 
-const gravity = 9.81
+pub const gravity = 9.81
 const drag_per_second = 1.5
 
 // A hand pulls like a spring, up to the strength of an arm.

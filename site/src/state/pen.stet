@@ -13,7 +13,20 @@ data Stroke { pointer: Int, trail: List<Point>, tip: Point }
 pub var tool = Tool.cliff
 var stroke: Stroke? = none
 
+// How near, in meters, an end has to be to touch something. It's further on a small screen.
+var reach = 0.5
+
+// The latest rope as it was drawn, which lingers for a moment to show how far the rope has moved.
+pub var afterimage: List<Point>? = none
+
+pub live is_drawing = @stroke is not none
 pub live drawn: List<Point>? = @stroke.map(it => it.trail + [it.tip])
+
+pub live draft = if @tool == :rope {
+  @drawn.map(points => workshop.bridge.draft_rope(points, @reach))
+} else {
+  none
+}
 
 pub fn choose(chosen: Tool) {
   cancel()
@@ -31,6 +44,7 @@ fn point_of(event: PointerEvent) -> Point {
 // A second finger or another button is ignored.
 pub fn press(event: PointerEvent) {
   if event.button != 0 or @stroke is not none { return }
+  @reach = (16.0 * scene_width / event.width).clamp(0.5, 1.2)
   @stroke = Stroke { pointer: event.id, trail: [point_of(event)], tip: point_of(event) }
 }
 
@@ -50,7 +64,19 @@ pub fn lift(event: PointerEvent) {
   @stroke = none
   match @tool {
     :cliff => workshop.change(bridge => bridge.draw_cliff(Course.through(points)))
+    :rope => {
+      workshop.hang(workshop.bridge.draft_rope(points, @reach))
+      linger(points)
+    }
   }
+}
+
+action linger(points: List<Point>) {
+  restart if running
+
+  @afterimage = points
+  await sleep(2500ms)
+  @afterimage = none
 }
 
 pub fn cancel() { @stroke = none }

@@ -3,4 +3,5 @@ import icons
 
 pub table Tool | label: Str | key: Str | icon: icons.Drawing {
   cliff        | "Cliff"    | "1"      | icons.mountain
+  rope         | "Rope"     | "2"      | icons.spline
 }

@@ -2,17 +2,47 @@
 import widgets/toasts
 import ../bridge/bridge { Bridge }
 import ../bridge/refusal { Refusal }
+import ../bridge/tying { Draft }
+import ../physics/fall { Fall }
+
+// The ropes are left alone once they've been slower than this, in meters a second, for a while.
+const creeping = 0.01
+const seconds_until_asleep = 0.5
 
 pub var bridge = Bridge()
+pub var falls = List<Fall>()
+var seconds_still = 0.0
+
 pub live design = @bridge.design
+pub live courses = @bridge.net.courses()
+pub live is_moving = @seconds_still < seconds_until_asleep or not @falls.is_empty()
 
 // Makes a change, or says why it was refused.
-pub fn change(make: fn(edit Bridge) fails Refusal) {
+pub fn change(make: fn(edit Bridge) fails Refusal) -> ignorable Bool {
   var changed = copy @bridge
   make(edit changed) catch refusal {
     toasts.show(refusal.message)
-    return
+    return false
+  }
+
+  for id, course in @bridge.net.courses() {
+    if not changed.design.rigging.ropes.has(id) { @falls.push(Fall { course }) }
   }
 
   @bridge = changed
+  @seconds_still = 0.0
+  true
+}
+
+pub fn hang(draft: Draft) {
+  was_hung = change(bridge => bridge.hang(draft))
+  if not was_hung and draft.would_fall() { @falls.push(Fall { course: draft.course }) }
+}
+
+pub fn advance(seconds: F64) {
+  require seconds > 0.0
+
+  @bridge.advance(seconds, [], none)
+  fall.advance(edit @falls, seconds)
+  @seconds_still = if @bridge.net.top_speed() < creeping { @seconds_still + seconds } else { 0.0 }
 }

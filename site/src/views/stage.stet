@@ -2,11 +2,24 @@
 import ../rules/point { scene_height, scene_width }
 import ../state/pen
 import ../state/workshop
-import ./paths { through }
+import ./ropes { Falls, Ropes }
+import ./sketch { Sketch }
 import ./rock { Rock }
 import ./scenery { Backdrop, River }
 
 pub view Stage() {
+  // The ropes hold still while someone draws, so that there's something to aim at.
+  task animate {
+    run while workshop.is_moving and not pen.is_drawing
+
+    var last_frame = await Window.next_frame()
+    loop {
+      now = await Window.next_frame()
+      workshop.advance(((now - last_frame) / 1000.0).clamp(0.002, 0.05))
+      last_frame = now
+    }
+  }
+
   <svg
     class="scene"
     viewBox="0 0 {scene_width} {scene_height}"
@@ -19,7 +32,9 @@ pub view Stage() {
   >
     <Backdrop/>
     for cliff in workshop.design.cliffs() key cliff.side { <Rock cliff={cliff}/> }
+    <Ropes/>
+    <Falls/>
     <River/>
-    if pen.drawn is some(points) { <path class="pencil" d={through(points)}/> }
+    <Sketch/>
   </svg>
 }

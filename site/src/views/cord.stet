@@ -1,0 +1,40 @@
+// One twisted grass rope.
+import ../rules/course { Course }
+import ./paths { spot, through }
+
+// A rope's cross section is in proportion to its strands, up to a width that would hide the rest.
+pub fn width_of(strands: F64) -> F64 { min(0.075 * strands.sqrt(), 0.6) }
+
+pub view Cord(course: Course, strands: F64, ...g) {
+  live shown = course.with_slack_shown()
+  live line = through(@shown.marks.map(mark => mark.point))
+
+  <g class="cord" ...>
+    <path class="edge" d={@line} stroke-width={width_of(strands) + 0.05}/>
+    <path class="fiber" d={@line} stroke-width={width_of(strands)}/>
+    <path
+      class="twist"
+      d={twists(@shown, width_of(strands))}
+      stroke-width={0.016 + width_of(strands) * 0.09}
+    />
+  </g>
+}
+
+// A slanting groove for each turn of the strands. They're at fixed places, so they move with the
+// rope.
+fn twists(course: Course, width: F64) -> Text {
+  pitch = 0.12 + width * 0.45
+  var path = "", along = pitch / 2.0
+  for i in 1..course.marks.size {
+    (from, to) = (course.marks[i - 1], course.marks[i])
+    forward = (to.point - from.point).direction()
+    slant = (forward + forward.turned()) * width
+    groove = "l{spot(slant)}"
+    while along < to.along {
+      path.add("M{spot(from.point + forward * (along - from.along) - slant / 2.0)}{groove}")
+      along += pitch
+    }
+  }
+
+  path
+}

@@ -1,0 +1,66 @@
+// The ropes that hang, with their anchors and knots, and those that are falling.
+import ../rules/point { Point, meters, river_level }
+import ../rules/rope { Anchor, End, Rope, RopeId }
+import ../state/workshop
+import ./cord { Cord, width_of }
+import ./paths { spot }
+
+pub view Ropes() {
+  <Anchors/>
+  for id, course in workshop.courses key id {
+    <Cord course={course} strands={1.0} class="hanging" data-rope={id}/>
+  }
+  for id, rope in workshop.design.rigging.ropes key id { <Ends id={id} rope={rope}/> }
+}
+
+view Anchors() {
+  for anchor in workshop.design.anchors() key anchor {
+    top = anchor.point()
+    ground = workshop.design.cliff(anchor.side)?.ground_at(top.x) else top.y
+    if ground > top.y + 0.1 {
+      <rect
+        class="post"
+        x={top.x - 0.17}
+        y={top.y - 0.3}
+        width="0.34"
+        height={ground - top.y + 0.5}
+        rx="0.1"
+      />
+    } else {
+      <circle class="peg" cx={top.x} cy={top.y} r="0.27"/>
+    }
+  }
+}
+
+// A tied end has a knot, and a loose one frays.
+view Ends(id: RopeId, rope: Rope) {
+  course = workshop.courses.get(id) else return
+  length = meters(rope.length)
+
+  for i, (end, along, inward) in [(rope.start, 0.0, 0.1), (rope.finish, length, length - 0.1)]
+      key i {
+    point = course.point_at(along)
+    if end == :loose {
+      <path class="fray" d={fray(point, (point - course.point_at(inward)).direction())}/>
+    } else {
+      <circle class="knot" data-rope={id} cx={point.x} cy={point.y} r={0.07 + width_of(1.0) * 0.6}/>
+    }
+  }
+}
+
+fn fray(end: Point, outward: Point) -> Text {
+  [-0.13, -0.05, 0.04, 0.12]
+    .map(spread => "M{spot(end)}l{spot(outward * 0.3 + outward.turned() * spread)}")
+    .join("")
+}
+
+pub view Falls() {
+  for i, fall in workshop.falls key i {
+    <Cord
+      course={fall.course}
+      strands={fall.strands}
+      class="falling"
+      transform="translate(0 {fall.drop()})"
+    />
+  }
+}

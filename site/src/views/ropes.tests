@@ -1,0 +1,58 @@
+import test_tabs { css, wait }
+import ../helpers { begin_stroke, draw, drawn_rope, open_gorge, vee }
+
+with test_tabs
+
+test "a drawn line shows its length, and then settles into a catenary of that length" {
+  tab = open_gorge()
+  begin_stroke(tab, vee)
+  expect tab.texts(css(".caption")) == ["20.0 m"] and tab.count(css(".grip")) == 2
+  tab.pointer_up()
+  for _ in 0..10 {
+    wait(500ms)
+    expect drawn_rope(tab, 0).length().is_near(20.0, 0.08)
+  }
+
+  // A catenary that's 20 long over a span of 16 sags by 5.31.
+  expect drawn_rope(tab, 0).point_at(10.0).distance_to(Point { x: 16.0, y: 11.31 }) < 0.08
+}
+
+test "a rope hangs from another, and its knot stays at the same place along it" {
+  tab = open_gorge()
+  draw(tab, vee)
+  wait(5s)
+  touched = drawn_rope(tab, 0).point_at(6.0)
+  draw(tab, [(touched.x, touched.y), (touched.x + 6.0, 4.0)])
+  for _ in 0..8 {
+    wait(400ms)
+    expect drawn_rope(tab, 0).point_at(6.0).distance_to(drawn_rope(tab, 1).point_at(0.0)) < 0.06
+  }
+
+  expect drawn_rope(tab, 0).point_at(6.0).y > touched.y + 0.2
+  expect tab.count(css(".knot")) == 3 and tab.count(css(".fray")) == 1
+}
+
+test "a rope that touches nothing falls into the river" {
+  tab = open_gorge()
+  begin_stroke(tab, [(12.0, 3.0), (20.0, 3.0)])
+  expect tab.count(css(".grip")) == 0
+  tab.pointer_up()
+  wait(1s)
+  expect tab.count(css(".falling")) == 1 and tab.count(css(".hanging")) == 0
+
+  // It has dropped 4.9 m, give or take a frame.
+  drop =
+    tab.attribute(css(".falling"), "transform")?.strip_prefix("translate(0 ")?.strip_suffix(")")
+  expect drop?.to_float()?.is_near(4.9, 0.5) == true
+  expect tab.is_visible("Neither end touched a cliff or a rope, so that one fell.")
+  wait(2s)
+  expect tab.count(css(".falling")) == 0
+}
+
+test "a rope falls when its cliff is drawn away from under it" {
+  tab = open_gorge()
+  draw(tab, [(7.5, 7.0), (12.0, 7.0)])
+  tab.click("Cliff")
+  draw(tab, [(4.0, 6.0), (4.0, 18.5)])
+  expect tab.count(css(".falling")) == 1 and tab.count(css(".hanging")) == 0
+}

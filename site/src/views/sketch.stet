@@ -1,0 +1,35 @@
+// The stroke that's being drawn, and what it's about to become.
+import ../bridge/tying { Draft }
+import ../rules/point { Point, scene_width }
+import ../state/pen
+import ./paths { through }
+
+pub view Sketch() {
+  if pen.afterimage is some(points) { <path class="pencil afterimage" d={through(points)}/> }
+  if pen.draft is some(draft) {
+    <RopeSketch draft={draft}/>
+  } else if pen.drawn is some(points) {
+    <path class="pencil" d={through(points)}/>
+  }
+}
+
+// A ring shows that an end will be tied.
+view RopeSketch(draft: Draft) {
+  points = draft.course.marks.map(mark => mark.point)
+  tip = points[points.size - 1]
+
+  <path class="pencil" d={through(points)}/>
+  if draft.start != :loose {
+    <circle class="grip" cx={points[0].x} cy={points[0].y} r="0.36"/>
+  }
+  if draft.finish != :loose { <circle class="grip" cx={tip.x} cy={tip.y} r="0.36"/> }
+  <Caption near={tip} text="{draft.course.length().to_fixed(1)} m"/>
+}
+
+// A few words above a point, kept inside the scene.
+pub view Caption(near: Point, text: Str) {
+  margin = 0.3 + F64(text.size) * 0.14
+  (x, y) = (near.x.clamp(margin, scene_width - margin), max(near.y - 0.8, 0.7))
+
+  <text class="caption" transform="translate({x} {y}) scale(0.03)">{text}</text>
+}
