@@ -5,9 +5,12 @@ import ../rules/cliff { Cliff, gap_between }
 import ../rules/course { Course }
 import ../rules/design { Design }
 import ../rules/point { Point }
-import ../rules/rope { Length, Rope, RopeId }
+import ../rules/rope { Rope, RopeId, Style, length_to_reach }
+import ../rules/weave { weaves_of, with_their_weaves }
 import ./refusal { Refusal }
+import ./scribble
 import ./tying { Draft, shortest_stroke }
+import ./weaving
 
 const narrowest_gap = 2.0
 
@@ -52,7 +55,7 @@ pub fn Bridge.draft_rope(self, stroke: [Point], reach: F64) -> Draft {
 
 pub fn Bridge.hang(edit self, draft: Draft) {
   if draft.course.length() < shortest_stroke { fail Refusal.too_short }
-  length = Length.of(whole_centimeters(draft.course.length())) else fail Refusal.too_long
+  length = length_to_reach(draft.course.length()) else fail Refusal.too_long
   var design: Design = copy @design, courses = @net.courses()
   id = design.rigging.add(Rope { length, start: draft.start, finish: draft.finish })
     else fail Refusal.unheld
@@ -60,12 +63,26 @@ pub fn Bridge.hang(edit self, draft: Draft) {
   @rebuild(design, courses)
 }
 
-// A length is rounded up, so that a rope always reaches its knots.
-fn whole_centimeters(length: F64) -> Int { (length * 100.0 - 1e-6).ceil().to_int_clamped() }
+// A scribble that overlaps a weave of the same style extends it, and the whole is woven afresh.
+pub fn Bridge.weave(edit self, style: Style, stroke: Course) {
+  scribbled = scribble.span_of(@design.rigging, @net.courses(), stroke) else fail Refusal.no_span
+  (span, replaced) = weaving.merged(scribbled, style, weaves_of(@design.rigging))
+
+  // The cords are cut to fit the cables at rest, and not as they happen to be swinging.
+  rest = @net.settled_under([]) else fail Refusal.too_taut
+  var design: Design = copy @design
+  for cord in weaving.cords(design.rigging, rest.courses(), span, style) {
+    if design.rigging.add(cord) is none { panic("a cord is tied to nothing") }
+  }
+
+  // The old cords go last, since they may be all that holds one of the cables up.
+  design.rigging.release(replaced, [])
+  @rebuild(design, @net.courses())
+}
 
 pub fn Bridge.untie(edit self, ropes: [RopeId]) {
   var design: Design = copy @design
-  design.rigging.release(ropes, [])
+  design.rigging.release(with_their_weaves(design.rigging, ropes), [])
   @rebuild(design, @net.courses())
 }
 

@@ -30,3 +30,17 @@ pub fn rope_of(bridge: Bridge, id: RopeId) -> Rope {
 pub fn course_of(bridge: Bridge, id: RopeId) -> Course {
   bridge.net.courses().get(id) else panic("no such rope")
 }
+
+// A zigzag from left to right, with a corner every half a meter.
+pub fn zigzag(left: F64, right: F64, top: F64, bottom: F64) -> List<(F64, F64)> {
+  corners = ((right - left) * 2.0).to_int_clamped(0, 100)
+  List.filled_by(corners + 1, i => (left + F64(i) / 2.0, if i % 2 == 0 { top } else { bottom }))
+}
+
+// A gorge with a nearly straight cable at each of these heights.
+pub fn cables_at(heights: [F64]) -> Bridge {
+  var bridge = gorge()
+  for y in heights { draw(edit bridge, [(8.0, y), (16.0, y + 0.3), (24.0, y)]) }
+  settle(edit bridge)
+  bridge
+}

@@ -4,18 +4,21 @@
 import ../rules/point { meters }
 import ../rules/rigging { Rigging }
 import ../rules/rope { Anchor, End, Knot, Length, Place, Rope, RopeId }
+import ../rules/weave { Weave, weaves_of }
 import ./sparse
 
 const longest_link = 50
 const cable_kilograms_per_meter = 1.0
+const cord_kilograms_per_meter = 0.2
+const deck_kilograms_per_meter = 5.0
 
 pub type Node = i32
 
 // A place on a rope that has a node.
 pub data Station { place: Place, node: Node }
 
-// The piece of a rope between two stations. `start` is the place of the first.
-pub data Link { from: Node, to: Node, length: F64, rope: RopeId, start: Place }
+// The piece of a rope between two stations. It's deck if a walkway's floor lies on it.
+pub data Link { from: Node, to: Node, length: F64, rope: RopeId, is_deck: Bool }
 
 pub type Mesh {
   pub readonly stations: Map<RopeId, List<Station>> = Map(),
@@ -29,9 +32,11 @@ pub type Mesh {
 
 pub fn Mesh.new(rigging: Rigging) -> Mesh {
   var mesh = Mesh {}
+  weaves = weaves_of(rigging)
   for id in rigging.ropes.keys().sorted() {
     rope = rigging.ropes.get(id) else continue
-    mesh.add_rope(id, rope, station_places(rope.length, knots_on(rigging, id)))
+    mesh.add_stations(id, rope, station_places(rope.length, knots_on(rigging, id)))
+    mesh.add_links(id, rope, weaves)
   }
 
   mesh.plan = sparse.Plan(2 * mesh.size(), mesh.couplings())
@@ -78,7 +83,7 @@ fn station_places(length: Length, knots: [Place]) -> List<Place> {
   places
 }
 
-fn Mesh.add_rope(edit self, id: RopeId, rope: Rope, places: [Place]) {
+fn Mesh.add_stations(edit self, id: RopeId, rope: Rope, places: [Place]) {
   var stations = List<Station>()
   for place in places {
     end = if place == 0 {
@@ -89,9 +94,7 @@ fn Mesh.add_rope(edit self, id: RopeId, rope: Rope, places: [Place]) {
       End.loose
     }
 
-    station = Station { place, node: @node_for(end) }
-    if stations.last() is some(previous) { @add_link(id, previous, station) }
-    stations.push(station)
+    stations.push(Station { place, node: @node_for(end) })
   }
 
   @stations[id] = stations
@@ -110,11 +113,17 @@ pub fn Mesh.node_at(self, knot: Knot) -> Node {
   station.node
 }
 
-fn Mesh.add_link(edit self, rope: RopeId, first: Station, second: Station) {
-  length = meters(second.place - first.place)
-  @links.push(Link { from: first.node, to: second.node, length, rope, start: first.place })
-  for node in [first.node, second.node] {
-    @kilograms[node] += cable_kilograms_per_meter * length / 2.0
+// A link's weight is shared between its two nodes.
+fn Mesh.add_links(edit self, id: RopeId, rope: Rope, weaves: [Weave]) {
+  stations = @stations.get(id) else panic("a rope has no stations")
+  own_weight = if rope.weft is none { cable_kilograms_per_meter } else { cord_kilograms_per_meter }
+  for i in 1..stations.size {
+    (first, second) = (stations[i - 1], stations[i])
+    length = meters(second.place - first.place)
+    is_deck = weaves.any(weave => weave.has_floor(id, first.place, second.place))
+    @links.push(Link { from: first.node, to: second.node, length, rope: id, is_deck })
+    weight = length * (own_weight + if is_deck { deck_kilograms_per_meter } else { 0.0 })
+    for node in [first.node, second.node] { @kilograms[node] += weight / 2.0 }
   }
 }
 

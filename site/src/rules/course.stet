@@ -60,6 +60,20 @@ pub fn Course.nearest(self, target: Point) -> Mark {
 
 pub fn Course.distance_to(self, target: Point) -> F64 { @nearest(target).point.distance_to(target) }
 
+// How far along the point is that's plumb with `target`, or level with it if `run` is steep. With
+// the picture stretched far enough in that direction, it's simply the nearest.
+pub fn Course.across_from(self, target: Point, run: Point) -> F64 {
+  scale = if run.x.abs() >= run.y.abs() {
+    Point { x: 20.0, y: 1.0 }
+  } else {
+    Point { x: 1.0, y: 20.0 }
+  }
+
+  Course { marks: @marks.map(mark => Mark { ..mark, point: mark.point * scale }) }.nearest(
+    target * scale
+  ).along
+}
+
 // Where two points are closer than their marks say, a rope is slack. This bends it out between
 // them, so that the line has its whole length.
 pub fn Course.with_slack_shown(self) -> Course {

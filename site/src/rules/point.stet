@@ -7,6 +7,7 @@ pub const river_level = 17.4
 pub data Point { x: F64 = 0.0, y: F64 = 0.0 }
 pub Point is vector
 
+pub fn Point.times(self, other: Point) -> Point { Point { x: @x * other.x, y: @y * other.y } }
 pub fn Point.dot(self, other: Point) -> F64 { @x * other.x + @y * other.y }
 pub fn Point.length(self) -> F64 { @dot(self).sqrt() }
 pub fn Point.distance_to(self, other: Point) -> F64 { (other - self).length() }

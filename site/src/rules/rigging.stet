@@ -6,7 +6,7 @@ pub type Rigging {
   pub readonly ropes: Map<RopeId, Rope> = Map(),
   // The ropes in an order that shows what holds each one up.
   order: List<RopeId> = [],
-  next_id: RopeId = 0,
+  pub readonly next_id: RopeId = 0,
 }
   claim every id, _ in @ropes { id < @next_id }
 

@@ -17,7 +17,14 @@ pub data Anchor { side: Side, x: i16, y: i16 }
 pub data Knot { rope: RopeId, place: Place }
 pub type End = loose | anchor(Anchor) | knot(Knot)
 
-pub data Rope { length: Length, start: End, finish: End }
+pub type Style = ties | walkway
+
+// A cord is one of the thin ropes of a weave. Its start is on the lower cable, and its finish on
+// the upper. The cords of one weave have the same `weave`.
+pub data Weft { style: Style, weave: Int }
+
+// A rope that isn't a weft is a cable, which someone drew.
+pub data Rope { length: Length, start: End, finish: End, weft: Weft? = none }
 
 pub fn Anchor.point(self) -> Point { Point { x: meters(@x), y: meters(@y) } }
 
@@ -42,4 +49,9 @@ fn End.untied_from(self, ropes: [RopeId], anchors: [Anchor]) -> End {
     :anchor(anchor) if anchors.has(anchor) => :loose
     else => self
   }
+}
+
+// A distance in meters is rounded up, so that a rope always reaches its knots.
+pub fn length_to_reach(distance: F64) -> Length? {
+  Length.of((distance * 100.0 - 1e-6).ceil().to_int_clamped(low: shortest_rope))
 }

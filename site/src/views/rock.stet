@@ -10,7 +10,7 @@ pub view Rock(cliff: Cliff) {
     <clipPath id="rock-{Int(cliff.side)}"><path d={@outline}/></clipPath>
     <path class="rock" d={@outline}/>
     <g clip-path="url(#rock-{Int(cliff.side)})">
-      <path class="strata" d={strata(cliff)}/>
+      <path class="strata" d={strata()}/>
       <path class="cracks" d={cracks(cliff)}/>
       <path class="face-shade" d={through(cliff.face)}/>
       <path class="soil" d={through(cliff.ground)}/>
@@ -22,7 +22,7 @@ pub view Rock(cliff: Cliff) {
 }
 
 // Darker bands that run right across the scene, so that the two cliffs look like one rock.
-fn strata(cliff: Cliff) -> Text {
+fn strata() -> Text {
   var path = ""
   for layer in 0..7 {
     top = 4.0 + F64(layer) * 2.1

@@ -1,0 +1,69 @@
+import ../rules/weave { weaves_of }
+import ./bridge { Bridge }
+import ./helpers { cables_at, course_of, draw, line, rope_of, zigzag }
+import ./refusal { Refusal }
+import ./scribble { is_zigzag }
+
+fn weaves(bridge: Bridge) -> List<Weave> { weaves_of(bridge.design.rigging) }
+
+test "ties are plumb, evenly spaced, and as long as the gap" {
+  var bridge = cables_at([8.0, 6.0])
+  bridge.weave(:ties, line(zigzag(13.0, 19.0, 6.5, 8.0)))
+  [weave] = weaves(bridge) else panic("not one weave")
+  expect (weave.span.lower, weave.span.upper, weave.cords.size) == (0, 1, 6)
+  for i, id in weave.cords {
+    (foot, head) = (course_of(bridge, id).point_at(0.0), course_of(bridge, id).point_at(9.0))
+    expect foot.x.is_near(13.0 + 1.2 * F64(i), 0.05) and head.x.is_near(foot.x, 0.02)
+    expect 200 <= rope_of(bridge, id).length <= 201
+  }
+}
+
+test "a sloppy scribble picks the gap that it's mostly in" {
+  for (top, bottom, pair) in [(5.8, 10.6, (1, 0)), (9.6, 11.8, (2, 1))] {
+    var bridge = cables_at([6.0, 10.0, 11.0])
+    bridge.weave(:ties, line(zigzag(12.0, 20.0, top, bottom)))
+    expect weaves(bridge).map(it => (it.span.lower, it.span.upper)) == [pair]
+  }
+}
+
+test "a scribble needs a cable on each side, and some width" {
+  var bridge = cables_at([6.0, 8.0])
+  expect bridge.weave(:ties, line(zigzag(12.0, 20.0, 10.0, 12.0))) fails Refusal.no_span
+  expect bridge.weave(:walkway, line([(16.0, 7.0)])) fails Refusal.no_span
+}
+
+test "a walkway runs on to the ends of its cable, and weighs on it" {
+  var bridge = cables_at([6.0, 7.0])
+  bridge.weave(:walkway, line(zigzag(9.0, 23.0, 6.3, 7.0)))
+  [weave] = weaves(bridge) else panic("not one weave")
+  expect (weave.span.from, weave.span.to, weave.cords.size) == (0, 1600, 33)
+
+  // That's two cables of 16 kg, 33 cords of 0.2 kg and 16 m of floor at 5 kg.
+  expect bridge.net.mesh.kilograms.sum().is_near(118.6, 0.2)
+}
+
+test "scribbling again extends a weave, even one that's all that holds its cable" {
+  var bridge = cables_at([6.0, 8.0])
+  bridge.weave(:ties, line(zigzag(10.0, 16.0, 6.5, 8.0)))
+  bridge.weave(:ties, line(zigzag(15.0, 22.0, 6.5, 8.0)))
+  expect weaves(bridge).map(it => it.cords.size) == [11]
+
+  bridge.draw_cliff(line([(2.0, 6.0), (8.1, 6.0), (8.1, 6.4), (2.0, 7.0), (2.0, 19.0)]))
+  bridge.draw_cliff(line([(30.0, 6.0), (23.9, 6.0), (23.9, 6.4), (30.0, 7.0), (30.0, 19.0)]))
+  expect not rope_of(bridge, 1).is_anchored()
+  bridge.weave(:ties, line(zigzag(15.0, 22.0, 6.5, 8.0)))
+  expect weaves(bridge).map(it => it.cords.size) == [11]
+}
+
+test "a weave comes away whole, with one of its cords or with a cable" {
+  var bridge = cables_at([6.0, 8.0])
+  bridge.weave(:ties, line(zigzag(10.0, 16.0, 6.5, 8.0)))
+  for (untied, left) in [(4, [0, 1][..]), (0, [1][..])] {
+    var after = copy bridge
+    after.untie([untied])
+    expect after.design.rigging.ropes.keys() == left
+  }
+}
+
+expect is_zigzag(line(zigzag(10.0, 14.0, 6.0, 7.0)))
+expect not is_zigzag(line([(8.0, 6.0), (12.0, 12.0), (16.0, 6.0), (20.0, 12.0), (24.0, 6.0)]))

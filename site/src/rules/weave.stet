@@ -1,0 +1,67 @@
+// Ties and walkways, which are rows of cords between two cables.
+import ./rigging { Rigging }
+import ./rope { Place, RopeId, Style }
+
+// A stretch of the lower of two cables.
+pub data Span { lower: RopeId, upper: RopeId, from: Place, to: Place }
+
+pub data Weave { key id: Int, style: Style, span: Span, cords: List<RopeId> }
+
+// The rigging only has the cords, so this gathers them up.
+pub fn weaves_of(rigging: Rigging) -> List<Weave> {
+  var weaves = Map<Int, Weave>()
+  for id, rope in rigging.ropes {
+    (some(weft), :knot(foot), :knot(head)) = (rope.weft, rope.start, rope.finish) else continue
+    span = Span { lower: foot.rope, upper: head.rope, from: foot.place, to: foot.place }
+    edit weave =
+      weaves.get_or_insert(weft.weave, Weave { id: weft.weave, style: weft.style, span, cords: [] })
+    weave.span = weave.span.joined(span)
+    weave.cords.push(id)
+  }
+
+  weaves.values()
+}
+
+pub fn Span.joined(self, other: Span) -> Span {
+  Span { ..self, from: min(@from, other.from), to: max(@to, other.to) }
+}
+
+pub fn Weave.has_floor(self, rope: RopeId, from: Place, to: Place) -> Bool {
+  @style == :walkway and @span.lower == rope and @span.from <= from and to <= @span.to
+}
+
+// A weave comes away in one piece, along with any of its cords or either of its cables.
+pub fn with_their_weaves(rigging: Rigging, ropes: [RopeId]) -> List<RopeId> {
+  touched = weaves_of(rigging).filter(weave => {
+    ropes.any(id => id == weave.span.lower or id == weave.span.upper or weave.cords.has(id))
+  })
+
+  ropes + touched.flat_map(weave => copy weave.cords)
+}
+
+type Spacing = Int where 50 <= it <= 120
+
+pub table spacing_of(style: Style) -> Spacing {
+  :ties    => 120
+  :walkway => 50
+}
+
+// The places for a weave's cords, as near to `spacing` apart as will fill the stretch.
+pub fn even_places(from: Place, to: Place, spacing: Spacing) -> List<Int> {
+  require from < to
+
+  // Every gap is the same, to the centimeter.
+  claim result.size >= 2 and result[0] < result[1]
+  claim every i in 1..result.size { result[i] - result[i - 1] == result[1] - result[0] }
+
+  // They start where the stretch does, and stop short of its end by less than a centimeter a cord.
+  claim result[0] == from and to - result.size < result[result.size - 1] <= to
+  claim result[1] - result[0] <= spacing * 3 / 2
+
+  gaps = max(1, (to - from + spacing / 2) / spacing)
+  gap = (to - from) / gaps
+  List.filled_by(gaps + 1, i => from + i * gap)
+}
+
+expect even_places(100, 610, 120) == [100, 227, 354, 481, 608]
+expect even_places(0, 30, 120) == [0, 30]
