@@ -23,6 +23,9 @@
 
 .pencil { fill: none; stroke: #35291f; stroke-width: 0.07; }
 .afterimage { stroke-width: 0.04; animation: fade-out 2.5s ease-in forwards; }
+.scribble { opacity: 0.45; }
+.cliff-sketch { fill: #b06f4c; opacity: 0.45; }
+.cord-sketch { stroke: #fff; stroke-width: 0.1; }
 .grip { fill: #fff6; stroke: #fff; stroke-width: 0.09; }
 
 .caption {
@@ -43,6 +46,11 @@
 .fray { stroke: #a87a2c; stroke-width: 0.035; }
 .peg { fill: #b9b3a6; stroke: #55493e; stroke-width: 0.05; }
 .post { fill: #7b5636; stroke: #46301c; stroke-width: 0.04; }
+
+.matting { fill: #dcb45c; opacity: 0.3; }
+.weft { fill: none; stroke: #a3752a; stroke-width: 0.045; }
+.floor .bark { stroke: #4b2f1a; stroke-width: 0.25; }
+.floor .heartwood { stroke: #b98650; stroke-width: 0.15; }
 
 @keyframes fade-out {
   from { opacity: 0.6; }

@@ -1,5 +1,5 @@
 // Steps and readings that the page tests share. Positions are in the scene's meters.
-import test_tabs { BrowserTab, css, open_tab }
+import test_tabs { BrowserTab, css, open_tab, wait }
 import ./rules/course { Course }
 import ./rules/point { Point }
 
@@ -47,3 +47,18 @@ pub const vee = [(8.0, 6.0), (16.0, 12.0), (24.0, 6.0)]
 pub fn drawn_rope(tab: BrowserTab, id: Int) -> Course {
   Course.through(corners_of(tab, ".hanging[data-rope='{id}'] .fiber"))
 }
+
+// A gorge with two settled cables: 0 is a handrail between posts, and 1 runs from lip to lip.
+pub fn open_cables() -> BrowserTab {
+  tab = open_gorge()
+  draw(tab, [(7.8, 4.6), (16.0, 6.6), (24.2, 4.6)])
+  draw(tab, [(8.0, 6.0), (16.0, 8.0), (24.0, 6.0)])
+  wait(3s)
+  tab
+}
+
+// A zigzag in the gap between those two, from x = 11 to x = 21.
+pub const scribble = List.filled_by(21, i => {
+  x = 11.0 + F64(i) / 2.0
+  (x, 7.03 - 0.027 * (x - 16.0).powi(2) + if i % 2 == 0 { 0.55 } else { -0.55 })
+})

@@ -1,6 +1,7 @@
 // The chosen tool, and the stroke that's being drawn with it.
 import ../rules/course { Course }
 import ../rules/point { Point, scene_height, scene_width }
+import ./intent { Intent, intent_of }
 import ./tool { Tool }
 import ./workshop
 
@@ -21,12 +22,7 @@ pub var afterimage: List<Point>? = none
 
 pub live is_drawing = @stroke is not none
 pub live drawn: List<Point>? = @stroke.map(it => it.trail + [it.tip])
-
-pub live draft = if @tool == :rope {
-  @drawn.map(points => workshop.bridge.draft_rope(points, @reach))
-} else {
-  none
-}
+pub live intent: Intent? = @drawn.map(points => intent_of(workshop.bridge, @tool, points, @reach))
 
 pub fn choose(chosen: Tool) {
   cancel()
@@ -60,12 +56,13 @@ pub fn move(event: PointerEvent) {
 pub fn lift(event: PointerEvent) {
   if @stroke?.pointer != event.id { return }
   move(event)
-  points = copy @drawn else return
+  (some(points), some(meant)) = (copy @drawn, copy @intent) else return
   @stroke = none
-  match @tool {
+  match meant {
     :cliff => workshop.change(bridge => bridge.draw_cliff(Course.through(points)))
-    :rope => {
-      workshop.hang(workshop.bridge.draft_rope(points, @reach))
+    :weave(style, _) => workshop.change(bridge => bridge.weave(style, Course.through(points)))
+    :rope(draft) => {
+      workshop.hang(draft)
       linger(points)
     }
   }

@@ -4,6 +4,7 @@ import ../bridge/bridge { Bridge }
 import ../bridge/refusal { Refusal }
 import ../bridge/tying { Draft }
 import ../physics/fall { Fall }
+import ../rules/weave { weaves_of }
 
 // The ropes are left alone once they've been slower than this, in meters a second, for a while.
 const creeping = 0.01
@@ -14,6 +15,7 @@ pub var falls = List<Fall>()
 var seconds_still = 0.0
 
 pub live design = @bridge.design
+pub live weaves = weaves_of(@design.rigging)
 pub live courses = @bridge.net.courses()
 pub live is_moving = @seconds_still < seconds_until_asleep or not @falls.is_empty()
 

@@ -4,13 +4,24 @@ import ../rules/rope { Anchor, End, Rope, RopeId }
 import ../state/workshop
 import ./cord { Cord, width_of }
 import ./paths { spot }
+import ./walkway { Floor, Side }
 
 pub view Ropes() {
+  live walkways = workshop.weaves.filter(weave => weave.style == :walkway)
+  live cables = workshop.design.rigging.ropes.filter((_, rope) => rope.weft is none).keys()
+
   <Anchors/>
-  for id, course in workshop.courses key id {
-    <Cord course={course} strands={1.0} class="hanging" data-rope={id}/>
-  }
+  for weave in @walkways { <Side weave={weave}/> }
+  for id in workshop.weaves.flat_map(weave => copy weave.cords) { <Hanging id={id}/> }
+  for id in @cables { <Hanging id={id}/> }
   for id, rope in workshop.design.rigging.ropes key id { <Ends id={id} rope={rope}/> }
+  for weave in @walkways { <Floor span={weave.span}/> }
+}
+
+view Hanging(id: RopeId) {
+  course = workshop.courses.get(id) else return
+
+  <Cord course={course} strands={1.0} class="hanging" data-rope={id}/>
 }
 
 view Anchors() {
@@ -43,7 +54,13 @@ view Ends(id: RopeId, rope: Rope) {
     if end == :loose {
       <path class="fray" d={fray(point, (point - course.point_at(inward)).direction())}/>
     } else {
-      <circle class="knot" data-rope={id} cx={point.x} cy={point.y} r={0.07 + width_of(1.0) * 0.6}/>
+      <circle
+        class="knot"
+        data-rope={id}
+        cx={point.x}
+        cy={point.y}
+        r={width_of(1.0) * 0.6 + if rope.weft is none { 0.09 } else { 0.04 }}
+      />
     }
   }
 }

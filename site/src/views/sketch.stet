@@ -1,15 +1,33 @@
 // The stroke that's being drawn, and what it's about to become.
 import ../bridge/tying { Draft }
+import ../rules/cliff { Cliff }
+import ../rules/course { Course }
 import ../rules/point { Point, scene_width }
 import ../state/pen
 import ./paths { through }
 
 pub view Sketch() {
   if pen.afterimage is some(points) { <path class="pencil afterimage" d={through(points)}/> }
-  if pen.draft is some(draft) {
-    <RopeSketch draft={draft}/>
-  } else if pen.drawn is some(points) {
-    <path class="pencil" d={through(points)}/>
+
+  points = pen.drawn else return
+  intent = pen.intent else return
+
+  match intent {
+    :cliff => {
+      <path class="cliff-sketch" d="{through(Cliff.traced(Course.through(points)).outline())}Z"/>
+      <path class="pencil" d={through(points)}/>
+    }
+    :rope(draft) => <RopeSketch draft={draft}/>
+    :weave(style, cords) => {
+      <path class="pencil scribble" d={through(points)}/>
+      for i, ends in cords key i { <path class="cord-sketch" d={through(ends)}/> }
+      if not cords.is_empty() {
+        <Caption
+          near={points[points.size - 1]}
+          text={if style == :ties { "{cords.size} ties" } else { "Walkway" }}
+        />
+      }
+    }
   }
 }
 

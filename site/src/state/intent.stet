@@ -1,0 +1,40 @@
+// What a stroke would do if it ended now. The preview and the change both come from this.
+import ../bridge/bridge { Bridge }
+import ../bridge/scribble
+import ../bridge/tying { Draft }
+import ../bridge/weaving
+import ../rules/course { Course }
+import ../rules/point { Point, meters }
+import ../rules/rope { End, RopeId, Style }
+import ../rules/weave { weaves_of }
+import ./tool { Tool }
+
+// A weave has the two ends of each cord, and has no cords if the stroke isn't between two cables.
+pub type Intent = cliff | rope(Draft) | weave(Style, List<List<Point>>)
+
+pub fn intent_of(bridge: Bridge, tool: Tool, points: [Point], reach: F64) -> Intent {
+  stroke = Course.through(points)
+  match tool {
+    :cliff => :cliff
+    :ties => :weave(:ties, cords_for(bridge, :ties, stroke))
+    :walkway => :weave(:walkway, cords_for(bridge, :walkway, stroke))
+    :rope => {
+      // Nobody should have to change tools to scribble.
+      cords = if scribble.is_zigzag(stroke) { cords_for(bridge, :ties, stroke) } else { [] }
+      if cords.is_empty() { :rope(bridge.draft_rope(points, reach)) } else { :weave(:ties, cords) }
+    }
+  }
+}
+
+fn cords_for(bridge: Bridge, style: Style, stroke: Course) -> List<List<Point>> {
+  (rigging, courses) = (bridge.design.rigging, bridge.net.courses())
+  scribbled = scribble.span_of(rigging, courses, stroke) else return []
+  (span, _) = weaving.merged(scribbled, style, weaves_of(rigging))
+  weaving.cords(rigging, courses, span, style)
+    .map(cord => [cord.start, cord.finish].filter_map(end => knot_point(courses, end)))
+}
+
+fn knot_point(courses: Map<RopeId, Course>, end: End) -> Point? {
+  :knot(knot) = end else return none
+  courses.get(knot.rope)?.point_at(meters(knot.place))
+}

@@ -1,0 +1,36 @@
+import test_tabs { css, wait }
+import ../helpers { begin_stroke, draw, drawn_rope, open_cables, scribble }
+
+with test_tabs
+
+test "a scribble with the rope tool weaves the ties that it previews, evenly spaced" {
+  tab = open_cables()
+  begin_stroke(tab, scribble)
+  expect tab.texts(css(".caption")) == ["9 ties"] and tab.count(css(".cord-sketch")) == 9
+  tab.pointer_up()
+  wait(2s)
+  expect tab.count(css(".hanging")) == 11 and tab.count(css(".floor")) == 0
+
+  // Ten meters across is 10.1 along the cable, in eight gaps.
+  lower = drawn_rope(tab, 1)
+  places = List.filled_by(9, i => lower.nearest(drawn_rope(tab, 2 + i).point_at(0.0)).along)
+  for i in 1..9 { expect (places[i] - places[i - 1]).is_near(1.26, 0.02) }
+}
+
+test "the walkway tool lays a floor, and scribbling twice doesn't lay two" {
+  tab = open_cables()
+  tab.click("Walkway")
+  for _ in 0..2 {
+    draw(tab, scribble)
+    wait(500ms)
+    expect tab.count(css(".floor")) == 1 and tab.count(css(".matting")) == 1
+  }
+}
+
+test "a scribble in the sky weaves nothing, and the page says where to scribble" {
+  tab = open_cables()
+  tab.click("Ties")
+  draw(tab, scribble.map(((x, y)) => (x, y - 4.0)))
+  expect tab.count(css(".hanging")) == 2
+  expect tab.is_visible("Scribble along the space between two ropes to weave them together.")
+}
