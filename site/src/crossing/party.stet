@@ -1,0 +1,33 @@
+// Who crosses the bridge.
+import ../physics/net { Burden }
+import ./route { Route }
+
+pub table Figure | kilograms: F64 {
+  villager       | 60.0
+  porter         | 100.0
+  llama          | 130.0
+}
+
+pub table Party | label: Str     | subject: Str {
+  villager      | "Villager"     | "the villager"
+  porter        | "Porter"       | "the porter"
+  herder        | "With a llama" | "the herder"
+}
+
+// `behind` is how many meters of the route they keep behind the leader.
+pub data Member { figure: Figure, behind: F64 = 0.0 }
+
+pub fn Party.members(self) -> List<Member> {
+  match self {
+    :villager => [Member { figure: :villager }]
+    :porter => [Member { figure: :porter }]
+    :herder => [Member { figure: :villager }, Member { figure: :llama, behind: 2.0 }]
+  }
+}
+
+pub fn Party.kilograms(self) -> F64 { @members().sum(member => member.figure.kilograms) }
+
+// What the party puts on the ropes when its leader is this far along.
+pub fn Party.burdens(self, route: Route, along: F64) -> List<Burden> {
+  @members().flat_map(member => route.burdens_at(along - member.behind, member.figure.kilograms))
+}

@@ -1,0 +1,107 @@
+// What happens to a bridge after each change: it settles, it's thickened, and someone crosses it.
+import ../bridge/bridge { Bridge }
+import ../physics/net { Burden }
+import ../rules/rope { RopeId }
+import ../rules/strands { Rating }
+import ./party { Party }
+import ./route { Route }
+import ./survey { Survey }
+
+const stands_per_frame = 2
+const meters_per_second = 1.9
+
+// Settling is over once the ropes are this slow, or after the longer time if they keep swinging.
+const settled_speed = 0.4
+const least_settling_seconds = 0.8
+const most_settling_seconds = 3.0
+const thickening_seconds = 0.9
+
+// The party waits this far along its route, which leaves room for those behind the leader.
+pub const starting_line = 2.9
+
+pub type Stage = settling | thickening | ready | crossing | across
+
+pub type Trial {
+  pub readonly party: Party,
+  pub readonly stage: Stage = :settling,
+  pub readonly route: Frozen<Route?>,
+  // This is empty until the survey is done.
+  pub readonly ratings: Frozen<Map<RopeId, Rating>> = Frozen.of(Map()),
+  pub readonly along: F64 = starting_line,
+  survey: Survey,
+  seconds_in_stage: F64 = 0.0,
+  // How thick the ropes were before this trial, which they grow or shrink from.
+  earlier_strands: Frozen<Map<RopeId, F64>> = Frozen.of(Map()),
+}
+
+pub fn Trial.new(bridge: Bridge, party: Party) -> Trial {
+  rest = bridge.net.settled_under([]) else bridge.net
+  route = Route.find(bridge.design, rest)
+  Trial { party, survey: Survey(rest, route, party), route: Frozen.of(route) }
+}
+
+// Starts over for a bridge or a party that has changed.
+pub fn Trial.restart(edit self, bridge: Bridge, party: Party) {
+  strands = Map.of(bridge.design.rigging.ropes.keys(), id => (id, @strands_shown(id)))
+  self = Trial { ..Trial(bridge, party), earlier_strands: Frozen.of(strands) }
+}
+
+pub fn Trial.advance(edit self, seconds: F64, top_speed: F64) {
+  @seconds_in_stage += seconds
+  match @stage {
+    :settling => @weigh(top_speed)
+
+    // A bridge with a walkway is a finished one, so nobody waits to be sent.
+    :thickening => if @seconds_in_stage >= thickening_seconds {
+      @enter(if @route?.has_deck() == true { :crossing } else { :ready })
+    }
+    :crossing => {
+      finish = (@route?.length() else 0.0) - 0.8
+      @along = min(@along + meters_per_second * seconds, finish)
+      if @along == finish { @enter(:across) }
+    }
+    :ready | :across => {}
+  }
+}
+
+fn Trial.enter(edit self, stage: Stage) {
+  @stage = stage
+  @seconds_in_stage = 0.0
+}
+
+fn Trial.weigh(edit self, top_speed: F64) {
+  for _ in 0..stands_per_frame {
+    route = @route else break
+
+    // Nobody is sent over a route whose loads aren't known.
+    @survey.step(route, @party) catch _ { @route = Frozen.of(none) }
+  }
+
+  wait = if top_speed < settled_speed { least_settling_seconds } else { most_settling_seconds }
+  if @seconds_in_stage < wait or (@route is not none and not @survey.is_done()) { return }
+  @ratings = Frozen.of(@survey.ratings())
+  @enter(:thickening)
+}
+
+pub fn Trial.is_busy(self) -> Bool { @stage is :settling | :thickening | :crossing }
+
+pub fn Trial.can_send(self) -> Bool { @route is not none and not @is_busy() }
+
+pub fn Trial.send(edit self) {
+  if not @can_send() { return }
+  @along = starting_line
+  @enter(:crossing)
+}
+
+pub fn Trial.burdens(self) -> List<Burden> {
+  route = @route else return []
+  if @stage == :crossing { @party.burdens(route, @along) } else { [] }
+}
+
+// How many strands to draw a rope with, which is only fractional while it's being thickened.
+pub fn Trial.strands_shown(self, id: RopeId) -> F64 {
+  earlier = @earlier_strands.get(id) else 1.0
+  rating = @ratings.get(id) else return earlier
+  if @stage != :thickening { return F64(rating.strands) }
+  earlier + (F64(rating.strands) - earlier) * @seconds_in_stage / thickening_seconds
+}

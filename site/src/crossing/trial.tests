@@ -1,0 +1,70 @@
+import ../bridge/helpers { cables_at, course_of, draw, gorge, line, zigzag }
+
+// Runs the bridge and its trial together, as the page does, until the trial reaches this stage.
+fn run_until(edit trial: Trial, edit bridge: Bridge, stage: Stage) {
+  for _ in 0..2000 {
+    if trial.stage == stage { return }
+    bridge.advance(1.0 / 30.0, trial.burdens(), none)
+    trial.advance(1.0 / 30.0, bridge.net.top_speed())
+  }
+
+  panic("the trial never got to {stage}")
+}
+
+fn rated(take bridge: Bridge, party: Party) -> List<(Int, Int)> {
+  var trial = Trial(bridge, party)
+  run_until(edit trial, edit bridge, :thickening)
+  trial.ratings.values().map(rating => (Int(rating.load), rating.strands))
+}
+
+// This rope is 20 m long, over a span of 16 m.
+fn vee_bridge() -> Bridge {
+  var bridge = gorge()
+  draw(edit bridge, [(8.0, 6.0), (16.0, 12.0), (24.0, 6.0)])
+  bridge
+}
+
+// These loads were worked out apart from this code, from the equations of catenaries that meet
+// under a weight. They peak near an end, at 70.1, 109.9 and 199.4 kg. In the middle they're only
+// 61.3, 94.6 and 174.6.
+test "a rope is rated for the worst place that the party can stand" {
+  expect rated(vee_bridge(), :villager) == [(71, 3)]
+  expect rated(vee_bridge(), :porter) == [(110, 5)]
+  expect rated(vee_bridge(), :herder) == [(200, 8)]
+}
+
+test "with no way across, a rope is rated for what hangs from it" {
+  var bridge = gorge()
+  draw(edit bridge, [(8.0, 6.0), (18.0, 6.0)])
+  draw(edit bridge, [(18.0, 6.0), (18.0, 1.0), (10.0, 1.0), (10.0, 3.9)])
+  expect rated(bridge, :porter) == [(26, 2), (16, 1)]
+}
+
+test "a bare rope waits for someone to be sent, and nobody sets out before it's thickened" {
+  var bridge = vee_bridge(), trial = Trial(bridge, :villager)
+  trial.send()
+  expect trial.stage == :settling and trial.strands_shown(0) == 1.0
+  run_until(edit trial, edit bridge, :ready)
+  expect trial.strands_shown(0) == 3.0
+  trial.send()
+  run_until(edit trial, edit bridge, :across)
+  expect trial.burdens().is_empty() and trial.can_send()
+}
+
+test "a walkway is crossed unasked, and no rope is pulled much harder than its rating says" {
+  var bridge = cables_at([6.0, 9.0, 10.0])
+  bridge.weave(:ties, line(zigzag(10.0, 22.0, 7.0, 9.0)))
+  bridge.weave(:walkway, line(zigzag(9.0, 23.0, 9.4, 10.0)))
+  var trial = Trial(bridge, :herder)
+  run_until(edit trial, edit bridge, :crossing)
+  var hardest = 0.0
+  while trial.stage == :crossing {
+    bridge.advance(1.0 / 30.0, trial.burdens(), none)
+    trial.advance(1.0 / 30.0, 0.0)
+    for id, pull in bridge.net.pulls_by_rope() {
+      hardest = max(hardest, (pull - 5.0) / F64(trial.ratings.get(id)?.load else 1))
+    }
+  }
+
+  expect 0.95 < hardest < 1.1
+}
