@@ -40,7 +40,6 @@
 
 .cord { fill: none; }
 .cord .edge { stroke: #573a17; }
-.cord .fiber { stroke: #e9c267; }
 .cord .twist { stroke: #85591d; }
 .knot { fill: #d2a548; stroke: #573a17; stroke-width: 0.035; }
 .fray { stroke: #a87a2c; stroke-width: 0.035; }
@@ -51,6 +50,9 @@
 .weft { fill: none; stroke: #a3752a; stroke-width: 0.045; }
 .floor .bark { stroke: #4b2f1a; stroke-width: 0.25; }
 .floor .heartwood { stroke: #b98650; stroke-width: 0.15; }
+
+.ladder { fill: none; stroke: #4b2f1a; stroke-width: 0.07; }
+.limb { fill: none; }
 
 @keyframes fade-out {
   from { opacity: 0.6; }

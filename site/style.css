@@ -34,3 +34,12 @@ h1 { font-size: 1.7rem; line-height: 1.1; }
   border-radius: 0.9rem;
   box-shadow: 0 1px 2px #3a241533, 0 10px 30px -12px #3a241566;
 }
+
+aside { display: flex; flex-direction: column; gap: 1.25rem; min-width: 0; }
+aside section { display: grid; gap: 0.6rem; }
+h2 { font-size: 1.1rem; }
+
+.parties { display: grid; grid-template-columns: repeat(3, 1fr); }
+.parties button { flex-direction: column; gap: 0; height: auto; padding: 0.3rem 0; line-height: 1.25; }
+.parties small { font-weight: normal; }
+.progress { min-height: 2lh; color: var(--muted-foreground); }

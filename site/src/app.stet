@@ -1,5 +1,6 @@
 // Ropes Find Their Curve: sketch lines across a gorge, and they hang as grass ropes.
 import widgets/toasts
+import ./views/crossing { Crossing }
 import ./views/stage { Stage }
 import ./views/toolbar { Toolbar }
 
@@ -10,7 +11,11 @@ view Page() {
       <div class="frame"><Stage/></div>
     </main>
     <aside>
-      <h1>"Ropes Find Their Curve"</h1>
+      <hgroup>
+        <h1>"Ropes Find Their Curve"</h1>
+        <p>"Sketch sagging lines across the gorge, and they hang as twisted grass."</p>
+      </hgroup>
+      <Crossing/>
     </aside>
     <toasts.ToastList/>
   </div>

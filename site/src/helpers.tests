@@ -24,10 +24,12 @@ pub fn draw(tab: BrowserTab, corners: [(F64, F64)]) {
 // The corners of a path that's drawn with only M and L.
 pub fn corners_of(tab: BrowserTab, selector: Str) -> List<Point> {
   path = tab.attribute(css(selector), "d") else panic("there's no such path")
-  path[1..].split('L').list().map(pair => {
-    (x, y) = pair.cut(' ')
-    Point { x: x.to_float() else panic("no x"), y: y?.to_float() else panic("no y") }
-  })
+  path[1..].split('L').list().map(point_from)
+}
+
+fn point_from(pair: Str) -> Point {
+  (x, y) = pair.cut(' ')
+  Point { x: x.to_float() else panic("no x"), y: y?.to_float() else panic("no y") }
 }
 
 // Two square cliffs, whose lips are at (8, 6) and (24, 6), with the rope tool in hand.
@@ -62,3 +64,11 @@ pub const scribble = List.filled_by(21, i => {
   x = 11.0 + F64(i) / 2.0
   (x, 7.03 - 0.027 * (x - 16.0).powi(2) + if i % 2 == 0 { 0.55 } else { -0.55 })
 })
+
+pub fn traveler_at(tab: BrowserTab, figure: Str) -> Point {
+  transform = tab.attribute(css(".traveler[data-figure='{figure}']"), "transform")
+    else panic("nobody's there")
+  point_from(transform.strip_prefix("translate(")?.cut(')').0 else "")
+}
+
+pub fn progress(tab: BrowserTab) -> Text { tab.texts(css(".progress")).join("") }

@@ -2,7 +2,7 @@
 import ../bridge/bridge { Bridge }
 import ../physics/net { Burden }
 import ../rules/rope { RopeId }
-import ../rules/strands { Rating }
+import ../rules/strands { Rating, kilograms_per_strand }
 import ./party { Party }
 import ./route { Route }
 import ./survey { Survey }
@@ -29,6 +29,7 @@ pub type Trial {
   pub readonly ratings: Frozen<Map<RopeId, Rating>> = Frozen.of(Map()),
   pub readonly along: F64 = starting_line,
   survey: Survey,
+  resting_pulls: Frozen<Map<RopeId, F64>>,
   seconds_in_stage: F64 = 0.0,
   // How thick the ropes were before this trial, which they grow or shrink from.
   earlier_strands: Frozen<Map<RopeId, F64>> = Frozen.of(Map()),
@@ -37,7 +38,12 @@ pub type Trial {
 pub fn Trial.new(bridge: Bridge, party: Party) -> Trial {
   rest = bridge.net.settled_under([]) else bridge.net
   route = Route.find(bridge.design, rest)
-  Trial { party, survey: Survey(rest, route, party), route: Frozen.of(route) }
+  Trial {
+    party,
+    survey: Survey(rest, route, party),
+    route: Frozen.of(route),
+    resting_pulls: Frozen.of(rest.pulls_by_rope()),
+  }
 }
 
 // Starts over for a bridge or a party that has changed.
@@ -104,4 +110,11 @@ pub fn Trial.strands_shown(self, id: RopeId) -> F64 {
   rating = @ratings.get(id) else return earlier
   if @stage != :thickening { return F64(rating.strands) }
   earlier + (F64(rating.strands) - earlier) * @seconds_in_stage / thickening_seconds
+}
+
+// The share of a rope's strength that the party is using just now, from 0 to 1.
+pub fn Trial.effort(self, id: RopeId, pull: F64) -> F64 {
+  (some(rating), some(resting)) = (@ratings.get(id), @resting_pulls.get(id)) else return 0.0
+  if @stage != :crossing { return 0.0 }
+  ((pull - resting) / F64(rating.strands * kilograms_per_strand)).clamp(0.0, 1.0)
 }

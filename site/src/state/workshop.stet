@@ -3,6 +3,8 @@ import widgets/toasts
 import ../bridge/bridge { Bridge }
 import ../bridge/refusal { Refusal }
 import ../bridge/tying { Draft }
+import ../crossing/party { Party }
+import ../crossing/trial { Trial }
 import ../physics/fall { Fall }
 import ../rules/weave { weaves_of }
 
@@ -11,13 +13,21 @@ const creeping = 0.01
 const seconds_until_asleep = 0.5
 
 pub var bridge = Bridge()
+pub var trial = Trial(@bridge, :villager)
 pub var falls = List<Fall>()
 var seconds_still = 0.0
 
 pub live design = @bridge.design
 pub live weaves = weaves_of(@design.rigging)
 pub live courses = @bridge.net.courses()
-pub live is_moving = @seconds_still < seconds_until_asleep or not @falls.is_empty()
+pub live pulls = @bridge.net.pulls_by_rope()
+pub live party = @trial.party
+pub live stage = @trial.stage
+pub live route = @trial.route
+pub live ratings = @trial.ratings
+
+pub live is_moving =
+  @seconds_still < seconds_until_asleep or @trial.is_busy() or not @falls.is_empty()
 
 // Makes a change, or says why it was refused.
 pub fn change(make: fn(edit Bridge) fails Refusal) -> ignorable Bool {
@@ -28,10 +38,13 @@ pub fn change(make: fn(edit Bridge) fails Refusal) -> ignorable Bool {
   }
 
   for id, course in @bridge.net.courses() {
-    if not changed.design.rigging.ropes.has(id) { @falls.push(Fall { course }) }
+    if not changed.design.rigging.ropes.has(id) {
+      @falls.push(Fall { course, strands: @trial.strands_shown(id) })
+    }
   }
 
   @bridge = changed
+  @trial.restart(@bridge, @party)
   @seconds_still = 0.0
   true
 }
@@ -41,10 +54,17 @@ pub fn hang(draft: Draft) {
   if not was_hung and draft.would_fall() { @falls.push(Fall { course: draft.course }) }
 }
 
+pub fn choose_party(party: Party) {
+  if party != @party { @trial.restart(@bridge, party) }
+}
+
+pub fn send() { @trial.send() }
+
 pub fn advance(seconds: F64) {
   require seconds > 0.0
 
-  @bridge.advance(seconds, [], none)
+  @bridge.advance(seconds, @trial.burdens(), none)
+  @trial.advance(seconds, @bridge.net.top_speed())
   fall.advance(edit @falls, seconds)
   @seconds_still = if @bridge.net.top_speed() < creeping { @seconds_still + seconds } else { 0.0 }
 }

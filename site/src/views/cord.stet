@@ -5,13 +5,19 @@ import ./paths { spot, through }
 // A rope's cross section is in proportion to its strands, up to a width that would hide the rest.
 pub fn width_of(strands: F64) -> F64 { min(0.075 * strands.sqrt(), 0.6) }
 
-pub view Cord(course: Course, strands: F64, ...g) {
+// A rope turns from straw to ember as its `effort` goes from 0 to 1.
+pub view Cord(course: Course, strands: F64, effort: F64 = 0.0, ...g) {
   live shown = course.with_slack_shown()
   live line = through(@shown.marks.map(mark => mark.point))
 
   <g class="cord" ...>
     <path class="edge" d={@line} stroke-width={width_of(strands) + 0.05}/>
-    <path class="fiber" d={@line} stroke-width={width_of(strands)}/>
+    <path
+      class="fiber"
+      d={@line}
+      stroke="hsl({(42.0 - 34.0 * effort).round()} 80% {(66.0 - 8.0 * effort).round()}%)"
+      stroke-width={width_of(strands)}
+    />
     <path
       class="twist"
       d={twists(@shown, width_of(strands))}

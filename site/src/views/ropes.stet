@@ -21,7 +21,15 @@ pub view Ropes() {
 view Hanging(id: RopeId) {
   course = workshop.courses.get(id) else return
 
-  <Cord course={course} strands={1.0} class="hanging" data-rope={id}/>
+  effort = workshop.trial.effort(id, workshop.pulls.get(id) else 0.0)
+
+  <Cord
+    course={course}
+    strands={workshop.trial.strands_shown(id)}
+    effort={effort}
+    class="hanging"
+    data-rope={id}
+  />
 }
 
 view Anchors() {
@@ -59,7 +67,10 @@ view Ends(id: RopeId, rope: Rope) {
         data-rope={id}
         cx={point.x}
         cy={point.y}
-        r={width_of(1.0) * 0.6 + if rope.weft is none { 0.09 } else { 0.04 }}
+        r={
+          width_of(workshop.trial.strands_shown(id)) * 0.6
+            + if rope.weft is none { 0.09 } else { 0.04 }
+        }
       />
     }
   }

@@ -4,6 +4,7 @@ import ../state/pen
 import ../state/workshop
 import ./ropes { Falls, Ropes }
 import ./sketch { Sketch }
+import ./travelers { Ladders, Travelers }
 import ./rock { Rock }
 import ./scenery { Backdrop, River }
 
@@ -32,7 +33,9 @@ pub view Stage() {
   >
     <Backdrop/>
     for cliff in workshop.design.cliffs() key cliff.side { <Rock cliff={cliff}/> }
+    <Ladders/>
     <Ropes/>
+    <Travelers/>
     <Falls/>
     <River/>
     <Sketch/>

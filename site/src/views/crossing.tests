@@ -1,0 +1,68 @@
+import test_tabs { BrowserTab, becomes_true, css, wait }
+import ../helpers {
+  draw, drawn_rope, open_cables, open_gorge, progress, scribble, traveler_at, vee,
+}
+import ../rules/point { Point }
+
+with test_tabs
+
+fn width_of_rope(tab: BrowserTab) -> F64 {
+  tab.attribute(css(".hanging .fiber"), "stroke-width")?.to_float() else panic("no width")
+}
+
+test "a rope is thickened for whoever is to cross it" {
+  tab = open_gorge()
+  expect tab.is_disabled("Send across")
+  draw(tab, vee)
+  expect width_of_rope(tab) == 0.075 and tab.is_disabled("Send across")
+
+  // That's three strands for the villager, and five for the porter.
+  wait(5s)
+  expect width_of_rope(tab).is_near(0.075 * 3.0.sqrt(), 1e-6) and tab.is_enabled("Send across")
+  tab.click("Porter")
+  wait(5s)
+  expect width_of_rope(tab).is_near(0.075 * 5.0.sqrt(), 1e-6)
+  expect progress(tab) == "There's no walkway, but the porter is willing to try the bare rope."
+}
+
+test "the villager walks on the rope, and pulls it into a V" {
+  set_time_limit(1m)
+  tab = open_gorge()
+  draw(tab, vee)
+  wait(5s)
+  tab.click("Send across")
+  expect becomes_true(10s, () => traveler_at(tab, "villager").x > 15.9)
+
+  // The rope rests 5.3 m down, and can't go below 6.
+  feet = traveler_at(tab, "villager") + Point { y: 0.2 }
+  expect 11.85 < feet.y <= 12.02 and drawn_rope(tab, 0).distance_to(feet) < 0.02
+  expect drawn_rope(tab, 0).length().is_near(20.0, 0.08)
+  expect tab.attribute(css(".hanging .fiber"), "stroke") != "hsl(42 80% 66%)"
+
+  wait(9s)
+  expect progress(tab) == "It held, and the villager is safely across."
+  expect traveler_at(tab, "villager").x > 27.0
+  expect tab.attribute(css(".hanging .fiber"), "stroke") == "hsl(42 80% 66%)"
+}
+
+test "a walkway sends the party across by itself, and a change calls it back" {
+  set_time_limit(1m)
+  tab = open_cables()
+  tab.click("With a llama")
+  tab.click("Walkway")
+  draw(tab, scribble)
+  expect becomes_true(12s, () => traveler_at(tab, "llama").x > 9.0)
+  expect progress(tab) == "There goes the herder. Ropes redden as they take the weight."
+
+  tab.click("Rope")
+  draw(tab, [(7.5, 12.0), (11.0, 12.0)])
+  expect progress(tab) == "The ropes are finding their curve…"
+    and traveler_at(tab, "villager").x < 8.0
+}
+
+test "a rope that doesn't reach the other side can't be crossed" {
+  tab = open_gorge()
+  draw(tab, [(8.0, 6.0), (20.0, 6.0)])
+  wait(5s)
+  expect tab.is_disabled("Send across") and progress(tab).starts_with("There's no way across yet. ")
+}
