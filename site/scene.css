@@ -26,6 +26,8 @@
 .scribble { opacity: 0.45; }
 .cliff-sketch { fill: #b06f4c; opacity: 0.45; }
 .cord-sketch { stroke: #fff; stroke-width: 0.1; }
+.halo { fill: none; stroke: #fff; opacity: 0.55; }
+.halo.doomed { stroke: #e02424; }
 .grip { fill: #fff6; stroke: #fff; stroke-width: 0.09; }
 
 .caption {

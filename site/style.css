@@ -28,6 +28,8 @@ h1 { font-size: 1.7rem; line-height: 1.1; }
 
 .toolbar { display: flex; flex-wrap: wrap; gap: 0.5rem; align-items: center; }
 
+.actions { display: flex; gap: 0.25rem; margin-inline-start: auto; }
+
 .frame {
   position: relative;
   overflow: hidden;

@@ -1,11 +1,13 @@
 // Ropes Find Their Curve: sketch lines across a gorge, and they hang as grass ropes.
 import widgets/toasts
+import widgets/tooltips
+import ./state/commands
 import ./views/crossing { Crossing }
 import ./views/stage { Stage }
 import ./views/toolbar { Toolbar }
 
 view Page() {
-  <div class="page">
+  <div class="page" on.keydown={commands.press(event)}>
     <main>
       <Toolbar/>
       <div class="frame"><Stage/></div>
@@ -18,5 +20,6 @@ view Page() {
       <Crossing/>
     </aside>
     <toasts.ToastList/>
+    <tooltips.Tooltips/>
   </div>
 }

@@ -81,6 +81,7 @@ pub fn Bridge.weave(edit self, style: Style, stroke: Course) {
 }
 
 pub fn Bridge.untie(edit self, ropes: [RopeId]) {
+  if ropes.is_empty() { fail Refusal.nothing_to_untie }
   var design: Design = copy @design
   design.rigging.release(with_their_weaves(design.rigging, ropes), [])
   @rebuild(design, @net.courses())

@@ -1,12 +1,13 @@
 // Why a stroke made nothing, in the words that the page uses.
 
-pub table Refusal | message: Str {
-  tiny_cliff      | "Drag a longer line to draw a cliff."
-  no_gap          | "Leave a gap between the cliffs."
-  too_short       | "Drag a longer line to draw a rope."
-  too_long        | "No rope can be longer than 80 m."
-  no_span         | "Scribble along the space between two ropes to weave them together."
-  out_of_grass    | "The village has run out of grass. Untie something first."
-  too_taut        | "That would pull the ropes too tight to hang."
-  unheld          | "Neither end touched a cliff or a rope, so that one fell."
+pub table Refusal  | message: Str {
+  tiny_cliff       | "Drag a longer line to draw a cliff."
+  no_gap           | "Leave a gap between the cliffs."
+  too_short        | "Drag a longer line to draw a rope."
+  too_long         | "No rope can be longer than 80 m."
+  no_span          | "Scribble along the space between two ropes to weave them together."
+  nothing_to_untie | "Tap a rope, or swipe across some, to untie them."
+  out_of_grass     | "The village has run out of grass. Untie something first."
+  too_taut         | "That would pull the ropes too tight to hang."
+  unheld           | "Neither end touched a cliff or a rope, so that one fell."
 }

@@ -42,7 +42,7 @@ pub fn grip_at(design: Design, courses: Map<RopeId, Course>, point: Point, reach
     reach
   }
 
-  if nearest_knot(courses, point, rope_reach) is some(knot) {
+  if touched(design, courses, point, rope_reach) is some(knot) {
     return grip_on_rope(design, courses, knot, reach)
   }
 
@@ -53,17 +53,34 @@ pub fn grip_at(design: Design, courses: Map<RopeId, Course>, point: Point, reach
   }
 }
 
-// The nearest place on any rope, if one is within reach.
-pub fn nearest_knot(courses: Map<RopeId, Course>, point: Point, reach: F64) -> Knot? {
+// The nearest place on a rope, if one is within reach. Where cords crowd a cable, the cable wins.
+pub fn touched(design: Design, courses: Map<RopeId, Course>, point: Point, reach: F64) -> Knot? {
   var best: Knot? = none, least = reach
   for rope, course in courses {
     mark = course.nearest(point)
-    if mark.point.distance_to(point) >= least { continue }
-    least = mark.point.distance_to(point)
+    is_cord = design.rigging.ropes.get(rope)?.weft is not none
+    distance = mark.point.distance_to(point) + if is_cord { reach / 3.0 } else { 0.0 }
+    if distance >= least { continue }
+    least = distance
     best = Knot { rope, place: centimeters(mark.along) }
   }
 
   best
+}
+
+// The rope under a tap, or each one that a swipe passes over.
+pub fn swept(
+  design: Design,
+  courses: Map<RopeId, Course>,
+  stroke: Course,
+  reach: F64,
+) -> List<RopeId> {
+  if stroke.length() < reach {
+    knot = touched(design, courses, stroke.point_at(0.0), reach) else return []
+    return [knot.rope]
+  }
+
+  Set.of(stroke.sampled(0.2).filter_map(point => touched(design, courses, point, 0.2)?.rope)).keys()
 }
 
 // A knot near a rope's end goes on that very end, or shares its anchor if it has one.

@@ -6,11 +6,11 @@ import ../bridge/weaving
 import ../rules/course { Course }
 import ../rules/point { Point, meters }
 import ../rules/rope { End, RopeId, Style }
-import ../rules/weave { weaves_of }
+import ../rules/weave { weaves_of, with_their_weaves }
 import ./tool { Tool }
 
 // A weave has the two ends of each cord, and has no cords if the stroke isn't between two cables.
-pub type Intent = cliff | rope(Draft) | weave(Style, List<List<Point>>)
+pub type Intent = cliff | rope(Draft) | weave(Style, List<List<Point>>) | untie(List<RopeId>)
 
 pub fn intent_of(bridge: Bridge, tool: Tool, points: [Point], reach: F64) -> Intent {
   stroke = Course.through(points)
@@ -18,6 +18,10 @@ pub fn intent_of(bridge: Bridge, tool: Tool, points: [Point], reach: F64) -> Int
     :cliff => :cliff
     :ties => :weave(:ties, cords_for(bridge, :ties, stroke))
     :walkway => :weave(:walkway, cords_for(bridge, :walkway, stroke))
+    :untie => {
+      swept = tying.swept(bridge.design, bridge.net.courses(), stroke, reach)
+      :untie(with_their_weaves(bridge.design.rigging, swept))
+    }
     :rope => {
       // Nobody should have to change tools to scribble.
       cords = if scribble.is_zigzag(stroke) { cords_for(bridge, :ties, stroke) } else { [] }

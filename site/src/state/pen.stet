@@ -39,7 +39,7 @@ fn point_of(event: PointerEvent) -> Point {
 
 // A second finger or another button is ignored.
 pub fn press(event: PointerEvent) {
-  if event.button != 0 or @stroke is not none { return }
+  if event.button != 0 or (@stroke is some(stroke) and stroke.pointer != event.id) { return }
   @reach = (16.0 * scene_width / event.width).clamp(0.5, 1.2)
   @stroke = Stroke { pointer: event.id, trail: [point_of(event)], tip: point_of(event) }
 }
@@ -61,6 +61,7 @@ pub fn lift(event: PointerEvent) {
   match meant {
     :cliff => workshop.change(bridge => bridge.draw_cliff(Course.through(points)))
     :weave(style, _) => workshop.change(bridge => bridge.weave(style, Course.through(points)))
+    :untie(ropes) => workshop.change(bridge => bridge.untie(ropes))
     :rope(draft) => {
       workshop.hang(draft)
       linger(points)
@@ -77,3 +78,15 @@ action linger(points: List<Point>) {
 }
 
 pub fn cancel() { @stroke = none }
+
+pub fn lose(event: PointerEvent) {
+  if @stroke?.pointer == event.id { cancel() }
+}
+
+// A pointer that's lifted in another window is never reported.
+task cancel_on_blur {
+  loop {
+    await Window.wait_for(["blur"])
+    cancel()
+  }
+}

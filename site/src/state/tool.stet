@@ -6,4 +6,5 @@ pub table Tool | label: Str | key: Str | icon: icons.Drawing {
   rope         | "Rope"     | "2"      | icons.spline
   ties         | "Ties"     | "3"      | icons.tally_4
   walkway      | "Walkway"  | "4"      | icons.fence
+  untie        | "Untie"    | "5"      | icons.scissors
 }

@@ -1,4 +1,5 @@
 // The bridge that's on the page, and every change to it.
+import extra/undo { History }
 import widgets/toasts
 import ../bridge/bridge { Bridge }
 import ../bridge/refusal { Refusal }
@@ -6,6 +7,7 @@ import ../bridge/tying { Draft }
 import ../crossing/party { Party }
 import ../crossing/trial { Trial }
 import ../physics/fall { Fall }
+import ../rules/design { Design }
 import ../rules/weave { weaves_of }
 
 // The ropes are left alone once they've been slower than this, in meters a second, for a while.
@@ -16,6 +18,7 @@ pub var bridge = Bridge()
 pub var trial = Trial(@bridge, :villager)
 pub var falls = List<Fall>()
 var seconds_still = 0.0
+var history = History<Frozen<Design>>(max_steps: 200)
 
 pub live design = @bridge.design
 pub live weaves = weaves_of(@design.rigging)
@@ -25,6 +28,8 @@ pub live party = @trial.party
 pub live stage = @trial.stage
 pub live route = @trial.route
 pub live ratings = @trial.ratings
+pub live can_undo = @history.can_undo()
+pub live can_redo = @history.can_redo()
 
 pub live is_moving =
   @seconds_still < seconds_until_asleep or @trial.is_busy() or not @falls.is_empty()
@@ -43,10 +48,30 @@ pub fn change(make: fn(edit Bridge) fails Refusal) -> ignorable Bool {
     }
   }
 
-  @bridge = changed
+  @history.record(@design)
+  install(changed)
+  true
+}
+
+fn install(take next: Bridge) {
+  @bridge = next
   @trial.restart(@bridge, @party)
   @seconds_still = 0.0
-  true
+}
+
+pub fn go_back() {
+  var earlier = copy @design
+  if @history.undo(edit earlier) { restore(earlier) }
+}
+
+pub fn go_forward() {
+  var later = copy @design
+  if @history.redo(edit later) { restore(later) }
+}
+
+fn restore(stored: Design) {
+  install(Bridge.at_rest(stored) else panic("a design that has hung before can't be hung"))
+  @falls.clear()
 }
 
 pub fn hang(draft: Draft) {

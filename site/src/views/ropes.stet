@@ -3,7 +3,7 @@ import ../rules/point { Point, meters, river_level }
 import ../rules/rope { Anchor, End, Rope, RopeId }
 import ../state/workshop
 import ./cord { Cord, width_of }
-import ./paths { spot }
+import ./paths { spot, through }
 import ./walkway { Floor, Side }
 
 pub view Ropes() {
@@ -29,6 +29,17 @@ view Hanging(id: RopeId) {
     effort={effort}
     class="hanging"
     data-rope={id}
+  />
+}
+
+// A band of color over a rope, to pick it out.
+pub view Halo(id: RopeId, ...path) {
+  course = workshop.courses.get(id) else return
+  <path
+    class="halo"
+    d={through(course.marks.map(mark => mark.point))}
+    stroke-width={width_of(workshop.trial.strands_shown(id)) + 0.22}
+    ...
   />
 }
 

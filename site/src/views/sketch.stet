@@ -5,6 +5,7 @@ import ../rules/course { Course }
 import ../rules/point { Point, scene_width }
 import ../state/pen
 import ./paths { through }
+import ./ropes { Halo }
 
 pub view Sketch() {
   if pen.afterimage is some(points) { <path class="pencil afterimage" d={through(points)}/> }
@@ -16,6 +17,10 @@ pub view Sketch() {
     :cliff => {
       <path class="cliff-sketch" d="{through(Cliff.traced(Course.through(points)).outline())}Z"/>
       <path class="pencil" d={through(points)}/>
+    }
+    :untie(ropes) => {
+      for id in Set.of(ropes).keys() { <Halo id={id} class="doomed"/> }
+      <path class="pencil scribble" d={through(points)}/>
     }
     :rope(draft) => <RopeSketch draft={draft}/>
     :weave(style, cords) => {

@@ -29,7 +29,7 @@ pub view Stage() {
     on.pointerdown={pen.press(event)}
     on.pointermove={pen.move(event)}
     on.pointerup={pen.lift(event)}
-    on.pointercancel={pen.cancel()}
+    on.pointercancel={pen.lose(event)}
   >
     <Backdrop/>
     for cliff in workshop.design.cliffs() key cliff.side { <Rock cliff={cliff}/> }

@@ -1,15 +1,42 @@
 import icons { Icon }
+import ../state/commands
 import ../state/pen
 import ../state/tool { Tool }
+import ../state/workshop
 
 pub view Toolbar() {
   <div class="toolbar">
     <div class="segmented tools" role="group" aria-label="Tool">
       for tool in Tool.all {
-        <button aria-pressed={pen.tool == tool} on.click={pen.choose(tool)}>
+        <button
+          data-tip={tool.label}
+          data-tip-keys={tool.key}
+          aria-pressed={pen.tool == tool}
+          on.click={pen.choose(tool)}
+        >
           <Icon name={tool.icon}/>{tool.label}
         </button>
       }
+    </div>
+    <div class="actions">
+      <button
+        class="ghost icon"
+        aria-label="Undo"
+        data-tip="Undo"
+        disabled={not workshop.can_undo}
+        on.click={commands.run(:undo)}
+      >
+        <Icon name={icons.undo_2}/>
+      </button>
+      <button
+        class="ghost icon"
+        aria-label="Redo"
+        data-tip="Redo"
+        disabled={not workshop.can_redo}
+        on.click={commands.run(:redo)}
+      >
+        <Icon name={icons.redo_2}/>
+      </button>
     </div>
   </div>
 }
