@@ -26,8 +26,8 @@
 .scribble { opacity: 0.45; }
 .cliff-sketch { fill: #b06f4c; opacity: 0.45; }
 .cord-sketch { stroke: #fff; stroke-width: 0.1; }
-.halo { fill: none; stroke: #fff; opacity: 0.55; }
-.halo.doomed { stroke: #e02424; }
+.halo { fill: none; stroke: #fff; opacity: 0.45; }
+.halo.doomed { stroke: #e02424; opacity: 0.6; }
 .grip { fill: #fff6; stroke: #fff; stroke-width: 0.09; }
 
 .caption {
@@ -39,6 +39,9 @@
   stroke-width: 5px;
   paint-order: stroke;
 }
+
+.callouts { animation: call-out 4s forwards; }
+.callouts .caption { font-size: 14px; }
 
 .cord { fill: none; }
 .cord .edge { stroke: #573a17; }
@@ -59,4 +62,9 @@
 @keyframes fade-out {
   from { opacity: 0.6; }
   to { opacity: 0; }
+}
+
+@keyframes call-out {
+  0%, 100% { opacity: 0; }
+  15%, 80% { opacity: 1; }
 }

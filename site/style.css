@@ -14,7 +14,7 @@ body { background: var(--paper); }
 .page {
   --scene-width: calc((100dvh - 9.5rem) * 32 / 19);
   display: grid;
-  grid-template-columns: minmax(0, max(var(--scene-width), 40rem)) 20rem;
+  grid-template-columns: minmax(0, max(var(--scene-width), 40rem)) 21rem;
   justify-content: center;
   align-content: center;
   gap: 1.5rem;
@@ -38,10 +38,17 @@ h1 { font-size: 1.7rem; line-height: 1.1; }
 }
 
 aside { display: flex; flex-direction: column; gap: 1.25rem; min-width: 0; }
-aside section { display: grid; gap: 0.6rem; }
+aside section { display: grid; grid-template-columns: minmax(0, 1fr); gap: 0.6rem; }
+aside section > * { margin-block: 0; }
 h2 { font-size: 1.1rem; }
 
 .parties { display: grid; grid-template-columns: repeat(3, 1fr); }
 .parties button { flex-direction: column; gap: 0; height: auto; padding: 0.3rem 0; line-height: 1.25; }
 .parties small { font-weight: normal; }
 .progress { min-height: 2lh; color: var(--muted-foreground); }
+
+.ledger { max-height: 15.5rem; font-size: 0.875rem; }
+.ledger :is(th, td) { white-space: nowrap; padding-inline: 0.25rem; }
+.ledger tr { --row-background: var(--paper); }
+.ledger td { height: 2rem; padding-block: 0.25rem; }
+.footnote { font-size: 0.85rem; color: var(--muted-foreground); }

@@ -3,6 +3,7 @@ import widgets/toasts
 import widgets/tooltips
 import ./state/commands
 import ./views/crossing { Crossing }
+import ./views/loads { Loads }
 import ./views/stage { Stage }
 import ./views/toolbar { Toolbar }
 
@@ -18,6 +19,7 @@ view Page() {
         <p>"Sketch sagging lines across the gorge, and they hang as twisted grass."</p>
       </hgroup>
       <Crossing/>
+      <Loads/>
     </aside>
     <toasts.ToastList/>
     <tooltips.Tooltips/>

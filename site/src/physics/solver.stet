@@ -12,7 +12,10 @@ import ./sparse { Matrix }
 // straight would need an infinite tension.
 const stretch_per_newton = 2e-8
 
-const final_softness = 3e-4
+// Softness leaves a false tension in a rope that has no slack at all. This much is about a
+// kilogram.
+const final_softness = 1e-6
+
 const most_rounds = 80
 
 // There's a point for each node, and a tension in newtons for each link.

@@ -58,3 +58,8 @@ test "a rope that's drawn straight barely stretches" {
   (mesh, pose) = hang([Rope { length: 2000, start: peg(0, 0), finish: peg(2000, 0) }])
   expect mesh.links.all(link => heading_of(link, pose.points).length() < 1.0005)
 }
+
+test "a rope that just reaches straight down between two anchors carries little but its own weight" {
+  (_, pose) = hang([Rope { length: 500, start: peg(0, 0), finish: peg(0, 500) }])
+  expect 22.0 < pose.tensions[0] < 50.0
+}

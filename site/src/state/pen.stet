@@ -1,6 +1,8 @@
 // The chosen tool, and the stroke that's being drawn with it.
+import ../bridge/tying
 import ../rules/course { Course }
 import ../rules/point { Point, scene_height, scene_width }
+import ../rules/rope { RopeId }
 import ./intent { Intent, intent_of }
 import ./tool { Tool }
 import ./workshop
@@ -19,6 +21,10 @@ var reach = 0.5
 
 // The latest rope as it was drawn, which lingers for a moment to show how far the rope has moved.
 pub var afterimage: List<Point>? = none
+
+// The rope that the pointer is resting on, and the ropes whose row it's on in the table.
+pub var pointed_at: (RopeId, Point)? = none
+pub var picked_out = List<RopeId>()
 
 pub live is_drawing = @stroke is not none
 pub live drawn: List<Point>? = @stroke.map(it => it.trail + [it.tip])
@@ -40,11 +46,13 @@ fn point_of(event: PointerEvent) -> Point {
 // A second finger or another button is ignored.
 pub fn press(event: PointerEvent) {
   if event.button != 0 or (@stroke is some(stroke) and stroke.pointer != event.id) { return }
+  cancel()
   @reach = (16.0 * scene_width / event.width).clamp(0.5, 1.2)
   @stroke = Stroke { pointer: event.id, trail: [point_of(event)], tip: point_of(event) }
 }
 
 pub fn move(event: PointerEvent) {
+  if @stroke is none { hover(point_of(event)) }
   if edit @stroke is some(stroke) and stroke.pointer == event.id {
     stroke.tip = point_of(event)
     if stroke.trail[stroke.trail.size - 1].distance_to(stroke.tip) >= stride {
@@ -52,6 +60,15 @@ pub fn move(event: PointerEvent) {
     }
   }
 }
+
+fn hover(point: Point) {
+  @pointed_at =
+    tying.touched(workshop.design, workshop.courses, point, 0.35).map(knot => (knot.rope, point))
+}
+
+pub fn leave() { @pointed_at = none }
+
+pub fn pick_out(ropes: [RopeId]) { @picked_out = ropes }
 
 pub fn lift(event: PointerEvent) {
   if @stroke?.pointer != event.id { return }
@@ -77,7 +94,12 @@ action linger(points: List<Point>) {
   @afterimage = none
 }
 
-pub fn cancel() { @stroke = none }
+// Whatever was pointed at may be about to go, so that's forgotten too.
+pub fn cancel() {
+  @stroke = none
+  @pointed_at = none
+  @picked_out = []
+}
 
 pub fn lose(event: PointerEvent) {
   if @stroke?.pointer == event.id { cancel() }

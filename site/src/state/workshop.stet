@@ -4,6 +4,7 @@ import widgets/toasts
 import ../bridge/bridge { Bridge }
 import ../bridge/refusal { Refusal }
 import ../bridge/tying { Draft }
+import ../crossing/ledger
 import ../crossing/party { Party }
 import ../crossing/trial { Trial }
 import ../physics/fall { Fall }
@@ -28,6 +29,7 @@ pub live party = @trial.party
 pub live stage = @trial.stage
 pub live route = @trial.route
 pub live ratings = @trial.ratings
+pub live entries = ledger.entries(@design.rigging, @ratings)
 pub live can_undo = @history.can_undo()
 pub live can_redo = @history.can_redo()
 

@@ -6,7 +6,7 @@ with test_tabs
 test "a drawn line shows its length, and then settles into a catenary of that length" {
   tab = open_gorge()
   begin_stroke(tab, vee)
-  expect tab.texts(css(".caption")) == ["20.0 m"] and tab.count(css(".grip")) == 2
+  expect tab.texts(css(".scene > .caption")) == ["20.0 m"] and tab.count(css(".grip")) == 2
   tab.pointer_up()
   for _ in 0..10 {
     wait(500ms)

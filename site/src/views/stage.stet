@@ -5,6 +5,7 @@ import ../state/workshop
 import ./ropes { Falls, Ropes }
 import ./sketch { Sketch }
 import ./travelers { Ladders, Travelers }
+import ./labels { Labels }
 import ./rock { Rock }
 import ./scenery { Backdrop, River }
 
@@ -29,6 +30,7 @@ pub view Stage() {
     on.pointerdown={pen.press(event)}
     on.pointermove={pen.move(event)}
     on.pointerup={pen.lift(event)}
+    on.pointerleave={pen.leave()}
     on.pointercancel={pen.lose(event)}
   >
     <Backdrop/>
@@ -38,6 +40,7 @@ pub view Stage() {
     <Travelers/>
     <Falls/>
     <River/>
+    <Labels/>
     <Sketch/>
   </svg>
 }

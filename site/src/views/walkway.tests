@@ -6,7 +6,7 @@ with test_tabs
 test "a scribble with the rope tool weaves the ties that it previews, evenly spaced" {
   tab = open_cables()
   begin_stroke(tab, scribble)
-  expect tab.texts(css(".caption")) == ["9 ties"] and tab.count(css(".cord-sketch")) == 9
+  expect tab.texts(css(".scene > .caption")) == ["9 ties"] and tab.count(css(".cord-sketch")) == 9
   tab.pointer_up()
   wait(2s)
   expect tab.count(css(".hanging")) == 11 and tab.count(css(".floor")) == 0

@@ -1,0 +1,46 @@
+import test_tabs { BrowserTab, css, wait }
+import ../helpers { draw, open_cables, open_gorge, scribble, trace_through, vee }
+
+with test_tabs
+
+fn cells(tab: BrowserTab) -> List<Text> { tab.texts(css(".ledger td")) }
+
+// The loads are those that crossing/trial.tests works out for this rope.
+test "the table gives a rope's length, load and strands, and never those of an earlier party" {
+  tab = open_gorge()
+  expect tab.is_visible("Ropes are listed here as you draw them.")
+  draw(tab, [(8.0, 6.0), (16.0, 11.99), (24.0, 6.0)])
+  expect cells(tab) == ["Rope 1", "20.0 m", "…", "…"] and tab.count(css(".grass")) == 0
+  wait(4s)
+  expect cells(tab) == ["Rope 1", "20.0 m", "71 kg", "3"]
+  expect tab.texts(css(".grass b")) == ["60 m"]
+    and tab.texts(css(".callouts text")) == ["3 strands"]
+
+  tab.click("Porter")
+  expect cells(tab) == ["Rope 1", "20.0 m", "…", "…"]
+  wait(4s)
+  expect cells(tab) == ["Rope 1", "20.0 m", "110 kg", "5"]
+}
+
+test "pointing at a rope describes it" {
+  tab = open_gorge()
+  draw(tab, vee)
+  draw(tab, [(7.9, 12.0), (12.9, 12.0)])
+  wait(8s)
+  trace_through(tab, [(16.0, 11.3)])
+  expect tab.texts(css(".scene > .caption")) == ["Rope 1: 71 kg, 3 strands"]
+  trace_through(tab, [(7.9, 12.6)])
+  expect tab.texts(css(".scene > .caption")) == ["Rope 2: 5 kg, 1 strand"]
+  tab.hover("Porter")
+  expect tab.count(css(".scene > .caption")) == 0
+}
+
+test "pointing at a weave's row picks out its cords" {
+  tab = open_cables()
+  draw(tab, scribble)
+  expect cells(tab)[8..10] == ["Ties 1", "9 cords"]
+  tab.hover(css(".ledger td", text: "Ties 1"))
+  expect tab.count(css(".halo")) == 9
+  tab.hover("Porter")
+  expect tab.count(css(".halo")) == 0
+}
