@@ -10,6 +10,8 @@
   stroke-linejoin: round;
 }
 
+.scene[data-tool="tug"] { cursor: grab; }
+
 .foam { fill: none; stroke: #d9f1ee; stroke-width: 0.08; opacity: 0.55; }
 
 .rock { fill: #b06f4c; }
@@ -28,6 +30,7 @@
 .cord-sketch { stroke: #fff; stroke-width: 0.1; }
 .halo { fill: none; stroke: #fff; opacity: 0.45; }
 .halo.doomed { stroke: #e02424; opacity: 0.6; }
+.leash { stroke: #fff; stroke-width: 0.08; stroke-dasharray: 0.05 0.2; }
 .grip { fill: #fff6; stroke: #fff; stroke-width: 0.09; }
 
 .caption {

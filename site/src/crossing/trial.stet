@@ -112,9 +112,8 @@ pub fn Trial.strands_shown(self, id: RopeId) -> F64 {
   earlier + (F64(rating.strands) - earlier) * @seconds_in_stage / thickening_seconds
 }
 
-// The share of a rope's strength that the party is using just now, from 0 to 1.
+// The share of a rope's strength that's in use beyond what it bears at rest, from 0 to 1.
 pub fn Trial.effort(self, id: RopeId, pull: F64) -> F64 {
   (some(rating), some(resting)) = (@ratings.get(id), @resting_pulls.get(id)) else return 0.0
-  if @stage != :crossing { return 0.0 }
   ((pull - resting) / F64(rating.strands * kilograms_per_strand)).clamp(0.0, 1.0)
 }

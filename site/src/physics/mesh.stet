@@ -113,6 +113,10 @@ pub fn Mesh.node_at(self, knot: Knot) -> Node {
   station.node
 }
 
+pub fn Mesh.node_near(self, knot: Knot) -> Node? {
+  @stations.get(knot.rope)?.min_by(it => (it.place - knot.place).abs())?.node
+}
+
 // A link's weight is shared between its two nodes.
 fn Mesh.add_links(edit self, id: RopeId, rope: Rope, weaves: [Weave]) {
   stations = @stations.get(id) else panic("a rope has no stations")

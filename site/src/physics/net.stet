@@ -1,7 +1,7 @@
 // The ropes as they hang and swing.
 import ../rules/course { Course, Mark }
 import ../rules/point { Point, meters }
-import ../rules/rope { RopeId }
+import ../rules/rope { Knot, RopeId }
 import ./mesh { Mesh, Node }
 import ./solver { Pose, Pull }
 
@@ -13,7 +13,7 @@ const newtons_per_meter_tugged = 400.0
 const farthest_tug = 2.0
 
 pub data Burden { node: Node, kilograms: F64 }
-pub data Tug { node: Node, goal: Point }
+pub data Tug { grip: Knot, goal: Point }
 
 // The solver only proposes poses. One is kept if it passes this rule, and otherwise thrown away.
 pub type Net { pub readonly mesh: Frozen<Mesh>, pub readonly pose: Pose, velocities: List<Point> }
@@ -119,7 +119,7 @@ fn Net.pulls_over(self, seconds: F64, burdens: [Burden], tug: Tug?) -> List<Pull
     pulls.push(spring_to(unhindered, mass / (seconds * seconds)))
   }
 
-  if tug is some(Tug { node, goal }) {
+  if tug is some(Tug { grip, goal }) and @mesh.node_near(grip) is some(node) {
     (held, reach) = (@pose.points[node], goal - @pose.points[node])
     hand = held + reach.direction() * min(reach.length(), farthest_tug)
     pulls[node].force += hand * newtons_per_meter_tugged

@@ -49,7 +49,7 @@ test "a tug draws a rope aside, and it swings back" {
   mesh = mesh_of([Rope { length: 400, start: peg(0, 0), finish: :loose }])
   var net = Net.at_rest(mesh) else panic("no rest")
   for _ in 0..120 {
-    net.advance(frame, [], Tug { node: 8, goal: Point { x: 30.0 } })
+    net.advance(frame, [], Tug { grip: Knot { rope: 0, place: 390 }, goal: Point { x: 30.0 } })
   }
 
   expect net.pose.points[8].x > 3.9

@@ -10,12 +10,13 @@ import ../rules/weave { weaves_of, with_their_weaves }
 import ./tool { Tool }
 
 // A weave has the two ends of each cord, and has no cords if the stroke isn't between two cables.
-pub type Intent = cliff | rope(Draft) | weave(Style, List<List<Point>>) | untie(List<RopeId>)
+pub type Intent = cliff | rope(Draft) | weave(Style, List<List<Point>>) | tug | untie(List<RopeId>)
 
 pub fn intent_of(bridge: Bridge, tool: Tool, points: [Point], reach: F64) -> Intent {
   stroke = Course.through(points)
   match tool {
     :cliff => :cliff
+    :tug => :tug
     :ties => :weave(:ties, cords_for(bridge, :ties, stroke))
     :walkway => :weave(:walkway, cords_for(bridge, :walkway, stroke))
     :untie => {

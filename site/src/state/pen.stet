@@ -1,8 +1,9 @@
 // The chosen tool, and the stroke that's being drawn with it.
 import ../bridge/tying
+import ../physics/net { Tug }
 import ../rules/course { Course }
 import ../rules/point { Point, scene_height, scene_width }
-import ../rules/rope { RopeId }
+import ../rules/rope { Knot, RopeId }
 import ./intent { Intent, intent_of }
 import ./tool { Tool }
 import ./workshop
@@ -10,8 +11,9 @@ import ./workshop
 // A stroke only gains a point after this many meters, so a trembling hand adds no length.
 const stride = 0.25
 
-// `tip` is where the pointer is now, which may be short of a stride from the trail.
-data Stroke { pointer: Int, trail: List<Point>, tip: Point }
+// `tip` is where the pointer is now, which may be short of a stride from the trail. `grip` is the
+// place on a rope where the stroke began, if it began on one.
+data Stroke { pointer: Int, trail: List<Point>, tip: Point, grip: Knot? }
 
 pub var tool = Tool.cliff
 var stroke: Stroke? = none
@@ -26,7 +28,14 @@ pub var afterimage: List<Point>? = none
 pub var pointed_at: (RopeId, Point)? = none
 pub var picked_out = List<RopeId>()
 
-pub live is_drawing = @stroke is not none
+pub live is_drawing = @stroke is not none and @tool != :tug
+
+pub live tug = if @tool == :tug and @stroke is some(Stroke { grip: some(grip), tip, .. }) {
+  some(Tug { grip, goal: tip })
+} else {
+  none
+}
+
 pub live drawn: List<Point>? = @stroke.map(it => it.trail + [it.tip])
 pub live intent: Intent? = @drawn.map(points => intent_of(workshop.bridge, @tool, points, @reach))
 
@@ -48,7 +57,9 @@ pub fn press(event: PointerEvent) {
   if event.button != 0 or (@stroke is some(stroke) and stroke.pointer != event.id) { return }
   cancel()
   @reach = (16.0 * scene_width / event.width).clamp(0.5, 1.2)
-  @stroke = Stroke { pointer: event.id, trail: [point_of(event)], tip: point_of(event) }
+  tip = point_of(event)
+  grip = tying.touched(workshop.design, workshop.courses, tip, 2.0 * @reach)
+  @stroke = Stroke { pointer: event.id, trail: [tip], tip, grip }
 }
 
 pub fn move(event: PointerEvent) {
@@ -78,6 +89,7 @@ pub fn lift(event: PointerEvent) {
   match meant {
     :cliff => workshop.change(bridge => bridge.draw_cliff(Course.through(points)))
     :weave(style, _) => workshop.change(bridge => bridge.weave(style, Course.through(points)))
+    :tug => {}
     :untie(ropes) => workshop.change(bridge => bridge.untie(ropes))
     :rope(draft) => {
       workshop.hang(draft)

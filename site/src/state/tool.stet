@@ -6,5 +6,6 @@ pub table Tool | label: Str | key: Str | icon: icons.Drawing {
   rope         | "Rope"     | "2"      | icons.spline
   ties         | "Ties"     | "3"      | icons.tally_4
   walkway      | "Walkway"  | "4"      | icons.fence
-  untie        | "Untie"    | "5"      | icons.scissors
+  tug          | "Tug"      | "5"      | icons.hand
+  untie        | "Untie"    | "6"      | icons.scissors
 }

@@ -8,6 +8,7 @@ import ../crossing/ledger
 import ../crossing/party { Party }
 import ../crossing/trial { Trial }
 import ../physics/fall { Fall }
+import ../physics/net { Tug }
 import ../rules/design { Design }
 import ../rules/weave { weaves_of }
 
@@ -87,11 +88,12 @@ pub fn choose_party(party: Party) {
 
 pub fn send() { @trial.send() }
 
-pub fn advance(seconds: F64) {
+pub fn advance(seconds: F64, tug: Tug?) {
   require seconds > 0.0
 
-  @bridge.advance(seconds, @trial.burdens(), none)
+  @bridge.advance(seconds, @trial.burdens(), tug)
   @trial.advance(seconds, @bridge.net.top_speed())
   fall.advance(edit @falls, seconds)
-  @seconds_still = if @bridge.net.top_speed() < creeping { @seconds_still + seconds } else { 0.0 }
+  is_still = tug is none and @bridge.net.top_speed() < creeping
+  @seconds_still = if is_still { @seconds_still + seconds } else { 0.0 }
 }

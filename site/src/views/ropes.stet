@@ -1,6 +1,7 @@
 // The ropes that hang, with their anchors and knots, and those that are falling.
 import ../rules/point { Point, meters, river_level }
 import ../rules/rope { Anchor, End, Rope, RopeId }
+import ../state/pen
 import ../state/workshop
 import ./cord { Cord, width_of }
 import ./paths { spot, through }
@@ -21,7 +22,8 @@ pub view Ropes() {
 view Hanging(id: RopeId) {
   course = workshop.courses.get(id) else return
 
-  effort = workshop.trial.effort(id, workshop.pulls.get(id) else 0.0)
+  is_worked = workshop.stage == :crossing or pen.tug is not none
+  effort = if is_worked { workshop.trial.effort(id, workshop.pulls.get(id) else 0.0) } else { 0.0 }
 
   <Cord
     course={course}

@@ -1,9 +1,11 @@
 // The stroke that's being drawn, and what it's about to become.
 import ../bridge/tying { Draft }
+import ../physics/net { Tug }
 import ../rules/cliff { Cliff }
 import ../rules/course { Course }
-import ../rules/point { Point, scene_width }
+import ../rules/point { Point, meters, scene_width }
 import ../state/pen
+import ../state/workshop
 import ./paths { through }
 import ./ropes { Halo }
 
@@ -18,6 +20,7 @@ pub view Sketch() {
       <path class="cliff-sketch" d="{through(Cliff.traced(Course.through(points)).outline())}Z"/>
       <path class="pencil" d={through(points)}/>
     }
+    :tug => if pen.tug is some(tug) { <Leash tug={tug}/> }
     :untie(ropes) => {
       for id in Set.of(ropes).keys() { <Halo id={id} class="doomed"/> }
       <path class="pencil scribble" d={through(points)}/>
@@ -34,6 +37,13 @@ pub view Sketch() {
       }
     }
   }
+}
+
+view Leash(tug: Tug) {
+  held = workshop.courses.get(tug.grip.rope)?.point_at(meters(tug.grip.place)) else return
+
+  <path class="leash" d={through([held, tug.goal])}/>
+  <circle class="grip" cx={held.x} cy={held.y} r="0.3"/>
 }
 
 // A ring shows that an end will be tied.

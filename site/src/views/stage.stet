@@ -12,18 +12,19 @@ import ./scenery { Backdrop, River }
 pub view Stage() {
   // The ropes hold still while someone draws, so that there's something to aim at.
   task animate {
-    run while workshop.is_moving and not pen.is_drawing
+    run while (workshop.is_moving or pen.tug is not none) and not pen.is_drawing
 
     var last_frame = await Window.next_frame()
     loop {
       now = await Window.next_frame()
-      workshop.advance(((now - last_frame) / 1000.0).clamp(0.002, 0.05))
+      workshop.advance(((now - last_frame) / 1000.0).clamp(0.002, 0.05), pen.tug)
       last_frame = now
     }
   }
 
   <svg
     class="scene"
+    data-tool={pen.tool.name}
     viewBox="0 0 {scene_width} {scene_height}"
     role="img"
     aria-label="The gorge"

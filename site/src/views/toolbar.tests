@@ -65,3 +65,17 @@ test "a second finger doesn't disturb a stroke, and a canceled touch makes nothi
   tab.cancel_touch()
   expect tab.count(css(".cord")) == 1 and tab.count(css(".caption")) == 0
 }
+
+test "a tug pulls a sleeping rope aside without stretching it, and it swings back" {
+  tab = open_gorge()
+  draw(tab, vee)
+  wait(10s)
+  tab.click("Tug")
+  begin_stroke(tab, [(16.0, 11.3), (16.0, 2.0)])
+  wait(6s)
+  expect drawn_rope(tab, 0).point_at(10.0).y < 3.0
+    and drawn_rope(tab, 0).length().is_near(20.0, 0.08)
+  tab.pointer_up()
+  wait(6s)
+  expect drawn_rope(tab, 0).point_at(10.0).y.is_near(11.31, 0.08) and tab.count(css(".cord")) == 1
+}
