@@ -33,6 +33,8 @@
 .leash { stroke: #fff; stroke-width: 0.08; stroke-dasharray: 0.05 0.2; }
 .grip { fill: #fff6; stroke: #fff; stroke-width: 0.09; }
 
+.guide path { fill: none; stroke: #35291f; stroke-width: 0.1; stroke-dasharray: 0 0.35; opacity: 0.55; }
+
 .caption {
   font-size: 16px;
   font-weight: 600;

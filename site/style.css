@@ -30,6 +30,9 @@ h1 { font-size: 1.7rem; line-height: 1.1; }
 
 .actions { display: flex; gap: 0.25rem; margin-inline-start: auto; }
 
+.hint { min-height: 1lh; color: var(--muted-foreground); }
+.hint b { color: var(--foreground); }
+
 .frame {
   position: relative;
   overflow: hidden;

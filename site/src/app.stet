@@ -3,6 +3,7 @@ import widgets/toasts
 import widgets/tooltips
 import ./state/commands
 import ./views/crossing { Crossing }
+import ./views/guide { Hint }
 import ./views/loads { Loads }
 import ./views/stage { Stage }
 import ./views/toolbar { Toolbar }
@@ -12,6 +13,7 @@ view Page() {
     <main>
       <Toolbar/>
       <div class="frame"><Stage/></div>
+      <Hint/>
     </main>
     <aside>
       <hgroup>

@@ -1,11 +1,11 @@
-import test_tabs { css, open_tab }
-import ./helpers { corners_of, draw }
+import test_tabs { becomes_true, css, open_tab }
+import ./helpers { corners_of, draw, open_blank, progress, vee }
 import ./rules/point { Point }
 
 with test_tabs
 
 test "a line becomes a cliff, and another on the same side replaces it" {
-  tab = open_tab("/")
+  tab = open_blank()
   draw(tab, [(2.0, 6.0), (8.0, 6.0), (7.0, 15.0)])
   expect corners_of(tab, ".rock-edge")[0].distance_to(Point { x: 8.0, y: 6.0 }) < 0.15
   draw(tab, [(2.0, 9.0), (5.0, 9.0), (5.0, 15.0)])
@@ -15,7 +15,39 @@ test "a line becomes a cliff, and another on the same side replaces it" {
 }
 
 test "a tap makes no cliff, and the page says why" {
-  tab = open_tab("/")
+  tab = open_blank()
   draw(tab, [(5.0, 5.0)])
   expect tab.count(css(".cliff")) == 0 and tab.is_visible("Drag a longer line to draw a cliff.")
+}
+
+test "the page opens on a bridge, and the villager crosses it" {
+  set_time_limit(2m)
+  tab = open_tab("/")
+  tab.set_frame_rate(20)
+  expect tab.count(css(".floor")) == 1 and tab.count(css(".ladder")) == 2
+  expect becomes_true(40s, () => progress(tab) == "It held, and the villager is safely across.")
+}
+
+test "a blank page leads from two cliffs to the first rope" {
+  tab = open_blank()
+  expect tab.texts(css(".guide text")) == ["Draw a cliff", "and another"]
+  draw(tab, [(2.0, 6.0), (8.0, 6.0), (8.0, 18.5)])
+  expect tab.texts(css(".guide text")) == ["Draw another"]
+  draw(tab, [(30.0, 6.0), (24.0, 6.0), (24.0, 18.5)])
+  expect tab.texts(css(".guide text")) == ["Draw a rope from cliff to cliff"]
+  draw(tab, vee)
+  expect tab.count(css(".guide")) == 0 and tab.count(css(".hanging")) == 1
+}
+
+test "opening an example or clearing the page can be undone, and doing it twice is one step" {
+  tab = open_blank()
+  tab.click("Draw your own")
+  tab.click("Examples")
+  tab.click("Grass bridge")
+  expect tab.texts(css(".ledger td:first-child")) == ["Rope 1", "Rope 2", "Walkway 1"]
+  tab.click("Undo")
+  expect tab.count(css(".cliff")) == 0
+  tab.click("Undo")
+  expect tab.texts(css(".ledger td:first-child"))
+    == ["Rope 1", "Rope 2", "Rope 3", "Ties 1", "Walkway 1"]
 }

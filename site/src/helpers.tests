@@ -32,13 +32,18 @@ fn point_from(pair: Str) -> Point {
   Point { x: x.to_float() else panic("no x"), y: y?.to_float() else panic("no y") }
 }
 
-// Two square cliffs, whose lips are at (8, 6) and (24, 6), with the rope tool in hand.
-pub fn open_gorge() -> BrowserTab {
+pub fn open_blank() -> BrowserTab {
   tab = open_tab("/")
   tab.set_frame_rate(20)
+  tab.click("Draw your own")
+  tab
+}
+
+// Two square cliffs, whose lips are at (8, 6) and (24, 6), with the rope tool in hand.
+pub fn open_gorge() -> BrowserTab {
+  tab = open_blank()
   draw(tab, [(2.0, 6.0), (8.0, 6.0), (8.0, 18.5)])
   draw(tab, [(30.0, 6.0), (24.0, 6.0), (24.0, 18.5)])
-  tab.click("Rope")
   tab
 }
 

@@ -1,10 +1,12 @@
-// What the keyboard can do.
+// What the toolbar and the keyboard can do.
 import widgets/shortcuts { Command }
+import ../bridge/bridge { Bridge }
+import ../bridge/examples { Example }
 import ./pen
 import ./tool { Tool }
 import ./workshop
 
-pub type Action = choose(Tool) | send | undo | redo | drop_stroke
+pub type Action = choose(Tool) | send | undo | redo | drop_stroke | clear | open(Example)
 
 live commands = Tool.all.map(tool => Command {
   id: Action.choose(tool),
@@ -33,5 +35,13 @@ pub fn run(chosen: Action) {
     :undo => workshop.go_back()
     :redo => workshop.go_forward()
     :drop_stroke => {}
+    :clear => {
+      workshop.open(Bridge())
+      pen.choose(:cliff)
+    }
+    :open(example) => {
+      workshop.open(example.bridge())
+      pen.choose(:rope)
+    }
   }
 }

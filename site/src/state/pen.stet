@@ -15,7 +15,7 @@ const stride = 0.25
 // place on a rope where the stroke began, if it began on one.
 data Stroke { pointer: Int, trail: List<Point>, tip: Point, grip: Knot? }
 
-pub var tool = Tool.cliff
+pub var tool = if workshop.design.cliffs().size < 2 { Tool.cliff } else { Tool.rope }
 var stroke: Stroke? = none
 
 // How near, in meters, an end has to be to touch something. It's further on a small screen.
@@ -87,7 +87,7 @@ pub fn lift(event: PointerEvent) {
   (some(points), some(meant)) = (copy @drawn, copy @intent) else return
   @stroke = none
   match meant {
-    :cliff => workshop.change(bridge => bridge.draw_cliff(Course.through(points)))
+    :cliff => draw_cliff(points)
     :weave(style, _) => workshop.change(bridge => bridge.weave(style, Course.through(points)))
     :tug => {}
     :untie(ropes) => workshop.change(bridge => bridge.untie(ropes))
@@ -96,6 +96,13 @@ pub fn lift(event: PointerEvent) {
       linger(points)
     }
   }
+}
+
+// Once the second cliff is there, a rope is what comes next.
+fn draw_cliff(points: [Point]) {
+  had_both = workshop.design.cliffs().size == 2
+  workshop.change(bridge => bridge.draw_cliff(Course.through(points)))
+  if not had_both and workshop.design.cliffs().size == 2 { @tool = :rope }
 }
 
 action linger(points: List<Point>) {

@@ -2,6 +2,7 @@
 import extra/undo { History }
 import widgets/toasts
 import ../bridge/bridge { Bridge }
+import ../bridge/examples { Example }
 import ../bridge/refusal { Refusal }
 import ../bridge/tying { Draft }
 import ../crossing/ledger
@@ -16,7 +17,7 @@ import ../rules/weave { weaves_of }
 const creeping = 0.01
 const seconds_until_asleep = 0.5
 
-pub var bridge = Bridge()
+pub var bridge = Example.hanging_road.bridge()
 pub var trial = Trial(@bridge, :villager)
 pub var falls = List<Fall>()
 var seconds_still = 0.0
@@ -60,6 +61,18 @@ fn install(take next: Bridge) {
   @bridge = next
   @trial.restart(@bridge, @party)
   @seconds_still = 0.0
+}
+
+// Puts another drawing in this one's place, as a step that can be undone.
+pub fn open(take other: Bridge) {
+  if other.design != @design { @history.record(@design) }
+  start_afresh(other)
+}
+
+fn start_afresh(take other: Bridge) {
+  install(other)
+  @trial = Trial(@bridge, @party)
+  @falls.clear()
 }
 
 pub fn go_back() {

@@ -5,6 +5,7 @@ import ../state/workshop
 import ./ropes { Falls, Ropes }
 import ./sketch { Sketch }
 import ./travelers { Ladders, Travelers }
+import ./guide { Guides }
 import ./labels { Labels }
 import ./rock { Rock }
 import ./scenery { Backdrop, River }
@@ -41,6 +42,7 @@ pub view Stage() {
     <Travelers/>
     <Falls/>
     <River/>
+    <Guides/>
     <Labels/>
     <Sketch/>
   </svg>

@@ -1,4 +1,6 @@
 import icons { Icon }
+import widgets/menus
+import ../bridge/examples { Example }
 import ../state/commands
 import ../state/pen
 import ../state/tool { Tool }
@@ -37,6 +39,13 @@ pub view Toolbar() {
       >
         <Icon name={icons.redo_2}/>
       </button>
+      <menus.Menu class="ghost">
+        view label() { "Examples" <Icon name={icons.chevron_down}/> }
+        for example in Example.all {
+          <menus.MenuItem on.click={commands.run(:open(example))}>{example.label}</menus.MenuItem>
+        }
+      </menus.Menu>
+      <button on.click={commands.run(:clear)}><Icon name={icons.pencil}/>"Draw your own"</button>
     </div>
   </div>
 }

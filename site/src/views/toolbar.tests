@@ -35,8 +35,10 @@ test "undo and redo step through the changes, and skip the strokes that were ref
   expect tab.count(css(".cord")) == 0 and tab.count(css(".cliff")) == 2
   tab.press("ctrl+shift+z")
   expect drawn_rope(tab, 0).length().is_near(20.0, 0.08)
-  for _ in 0..4 { tab.press("ctrl+z") }
-  expect tab.count(css(".cliff")) == 0 and tab.is_disabled("Undo")
+  for _ in 0..3 { tab.press("ctrl+z") }
+  expect tab.count(css(".cliff")) == 0
+  for _ in 0..2 { tab.press("ctrl+z") }
+  expect tab.is_disabled("Undo")
 }
 
 test "Escape, Undo or another tool drops a stroke that's under way" {
@@ -63,7 +65,7 @@ test "a second finger doesn't disturb a stroke, and a canceled touch makes nothi
   tab.finger_down(scene, 8.0, 9.0)
   tab.finger_move(scene, 16.0, 15.0)
   tab.cancel_touch()
-  expect tab.count(css(".cord")) == 1 and tab.count(css(".caption")) == 0
+  expect tab.count(css(".cord")) == 1 and tab.count(css(".scene > .caption")) == 0
 }
 
 test "a tug pulls a sleeping rope aside without stretching it, and it swings back" {
