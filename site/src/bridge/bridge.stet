@@ -6,7 +6,7 @@ import ../rules/course { Course }
 import ../rules/design { Design }
 import ../rules/point { Point }
 import ../rules/rope { Rope, RopeId, Style, length_to_reach }
-import ../rules/weave { weaves_of, with_their_weaves }
+import ../rules/weave { Span, weaves_of, with_their_weaves }
 import ./refusal { Refusal }
 import ./scribble
 import ./tying { Draft, shortest_stroke }
@@ -66,12 +66,20 @@ pub fn Bridge.hang(edit self, draft: Draft) {
 // A scribble that overlaps a weave of the same style extends it, and the whole is woven afresh.
 pub fn Bridge.weave(edit self, style: Style, stroke: Course) {
   scribbled = scribble.span_of(@design.rigging, @net.courses(), stroke) else fail Refusal.no_span
+
+  // If something holds the lower cable down, ties can't lift it, and are just cut to fit.
+  @weave_over(scribbled, style, if style == :ties { weaving.snug } else { 0.0 }) catch :too_taut {
+    @weave_over(scribbled, style, 0.0)
+  }
+}
+
+fn Bridge.weave_over(edit self, scribbled: Span, style: Style, lift: F64) {
   (span, replaced) = weaving.merged(scribbled, style, weaves_of(@design.rigging))
 
   // The cords are cut to fit the cables at rest, and not as they happen to be swinging.
   rest = @net.settled_under([]) else fail Refusal.too_taut
   var design: Design = copy @design
-  for cord in weaving.cords(design.rigging, rest.courses(), span, style) {
+  for cord in weaving.cords(design.rigging, rest.courses(), span, style, lift: lift) {
     if design.rigging.add(cord) is none { panic("a cord is tied to nothing") }
   }
 

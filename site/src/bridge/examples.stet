@@ -32,10 +32,10 @@ fn hanging_road(edit bridge: Bridge) {
     (32.0, 5.0), (29.0, 5.4), (26.3, 5.3), (26.8, 7.4), (25.7, 9.2), (25.7, 11.2), (26.4, 14.0),
   ])
   rope(edit bridge, (5.2, 3.9), (26.7, 3.7), 4.0)
-  rope(edit bridge, (6.1, 9.3), (25.9, 9.3), 0.9)
-  rope(edit bridge, (6.2, 10.5), (25.8, 10.5), 0.9)
+  rope(edit bridge, (6.1, 9.3), (25.9, 9.3), 1.5)
+  rope(edit bridge, (6.2, 10.5), (25.8, 10.5), 1.3)
   weave(edit bridge, :ties, [(7.6, 8.4), (16.0, 9.2), (24.4, 8.4)])
-  weave(edit bridge, :walkway, [(6.6, 10.0), (16.0, 10.8), (25.4, 10.0)])
+  weave(edit bridge, :walkway, [(6.6, 10.0), (16.0, 11.2), (25.4, 10.0)])
 }
 
 fn grass_bridge(edit bridge: Bridge) {
@@ -85,5 +85,5 @@ fn weave(edit bridge: Bridge, style: Style, corners: [(F64, F64)]) {
 }
 
 fn settle(edit bridge: Bridge) {
-  bridge = Bridge.at_rest(bridge.design) else fail Refusal.too_taut
+  bridge = Bridge.at_rest(copy bridge.design) else fail Refusal.too_taut
 }

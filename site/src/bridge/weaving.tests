@@ -1,12 +1,12 @@
 import ../rules/weave { weaves_of }
 import ./bridge { Bridge }
-import ./helpers { cables_at, course_of, draw, line, rope_of, zigzag }
+import ./helpers { cables_at, course_of, draw, gorge, line, rope_of, zigzag }
 import ./refusal { Refusal }
 import ./scribble { is_zigzag }
 
 fn weaves(bridge: Bridge) -> List<Weave> { weaves_of(bridge.design.rigging) }
 
-test "ties are plumb, evenly spaced, and as long as the gap" {
+test "ties are plumb, evenly spaced, and a little shorter than the gap" {
   var bridge = cables_at([8.0, 6.0])
   bridge.weave(:ties, line(zigzag(13.0, 19.0, 6.5, 8.0)))
   [weave] = weaves(bridge) else panic("not one weave")
@@ -14,8 +14,28 @@ test "ties are plumb, evenly spaced, and as long as the gap" {
   for i, id in weave.cords {
     (foot, head) = (course_of(bridge, id).point_at(0.0), course_of(bridge, id).point_at(9.0))
     expect foot.x.is_near(13.0 + 1.2 * F64(i), 0.05) and head.x.is_near(foot.x, 0.02)
-    expect 200 <= rope_of(bridge, id).length <= 201
+
+    // The gap is 200 cm, and the lower cable sags by 30 to 35 cm here.
+    expect 195 <= rope_of(bridge, id).length <= 196
   }
+}
+
+test "ties take the lower cable's weight" {
+  var bridge = cables_at([6.0, 8.0])
+  before = bridge.net.pulls_by_rope().values()
+  bridge.weave(:ties, line(zigzag(9.0, 23.0, 6.5, 8.0)))
+  after = bridge.net.settled_under([])?.pulls_by_rope().values() else panic("no rest")
+  expect after[0] > before[0] * 1.5 and after[1] < before[1] / 2.0
+}
+
+test "ties are cut to fit where the lower cable is held down" {
+  var bridge = gorge()
+  draw(edit bridge, [(8.0, 6.0), (24.0, 6.0)])
+  draw(edit bridge, [(8.0, 7.0), (16.0, 15.0), (24.0, 7.0)])
+  draw(edit bridge, [(16.0, 15.0), (7.9, 18.5)])
+  draw(edit bridge, [(16.0, 15.0), (24.1, 18.5)])
+  bridge.weave(:ties, line(zigzag(14.0, 18.0, 7.0, 10.0)))
+  expect weaves(bridge).size == 1
 }
 
 test "a sloppy scribble picks the gap that it's mostly in" {
