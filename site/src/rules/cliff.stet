@@ -1,4 +1,5 @@
 // A cliff, and how a rough line becomes one.
+import json { Json }
 import ./course { Course }
 import ./point { Point, centimeters, scene_height, scene_width }
 import ./rope { Anchor, Side }
@@ -14,6 +15,8 @@ const lowest_lip = 15.0
 // face to the bottom.
 pub data Cliff { side: Side, ground: List<Point>, face: List<Point> }
   where not ground.is_empty() and not face.is_empty()
+
+pub Cliff is Json
 
 // Any line will do. The rock is what lies under it, and between it and the nearer side.
 pub fn Cliff.traced(stroke: Course) -> Cliff {

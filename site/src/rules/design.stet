@@ -1,9 +1,11 @@
-// Everything that someone has drawn, with nothing about how it's moving. Undo goes back to one.
+// Everything that someone has drawn, with nothing about how it's moving. This is what's saved.
+import json { Json }
 import ./cliff { Cliff }
 import ./rigging { Rigging }
 import ./rope { Anchor, Side }
 
 pub data Design { left: Cliff? = none, right: Cliff? = none, rigging: Rigging = Rigging() }
+pub Design is Json
 
 pub fn Design.cliff(self, side: Side) -> read Cliff? {
   if side == :left { @left } else { @right }

@@ -1,4 +1,5 @@
 // The scene, and points in it. Everything here is in meters, and y points down.
+import json { Json }
 
 pub const scene_width = 32.0
 pub const scene_height = 19.0
@@ -6,6 +7,7 @@ pub const river_level = 17.4
 
 pub data Point { x: F64 = 0.0, y: F64 = 0.0 }
 pub Point is vector
+pub Point is Json
 
 pub fn Point.times(self, other: Point) -> Point { Point { x: @x * other.x, y: @y * other.y } }
 pub fn Point.dot(self, other: Point) -> F64 { @x * other.x + @y * other.y }

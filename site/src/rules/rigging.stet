@@ -1,4 +1,5 @@
 // All the ropes that are hanging, and how they're tied.
+import json { Json }
 import ./rope { Anchor, End, Rope, RopeId }
 import ./support { are_joined, each_hangs_from_an_earlier, held_ropes }
 
@@ -19,6 +20,8 @@ pub type Rigging {
 
   // Whatever is done to the rigging, no rope changes its length and no knot slides.
   claim every method { keeps_lengths_and_knots(old @ropes, @ropes) }
+
+pub Rigging is Json
 
 fn can_tie(ropes: Map<RopeId, Rope>, id: RopeId, end: End) -> Bool {
   :knot(knot) = end else return true

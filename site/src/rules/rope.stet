@@ -1,4 +1,5 @@
 // What a rope is, apart from how it happens to hang. Lengths here are in whole centimeters.
+import json { Json }
 import ./point { Point, meters }
 
 pub const shortest_rope = 10
@@ -25,6 +26,14 @@ pub data Weft { style: Style, weave: Int }
 
 // A rope that isn't a weft is a cable, which someone drew.
 pub data Rope { length: Length, start: End, finish: End, weft: Weft? = none }
+
+pub Side is Json
+pub Anchor is Json
+pub Knot is Json
+pub End is Json
+pub Style is Json
+pub Weft is Json
+pub Rope is Json
 
 pub fn Anchor.point(self) -> Point { Point { x: meters(@x), y: meters(@y) } }
 

@@ -1,4 +1,5 @@
 // The bridge that's on the page, and every change to it.
+import storage
 import extra/undo { History }
 import widgets/toasts
 import ../bridge/bridge { Bridge }
@@ -17,7 +18,9 @@ import ../rules/weave { weaves_of }
 const creeping = 0.01
 const seconds_until_asleep = 0.5
 
-pub var bridge = Example.hanging_road.bridge()
+live saved = storage.slot("design", Design {}, on.outside_change: follow_other_tab())
+
+pub var bridge = saved_bridge() else Example.hanging_road.bridge()
 pub var trial = Trial(@bridge, :villager)
 pub var falls = List<Fall>()
 var seconds_still = 0.0
@@ -38,6 +41,16 @@ pub live can_redo = @history.can_redo()
 pub live is_moving =
   @seconds_still < seconds_until_asleep or @trial.is_busy() or not @falls.is_empty()
 
+fn saved_bridge() -> Bridge? { Bridge.at_rest(try @saved.found) }
+
+// This tab's history is dropped, since undoing would erase the other tab's work.
+fn follow_other_tab() {
+  start_afresh(saved_bridge() else return)
+  @history.clear()
+}
+
+fn save() { @saved.set(@design) }
+
 // Makes a change, or says why it was refused.
 pub fn change(make: fn(edit Bridge) fails Refusal) -> ignorable Bool {
   var changed = copy @bridge
@@ -54,6 +67,7 @@ pub fn change(make: fn(edit Bridge) fails Refusal) -> ignorable Bool {
 
   @history.record(@design)
   install(changed)
+  save()
   true
 }
 
@@ -67,6 +81,7 @@ fn install(take next: Bridge) {
 pub fn open(take other: Bridge) {
   if other.design != @design { @history.record(@design) }
   start_afresh(other)
+  save()
 }
 
 fn start_afresh(take other: Bridge) {
@@ -88,6 +103,7 @@ pub fn go_forward() {
 fn restore(stored: Design) {
   install(Bridge.at_rest(stored) else panic("a design that has hung before can't be hung"))
   @falls.clear()
+  save()
 }
 
 pub fn hang(draft: Draft) {

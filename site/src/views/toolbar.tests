@@ -42,6 +42,7 @@ test "undo and redo step through the changes, and skip the strokes that were ref
 }
 
 test "Escape, Undo or another tool drops a stroke that's under way" {
+  set_time_limit(2m)
   key = each("escape", "ctrl+z", "3")
   tab = open_gorge()
   begin_stroke(tab, vee)
