@@ -6,6 +6,7 @@
   cursor: crosshair;
   touch-action: none;
   user-select: none;
+  outline: none;
   stroke-linecap: round;
   stroke-linejoin: round;
 }
@@ -31,6 +32,7 @@
 .halo { fill: none; stroke: #fff; opacity: 0.45; }
 .halo.doomed { stroke: #e02424; opacity: 0.6; }
 .leash { stroke: #fff; stroke-width: 0.08; stroke-dasharray: 0.05 0.2; }
+.cursor { fill: #35291f; stroke: #fff; stroke-width: 0.08; }
 .grip { fill: #fff6; stroke: #fff; stroke-width: 0.09; }
 
 .guide path { fill: none; stroke: #35291f; stroke-width: 0.1; stroke-dasharray: 0 0.35; opacity: 0.55; }

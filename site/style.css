@@ -40,6 +40,12 @@ h1 { font-size: 1.7rem; line-height: 1.1; }
   box-shadow: 0 1px 2px #3a241533, 0 10px 30px -12px #3a241566;
 }
 
+.frame:has(:focus-visible) { outline: 2px solid var(--primary); outline-offset: 2px; }
+
+/* Someone who reaches the scene by keyboard is told how to draw with it. */
+.keys { display: none; }
+.frame:has(:focus-visible) + .hint .keys { display: inline; }
+
 aside { display: flex; flex-direction: column; gap: 1.25rem; min-width: 0; contain: size; overflow-y: auto; }
 aside section { display: grid; grid-template-columns: minmax(0, 1fr); gap: 0.6rem; }
 aside section > * { margin-block: 0; }

@@ -2,7 +2,7 @@
 import ../bridge/tying
 import ../physics/net { Tug }
 import ../rules/course { Course }
-import ../rules/point { Point, scene_height, scene_width }
+import ../rules/point { Point }
 import ../rules/rope { Knot, RopeId }
 import ./intent { Intent, intent_of }
 import ./tool { Tool }
@@ -11,15 +11,19 @@ import ./workshop
 // A stroke only gains a point after this many meters, so a trembling hand adds no length.
 const stride = 0.25
 
-// `tip` is where the pointer is now, which may be short of a stride from the trail. `grip` is the
-// place on a rope where the stroke began, if it began on one.
-data Stroke { pointer: Int, trail: List<Point>, tip: Point, grip: Knot? }
+data Stroke {
+  pointer: Int,
+  // How near, in meters, an end has to be to touch something.
+  reach: F64,
+  trail: List<Point>,
+  // Where the pointer is now, which may be short of a stride from the trail.
+  tip: Point,
+  // The place on a rope where the stroke began, if it began on one.
+  grip: Knot?,
+}
 
 pub var tool = if workshop.design.cliffs().size < 2 { Tool.cliff } else { Tool.rope }
 var stroke: Stroke? = none
-
-// How near, in meters, an end has to be to touch something. It's further on a small screen.
-var reach = 0.5
 
 // The latest rope as it was drawn, which lingers for a moment to show how far the rope has moved.
 pub var afterimage: List<Point>? = none
@@ -37,38 +41,30 @@ pub live tug = if @tool == :tug and @stroke is some(Stroke { grip: some(grip), t
 }
 
 pub live drawn: List<Point>? = @stroke.map(it => it.trail + [it.tip])
-pub live intent: Intent? = @drawn.map(points => intent_of(workshop.bridge, @tool, points, @reach))
+
+pub live intent: Intent? =
+  @stroke.map(it => intent_of(workshop.bridge, @tool, it.trail + [it.tip], it.reach))
 
 pub fn choose(chosen: Tool) {
   cancel()
   @tool = chosen
 }
 
-fn point_of(event: PointerEvent) -> Point {
-  scale = scene_width / event.width
-  Point {
-    x: (event.x * scale).clamp(0.0, scene_width),
-    y: (event.y * scale).clamp(0.0, scene_height),
-  }
-}
+pub fn is_held_by(pointer: Int) -> Bool { @stroke?.pointer == pointer }
 
-// A second finger or another button is ignored.
-pub fn press(event: PointerEvent) {
-  if event.button != 0 or (@stroke is some(stroke) and stroke.pointer != event.id) { return }
+// A second finger is ignored.
+pub fn begin(pointer: Int, tip: Point, reach: F64) {
+  if @stroke is not none and not is_held_by(pointer) { return }
   cancel()
-  @reach = (16.0 * scene_width / event.width).clamp(0.5, 1.2)
-  tip = point_of(event)
-  grip = tying.touched(workshop.design, workshop.courses, tip, 2.0 * @reach)
-  @stroke = Stroke { pointer: event.id, trail: [tip], tip, grip }
+  grip = tying.touched(workshop.design, workshop.courses, tip, 2.0 * reach)
+  @stroke = Stroke { pointer, reach, trail: [tip], tip, grip }
 }
 
-pub fn move(event: PointerEvent) {
-  if @stroke is none { hover(point_of(event)) }
-  if edit @stroke is some(stroke) and stroke.pointer == event.id {
-    stroke.tip = point_of(event)
-    if stroke.trail[stroke.trail.size - 1].distance_to(stroke.tip) >= stride {
-      stroke.trail.push(stroke.tip)
-    }
+pub fn move(pointer: Int, tip: Point) {
+  if @stroke is none { hover(tip) }
+  if edit @stroke is some(stroke) and stroke.pointer == pointer {
+    stroke.tip = tip
+    if stroke.trail[stroke.trail.size - 1].distance_to(tip) >= stride { stroke.trail.push(tip) }
   }
 }
 
@@ -81,9 +77,8 @@ pub fn leave() { @pointed_at = none }
 
 pub fn pick_out(ropes: [RopeId]) { @picked_out = ropes }
 
-pub fn lift(event: PointerEvent) {
-  if @stroke?.pointer != event.id { return }
-  move(event)
+pub fn lift(pointer: Int) {
+  if not is_held_by(pointer) { return }
   (some(points), some(meant)) = (copy @drawn, copy @intent) else return
   @stroke = none
   match meant {
@@ -120,14 +115,6 @@ pub fn cancel() {
   @picked_out = []
 }
 
-pub fn lose(event: PointerEvent) {
-  if @stroke?.pointer == event.id { cancel() }
-}
-
-// A pointer that's lifted in another window is never reported.
-task cancel_on_blur {
-  loop {
-    await Window.wait_for(["blur"])
-    cancel()
-  }
+pub fn lose(pointer: Int) {
+  if is_held_by(pointer) { cancel() }
 }

@@ -8,7 +8,11 @@ import ./sketch { Caption }
 live cable_count = workshop.design.rigging.ropes.count((_, rope) => rope.weft is none)
 
 pub view Hint() {
-  <p class="hint"><b>"{pen.tool.label}. "</b> {advice()}</p>
+  <p class="hint">
+    <b>"{pen.tool.label}. "</b>
+    {advice()}
+    <span class="keys">" The arrow keys move the pen, and Space puts it down or lifts it."</span>
+  </p>
 }
 
 fn advice() -> Str {

@@ -1,14 +1,15 @@
 // The scene that people draw on.
 import ../rules/point { scene_height, scene_width }
+import ../state/hands
 import ../state/pen
 import ../state/workshop
-import ./ropes { Falls, Ropes }
-import ./sketch { Sketch }
-import ./travelers { Ladders, Travelers }
 import ./guide { Guides }
 import ./labels { Labels }
 import ./rock { Rock }
+import ./ropes { Falls, Ropes }
 import ./scenery { Backdrop, River }
+import ./sketch { Sketch }
+import ./travelers { Ladders, Travelers }
 
 pub view Stage() {
   // The ropes hold still while someone draws, so that there's something to aim at.
@@ -27,13 +28,16 @@ pub view Stage() {
     class="scene"
     data-tool={pen.tool.name}
     viewBox="0 0 {scene_width} {scene_height}"
-    role="img"
-    aria-label="The gorge"
-    on.pointerdown={pen.press(event)}
-    on.pointermove={pen.move(event)}
-    on.pointerup={pen.lift(event)}
+    role="application"
+    tabindex="0"
+    aria-label="The gorge. The arrow keys move the pen, and Space puts it down or lifts it."
+    on.pointerdown={hands.press(event)}
+    on.pointermove={hands.move(event)}
+    on.pointerup={hands.lift(event)}
     on.pointerleave={pen.leave()}
-    on.pointercancel={pen.lose(event)}
+    on.pointercancel={pen.lose(event.id)}
+    on.keydown={hands.press_key(event)}
+    on.blur={hands.put_cursor_away()}
   >
     <Backdrop/>
     for cliff in workshop.design.cliffs() key cliff.side { <Rock cliff={cliff}/> }
@@ -45,5 +49,8 @@ pub view Stage() {
     <Guides/>
     <Labels/>
     <Sketch/>
+    if hands.shows_cursor {
+      <circle class="cursor" cx={hands.cursor.x} cy={hands.cursor.y} r="0.18"/>
+    }
   </svg>
 }
