@@ -15,6 +15,8 @@
 
 .foam { fill: none; stroke: #d9f1ee; stroke-width: 0.08; opacity: 0.55; }
 
+.splash { fill: none; stroke: #fff; stroke-width: 0.1; animation: splash 0.45s ease-out forwards; }
+
 .rock { fill: #b06f4c; }
 .strata { fill: #8c5038; opacity: 0.4; }
 .cracks { fill: none; stroke: #66382a; stroke-width: 0.05; opacity: 0.5; }
@@ -74,4 +76,9 @@
 @keyframes call-out {
   0%, 100% { opacity: 0; }
   15%, 80% { opacity: 1; }
+}
+
+@keyframes splash {
+  from { scale: 0.2; }
+  to { scale: 1.4; opacity: 0; }
 }

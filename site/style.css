@@ -8,21 +8,22 @@
   --paper: light-dark(#f8f2e6, #211b17);
 }
 
-body { background: var(--paper); }
+body { display: grid; grid-template-columns: minmax(0, 1fr); align-content: safe center; min-height: 100dvh; background: var(--paper); }
 
 /* The scene is as large as the window allows, with the notes beside it. */
 .page {
-  --scene-width: calc((100dvh - 9.5rem) * 32 / 19);
+  --scene-width: calc((100dvh - 9rem) * 32 / 19);
   display: grid;
-  grid-template-columns: minmax(0, max(var(--scene-width), 40rem)) 21rem;
+  grid-template:
+    "main title" auto
+    "main notes" 1fr / minmax(0, max(var(--scene-width), 47rem)) 21rem;
   justify-content: center;
-  align-content: center;
-  gap: 1.5rem;
-  min-height: 100dvh;
+  gap: 1.25rem 1.5rem;
   padding: 1rem 1.25rem;
 }
 
-main { display: grid; gap: 0.75rem; align-content: start; }
+hgroup { grid-area: title; margin: 0; }
+main { grid-area: main; display: grid; gap: 0.75rem; align-content: start; }
 
 h1 { font-size: 1.7rem; line-height: 1.1; }
 
@@ -46,7 +47,18 @@ h1 { font-size: 1.7rem; line-height: 1.1; }
 .keys { display: none; }
 .frame:has(:focus-visible) + .hint .keys { display: inline; }
 
-aside { display: flex; flex-direction: column; gap: 1.25rem; min-width: 0; contain: size; overflow-y: auto; }
+/* The notes scroll inside the scene's height, so that a new row never moves the scene under the pen. */
+aside {
+  grid-area: notes;
+  display: flex;
+  flex-direction: column;
+  gap: 1.25rem;
+  margin-inline: -0.6rem;
+  padding-inline: 0.6rem;
+  contain: size;
+  overflow: hidden auto;
+}
+
 aside section { display: grid; grid-template-columns: minmax(0, 1fr); gap: 0.6rem; }
 aside section > * { margin-block: 0; }
 h2 { font-size: 1.1rem; }
@@ -56,8 +68,36 @@ h2 { font-size: 1.1rem; }
 .parties small { font-weight: normal; }
 .progress { min-height: 2lh; color: var(--muted-foreground); }
 
-.ledger { max-height: 15.5rem; font-size: 0.875rem; }
+.ledger { max-height: 17rem; font-size: 0.875rem; }
 .ledger :is(th, td) { white-space: nowrap; padding-inline: 0.25rem; }
 .ledger tr { --row-background: var(--paper); }
 .ledger td { height: 2rem; padding-block: 0.25rem; }
 .footnote { font-size: 0.85rem; color: var(--muted-foreground); }
+
+@media (width < 72rem) {
+  body { align-content: start; }
+
+  .page {
+    grid-template: "title" "main" "notes" / minmax(0, max(var(--scene-width), 36rem));
+    gap: 1rem;
+    padding: 1rem 0.75rem;
+  }
+
+  aside {
+    display: grid;
+    grid-template-columns: repeat(auto-fit, minmax(min(21rem, 100%), 23rem));
+    align-items: start;
+    gap: 1rem 2rem;
+    contain: none;
+  }
+
+  .hint { min-height: 2lh; }
+}
+
+@media (width < 34rem) {
+  .tools { display: grid; grid-template-columns: repeat(6, 1fr); width: 100%; }
+  .tools button { flex-direction: column; gap: 0.1rem; height: auto; padding: 0.35rem 0; font-size: 0.75rem; }
+  .actions { width: 100%; }
+  .actions > :nth-child(2) { margin-inline-end: auto; }
+  .scene .caption { font-size: 28px; stroke-width: 8px; }
+}

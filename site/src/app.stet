@@ -10,16 +10,16 @@ import ./views/toolbar { Toolbar }
 
 view Page() {
   <div class="page" on.keydown={commands.press(event)}>
+    <hgroup>
+      <h1>"Ropes Find Their Curve"</h1>
+      <p>"Sketch sagging lines across the gorge, and they hang as twisted grass."</p>
+    </hgroup>
     <main>
       <Toolbar/>
       <div class="frame"><Stage/></div>
       <Hint/>
     </main>
     <aside>
-      <hgroup>
-        <h1>"Ropes Find Their Curve"</h1>
-        <p>"Sketch sagging lines across the gorge, and they hang as twisted grass."</p>
-      </hgroup>
       <Crossing/>
       <Loads/>
     </aside>

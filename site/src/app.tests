@@ -49,5 +49,14 @@ test "opening an example or clearing the page can be undone, and doing it twice 
   expect tab.count(css(".cliff")) == 0
   tab.click("Undo")
   expect tab.texts(css(".ledger td:first-child"))
-    == ["Rope 1", "Rope 2", "Rope 3", "Ties 1", "Walkway 1"]
+    == ["Rope 1", "Rope 2", "Rope 3", "Walkway 1", "Ties 1"]
+}
+
+test "the page fits a phone, and no number in the table is cut off" {
+  tab = open_tab("/")
+  for (width, height) in [(360, 740), (844, 390), (1280, 720)] {
+    tab.resize(width, height)
+    expect not tab.overflows_horizontally(css("html"))
+      and not tab.overflows_horizontally(css(".ledger"))
+  }
 }

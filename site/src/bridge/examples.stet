@@ -34,8 +34,8 @@ fn hanging_road(edit bridge: Bridge) {
   rope(edit bridge, (5.2, 3.9), (26.7, 3.7), 4.0)
   rope(edit bridge, (6.1, 9.3), (25.9, 9.3), 1.5)
   rope(edit bridge, (6.2, 10.5), (25.8, 10.5), 1.3)
-  weave(edit bridge, :ties, [(7.6, 8.4), (16.0, 9.2), (24.4, 8.4)])
   weave(edit bridge, :walkway, [(6.6, 10.0), (16.0, 11.2), (25.4, 10.0)])
+  weave(edit bridge, :ties, [(7.6, 8.4), (16.0, 9.2), (24.4, 8.4)])
 }
 
 fn grass_bridge(edit bridge: Bridge) {

@@ -12,8 +12,8 @@ pub type Rigging {
   claim every id, _ in @ropes { id < @next_id }
 
   // Every rope has a path to an anchor.
-  claim every id, _ in @ropes { @order.has(id) }
-  claim each_hangs_from_an_earlier(@ropes, @order)
+  // allow(slow-guard): A drawing has a few hundred ropes, and is only read from this browser.
+  claim each_hangs_from_an_earlier(@ropes, @order) and every id, _ in @ropes { @order.has(id) }
 
   // Every knot is somewhere along an older rope that's still here.
   claim has_sound_knots(@ropes)

@@ -5,7 +5,7 @@ with test_tabs
 
 fn parts(tab: BrowserTab) -> List<Text> { tab.texts(css(".ledger td:first-child")) }
 
-const first_example: List<Text> = ["Rope 1", "Rope 2", "Rope 3", "Ties 1", "Walkway 1"]
+const first_example: List<Text> = ["Rope 1", "Rope 2", "Rope 3", "Walkway 1", "Ties 1"]
 
 test "a drawing is still there after a reload, and so is an undo" {
   tab = open_cables()

@@ -33,8 +33,8 @@ view Callouts() {
 
   <g class="callouts">
     for i, entry in @thickest key i {
-      (some(share), some(course)) =
-        (callout_places.get(i), workshop.courses.get(entry.ropes[0])) else continue
+      share = callout_places.get(i) else continue
+      course = workshop.courses.get(entry.ropes[0]) else continue
       <Caption
         near={course.point_at(course.length() * share) + Point { y: 0.95 }}
         text="{entry.strands_text()} strands"

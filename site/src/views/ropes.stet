@@ -81,8 +81,8 @@ view Ends(id: RopeId, rope: Rope) {
         cx={point.x}
         cy={point.y}
         r={
-          width_of(workshop.trial.strands_shown(id)) * 0.6
-            + if rope.weft is none { 0.09 } else { 0.04 }
+          width_of(workshop.trial.strands_shown(id)) * 0.55
+            + if rope.weft is none { 0.07 } else { 0.035 }
         }
       />
     }
@@ -103,5 +103,17 @@ pub view Falls() {
       class="falling"
       transform="translate(0 {fall.drop()})"
     />
+  }
+}
+
+pub view Splashes() {
+  for i, fall in workshop.falls key i {
+    x = fall.splash_x() else continue
+    <g transform="translate({x} {river_level})">
+      <path
+        class="splash"
+        d="M-.3 0q-.2 -.6 -.8 -.7M-.1 0q0 -.7 -.3 -1.1M.1 0q0 -.7 .3 -1.1M.3 0q.2 -.6 .8 -.7"
+      />
+    </g>
   }
 }

@@ -6,7 +6,7 @@ import ../state/workshop
 import ./guide { Guides }
 import ./labels { Labels }
 import ./rock { Rock }
-import ./ropes { Falls, Ropes }
+import ./ropes { Falls, Ropes, Splashes }
 import ./scenery { Backdrop, River }
 import ./sketch { Sketch }
 import ./travelers { Ladders, Travelers }
@@ -46,6 +46,7 @@ pub view Stage() {
     <Travelers/>
     <Falls/>
     <River/>
+    <Splashes/>
     <Guides/>
     <Labels/>
     <Sketch/>
