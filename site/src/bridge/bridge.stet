@@ -67,11 +67,22 @@ pub fn Bridge.hang(edit self, draft: Draft) {
 pub fn Bridge.weave(edit self, style: Style, stroke: Course) {
   scribbled = scribble.span_of(@design.rigging, @net.courses(), stroke) else fail Refusal.no_span
 
-  // If something holds the lower cable down, ties can't lift it, and are just cut to fit.
-  @weave_over(scribbled, style, if style == :ties { weaving.snug } else { 0.0 }) catch :too_taut {
+  if style == :ties and @with_snug_ties(scribbled) is some(woven) {
+    self = woven
+  } else {
     @weave_over(scribbled, style, 0.0)
   }
 }
+
+// Where something holds the lower cable down, snug ties would only strain the rest against it.
+fn Bridge.with_snug_ties(self, span: Span) -> Bridge? {
+  var woven = copy self
+  woven.weave_over(span, :ties, weaving.snug) catch _ { return none }
+  if (try woven.hardest_pull()) > 2.0 * (try @hardest_pull()) + 200.0 { none } else { woven }
+}
+
+// The hardest pull on any rope at rest, in kilograms.
+fn Bridge.hardest_pull(self) -> F64? { @net.settled_under([])?.pulls_by_rope().values().max() }
 
 fn Bridge.weave_over(edit self, scribbled: Span, style: Style, lift: F64) {
   (span, replaced) = weaving.merged(scribbled, style, weaves_of(@design.rigging))

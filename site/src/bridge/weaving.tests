@@ -36,6 +36,7 @@ test "ties are cut to fit where the lower cable is held down" {
   draw(edit bridge, [(16.0, 15.0), (24.1, 18.5)])
   bridge.weave(:ties, line(zigzag(14.0, 18.0, 7.0, 10.0)))
   expect weaves(bridge).size == 1
+  expect bridge.net.settled_under([])?.pulls_by_rope().values().all(pull => pull < 700.0) == true
 }
 
 test "a sloppy scribble picks the gap that it's mostly in" {

@@ -46,9 +46,9 @@ pub fn Net.at_rest(take mesh: Frozen<Mesh>) -> Net? {
 pub fn Net.laid_along(take mesh: Frozen<Mesh>, courses: Map<RopeId, Course>) -> Net? {
   var pose = first_guess(mesh, courses)
   pulls =
-    List.filled_by(mesh.size(), node => spring_to(pose.points[node], mesh.kilograms[node] * 1e4))
-  if not solver.balance(mesh, pulls, edit pose) { return Net.at_rest(mesh) }
-  Net.posed(mesh, pose)
+    List.filled_by(mesh.size(), node => spring_to(pose.points[node], mesh.kilograms[node] * 100.0))
+  if solver.balance(mesh, pulls, edit pose) and Net.posed(mesh, pose) is some(net) { return net }
+  Net.at_rest(mesh)
 }
 
 // A rope that has no course starts out straight. Its knots are on older ropes, which are laid

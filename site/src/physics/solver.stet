@@ -16,7 +16,7 @@ const stretch_per_newton = 2e-8
 // kilogram.
 const final_softness = 1e-6
 
-const most_rounds = 80
+const most_rounds = 200
 
 // There's a point for each node, and a tension in newtons for each link.
 pub data Pose { points: List<Point>, tensions: List<F64> }
@@ -52,10 +52,13 @@ fn balance_from(first_softness: F64, mesh: Mesh, pulls: [Pull], edit pose: Pose)
     was_whole = adjust_links(mesh, strains, moves, softness, edit pose.tensions, edit slacks)
     for node, move in moves { pose.points[node] += move }
 
-    is_steady =
-      was_whole and softness == final_softness and moves.all(move => move.dot(move) < 1e-6)
-    if is_steady and is_tight(mesh, pose) { return true }
-    softness = max(final_softness, softness / 5.0)
+    farthest = moves.map(move => move.dot(move)).max()?.sqrt() else 0.0
+    if was_whole and softness == final_softness and farthest < 1e-3 and is_tight(mesh, pose) {
+      return true
+    }
+
+    // Hardening the links while nodes are still far from home can send them flying.
+    if farthest < 0.2 { softness = max(final_softness, softness / 5.0) }
   }
 
   false

@@ -1,0 +1,83 @@
+// Draws at random, as a careless hand might, and checks the brief's rules on whatever comes of it.
+import random
+import ../bridge/bridge { Bridge }
+import ../bridge/helpers { course_of, gorge }
+import ../bridge/refusal { Refusal }
+import ../rules/course { Course }
+import ../rules/point { Point, meters, scene_height, scene_width }
+import ../rules/rope { Rope }
+
+fn anywhere(edit rng: random.Rng) -> Point {
+  Point { x: rng.float() * scene_width, y: 2.0 + rng.float() * (scene_height - 5.0) }
+}
+
+// Half of these are on a rope, so that ropes come to hang from one another.
+fn somewhere_on(bridge: Bridge, edit rng: random.Rng) -> Point {
+  courses = bridge.net.courses().values()
+  if courses.is_empty() or rng.below(2) == 0 { return anywhere(edit rng) }
+  course = courses[rng.below(courses.size)]
+  course.point_at(course.length() * rng.float())
+}
+
+fn make_a_stroke(edit bridge: Bridge, edit rng: random.Rng) {
+  (from, to) = (somewhere_on(bridge, edit rng), somewhere_on(bridge, edit rng))
+  middle = from.toward(to, 0.5) + Point { y: F64(rng.below(4)) - 1.0 }
+  stroke = Course.through([from, middle, to])
+  match rng.below(12) {
+    0 => bridge.draw_cliff(stroke)
+    1 => bridge.untie(bridge.design.rigging.ropes.keys().filter(_ => rng.below(20) == 0))
+    2 | 3 => bridge.weave(:ties, stroke)
+    4 | 5 => bridge.weave(:walkway, stroke)
+    6 | 7 => bridge.hang(
+      bridge.draft_rope([Point { ..from, x: 7.0 }, middle, Point { ..to, x: 25.0 }], 0.5)
+    )
+    else => bridge.hang(bridge.draft_rope([from, middle, to], 0.5))
+  } catch refusal {
+    expect refusal != :too_taut
+  }
+}
+
+fn expect_true_to_its_drawing(bridge: Bridge, id: RopeId, rope: Rope) {
+  course = course_of(bridge, id)
+  shown = Course.through(course.with_slack_shown().marks.map(mark => mark.point))
+  expect shown.length().is_near(meters(rope.length), meters(rope.length) / 200.0)
+  for (end, point) in [(rope.start, shown.point_at(0.0)), (rope.finish, shown.point_at(999.0))] {
+    match end {
+      :knot(knot) => expect point == course_of(bridge, knot.rope).point_at(meters(knot.place))
+      :anchor(anchor) =>
+        expect point == anchor.point() and bridge.design.cliff(anchor.side)?.holds(anchor) == true
+      :loose => {}
+    }
+  }
+}
+
+fn expect_a_rating_for_each_rope(bridge: Bridge) {
+  rest = Bridge.at_rest(bridge.design)?.net else panic("a drawing couldn't be restored")
+  route = Route.find(bridge.design, rest)
+  var survey = Survey(rest, route, :herder)
+  while route is some(way) and not survey.is_done() { survey.step(way, :herder) }
+  expect survey.ratings().keys() == bridge.design.rigging.ropes.keys()
+}
+
+fn scrawl(seed: Int) {
+  var bridge = gorge(), rng = random.new(seed)
+  for _ in 0..16 {
+    make_a_stroke(edit bridge, edit rng)
+    for _ in 0..1 + rng.below(30) { bridge.advance(1.0 / 30.0, [], none) }
+    for id, rope in bridge.design.rigging.ropes { expect_true_to_its_drawing(bridge, id, rope) }
+  }
+
+  expect_a_rating_for_each_rope(bridge)
+}
+
+test "any drawing keeps its lengths and its knots, and can be rated" {
+  set_time_limit(3m)
+  scrawl(each(0..40))
+}
+
+// With 4, a weave was refused because its cables were still falling. With the rest, the solver gave
+// up on a drawing that had hung well enough, so it couldn't be restored.
+test "drawings that once went wrong" {
+  set_time_limit(1m)
+  scrawl(each(4, 34, 303, 549, 997))
+}
