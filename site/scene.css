@@ -55,6 +55,10 @@
 .cord { fill: none; }
 .cord .edge { stroke: #573a17; }
 .cord .twist { stroke: #85591d; }
+.plain-strand .edge { stroke: #6d4919; }
+.plain-strand .fiber { stroke-dasharray: 0.12 0.035; stroke-linecap: butt; }
+.hitch-edge { stroke: #573a17; stroke-width: 0.2; }
+.hitch { stroke: #d2a548; stroke-width: 0.13; }
 .knot { fill: #d2a548; stroke: #573a17; stroke-width: 0.035; }
 .fray { stroke: #a87a2c; stroke-width: 0.035; }
 .peg { fill: #b9b3a6; stroke: #55493e; stroke-width: 0.05; }

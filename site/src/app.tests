@@ -1,5 +1,5 @@
-import test_tabs { becomes_true, css, open_tab }
-import ./helpers { corners_of, draw, open_blank, progress, vee }
+import test_tabs { becomes_true, css, open_tab, wait }
+import ./helpers { corners_of, draw, open_blank, open_gorge, progress, vee }
 import ./rules/point { Point }
 
 with test_tabs
@@ -59,4 +59,20 @@ test "the page fits a phone, and no number in the table is cut off" {
     expect not tab.overflows_horizontally(css("html"))
       and not tab.overflows_horizontally(css(".ledger"))
   }
+}
+
+test "a gorge that's full of walkways can still be crossed" {
+  set_time_limit(3m)
+  tab = open_gorge()
+  heights = List.filled_by(7, i => 6.0 + 1.5 * F64(i))
+  for y in heights { draw(tab, [(7.8, y), (16.0, y + 1.0), (24.2, y)]) }
+  wait(1s)
+  tab.click("Walkway")
+  for y in heights[1..] {
+    draw(tab, [(8.3, y - 0.7), (16.0, y + 0.1), (23.7, y - 0.7)])
+  }
+
+  expect tab.count(css(".floor")) == 6
+  wait(4s)
+  expect progress(tab).starts_with("There goes the villager.")
 }

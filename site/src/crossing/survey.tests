@@ -2,7 +2,6 @@
 import random
 import ../bridge/bridge { Bridge }
 import ../bridge/helpers { course_of, gorge }
-import ../bridge/refusal { Refusal }
 import ../rules/course { Course }
 import ../rules/point { Point, meters, scene_height, scene_width }
 import ../rules/rope { Rope }

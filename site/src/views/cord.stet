@@ -5,24 +5,25 @@ import ./paths { spot, through }
 // A rope's cross section is in proportion to its strands, up to a width that would hide the rest.
 pub fn width_of(strands: F64) -> F64 { min(0.075 * strands.sqrt(), 0.6) }
 
-// A rope turns from straw to ember as its `effort` goes from 0 to 1.
+// A rope turns from straw to ember as its `effort` goes from 0 to 1. There can be hundreds of
+// short, single strands, so the style sheet marks those with dashes, which cost less than grooves.
 pub view Cord(course: Course, strands: F64, effort: F64 = 0.0, ...g) {
-  live shown = course.with_slack_shown()
-  live line = through(@shown.marks.map(mark => mark.point))
+  shown = course.with_slack_shown()
+  line = through(shown.marks.map(mark => mark.point))
+  width = width_of(strands)
+  is_plain = strands == 1.0 and course.length() < 3.0
 
-  <g class="cord" ...>
-    <path class="edge" d={@line} stroke-width={width_of(strands) + 0.05}/>
+  <g class="cord" class.plain-strand={is_plain} ...>
+    <path class="edge" d={line} stroke-width={width + 0.05}/>
     <path
       class="fiber"
-      d={@line}
+      d={line}
       stroke="hsl({(42.0 - 34.0 * effort).round()} 80% {(66.0 - 8.0 * effort).round()}%)"
-      stroke-width={width_of(strands)}
+      stroke-width={width}
     />
-    <path
-      class="twist"
-      d={twists(@shown, width_of(strands))}
-      stroke-width={0.016 + width_of(strands) * 0.09}
-    />
+    if not is_plain {
+      <path class="twist" d={twists(shown, width)} stroke-width={0.016 + width * 0.09}/>
+    }
   </g>
 }
 

@@ -15,6 +15,9 @@ pub fn through(points: [Point]) -> Text {
   path
 }
 
+// With round caps, each of these is a dot as wide as the stroke.
+pub fn dots(points: [Point]) -> Text { points.map(point => "M{spot(point)}h0").join("") }
+
 // A number from 0 to 1 that looks random, but is the same each time that something is drawn.
 pub fn scatter(seed: F64) -> F64 { ((seed * 12.9898).sin() * 43758.5453).floor_mod(1.0) }
 

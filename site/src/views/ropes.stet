@@ -4,18 +4,19 @@ import ../rules/rope { Anchor, End, Rope, RopeId }
 import ../state/pen
 import ../state/workshop
 import ./cord { Cord, width_of }
-import ./paths { spot, through }
+import ./paths { dots, spot, through }
 import ./walkway { Floor, Side }
 
 pub view Ropes() {
   live walkways = workshop.weaves.filter(weave => weave.style == :walkway)
-  live cables = workshop.design.rigging.ropes.filter((_, rope) => rope.weft is none).keys()
+  live cables = workshop.design.rigging.ropes.filter((_, rope) => rope.weft is none)
 
   <Anchors/>
   for weave in @walkways { <Side weave={weave}/> }
   for id in workshop.weaves.flat_map(weave => copy weave.cords) { <Hanging id={id}/> }
-  for id in @cables { <Hanging id={id}/> }
-  for id, rope in workshop.design.rigging.ropes key id { <Ends id={id} rope={rope}/> }
+  for id, _ in @cables key id { <Hanging id={id}/> }
+  for weave in workshop.weaves { <Hitches cords={weave.cords}/> }
+  for id, rope in @cables key id { <Ends id={id} rope={rope}/> }
   for weave in @walkways { <Floor span={weave.span}/> }
 }
 
@@ -64,6 +65,16 @@ view Anchors() {
   }
 }
 
+// The small knots at both ends of a weave's cords, drawn as one row of dots.
+view Hitches(cords: List<RopeId>) {
+  ends = cords.filter_map(id => workshop.courses.get(id)
+    .map(it => [it.point_at(0.0), it.point_at(it.length())]))
+  path = ends.map(pair => dots(pair)).join("")
+
+  <path class="hitch-edge" d={path}/>
+  <path class="hitch" d={path}/>
+}
+
 // A tied end has a knot, and a loose one frays.
 view Ends(id: RopeId, rope: Rope) {
   course = workshop.courses.get(id) else return
@@ -80,10 +91,7 @@ view Ends(id: RopeId, rope: Rope) {
         data-rope={id}
         cx={point.x}
         cy={point.y}
-        r={
-          width_of(workshop.trial.strands_shown(id)) * 0.55
-            + if rope.weft is none { 0.07 } else { 0.035 }
-        }
+        r={0.07 + width_of(workshop.trial.strands_shown(id)) * 0.55}
       />
     }
   }

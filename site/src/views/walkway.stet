@@ -2,7 +2,7 @@
 import ../rules/point { meters }
 import ../rules/weave { Span, Weave }
 import ../state/workshop
-import ./paths { spot, through }
+import ./paths { dots, through }
 
 const stick_spacing = 0.22
 
@@ -23,10 +23,10 @@ pub view Floor(span: Span) {
   (from, to) = (meters(span.from), meters(span.to))
   count = ((to - from) / stick_spacing).to_int_clamped(1, 1000)
   sticks = List.filled_by(count + 1, i => cable.point_at(from + (to - from) * F64(i) / F64(count)))
-  dots = sticks.map(stick => "M{spot(stick)}h0").join("")
+  path = dots(sticks)
 
   <g class="floor" transform="translate(0 -0.14)">
-    <path class="bark" d={dots}/>
-    <path class="heartwood" d={dots}/>
+    <path class="bark" d={path}/>
+    <path class="heartwood" d={path}/>
   </g>
 }
