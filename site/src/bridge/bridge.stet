@@ -14,8 +14,9 @@ import ./weaving
 
 const narrowest_gap = 2.0
 
-// This much rope, in centimeters, still moves smoothly.
+// Past these, the page would be too slow to enjoy. The length is in centimeters.
 const most_rope = 70_000
+const most_pieces = 400
 
 pub type Bridge { pub readonly design: Frozen<Design>, pub readonly net: Net }
 
@@ -108,7 +109,10 @@ pub fn Bridge.untie(edit self, ropes: [RopeId]) {
 
 // The ropes go on from where they are. If this fails, the bridge is left as it was.
 fn Bridge.rebuild(edit self, take design: Design, courses: Map<RopeId, Course>) {
-  if design.rope_used() > most_rope { fail Refusal.out_of_grass }
+  if design.rope_used() > most_rope or design.rigging.ropes.size > most_pieces {
+    fail Refusal.out_of_grass
+  }
+
   @net = Net.laid_along(Frozen.of(Mesh(design.rigging)), courses) else fail Refusal.too_taut
   @design = Frozen.of(design)
 }

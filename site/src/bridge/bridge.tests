@@ -66,3 +66,13 @@ test "a redrawn cliff keeps the anchors that it still holds, and lets go of the 
   bridge.draw_cliff(line([(28.0, 6.0), (28.0, 19.0)]))
   expect bridge.net.courses().keys() == [1]
 }
+
+test "the grass also runs out at 400 pieces" {
+  var design: Design = copy gorge().design
+  for _ in 0..400 {
+    _ = design.rigging.add(Rope { length: 50, start: left_peg, finish: :loose })
+  }
+
+  var bridge = Bridge.at_rest(design) else panic("no rest")
+  expect draw(edit bridge, vee) fails Refusal.out_of_grass
+}

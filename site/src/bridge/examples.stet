@@ -1,27 +1,26 @@
 // Bridges to start from. Each is made of strokes, just as someone could have drawn it.
 import ../rules/course { Course }
+import ../rules/design { Design }
 import ../rules/point { Point }
 import ../rules/rope { Style }
 import ./bridge { Bridge }
 import ./refusal { Refusal }
 
-pub table Example | label: Str {
-  hanging_road    | "Hanging road"
-  grass_bridge    | "Grass bridge"
-  cats_cradle     | "Cat's cradle"
+// The strokes are replayed when the page is built, so opening one only has to hang its ropes.
+pub table Example | label: Str     | design: Design {
+  hanging_road    | "Hanging road" | drawn_by(hanging_road)
+  grass_bridge    | "Grass bridge" | drawn_by(grass_bridge)
+  cats_cradle     | "Cat's cradle" | drawn_by(cats_cradle)
 }
 
 pub fn Example.bridge(self) -> Bridge {
-  var bridge = Bridge()
-  match self {
-    :hanging_road => hanging_road(edit bridge)
-    :grass_bridge => grass_bridge(edit bridge)
-    :cats_cradle => cats_cradle(edit bridge)
-  } catch refusal {
-    panic("an example was refused: {refusal.message}")
-  }
+  Bridge.at_rest(@design) else panic("an example can't be hung")
+}
 
-  bridge
+fn drawn_by(strokes: fn(edit Bridge) fails Refusal) -> Design {
+  var bridge = Bridge()
+  strokes(edit bridge) catch refusal { panic("an example was refused: {refusal.message}") }
+  bridge.design
 }
 
 fn hanging_road(edit bridge: Bridge) {

@@ -29,11 +29,11 @@ pub fn Cliff.traced(stroke: Course) -> Cliff {
 
   points = drawn.map(point => {
     seen = mirrored(side, point)
-    Point { x: seen.x.clamp(1.0, scene_width - 1.0), y: seen.y.clamp(highest_lip, scene_height) }
+    Point { x: min(seen.x, scene_width - 1.0), y: seen.y.clamp(highest_lip, scene_height) }
   })
 
   corner = points.max_by(point => centimeters(point.x - point.y)) else panic("a stroke has points")
-  lip = Point { ..corner, y: min(corner.y, lowest_lip) }
+  lip = Point { x: max(corner.x, 1.0), y: min(corner.y, lowest_lip) }
   ground = ground_behind(lip, points)
   face = face_below(lip, points.filter(point => is_clear_of(ground, point)))
   Cliff {
