@@ -76,3 +76,10 @@ test "a gorge that's full of walkways can still be crossed" {
   wait(4s)
   expect progress(tab).starts_with("There goes the villager.")
 }
+
+test "clicking about at random breaks nothing" {
+  set_time_limit(3m)
+  tab = open_tab("/")
+  tab.set_frame_rate(5)
+  tab.run_random_steps(60)
+}

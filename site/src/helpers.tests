@@ -27,6 +27,12 @@ pub fn corners_of(tab: BrowserTab, selector: Str) -> List<Point> {
   path[1..].split('L').list().map(point_from)
 }
 
+// The points of a path that's a row of dots.
+pub fn dots_of(tab: BrowserTab, selector: Str) -> List<Point> {
+  path = tab.attribute(css(selector), "d") else panic("there's no such path")
+  path[1..].replace("h0", "").split('M').list().map(point_from)
+}
+
 fn point_from(pair: Str) -> Point {
   (x, y) = pair.cut(' ')
   Point { x: x.to_float() else panic("no x"), y: y?.to_float() else panic("no y") }

@@ -1,5 +1,5 @@
 import test_tabs { css, wait }
-import ../helpers { begin_stroke, draw, drawn_rope, open_cables, scribble }
+import ../helpers { begin_stroke, dots_of, draw, drawn_rope, open_cables, scribble }
 
 with test_tabs
 
@@ -25,6 +25,21 @@ test "the walkway tool lays a floor, and scribbling twice doesn't lay two" {
     wait(500ms)
     expect tab.count(css(".floor")) == 1 and tab.count(css(".matting")) == 1
   }
+}
+
+test "the floor lies on the lower cable where it was scribbled, and each cord is knotted to both" {
+  tab = open_cables()
+  tab.click("Walkway")
+  draw(tab, scribble)
+  wait(500ms)
+  (upper, lower) = (drawn_rope(tab, 0), drawn_rope(tab, 1))
+  sticks = dots_of(tab, ".floor .bark")
+  expect sticks.all(stick => lower.distance_to(stick) < 0.03)
+  expect sticks[0].x.is_near(11.0, 0.3) and sticks[sticks.size - 1].x.is_near(21.0, 0.3)
+
+  knots = dots_of(tab, ".hitch")
+  expect knots.count(knot => lower.distance_to(knot) < 0.01) == 21
+  expect knots.count(knot => upper.distance_to(knot) < 0.01) == 21
 }
 
 test "a scribble in the sky weaves nothing, and the page says where to scribble" {
