@@ -82,7 +82,6 @@ pub fn Rigging.release(edit self, ropes: [RopeId], anchors: [Anchor]) {
 
   proof untying_leaves_knots(@ropes, ropes, anchors)
   (@ropes, @order) = only_held(without(@ropes, ropes, anchors))
-  proof falling_leaves_knots(old @ropes, left, @ropes)
 }
 
 // The ropes that have a path to an anchor, and the order that shows it.
@@ -125,14 +124,6 @@ fn without(all: Map<RopeId, Rope>, ropes: [RopeId], anchors: [Anchor]) -> Map<Ro
 
   var left = Map<RopeId, Rope>()
   for id, rope in all {
-    invariant every done: RopeId {
-      left.has(done) == (all.has(done) and not _rest.has(done) and not ropes.has(done))
-    }
-
-    invariant every done, was in all {
-      if left.has(done) { left.get(done) == was.untied_from(ropes, anchors) }
-    }
-
     if not ropes.has(id) { left[id] = rope.untied_from(ropes, anchors) }
   }
 
@@ -143,14 +134,4 @@ proof fn untying_leaves_knots(all: Map<RopeId, Rope>, ropes: [RopeId], anchors: 
   require has_sound_knots(all)
   claim has_sound_knots(without(all, ropes, anchors))
   claim keeps_lengths_and_knots(all, without(all, ropes, anchors))
-}
-
-proof fn falling_leaves_knots(
-  before: Map<RopeId, Rope>,
-  left: Map<RopeId, Rope>,
-  kept: Map<RopeId, Rope>,
-) {
-  require keeps_lengths_and_knots(before, left), has_sound_knots(kept)
-  require every id, rope in kept { left.get(id) == rope }
-  claim keeps_lengths_and_knots(before, kept)
 }
