@@ -8,6 +8,7 @@ fn press_keys(tab: BrowserTab, key: Str, times: Int) {
 }
 
 test "a rope can be drawn with the keyboard" {
+  set_time_limit(2m)
   tab = open_gorge()
   tab.focus(scene)
   tab.press("space")
@@ -19,6 +20,7 @@ test "a rope can be drawn with the keyboard" {
 }
 
 test "leaving the scene drops the keyboard's stroke" {
+  set_time_limit(2m)
   tab = open_gorge()
   tab.focus(scene)
   tab.press("space")

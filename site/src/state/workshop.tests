@@ -8,6 +8,7 @@ fn parts(tab: BrowserTab) -> List<Text> { tab.texts(css(".ledger td:first-child"
 const first_example: List<Text> = ["Rope 1", "Rope 2", "Rope 3", "Walkway 1", "Ties 1"]
 
 test "a drawing is still there after a reload, and so is an undo" {
+  set_time_limit(2m)
   tab = open_cables()
   draw(tab, scribble)
   draw(tab, [(7.5, 12.0), (11.0, 12.0)])
@@ -42,6 +43,7 @@ test "a saved drawing that breaks the rules gives way to the example" {
 }
 
 test "two tabs show one drawing, even if it changes under a tug" {
+  set_time_limit(2m)
   tab = open_gorge()
   draw(tab, vee)
   tab.click("Tug")

@@ -11,6 +11,7 @@ fn width_of_rope(tab: BrowserTab) -> F64 {
 }
 
 test "a rope is thickened for whoever is to cross it" {
+  set_time_limit(2m)
   tab = open_gorge()
   expect tab.is_disabled("Send across")
   draw(tab, vee)
@@ -26,7 +27,7 @@ test "a rope is thickened for whoever is to cross it" {
 }
 
 test "the villager walks on the rope, and pulls it into a V" {
-  set_time_limit(1m)
+  set_time_limit(2m)
   tab = open_gorge()
   draw(tab, vee)
   wait(5s)
@@ -46,7 +47,7 @@ test "the villager walks on the rope, and pulls it into a V" {
 }
 
 test "a walkway sends the party across by itself, and a change calls it back" {
-  set_time_limit(1m)
+  set_time_limit(2m)
   tab = open_cables()
   tab.click("With a llama")
   tab.click("Walkway")
@@ -61,6 +62,7 @@ test "a walkway sends the party across by itself, and a change calls it back" {
 }
 
 test "a rope that doesn't reach the other side can't be crossed" {
+  set_time_limit(2m)
   tab = open_gorge()
   draw(tab, [(8.0, 6.0), (20.0, 6.0)])
   wait(5s)

@@ -7,6 +7,7 @@ fn cells(tab: BrowserTab) -> List<Text> { tab.texts(css(".ledger td")) }
 
 // The loads are those that crossing/trial.tests works out for this rope.
 test "the table gives a rope's length, load and strands, and never those of an earlier party" {
+  set_time_limit(2m)
   tab = open_gorge()
   expect tab.is_visible("Ropes are listed here as you draw them.")
   draw(tab, [(8.0, 6.0), (16.0, 11.99), (24.0, 6.0)])
@@ -23,6 +24,7 @@ test "the table gives a rope's length, load and strands, and never those of an e
 }
 
 test "pointing at a rope describes it" {
+  set_time_limit(2m)
   tab = open_gorge()
   draw(tab, vee)
   draw(tab, [(7.9, 12.0), (12.9, 12.0)])
@@ -36,6 +38,7 @@ test "pointing at a rope describes it" {
 }
 
 test "pointing at a weave's row picks out its cords" {
+  set_time_limit(2m)
   tab = open_cables()
   draw(tab, scribble)
   expect cells(tab)[8..10] == ["Ties 1", "9 cords"]

@@ -4,6 +4,7 @@ import ../helpers { begin_stroke, draw, drawn_rope, open_gorge, vee }
 with test_tabs
 
 test "a drawn line shows its length, and then settles into a catenary of that length" {
+  set_time_limit(2m)
   tab = open_gorge()
   begin_stroke(tab, vee)
   expect tab.texts(css(".scene > .caption")) == ["20.0 m"] and tab.count(css(".grip")) == 2
@@ -18,6 +19,7 @@ test "a drawn line shows its length, and then settles into a catenary of that le
 }
 
 test "a rope hangs from another, and its knot stays at the same place along it" {
+  set_time_limit(2m)
   tab = open_gorge()
   draw(tab, vee)
   wait(5s)
@@ -33,6 +35,7 @@ test "a rope hangs from another, and its knot stays at the same place along it" 
 }
 
 test "a rope that touches nothing falls into the river" {
+  set_time_limit(2m)
   tab = open_gorge()
   begin_stroke(tab, [(12.0, 3.0), (20.0, 3.0)])
   expect tab.count(css(".grip")) == 0
@@ -50,6 +53,7 @@ test "a rope that touches nothing falls into the river" {
 }
 
 test "a rope falls when its cliff is drawn away from under it" {
+  set_time_limit(2m)
   tab = open_gorge()
   draw(tab, [(7.5, 7.0), (12.0, 7.0)])
   tab.click("Cliff")

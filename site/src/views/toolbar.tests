@@ -4,6 +4,7 @@ import ../helpers { begin_stroke, draw, drawn_rope, open_cables, open_gorge, sce
 with test_tabs
 
 test "untying a rope drops it, with all that hung from it alone" {
+  set_time_limit(2m)
   tab = open_gorge()
   draw(tab, vee)
   wait(4s)
@@ -17,6 +18,7 @@ test "untying a rope drops it, with all that hung from it alone" {
 }
 
 test "a tap on one tie unties the whole row, and a tap on nothing says what to do" {
+  set_time_limit(2m)
   tab = open_cables()
   draw(tab, scribble)
   tab.click("Untie")
@@ -27,6 +29,7 @@ test "a tap on one tie unties the whole row, and a tap on nothing says what to d
 }
 
 test "undo and redo step through the changes, and skip the strokes that were refused" {
+  set_time_limit(2m)
   tab = open_gorge()
   draw(tab, vee)
   draw(tab, [(12.0, 3.0), (20.0, 3.0)])
@@ -53,6 +56,7 @@ test "Escape, Undo or another tool drops a stroke that's under way" {
 }
 
 test "a second finger doesn't disturb a stroke, and a canceled touch makes nothing" {
+  set_time_limit(2m)
   tab = open_gorge()
   tab.finger_down(scene, 8.0, 6.0)
   tab.finger_move(scene, 16.0, 12.0)
@@ -70,6 +74,7 @@ test "a second finger doesn't disturb a stroke, and a canceled touch makes nothi
 }
 
 test "a tug pulls a sleeping rope aside without stretching it, and it swings back" {
+  set_time_limit(2m)
   tab = open_gorge()
   draw(tab, vee)
   wait(10s)

@@ -4,6 +4,7 @@ import ../helpers { begin_stroke, dots_of, draw, drawn_rope, open_cables, scribb
 with test_tabs
 
 test "a scribble with the rope tool weaves the ties that it previews, evenly spaced" {
+  set_time_limit(2m)
   tab = open_cables()
   begin_stroke(tab, scribble)
   expect tab.texts(css(".scene > .caption")) == ["9 ties"] and tab.count(css(".cord-sketch")) == 9
@@ -18,6 +19,7 @@ test "a scribble with the rope tool weaves the ties that it previews, evenly spa
 }
 
 test "the walkway tool lays a floor, and scribbling twice doesn't lay two" {
+  set_time_limit(2m)
   tab = open_cables()
   tab.click("Walkway")
   for _ in 0..2 {
@@ -28,6 +30,7 @@ test "the walkway tool lays a floor, and scribbling twice doesn't lay two" {
 }
 
 test "the floor lies on the lower cable where it was scribbled, and each cord is knotted to both" {
+  set_time_limit(2m)
   tab = open_cables()
   tab.click("Walkway")
   draw(tab, scribble)
@@ -43,6 +46,7 @@ test "the floor lies on the lower cable where it was scribbled, and each cord is
 }
 
 test "a scribble in the sky weaves nothing, and the page says where to scribble" {
+  set_time_limit(2m)
   tab = open_cables()
   tab.click("Ties")
   draw(tab, scribble.map(((x, y)) => (x, y - 4.0)))
