@@ -45,3 +45,11 @@ test "all of someone's weight is on the ropes between the anchors, and none of i
   if 4.6 < along < 20.4 { expect carried.is_near(60.0, 1e-9) }
   if along < 3.9 or along > 21.1 { expect carried == 0.0 }
 }
+
+test "the nearer of two nodes takes more of someone's weight" {
+  route = route_over(cables_at([6.0])) else panic("no route")
+  distances = route.distances_to_nodes()
+  burdens = route.burdens_at(distances[4] * 0.75 + distances[5] * 0.25, 60.0)
+  expect burdens.map(burden => (Int(burden.node), burden.kilograms.round()))
+    == [(4, 45.0), (5, 15.0)]
+}
