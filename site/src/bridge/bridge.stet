@@ -6,11 +6,11 @@ import ../rules/course { Course }
 import ../rules/design { Design }
 import ../rules/point { Point }
 import ../rules/rope { Rope, RopeId, Style, length_to_reach }
-import ../rules/weave { Span, weaves_of, with_their_weaves }
+import ../rules/weave { with_their_weaves }
 import ./refusal { Refusal }
 import ./scribble
 import ./tying { Draft, shortest_stroke }
-import ./weaving
+import ./weaving { Plan }
 
 const narrowest_gap = 2.0
 
@@ -64,39 +64,37 @@ pub fn Bridge.hang(edit self, draft: Draft) {
   @rebuild(design, courses)
 }
 
-// A scribble that overlaps a weave of the same style extends it, and the whole is woven afresh.
 pub fn Bridge.weave(edit self, style: Style, stroke: Course) {
   scribbled = scribble.span_of(@design.rigging, @net.courses(), stroke) else fail Refusal.no_span
+  plan = weaving.plan(@design.rigging, scribbled, style)
 
-  if style == :ties and @with_snug_ties(scribbled) is some(woven) {
+  if style == :ties and @with_snug_ties(plan) is some(woven) {
     self = woven
   } else {
-    @weave_over(scribbled, style, 0.0)
+    @weave_over(plan, 0.0)
   }
 }
 
 // Where something holds the lower cable down, snug ties would only strain the rest against it.
-fn Bridge.with_snug_ties(self, span: Span) -> Bridge? {
+fn Bridge.with_snug_ties(self, plan: Plan) -> Bridge? {
   var woven = copy self
-  woven.weave_over(span, :ties, weaving.snug) catch _ { return none }
+  woven.weave_over(plan, weaving.snug) catch _ { return none }
   if (try woven.hardest_pull()) > 2.0 * (try @hardest_pull()) + 200.0 { none } else { woven }
 }
 
 // The hardest pull on any rope at rest, in kilograms.
 fn Bridge.hardest_pull(self) -> F64? { @net.settled_under([])?.pulls_by_rope().values().max() }
 
-fn Bridge.weave_over(edit self, scribbled: Span, style: Style, lift: F64) {
-  (span, replaced) = weaving.merged(scribbled, style, weaves_of(@design.rigging))
-
+fn Bridge.weave_over(edit self, plan: Plan, lift: F64) {
   // The cords are cut to fit the cables at rest, and not as they happen to be swinging.
   rest = @net.settled_under([]) else fail Refusal.too_taut
   var design: Design = copy @design
-  for cord in weaving.cords(design.rigging, rest.courses(), span, style, lift: lift) {
+  for cord in plan.cords(rest.courses(), lift: lift) {
     if design.rigging.add(cord) is none { panic("a cord is tied to nothing") }
   }
 
   // The old cords go last, since they may be all that holds one of the cables up.
-  design.rigging.release(replaced, [])
+  design.rigging.release(plan.replaced, [])
   @rebuild(design, @net.courses())
 }
 

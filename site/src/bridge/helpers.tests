@@ -19,6 +19,17 @@ pub fn draw(edit bridge: Bridge, pairs: [(F64, F64)]) {
   bridge.hang(bridge.draft_rope(points(pairs), 0.5))
 }
 
+// An arc that sags by this much in the middle.
+pub fn arc(from: (F64, F64), to: (F64, F64), sag: F64) -> List<(F64, F64)> {
+  List.filled_by(25, i => {
+    share = F64(i) / 24.0
+    (
+      from.0 + (to.0 - from.0) * share,
+      from.1 + (to.1 - from.1) * share + 4.0 * sag * share * (1.0 - share),
+    )
+  })
+}
+
 pub fn settle(edit bridge: Bridge) {
   for _ in 0..300 { bridge.advance(1.0 / 30.0, [], none) }
 }

@@ -6,6 +6,8 @@ pub table Refusal  | message: Str {
   too_short        | "Drag a longer line to draw a rope."
   too_long         | "No rope can be longer than 80 m."
   no_span          | "Scribble along the space between two ropes to weave them together."
+  already_woven    | "That row has a rope tied to it. Scribble further past its end to add to it."
+  knotted_rows     | "Rows that each have a rope tied to them can't be woven into one."
   nothing_to_untie | "Tap a rope, or swipe across some, to untie them."
   out_of_grass     | "The village has run out of grass. Untie something first."
   too_taut         | "That would pull the ropes too tight to hang."

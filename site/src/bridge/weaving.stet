@@ -1,9 +1,10 @@
-// Cuts the cords for a weave.
+// Plans a weave, and cuts its cords.
 import ../rules/course { Course }
 import ../rules/point { centimeters, meters }
 import ../rules/rigging { Rigging }
 import ../rules/rope { Knot, Rope, RopeId, Style, Weft, length_to_reach, longest_rope }
-import ../rules/weave { Span, Weave, even_places, spacing_of }
+import ../rules/weave { Span, Weave, even_places, places_beyond, spacing_of, weaves_of }
+import ./refusal { Refusal }
 
 // A walkway that stops this many centimeters short of its cable's end is finished off.
 const last_stretch = 150
@@ -12,54 +13,71 @@ const last_stretch = 150
 // lower cable's sag.
 pub const snug = 0.15
 
-// Widens a span over the weaves like it that it meets, and gives their cords.
-pub fn merged(span: Span, style: Style, weaves: [Weave]) -> (Span, List<RopeId>) {
-  var whole = span, replaced = List<RopeId>()
-  for weave in weaves {
-    other = weave.span
-    is_alike = weave.style == style and other.lower == span.lower and other.upper == span.upper
-    if is_alike and max(other.from, span.from) - min(other.to, span.to) <= spacing_of(style) {
-      whole = whole.joined(other)
-      replaced.extend(weave.cords)
+// What a scribble adds to a drawing, which is a cord at each of these places on the lower cable,
+// and the cords that those take over from.
+pub data Plan { span: Span, weft: Weft, places: List<Int>, replaced: List<RopeId> }
+
+// A scribble makes one row with the rows like it that it meets, and they're woven afresh. But a row
+// that has a rope tied to it has to keep its cords, so that one grows at its own spacing.
+pub fn plan(rigging: Rigging, scribbled: Span, style: Style) -> Plan {
+  met = weaves_of(rigging).filter(row => meets(row, scribbled, style))
+  var whole = scribbled
+  for row in met { whole = whole.joined(row.span) }
+  span = finished_off(whole, style, rigging)
+
+  var replaced = List<RopeId>(), knotted = List<Weave>()
+  for row in met {
+    if row.cords.all(id => rigging.only_joins(id, span.lower, span.upper)) {
+      replaced.extend(row.cords)
+    } else {
+      knotted.push(row)
     }
   }
 
-  (whole, replaced)
+  (weave, places) = match knotted {
+    [] => (rigging.next_id, even_places(span.from, span.to, spacing_of(style)))
+    [row] => (row.id, places_beyond(row.span, row.gap(), span))
+    else => fail Refusal.knotted_rows
+  }
+
+  if places.is_empty() { fail Refusal.already_woven }
+  Plan { span, weft: Weft { style, weave }, places, replaced }
 }
 
-// The cords are evenly spaced along the lower cable, and each runs straight across to the upper.
-// With a `lift`, they're cut short enough to raise the lower one.
-pub fn cords(
-  rigging: Rigging,
-  courses: Map<RopeId, Course>,
-  span: Span,
-  style: Style,
-  lift: F64 = 0.0,
-) -> List<Rope> {
-  lower = courses.get(span.lower) else panic("a span has no lower cable")
-  upper = courses.get(span.upper) else panic("a span has no upper cable")
-  (from, to) = finished_off(span, style, centimeters(lower.length()))
-  run = lower.point_at(meters(to)) - lower.point_at(meters(from))
+fn meets(row: Weave, span: Span, style: Style) -> Bool {
+  row.style == style
+    and row.span.lower == span.lower
+    and row.span.upper == span.upper
+    and max(row.span.from, span.from) - min(row.span.to, span.to) <= spacing_of(style)
+}
+
+fn finished_off(span: Span, style: Style, rigging: Rigging) -> Span {
+  if style != :walkway { return span }
+  length = rigging.ropes.get(span.lower)?.length else panic("a span has no lower cable")
+  Span {
+    ..span,
+    from: if span.from < last_stretch { 0 } else { span.from },
+    to: if length - span.to < last_stretch { length } else { span.to },
+  }
+}
+
+// Each cord runs straight across from the lower cable to the upper. With a `lift`, they're cut
+// short enough to raise the lower one.
+pub fn Plan.cords(self, courses: Map<RopeId, Course>, lift: F64 = 0.0) -> List<Rope> {
+  lower = courses.get(@span.lower) else panic("a span has no lower cable")
+  upper = courses.get(@span.upper) else panic("a span has no upper cable")
+  run = lower.point_at(meters(@span.to)) - lower.point_at(meters(@span.from))
   chord = Course.through([lower.point_at(0.0), lower.point_at(lower.length())])
-  weft = Weft { style, weave: rigging.next_id }
-  even_places(from, to, spacing_of(style)).map(place => {
+  @places.map(place => {
     foot = lower.point_at(meters(place))
     head = centimeters(upper.across_from(foot, run))
     gap = foot.distance_to(upper.point_at(meters(head)))
     taken_up = min(chord.distance_to(foot), 2.0 * gap) * lift
     Rope {
       length: length_to_reach(gap - taken_up) else longest_rope,
-      start: :knot(Knot { rope: span.lower, place }),
-      finish: :knot(Knot { rope: span.upper, place: head }),
-      weft,
+      start: :knot(Knot { rope: @span.lower, place }),
+      finish: :knot(Knot { rope: @span.upper, place: head }),
+      weft: @weft,
     }
   })
-}
-
-fn finished_off(span: Span, style: Style, length: Int) -> (Int, Int) {
-  if style != :walkway { return (span.from, span.to) }
-  (
-    if span.from < last_stretch { 0 } else { span.from },
-    if length - span.to < last_stretch { length } else { span.to },
-  )
 }

@@ -1,6 +1,6 @@
 import ../rules/weave { weaves_of }
 import ./bridge { Bridge }
-import ./helpers { cables_at, course_of, draw, gorge, line, rope_of, zigzag }
+import ./helpers { arc, cables_at, course_of, draw, gorge, line, rope_of, settle, zigzag }
 import ./refusal { Refusal }
 import ./scribble { is_zigzag }
 
@@ -74,6 +74,62 @@ test "scribbling again extends a weave, even one that's all that holds its cable
   expect not rope_of(bridge, 1).is_anchored()
   bridge.weave(:ties, line(zigzag(15.0, 22.0, 6.5, 8.0)))
   expect weaves(bridge).map(it => it.cords.size) == [11]
+}
+
+// Draws a rope from the middle of a cord to this point, and gives its id.
+fn tie_to_cord(edit bridge: Bridge, cord: RopeId, to: (F64, F64)) -> RopeId {
+  course = course_of(bridge, cord)
+  middle = course.point_at(course.length() / 2.0)
+  id = bridge.design.rigging.next_id
+  draw(edit bridge, [(middle.x, middle.y), to])
+  expect rope_of(bridge, id).start.is_on(cord)
+  id
+}
+
+test "weaving more ties leaves a knot that's on one of the row's ties" {
+  var bridge = gorge()
+  for y in [6.0, 11.0] { draw(edit bridge, arc((8.0, y), (24.0, y), 1.5)) }
+  settle(edit bridge)
+  bridge.weave(:ties, line([(12.0, 9.0), (16.0, 9.5)]))
+  _ = tie_to_cord(edit bridge, 2, (8.0, 9.0))
+  before = copy bridge.design.rigging.ropes
+
+  bridge.weave(:ties, line([(16.0, 9.5), (20.0, 9.0)]))
+  for id, rope in before { expect rope_of(bridge, id) == rope }
+  expect weaves(bridge).map(it => it.cords.size) == [7]
+}
+
+// Where each row's cords are along its lower cable.
+fn feet(bridge: Bridge) -> List<List<Int>> {
+  weaves(bridge).map(row => row.cords.map(id => match rope_of(bridge, id).start {
+    :knot(foot) => Int(foot.place)
+    else => panic("a cord has no foot")
+  }))
+}
+
+test "a row with a rope hanging from it grows both ways at its own gap, and takes in a bare row" {
+  var bridge = cables_at([6.0, 8.0])
+  bridge.weave(:ties, line([(15.0, 7.0), (17.0, 7.0)]))
+  bridge.weave(:ties, line([(19.0, 7.0), (20.5, 7.0)]))
+  expect feet(bridge) == [[701, 801, 901], [1101, 1251]]
+  dangling = tie_to_cord(edit bridge, 3, (16.5, 12.0))
+
+  bridge.weave(:ties, line([(12.5, 7.0), (19.5, 7.0)]))
+  expect feet(bridge) == [[501, 601, 701, 801, 901, 1001, 1101, 1201]]
+  expect rope_of(bridge, dangling).start.is_on(3)
+}
+
+test "a scribble is refused if it could only be woven by undoing a knot" {
+  var bridge = cables_at([6.0, 8.0])
+  bridge.weave(:ties, line([(11.0, 7.0), (13.0, 7.0)]))
+  bridge.weave(:ties, line([(18.0, 7.0), (20.0, 7.0)]))
+  for (cord, x) in [(2, 11.0), (5, 18.0)] { _ = tie_to_cord(edit bridge, cord, (x, 12.0)) }
+  before = copy bridge.design
+
+  // These keep near the lower cable, so that neither new rope is taken for a side of the gap.
+  expect bridge.weave(:ties, line([(10.5, 8.0), (13.5, 8.0)])) fails Refusal.already_woven
+  expect bridge.weave(:ties, line([(12.0, 8.0), (19.0, 8.0)])) fails Refusal.knotted_rows
+  expect bridge.design == before
 }
 
 test "a weave comes away whole, with one of its cords or with a cable" {

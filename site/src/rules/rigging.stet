@@ -53,6 +53,14 @@ spec fn keeps_knot(was: End, now: End, after: Map<RopeId, Rope>) -> Bool {
 
 pub fn Rigging.new() -> Rigging { Rigging {} }
 
+// Whether a rope runs from one of these two to the other, and has nothing tied to it.
+pub fn Rigging.only_joins(self, id: RopeId, first: RopeId, second: RopeId) -> Bool {
+  @ropes.get(id) is some(rope)
+    and rope.start.is_on(first)
+    and rope.finish.is_on(second)
+    and not @ropes.any((_, other) => other.is_tied_to(id))
+}
+
 // Hangs a rope and returns its id. It returns none for a rope that nothing here would hold.
 pub fn Rigging.add(edit self, rope: Rope) -> RopeId? {
   spec is_tied = rope.start != :loose or rope.finish != :loose

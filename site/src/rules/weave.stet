@@ -5,6 +5,7 @@ import ./rope { Place, RopeId, Style }
 // A stretch of the lower of two cables.
 pub data Span { lower: RopeId, upper: RopeId, from: Place, to: Place }
 
+// The cords are in order along the lower cable.
 pub data Weave { key id: Int, style: Style, span: Span, cords: List<RopeId> }
 
 // The rigging only has the cords, so this gathers them up.
@@ -19,8 +20,17 @@ pub fn weaves_of(rigging: Rigging) -> List<Weave> {
     weave.cords.push(id)
   }
 
+  for _, edit weave in weaves { weave.cords.sort_by(id => foot_of(rigging, id)) }
   weaves.values()
 }
+
+fn foot_of(rigging: Rigging, cord: RopeId) -> Place {
+  some(:knot(foot)) = rigging.ropes.get(cord)?.start else panic("a cord has no foot")
+  foot.place
+}
+
+// How far apart the cords are.
+pub fn Weave.gap(self) -> Int { (@span.to - @span.from) / (@cords.size - 1) }
 
 pub fn Span.joined(self, other: Span) -> Span {
   Span { ..self, from: min(@from, other.from), to: max(@to, other.to) }
@@ -65,3 +75,18 @@ pub fn even_places(from: Place, to: Place, spacing: Spacing) -> List<Int> {
 
 expect even_places(100, 610, 120) == [100, 227, 354, 481, 608]
 expect even_places(0, 30, 120) == [0, 30]
+
+// The places that carry a row on at its own gap, as far as they fit in a wider stretch.
+pub fn places_beyond(row: Span, gap: Int, wider: Span) -> List<Int> {
+  require gap > 0, wider.from <= row.from, row.to <= wider.to
+
+  (before, after) = ((row.from - wider.from) / gap, (wider.to - row.to) / gap)
+  List.filled_by(before, i => row.from - (before - i) * gap)
+    + List.filled_by(after, i => row.to + (i + 1) * gap)
+}
+
+test "a row is carried on both ways, up to the very ends of the stretch" {
+  row = Span { lower: 0, upper: 1, from: 300, to: 500 }
+  expect places_beyond(row, 100, Span { ..row, from: 100, to: 699 }) == [100, 200, 600]
+  expect places_beyond(row, 100, Span { ..row, from: 201, to: 599 }).is_empty()
+}

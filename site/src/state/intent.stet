@@ -6,10 +6,10 @@ import ../bridge/weaving
 import ../rules/course { Course }
 import ../rules/point { Point, meters }
 import ../rules/rope { End, RopeId, Style }
-import ../rules/weave { weaves_of, with_their_weaves }
+import ../rules/weave { with_their_weaves }
 import ./tool { Tool }
 
-// A weave has the two ends of each cord, and has no cords if the stroke isn't between two cables.
+// A weave has the two ends of each cord, and has no cords if it would be refused.
 pub type Intent = cliff | rope(Draft) | weave(Style, List<List<Point>>) | tug | untie(List<RopeId>)
 
 pub fn intent_of(bridge: Bridge, tool: Tool, points: [Point], reach: F64) -> Intent {
@@ -17,25 +17,31 @@ pub fn intent_of(bridge: Bridge, tool: Tool, points: [Point], reach: F64) -> Int
   match tool {
     :cliff => :cliff
     :tug => :tug
-    :ties => :weave(:ties, cords_for(bridge, :ties, stroke))
-    :walkway => :weave(:walkway, cords_for(bridge, :walkway, stroke))
+    :ties => :weave(:ties, cords_for(bridge, :ties, stroke) else [])
+    :walkway => :weave(:walkway, cords_for(bridge, :walkway, stroke) else [])
     :untie => {
       swept = tying.swept(bridge.design, bridge.net.courses(), stroke, reach)
       :untie(with_their_weaves(bridge.design.rigging, swept))
     }
     :rope => {
       // Nobody should have to change tools to scribble.
-      cords = if scribble.is_zigzag(stroke) { cords_for(bridge, :ties, stroke) } else { [] }
-      if cords.is_empty() { :rope(bridge.draft_rope(points, reach)) } else { :weave(:ties, cords) }
+      if scribble.is_zigzag(stroke) and cords_for(bridge, :ties, stroke) is some(cords) {
+        :weave(:ties, cords)
+      } else {
+        :rope(bridge.draft_rope(points, reach))
+      }
     }
   }
 }
 
-fn cords_for(bridge: Bridge, style: Style, stroke: Course) -> List<List<Point>> {
+// This is none if the stroke isn't between two cables.
+fn cords_for(bridge: Bridge, style: Style, stroke: Course) -> List<List<Point>>? {
   (rigging, courses) = (bridge.design.rigging, bridge.net.courses())
-  scribbled = scribble.span_of(rigging, courses, stroke) else return []
-  (span, _) = weaving.merged(scribbled, style, weaves_of(rigging))
-  weaving.cords(rigging, courses, span, style)
+  plan = weaving.plan(rigging, try scribble.span_of(rigging, courses, stroke), style) catch _ {
+    return some([])
+  }
+
+  plan.cords(courses)
     .map(cord => [cord.start, cord.finish].filter_map(end => knot_point(courses, end)))
 }
 

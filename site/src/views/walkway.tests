@@ -53,3 +53,28 @@ test "a scribble in the sky weaves nothing, and the page says where to scribble"
   expect tab.count(css(".hanging")) == 2
   expect tab.is_visible("Scribble along the space between two ropes to weave them together.")
 }
+
+test "a rope that's tied to a tie stays there when the row is scribbled on again" {
+  set_time_limit(2m)
+  tab = open_cables()
+  draw(tab, scribble[..11])
+  wait(2s)
+  tie = drawn_rope(tab, 4)
+  middle = tie.point_at(tie.length() / 2.0)
+  draw(tab, [(middle.x, middle.y), (middle.x, 12.0)])
+  expect tab.count(css(".hanging")) == 8
+
+  draw(tab, scribble[..11])
+  expect tab.is_visible(
+    "That row has a rope tied to it. Scribble further past its end to add to it."
+  )
+  expect tab.count(css(".hanging")) == 8
+
+  // This goes 4.5 m past the row, whose ties are 1.26 m apart.
+  begin_stroke(tab, scribble[9..20])
+  expect tab.texts(css(".scene > .caption")) == ["3 ties"]
+  tab.pointer_up()
+  expect tab.count(css(".hanging")) == 11 and tab.count(css(".falling")) == 0
+  wait(1s)
+  expect drawn_rope(tab, 4).distance_to(drawn_rope(tab, 7).point_at(0.0)) < 0.01
+}
