@@ -5,6 +5,7 @@ import ../rules/cliff { Cliff, gap_between }
 import ../rules/course { Course }
 import ../rules/design { Design }
 import ../rules/point { Point }
+import ../rules/rigging { keeps_lengths_and_knots }
 import ../rules/rope { Rope, RopeId, Style, length_to_reach }
 import ../rules/weave { with_their_weaves }
 import ./refusal { Refusal }
@@ -19,6 +20,36 @@ const most_rope = 70_000
 const most_pieces = 400
 
 pub type Bridge { pub readonly design: Frozen<Design>, pub readonly net: Net }
+  // Whatever a stroke does, no rope changes its length and no knot slides.
+  claim every pub method { keeps_lengths_and_knots(old @ropes(), @ropes()) }
+
+  // Only untying undoes a knot. After any other stroke, a rope that's still up has all of its own.
+  claim every pub method except [untie] { keeps_every_knot(old @ropes(), @ropes()) }
+
+  // Only untying or a new cliff brings down a rope that someone drew, or lets go of its anchor.
+  claim every pub method except [untie, draw_cliff] { keeps_every_cable(old @ropes(), @ropes()) }
+
+  // A stroke that's refused changes nothing.
+  claim every method except [advance] {
+    if fails { identical(self, old self) }
+  }
+
+spec fn Bridge.ropes(self) -> Map<RopeId, Rope> { @design.rigging.ropes }
+
+spec fn keeps_every_knot(before: Map<RopeId, Rope>, after: Map<RopeId, Rope>) -> Bool {
+  every id, was in before {
+    if after.get(id) is some(now) {
+      (was.start is not :knot(_) or now.start == was.start)
+        and (was.finish is not :knot(_) or now.finish == was.finish)
+    }
+  }
+}
+
+spec fn keeps_every_cable(before: Map<RopeId, Rope>, after: Map<RopeId, Rope>) -> Bool {
+  every id, was in before {
+    if was.weft is none { after.get(id) == was }
+  }
+}
 
 pub fn Bridge.new() -> Bridge {
   Bridge.at_rest(Design {}) else panic("nothing can't be too tight")
@@ -77,6 +108,8 @@ pub fn Bridge.weave(edit self, style: Style, stroke: Course) {
 
 // Where something holds the lower cable down, snug ties would only strain the rest against it.
 fn Bridge.with_snug_ties(self, plan: Plan) -> Bridge? {
+  proved require plan.only_replaces_bare_cords(@design.rigging)
+
   var woven = copy self
   woven.weave_over(plan, weaving.snug) catch _ { return none }
   if (try woven.hardest_pull()) > 2.0 * (try @hardest_pull()) + 200.0 { none } else { woven }
@@ -86,15 +119,13 @@ fn Bridge.with_snug_ties(self, plan: Plan) -> Bridge? {
 fn Bridge.hardest_pull(self) -> F64? { @net.settled_under([])?.pulls_by_rope().values().max() }
 
 fn Bridge.weave_over(edit self, plan: Plan, lift: F64) {
+  proved require plan.only_replaces_bare_cords(@design.rigging)
+
   // The cords are cut to fit the cables at rest, and not as they happen to be swinging.
   rest = @net.settled_under([]) else fail Refusal.too_taut
+  cords = plan.cords(rest.courses(), lift: lift)
   var design: Design = copy @design
-  for cord in plan.cords(rest.courses(), lift: lift) {
-    if design.rigging.add(cord) is none { panic("a cord is tied to nothing") }
-  }
-
-  // The old cords go last, since they may be all that holds one of the cables up.
-  design.rigging.release(plan.replaced, [])
+  design.rigging.reweave(plan.span.lower, plan.span.upper, plan.replaced, cords)
   @rebuild(design, @net.courses())
 }
 

@@ -16,10 +16,17 @@ pub const snug = 0.15
 // What a scribble adds to a drawing, which is a cord at each of these places on the lower cable,
 // and the cords that those take over from.
 pub data Plan { span: Span, weft: Weft, places: List<Int>, replaced: List<RopeId> }
+  where not places.is_empty()
+
+pub spec fn Plan.only_replaces_bare_cords(self, rigging: Rigging) -> Bool {
+  every id in @replaced { rigging.is_bare_cord(id, @span.lower, @span.upper) }
+}
 
 // A scribble makes one row with the rows like it that it meets, and they're woven afresh. But a row
 // that has a rope tied to it has to keep its cords, so that one grows at its own spacing.
 pub fn plan(rigging: Rigging, scribbled: Span, style: Style) -> Plan {
+  claim if succeeds { result.only_replaces_bare_cords(rigging) }
+
   met = weaves_of(rigging).filter(row => meets(row, scribbled, style))
   var whole = scribbled
   for row in met { whole = whole.joined(row.span) }
@@ -27,7 +34,7 @@ pub fn plan(rigging: Rigging, scribbled: Span, style: Style) -> Plan {
 
   var replaced = List<RopeId>(), knotted = List<Weave>()
   for row in met {
-    if row.cords.all(id => rigging.only_joins(id, span.lower, span.upper)) {
+    if row.cords.all(id => rigging.is_bare_cord(id, span.lower, span.upper)) {
       replaced.extend(row.cords)
     } else {
       knotted.push(row)
@@ -64,6 +71,13 @@ fn finished_off(span: Span, style: Style, rigging: Rigging) -> Span {
 // Each cord runs straight across from the lower cable to the upper. With a `lift`, they're cut
 // short enough to raise the lower one.
 pub fn Plan.cords(self, courses: Map<RopeId, Course>, lift: F64 = 0.0) -> List<Rope> {
+  claim result.size == @places.size
+  claim every i, cord in result {
+    cord.is_cord_between(@span.lower, @span.upper)
+      and cord.start is :knot(foot)
+      and foot.place == @places[i]
+  }
+
   lower = courses.get(@span.lower) else panic("a span has no lower cable")
   upper = courses.get(@span.upper) else panic("a span has no upper cable")
   run = lower.point_at(meters(@span.to)) - lower.point_at(meters(@span.from))

@@ -1,7 +1,9 @@
 // All the ropes that are hanging, and how they're tied.
 import json { Json }
 import ./rope { Anchor, End, Rope, RopeId }
-import ./support { are_joined, each_hangs_from_an_earlier, held_ropes }
+import ./support {
+  are_joined, each_hangs_from_an_earlier, held_ropes, is_closed, paths_stay_inside,
+}
 
 pub type Rigging {
   pub readonly ropes: Map<RopeId, Rope> = Map(),
@@ -34,7 +36,7 @@ fn has_sound_knots(ropes: Map<RopeId, Rope>) -> Bool {
   }
 }
 
-spec fn keeps_lengths_and_knots(before: Map<RopeId, Rope>, after: Map<RopeId, Rope>) -> Bool {
+pub spec fn keeps_lengths_and_knots(before: Map<RopeId, Rope>, after: Map<RopeId, Rope>) -> Bool {
   every id, was in before {
     if after.get(id) is some(now) {
       now.length == was.length
@@ -53,12 +55,11 @@ spec fn keeps_knot(was: End, now: End, after: Map<RopeId, Rope>) -> Bool {
 
 pub fn Rigging.new() -> Rigging { Rigging {} }
 
-// Whether a rope runs from one of these two to the other, and has nothing tied to it.
-pub fn Rigging.only_joins(self, id: RopeId, first: RopeId, second: RopeId) -> Bool {
+// Whether this is a cord between these two cables that has nothing tied to it.
+pub fn Rigging.is_bare_cord(self, id: RopeId, lower: RopeId, upper: RopeId) -> Bool {
   @ropes.get(id) is some(rope)
-    and rope.start.is_on(first)
-    and rope.finish.is_on(second)
-    and not @ropes.any((_, other) => other.is_tied_to(id))
+    and rope.is_cord_between(lower, upper)
+    and @ropes.all((_, other) => not other.is_tied_to(id))
 }
 
 // Hangs a rope and returns its id. It returns none for a rope that nothing here would hold.
@@ -70,6 +71,8 @@ pub fn Rigging.add(edit self, rope: Rope) -> RopeId? {
       and can_tie(old @ropes, old @next_id, rope.finish))
   claim if result is some(id) { @ropes.get(id) == rope and not (old @ropes).has(id) }
   claim every id, other in old @ropes { @ropes.get(id) == other }
+  claim every id, _ in @ropes { (old @ropes).has(id) or result == id }
+  claim if result is some(id) { id == old @next_id and @next_id == id + 1 }
 
   if rope.start == :loose and rope.finish == :loose { return none }
   id = @next_id
@@ -88,8 +91,106 @@ pub fn Rigging.release(edit self, ropes: [RopeId], anchors: [Anchor]) {
     @ropes.get(id) == if held_ropes(left).has(id) { left.get(id) } else { none }
   }
 
+  claim keeps_what_is_held(old @ropes, @ropes, ropes, anchors)
+  claim every id, now in @ropes {
+    not ropes.has(id) and (old @ropes).get(id)?.untied_from(ropes, anchors) == now
+  }
+
   proof untying_leaves_knots(@ropes, ropes, anchors)
-  (@ropes, @order) = only_held(without(@ropes, ropes, anchors))
+  remaining = without(@ropes, ropes, anchors)
+  prove every a, _ in remaining {
+    every b, _ in remaining {
+      if are_joined(@ropes, a, b) { are_joined(remaining, a, b) }
+    }
+  }
+
+  (@ropes, @order) = only_held(remaining)
+}
+
+// Unless it's taken away itself, a rope stays if it still has an anchor or is joined to one that
+// stays.
+pub spec fn keeps_what_is_held(
+  before: Map<RopeId, Rope>,
+  after: Map<RopeId, Rope>,
+  ropes: [RopeId],
+  anchors: [Anchor],
+) -> Bool {
+  every id, was in before {
+    if not ropes.has(id) {
+      (if was.untied_from(ropes, anchors).is_anchored() { after.has(id) })
+        and every other, _ in after {
+          if are_joined(before, id, other) { after.has(id) }
+        }
+    }
+  }
+}
+
+// Hangs new cords between two cables, and takes away some bare ones that were there.
+pub fn Rigging.reweave(edit self, lower: RopeId, upper: RopeId, bare: [RopeId], cords: [Rope]) {
+  proved require every id in bare { @is_bare_cord(id, lower, upper) }
+  proved require not cords.is_empty() and every cord in cords { cord.is_cord_between(lower, upper) }
+
+  // Nothing else falls or comes undone, even if the bare cords were all that held a cable up.
+  claim every id, was in old @ropes {
+    @ropes.get(id) == if bare.has(id) { none } else { was }
+  }
+
+  claim every i, cord in cords { @ropes.get(old @next_id + i) == cord }
+
+  spec first = @next_id
+  for at, cord in cords {
+    invariant @next_id == first + at
+    invariant every id, was in old @ropes { @ropes.get(id) == was }
+    invariant every i in 0..at { @ropes.get(first + i) == cords[i] }
+    invariant every id, rope in @ropes {
+      (old @ropes).has(id) or rope.is_cord_between(lower, upper)
+    }
+
+    if @add(cord) is none { panic("a cord is tied to nothing") }
+  }
+
+  // The old cords go last, since they may be all that holds one of the cables up.
+  spec woven = self
+  prove every id in bare { @is_bare_cord(id, lower, upper) }
+  prove @ropes.get(first) == cords[0]
+  @release(bare, [])
+  proof bare_cords_hold_nothing(woven, @ropes, lower, upper, bare, first)
+  prove every _, rope in woven.ropes { rope.untied_from(bare, []) == rope }
+  prove every id, rope in woven.ropes { bare.has(id) or @ropes.get(id) == rope }
+}
+
+// Any path to an anchor that went through a bare cord can go through `other` instead.
+proof fn bare_cords_hold_nothing(
+  before: Rigging,
+  after: Map<RopeId, Rope>,
+  lower: RopeId,
+  upper: RopeId,
+  bare: [RopeId],
+  other: RopeId,
+) {
+  require every id in bare { before.is_bare_cord(id, lower, upper) }
+  require not bare.has(other)
+  require before.ropes.get(other) is some(cord) and cord.is_cord_between(lower, upper)
+  require keeps_what_is_held(before.ropes, after, bare, [])
+  claim every id, _ in before.ropes { bare.has(id) or after.has(id) }
+
+  prove not bare.has(lower) and not bare.has(upper)
+  prove are_joined(before.ropes, other, lower) and are_joined(before.ropes, lower, other)
+  prove are_joined(before.ropes, other, upper) and are_joined(before.ropes, upper, other)
+  prove after.has(lower) == after.has(upper)
+
+  safe = before.ropes.keys().filter(id => after.has(stand_in(id, bare, lower)))
+  prove every a, _ in before.ropes {
+    every b in safe {
+      if are_joined(before.ropes, a, b) { after.has(stand_in(a, bare, lower)) }
+    }
+  }
+
+  paths_stay_inside(before.ropes, before.order, safe)
+}
+
+spec fn stand_in(id: RopeId, bare: [RopeId], cable: RopeId) -> RopeId {
+  if bare.has(id) { cable } else { id }
 }
 
 // The ropes that have a path to an anchor, and the order that shows it.
@@ -100,7 +201,7 @@ fn only_held(all: Map<RopeId, Rope>) -> (Map<RopeId, Rope>, List<RopeId>) {
     result.0.get(id) == if result.1.has(id) { all.get(id) } else { none }
   }
 
-  claim each_hangs_from_an_earlier(result.0, result.1)
+  claim each_hangs_from_an_earlier(result.0, result.1) and is_closed(all, result.1)
 
   // A rope that stays is never tied to one that falls.
   claim has_sound_knots(result.0)

@@ -43,3 +43,20 @@ pub spec fn each_hangs_from_an_earlier(ropes: Map<RopeId, Rope>, order: [RopeId]
       and (rope.is_anchored() or any j in 0..i { are_joined(ropes, order[i], order[j]) })
   }
 }
+
+// Whether a group has the anchored ropes, and all that's joined to its members.
+pub spec fn is_closed(ropes: Map<RopeId, Rope>, group: [RopeId]) -> Bool {
+  every id, rope in ropes {
+    (if rope.is_anchored() { group.has(id) }) and every other in group {
+      if are_joined(ropes, id, other) { group.has(id) }
+    }
+  }
+}
+
+// Such a group has every rope that has a path to an anchor.
+pub proof fn paths_stay_inside(ropes: Map<RopeId, Rope>, order: [RopeId], group: [RopeId]) {
+  require each_hangs_from_an_earlier(ropes, order), is_closed(ropes, group)
+  claim every i in 0..order.size { group.has(order[i]) }
+
+  if order.size > 0 { paths_stay_inside(ropes, order[..order.size - 1], group) }
+}
