@@ -5,7 +5,7 @@ import ../rules/cliff { Cliff, gap_between }
 import ../rules/course { Course }
 import ../rules/design { Design }
 import ../rules/point { Point }
-import ../rules/rigging { keeps_lengths_and_knots }
+import ../rules/rigging { is_left_after, keeps_lengths_and_knots }
 import ../rules/rope { Rope, RopeId, Style, length_to_reach }
 import ../rules/weave { with_their_weaves }
 import ./refusal { Refusal }
@@ -28,6 +28,11 @@ pub type Bridge { pub readonly design: Frozen<Design>, pub readonly net: Net }
 
   // Only untying or a new cliff brings down a rope that someone drew, or lets go of its anchor.
   claim every pub method except [untie, draw_cliff] { keeps_every_cable(old @ropes(), @ropes()) }
+
+  // No stroke leaves more than 700 m of rope, or more than 400 pieces.
+  claim every method except [advance] {
+    if succeeds { @design.rope_used() <= 70_000 and @ropes().size <= 400 }
+  }
 
   // A stroke that's refused changes nothing.
   claim every method except [advance] {
@@ -69,6 +74,8 @@ pub fn Bridge.advance(edit self, seconds: F64, burdens: [Burden], tug: Tug?) {
 }
 
 pub fn Bridge.draw_cliff(edit self, stroke: Course) {
+  claim if succeeds { @design.is_redrawn_from(old @design, Cliff.traced(stroke)) }
+
   if stroke.length() < 3.0 * shortest_stroke { fail Refusal.tiny_cliff }
   var design: Design = copy @design
   design.set_cliff(Cliff.traced(stroke))
@@ -86,6 +93,17 @@ pub fn Bridge.draft_rope(self, stroke: [Point], reach: F64) -> Draft {
 }
 
 pub fn Bridge.hang(edit self, draft: Draft) {
+  // The one new rope has the line's length, and is tied to what the line's ends touch.
+  claim if succeeds {
+    @ropes().get(old @design.rigging.next_id) is some(rope)
+      and length_to_reach(draft.course.length()) == rope.length
+      and (rope.start, rope.finish, rope.weft) == (draft.start, draft.finish, none)
+  }
+
+  claim every id: RopeId {
+    id == old @design.rigging.next_id or @ropes().get(id) == (old @ropes()).get(id)
+  }
+
   if draft.course.length() < shortest_stroke { fail Refusal.too_short }
   length = length_to_reach(draft.course.length()) else fail Refusal.too_long
   var design: Design = copy @design, courses = @net.courses()
@@ -130,6 +148,12 @@ fn Bridge.weave_over(edit self, plan: Plan, lift: F64) {
 }
 
 pub fn Bridge.untie(edit self, ropes: [RopeId]) {
+  // These ropes go with their weaves. Of the rest, just the ends that were on them come undone, and
+  // just the ropes that have no path left fall.
+  claim if succeeds {
+    is_left_after(old @ropes(), @ropes(), with_their_weaves(old @design.rigging, ropes), [])
+  }
+
   if ropes.is_empty() { fail Refusal.nothing_to_untie }
   var design: Design = copy @design
   design.rigging.release(with_their_weaves(design.rigging, ropes), [])

@@ -91,10 +91,7 @@ pub fn Rigging.release(edit self, ropes: [RopeId], anchors: [Anchor]) {
     @ropes.get(id) == if held_ropes(left).has(id) { left.get(id) } else { none }
   }
 
-  claim keeps_what_is_held(old @ropes, @ropes, ropes, anchors)
-  claim every id, now in @ropes {
-    not ropes.has(id) and (old @ropes).get(id)?.untied_from(ropes, anchors) == now
-  }
+  claim is_left_after(old @ropes, @ropes, ropes, anchors)
 
   proof untying_leaves_knots(@ropes, ropes, anchors)
   remaining = without(@ropes, ropes, anchors)
@@ -107,22 +104,26 @@ pub fn Rigging.release(edit self, ropes: [RopeId], anchors: [Anchor]) {
   (@ropes, @order) = only_held(remaining)
 }
 
-// Unless it's taken away itself, a rope stays if it still has an anchor or is joined to one that
-// stays.
-pub spec fn keeps_what_is_held(
+// What has to be true once some ropes and anchors have been taken away.
+pub spec fn is_left_after(
   before: Map<RopeId, Rope>,
   after: Map<RopeId, Rope>,
   ropes: [RopeId],
   anchors: [Anchor],
 ) -> Bool {
-  every id, was in before {
-    if not ropes.has(id) {
-      (if was.untied_from(ropes, anchors).is_anchored() { after.has(id) })
-        and every other, _ in after {
-          if are_joined(before, id, other) { after.has(id) }
-        }
+  // A rope that stays has only lost the ends that were tied to those.
+  (every id, now in after {
+    not ropes.has(id) and before.get(id)?.untied_from(ropes, anchors) == now
+  })
+    // A rope stays if it still has an anchor, or is joined to one that stays.
+    and every id, was in before {
+      if not ropes.has(id) {
+        (if was.untied_from(ropes, anchors).is_anchored() { after.has(id) })
+          and every other, _ in after {
+            if are_joined(before, id, other) { after.has(id) }
+          }
+      }
     }
-  }
 }
 
 // Hangs new cords between two cables, and takes away some bare ones that were there.
@@ -171,7 +172,7 @@ proof fn bare_cords_hold_nothing(
   require every id in bare { before.is_bare_cord(id, lower, upper) }
   require not bare.has(other)
   require before.ropes.get(other) is some(cord) and cord.is_cord_between(lower, upper)
-  require keeps_what_is_held(before.ropes, after, bare, [])
+  require is_left_after(before.ropes, after, bare, [])
   claim every id, _ in before.ropes { bare.has(id) or after.has(id) }
 
   prove not bare.has(lower) and not bare.has(upper)

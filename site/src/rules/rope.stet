@@ -66,5 +66,11 @@ fn End.untied_from(self, ropes: [RopeId], anchors: [Anchor]) -> End {
 
 // A distance in meters is rounded up, so that a rope always reaches its knots.
 pub fn length_to_reach(distance: F64) -> Length? {
+  claim if 0.1 <= distance <= 80.0 {
+    result is some(length) and -1e-5 <= F64(length) - distance * 100.0 <= 1.0
+  }
+
+  claim if distance >= 80.001 { result is none }
+
   Length.of((distance * 100.0 - 1e-6).ceil().to_int_clamped(low: shortest_rope))
 }

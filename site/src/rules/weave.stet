@@ -10,8 +10,12 @@ pub data Weave { key id: Int, style: Style, span: Span, cords: List<RopeId> }
 
 // The rigging only has the cords, so this gathers them up.
 pub fn weaves_of(rigging: Rigging) -> List<Weave> {
+  claim every weave in result { are_cords(rigging, weave.cords) }
+
   var weaves = Map<Int, Weave>()
   for id, rope in rigging.ropes {
+    invariant every _, weave in weaves { are_cords(rigging, weave.cords) }
+
     (some(weft), :knot(foot), :knot(head)) = (rope.weft, rope.start, rope.finish) else continue
     span = Span { lower: foot.rope, upper: head.rope, from: foot.place, to: foot.place }
     edit weave =
@@ -20,8 +24,12 @@ pub fn weaves_of(rigging: Rigging) -> List<Weave> {
     weave.cords.push(id)
   }
 
-  for _, edit weave in weaves { weave.cords.sort_by(id => foot_of(rigging, id)) }
   weaves.values()
+    .map(weave => Weave { ..weave, cords: weave.cords.sorted_by(id => foot_of(rigging, id)) })
+}
+
+spec fn are_cords(rigging: Rigging, ropes: [RopeId]) -> Bool {
+  every id in ropes { rigging.ropes.get(id)?.weft is not none }
 }
 
 fn foot_of(rigging: Rigging, cord: RopeId) -> Place {
@@ -42,6 +50,10 @@ pub fn Weave.has_floor(self, rope: RopeId, from: Place, to: Place) -> Bool {
 
 // A weave comes away in one piece, along with any of its cords or either of its cables.
 pub fn with_their_weaves(rigging: Rigging, ropes: [RopeId]) -> List<RopeId> {
+  // No rope that someone drew is taken unless it was asked for.
+  claim every id in ropes { result.has(id) }
+  claim every id in result { ropes.has(id) or rigging.ropes.get(id)?.weft is not none }
+
   touched = weaves_of(rigging).filter(weave => {
     ropes.any(id => id == weave.span.lower or id == weave.span.upper or weave.cords.has(id))
   })
