@@ -1,6 +1,7 @@
 import ../rules/course { Course }
+import ../rules/design { Design }
 import ../rules/point { Point }
-import ../rules/rope { Rope, RopeId }
+import ../rules/rope { Anchor, Rope, RopeId }
 import ./bridge { Bridge }
 
 pub fn points(pairs: [(F64, F64)]) -> List<Point> { pairs.map(((x, y)) => Point { x, y }) }
@@ -54,4 +55,17 @@ pub fn cables_at(heights: [F64]) -> Bridge {
   for y in heights { draw(edit bridge, [(8.0, y), (16.0, y + 0.3), (24.0, y)]) }
   settle(edit bridge)
   bridge
+}
+
+// A gorge with one rope, which is so taut that it's only just within the 0.5% that a rope may give.
+// It can bear a porter, but a llama would stretch it past that, so then it has no pose.
+pub fn overtaut() -> Bridge {
+  var design: Design = copy gorge().design
+  _ = design.rigging.add(Rope {
+    length: 1603,
+    start: :anchor(Anchor { side: :left, x: 800, y: 600 }),
+    finish: :anchor(Anchor { side: :right, x: 2400, y: 788 }),
+  })
+
+  Bridge.at_rest(design) else panic("no rest")
 }

@@ -2,7 +2,7 @@
 // the party standing anywhere on its route.
 //
 // Every place takes a solve of its own, so a survey goes a step at a time, between frames.
-import ../physics/net { Net }
+import ../physics/net { Burden, Net }
 import ../rules/rope { RopeId }
 import ../rules/strands { Rating }
 import ./party { Party }
@@ -13,23 +13,31 @@ pub data Unsolved {}
 
 pub type Survey {
   net: Net,
-  // Where the leader has yet to stand, with the next place last.
-  stands: List<F64>,
+  // What the party puts on the ropes from each place where it stands, and how many have been tried.
+  pub readonly stands: List<List<Burden>>,
+  tried: Size = 0,
   hardest: Map<RopeId, F64>,
 }
 
-// A pull peaks when someone is right on a node, so those are the places to try.
 pub fn Survey.new(take rest: Net, route: Route?, party: Party) -> Survey {
-  nodes = route?.distances_to_nodes() else []
-  stands = party.members().flat_map(member => nodes.map(along => along + member.behind))
-  Survey { hardest: rest.pulls_by_rope(), net: rest, stands: stands.sorted().reversed() }
+  stands = if route is some(way) { stands_on(way, party) } else { [] }
+  Survey { hardest: rest.pulls_by_rope(), net: rest, stands }
 }
 
-pub fn Survey.is_done(self) -> Bool { @stands.is_empty() }
+// A pull peaks when someone is right on a node, so those are the places to try.
+pub fn stands_on(route: Route, party: Party) -> List<List<Burden>> {
+  nodes = route.distances_to_nodes()
+  leads = party.members().flat_map(member => nodes.map(along => along + member.behind))
+  leads.sorted().map(along => party.burdens(route, along))
+}
 
-pub fn Survey.step(edit self, route: Route, party: Party) {
-  along = @stands.pop() else return
-  @net = @net.settled_under(party.burdens(route, along)) else fail Unsolved {}
+pub fn Survey.is_done(self) -> Bool { @tried == @stands.size }
+
+// A place only counts as tried once it's been solved, so a survey that fails is never done.
+pub fn Survey.step(edit self) {
+  burdens = @stands.get(@tried) else return
+  @net = @net.settled_under(burdens) else fail Unsolved {}
+  @tried += 1
   for id, pull in @net.pulls_by_rope() {
     edit hardest = @hardest.get_or_insert(id, 0.0)
     hardest = max(hardest, pull)

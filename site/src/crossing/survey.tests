@@ -54,7 +54,7 @@ fn expect_a_rating_for_each_rope(bridge: Bridge) {
   rest = Bridge.at_rest(bridge.design)?.net else panic("a drawing couldn't be restored")
   route = Route.find(bridge.design, rest)
   var survey = Survey(rest, route, :herder)
-  while route is some(way) and not survey.is_done() { survey.step(way, :herder) }
+  while not survey.is_done() { survey.step() }
   expect survey.ratings().keys() == bridge.design.rigging.ropes.keys()
 }
 

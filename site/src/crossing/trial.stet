@@ -19,7 +19,8 @@ const thickening_seconds = 0.9
 // The party waits this far along its route, which leaves room for those behind the leader.
 pub const starting_line = 2.9
 
-pub type Stage = settling | thickening | ready | crossing | across
+// A trial ends as `unsolved` if the solver can't say what the ropes would carry.
+pub type Stage = settling | thickening | ready | crossing | across | unsolved
 
 pub type Trial {
   pub readonly party: Party,
@@ -36,10 +37,13 @@ pub type Trial {
 }
 
 pub fn Trial.new(bridge: Bridge, party: Party) -> Trial {
-  rest = bridge.net.settled_under([]) else bridge.net
+  settled = bridge.net.settled_under([])
+  stage = if settled is none { Stage.unsolved } else { Stage.settling }
+  rest = settled else bridge.net
   route = Route.find(bridge.design, rest)
   Trial {
     party,
+    stage,
     survey: Survey(rest, route, party),
     route: Frozen.of(route),
     resting_pulls: Frozen.of(rest.pulls_by_rope()),
@@ -66,7 +70,7 @@ pub fn Trial.advance(edit self, seconds: F64, top_speed: F64) {
       @along = min(@along + meters_per_second * seconds, finish)
       if @along == finish { @enter(:across) }
     }
-    :ready | :across => {}
+    :ready | :across | :unsolved => {}
   }
 }
 
@@ -77,21 +81,21 @@ fn Trial.enter(edit self, stage: Stage) {
 
 fn Trial.weigh(edit self, top_speed: F64) {
   for _ in 0..stands_per_frame {
-    route = @route else break
-
-    // Nobody is sent over a route whose loads aren't known.
-    @survey.step(route, @party) catch _ { @route = Frozen.of(none) }
+    @survey.step() catch _ {
+      @enter(:unsolved)
+      return
+    }
   }
 
   wait = if top_speed < settled_speed { least_settling_seconds } else { most_settling_seconds }
-  if @seconds_in_stage < wait or (@route is not none and not @survey.is_done()) { return }
+  if @seconds_in_stage < wait or not @survey.is_done() { return }
   @ratings = Frozen.of(@survey.ratings())
   @enter(:thickening)
 }
 
 pub fn Trial.is_busy(self) -> Bool { @stage is :settling | :thickening | :crossing }
 
-pub fn Trial.can_send(self) -> Bool { @route is not none and not @is_busy() }
+pub fn Trial.can_send(self) -> Bool { @route is not none and @stage is :ready | :across }
 
 pub fn Trial.send(edit self) {
   if not @can_send() { return }

@@ -1,4 +1,4 @@
-import ../bridge/helpers { cables_at, course_of, draw, gorge, line, zigzag }
+import ../bridge/helpers { cables_at, course_of, draw, gorge, line, overtaut, zigzag }
 
 // Runs the bridge and its trial together, as the page does, until the trial reaches this stage.
 fn run_until(edit trial: Trial, edit bridge: Bridge, stage: Stage) {
@@ -67,4 +67,33 @@ test "a walkway is crossed unasked, and no rope is pulled much harder than its r
   }
 
   expect 0.95 < hardest < 1.1
+}
+
+fn expect_nobody_to_cross(take trial: Trial) {
+  for _ in 0..300 {
+    trial.advance(1.0 / 30.0, 0.0)
+    trial.send()
+    expect trial.stage is :settling | :unsolved and trial.burdens().is_empty()
+  }
+
+  expect trial.stage == :unsolved and trial.ratings.is_empty()
+  expect not trial.can_send() and not trial.is_busy()
+}
+
+test "nobody is sent, and no rope is rated, if one place on the route can't be solved" {
+  var bridge = overtaut(), trial = Trial(bridge, :herder)
+  expect trial.stage == :settling and trial.route is not none
+  expect_nobody_to_cross(trial)
+
+  // A lighter party's loads can be worked out, so it may go.
+  trial.restart(bridge, :porter)
+  run_until(edit trial, edit bridge, :ready)
+  expect trial.can_send()
+}
+
+test "nor if the empty bridge can't be solved" {
+  var bridge = overtaut()
+  for _ in 0..4 { draw(edit bridge, [(16.0, 6.94), (16.0, 80.0)]) }
+  expect bridge.net.settled_under([]) is none
+  expect_nobody_to_cross(Trial(bridge, :villager))
 }

@@ -39,5 +39,6 @@ fn news() -> Text {
     :ready => "There's no walkway, but {subject} is willing to try the bare rope."
     :crossing => "There goes {subject}. Ropes redden as they take the weight."
     :across => "It held, and {subject} is safely across."
+    :unsolved => "There's no saying what these ropes would have to carry, so nobody will cross."
   }
 }

@@ -1,7 +1,10 @@
-import test_tabs { BrowserTab, becomes_true, css, wait }
+import json
+import test_tabs { BrowserTab, becomes_true, css, open_tab, wait }
+import ../bridge/helpers as bridges { overtaut }
 import ../helpers {
   draw, drawn_rope, open_cables, open_gorge, progress, scribble, traveler_at, vee,
 }
+import ../rules/design { Design }
 import ../rules/point { Point }
 
 with test_tabs
@@ -67,4 +70,21 @@ test "a rope that doesn't reach the other side can't be crossed" {
   draw(tab, [(8.0, 6.0), (20.0, 6.0)])
   wait(5s)
   expect tab.is_disabled("Send across") and progress(tab).starts_with("There's no way across yet. ")
+}
+
+test "the page says so when the loads can't be worked out, and shows none" {
+  set_time_limit(2m)
+  design: Design = copy overtaut().design
+  tab = open_tab("/")
+  tab.set_frame_rate(20)
+  tab.store(:local, "design", json.encode(design))
+  expect becomes_true(10s, () => tab.is_enabled("Send across"))
+
+  tab.click("With a llama")
+  wait(5s)
+  tab.press("s")
+  expect progress(tab)
+    == "There's no saying what these ropes would have to carry, so nobody will cross."
+  expect tab.is_disabled("Send across")
+  expect tab.texts(css(".ledger td")) == ["Rope 1", "16.0 m", "…", "…"]
 }
