@@ -5,7 +5,7 @@ import ../rules/rope { RopeId }
 import ../rules/strands { Rating, kilograms_per_strand }
 import ./party { Party }
 import ./route { Route }
-import ./survey { Survey }
+import ./survey { Survey, stands_on }
 
 const stands_per_frame = 2
 const meters_per_second = 1.9
@@ -35,6 +35,13 @@ pub type Trial {
   // How thick the ropes were before this trial, which they grow or shrink from.
   earlier_strands: Frozen<Map<RopeId, F64>> = Frozen.of(Map()),
 }
+  // Nobody is on the ropes until every place on their route has been solved, with their own weight,
+  // and the ropes are rated for what that found.
+  claim if @stage == :crossing { @route is not none }
+  claim if @route is some(route) { identical(@survey.stands, stands_on(route, @party)) }
+  claim if @stage is not :settling | :unsolved {
+    @survey.tried == @survey.stands.size and identical(@ratings, Frozen.of(@survey.ratings()))
+  }
 
 pub fn Trial.new(bridge: Bridge, party: Party) -> Trial {
   settled = bridge.net.settled_under([])
@@ -75,6 +82,10 @@ pub fn Trial.advance(edit self, seconds: F64, top_speed: F64) {
 }
 
 fn Trial.enter(edit self, stage: Stage) {
+  proved require stage != :crossing or @route is not none
+  proved require stage == :unsolved
+    or (@survey.is_done() and identical(@ratings, Frozen.of(@survey.ratings())))
+
   @stage = stage
   @seconds_in_stage = 0.0
 }
@@ -104,12 +115,18 @@ pub fn Trial.send(edit self) {
 }
 
 pub fn Trial.burdens(self) -> List<Burden> {
+  claim @stage == :crossing or result.is_empty()
+
   route = @route else return []
   if @stage == :crossing { @party.burdens(route, @along) } else { [] }
 }
 
 // How many strands to draw a rope with, which is only fractional while it's being thickened.
 pub fn Trial.strands_shown(self, id: RopeId) -> F64 {
+  claim if @stage != :thickening and @ratings.get(id) is some(rating) {
+    result == F64(rating.strands)
+  }
+
   earlier = @earlier_strands.get(id) else 1.0
   rating = @ratings.get(id) else return earlier
   if @stage != :thickening { return F64(rating.strands) }

@@ -148,6 +148,10 @@ pub fn Net.courses(self) -> Map<RopeId, Course> {
 
 // The hardest pull anywhere along each rope, in kilograms.
 pub fn Net.pulls_by_rope(self) -> Map<RopeId, F64> {
+  claim every i, link in @mesh.links {
+    result.get(link.rope) is some(most) and not (most < @pose.tensions[i] / gravity)
+  }
+
   var hardest = Map<RopeId, F64>()
   for i, link in @mesh.links {
     edit kilograms = hardest.get_or_insert(link.rope, 0.0)
