@@ -30,11 +30,58 @@ pub type Mesh {
   pub readonly plan: sparse.Plan = sparse.Plan(0, []),
 }
 
+// Whether each of these ropes is in the mesh at its whole length, and tied as it was drawn.
+pub spec fn Mesh.is_true_to(self, ropes: Map<RopeId, Rope>) -> Bool {
+  every id, rope in ropes { @has_stations_of(id, rope) and @has_links_of(id) }
+}
+
+spec fn Mesh.has_stations_of(self, id: RopeId, rope: Rope) -> Bool {
+  @stations.get(id) is some(stations)
+    and stations.size > 0
+    and stations[0].place == 0
+    and stations[stations.size - 1].place == rope.length
+    and (every i in 1..stations.size { stations[i - 1].place < stations[i].place })
+    and @is_tied(stations[0].node, rope.start)
+    and @is_tied(stations[stations.size - 1].node, rope.finish)
+}
+
+// A knotted end is the very node that the other rope has at the knot's place.
+spec fn Mesh.is_tied(self, node: Node, end: End) -> Bool {
+  match end {
+    :knot(knot) =>
+      @stations.get(knot.rope) is some(host) and host.has(Station { place: knot.place, node })
+    :anchor(anchor) => 0 <= node < @anchors.size and @anchors[node] == anchor
+    :loose => true
+  }
+}
+
+spec fn Mesh.has_links_of(self, id: RopeId) -> Bool {
+  @stations.get(id) is some(stations) and every i in 1..stations.size {
+    any link in @links { joins(link, id, stations[i - 1], stations[i]) }
+  }
+}
+
+spec fn joins(link: Link, id: RopeId, first: Station, second: Station) -> Bool {
+  (link.rope, link.from, link.to) == (id, first.node, second.node)
+    and identical(link.length, meters(second.place - first.place))
+}
+
 pub fn Mesh.new(rigging: Rigging) -> Mesh {
+  claim result.is_true_to(rigging.ropes)
+
   var mesh = Mesh {}
   weaves = weaves_of(rigging)
-  for id in rigging.ropes.keys().sorted() {
+  ids = rigging.ropes.keys().sorted()
+  for at, id in ids {
+    invariant every other, _ in mesh.stations { ids[..at].has(other) }
+    invariant every other in ids[..at] {
+      rigging.ropes.get(other) is some(laid) and mesh.has_stations_of(other, laid)
+    }
+
+    invariant every other in ids[..at] { mesh.has_links_of(other) }
+
     rope = rigging.ropes.get(id) else continue
+    prove not ids[..at].has(id)
     mesh.add_stations(id, rope, station_places(rope.length, knots_on(rigging, id)))
     mesh.add_links(id, rope, weaves)
   }
@@ -84,8 +131,24 @@ fn station_places(length: Length, knots: [Place]) -> List<Place> {
 }
 
 fn Mesh.add_stations(edit self, id: RopeId, rope: Rope, places: [Place]) {
+  proved require not @stations.has(id)
+  proved require places.first() == 0 and places.last() == rope.length
+  proved require every i in 1..places.size { places[i - 1] < places[i] }
+  claim @has_stations_of(id, rope)
+  claim every other: RopeId {
+    other == id or @stations.get(other) == (old @stations).get(other)
+  }
+
+  claim @anchors.starts_with(old @anchors) and identical(@links, old @links)
+
   var stations = List<Station>()
-  for place in places {
+  for at, place in places {
+    invariant identical(@stations, old @stations) and identical(@links, old @links)
+    invariant @anchors.starts_with(old @anchors)
+    invariant stations.size == at and every i in 0..at { stations[i].place == places[i] }
+    invariant if at > 0 { @is_tied(stations[0].node, rope.start) }
+    invariant if at == places.size { @is_tied(stations[at - 1].node, rope.finish) }
+
     end = if place == 0 {
       rope.start
     } else if place == rope.length {
@@ -101,6 +164,8 @@ fn Mesh.add_stations(edit self, id: RopeId, rope: Rope, places: [Place]) {
 }
 
 fn Mesh.node_for(edit self, end: End) -> Node {
+  claim @is_tied(result, end)
+
   if end is :knot(knot) { return @node_at(knot) }
   @anchors.push(if end is :anchor(anchor) { some(anchor) } else { none })
   @kilograms.push(0.0)
@@ -119,9 +184,19 @@ pub fn Mesh.node_near(self, knot: Knot) -> Node? {
 
 // A link's weight is shared between its two nodes.
 fn Mesh.add_links(edit self, id: RopeId, rope: Rope, weaves: [Weave]) {
+  claim @has_links_of(id)
+  claim identical(@stations, old @stations) and identical(@anchors, old @anchors)
+  claim @links.size >= old @links.size
+    and every i, link in old @links { identical(@links[i], link) }
+
   stations = @stations.get(id) else panic("a rope has no stations")
   own_weight = if rope.weft is none { cable_kilograms_per_meter } else { cord_kilograms_per_meter }
   for i in 1..stations.size {
+    invariant @links.size == old @links.size + i - 1
+    invariant every j in 1..i {
+      joins(@links[old @links.size + j - 1], id, stations[j - 1], stations[j])
+    }
+
     (first, second) = (stations[i - 1], stations[i])
     length = meters(second.place - first.place)
     is_deck = weaves.any(weave => weave.has_floor(id, first.place, second.place))
