@@ -1,4 +1,5 @@
 // A design together with its hanging ropes, and the changes that a stroke can make to the two.
+import ../physics/likeness { courses_show_rope, shows }
 import ../physics/mesh { Mesh }
 import ../physics/net { Burden, Net, Tug }
 import ../rules/cliff { Cliff, gap_between }
@@ -20,6 +21,9 @@ const most_rope = 70_000
 const most_pieces = 400
 
 pub type Bridge { pub readonly design: Frozen<Design>, pub readonly net: Net }
+  // The ropes that move are the ones that were drawn.
+  claim @net.mesh.is_true_to(@design.rigging.ropes)
+
   // Whatever a stroke does, no rope changes its length and no knot slides.
   claim every pub method { keeps_lengths_and_knots(old @ropes(), @ropes()) }
 
@@ -62,6 +66,18 @@ pub fn Bridge.new() -> Bridge {
 
 pub fn Bridge.at_rest(take design: Design) -> Bridge? {
   Bridge { net: try Net.at_rest(Frozen.of(Mesh(design.rigging))), design: Frozen.of(design) }
+}
+
+// Where each rope is now, which is where the page draws it.
+pub fn Bridge.courses(self) -> Map<RopeId, Course> {
+  claim every id, rope in @ropes() { shows(result, id, rope) }
+
+  courses = @net.courses()
+  prove every id, rope in @ropes() { shows(courses, id, rope) } by {
+    courses_show_rope(@net, courses, @ropes(), id)
+  }
+
+  courses
 }
 
 pub fn Bridge.advance(edit self, seconds: F64, burdens: [Burden], tug: Tug?) {

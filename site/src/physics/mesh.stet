@@ -46,7 +46,7 @@ spec fn Mesh.has_stations_of(self, id: RopeId, rope: Rope) -> Bool {
 }
 
 // A knotted end is the very node that the other rope has at the knot's place.
-spec fn Mesh.is_tied(self, node: Node, end: End) -> Bool {
+pub spec fn Mesh.is_tied(self, node: Node, end: End) -> Bool {
   match end {
     :knot(knot) =>
       @stations.get(knot.rope) is some(host) and host.has(Station { place: knot.place, node })
@@ -61,7 +61,7 @@ spec fn Mesh.has_links_of(self, id: RopeId) -> Bool {
   }
 }
 
-spec fn joins(link: Link, id: RopeId, first: Station, second: Station) -> Bool {
+pub spec fn joins(link: Link, id: RopeId, first: Station, second: Station) -> Bool {
   (link.rope, link.from, link.to) == (id, first.node, second.node)
     and identical(link.length, meters(second.place - first.place))
 }

@@ -2,7 +2,7 @@
 import ../rules/course { Course, Mark }
 import ../rules/point { Point, meters }
 import ../rules/rope { Knot, RopeId }
-import ./mesh { Mesh, Node }
+import ./mesh { Mesh, Node, Station }
 import ./solver { Pose, Pull }
 
 pub const gravity = 9.81
@@ -136,6 +136,8 @@ pub fn Net.top_speed(self) -> F64 {
 
 // Where each rope is now. Its marks are places on the rope, in meters.
 pub fn Net.courses(self) -> Map<RopeId, Course> {
+  claim @lies_along(result)
+
   var courses = Map<RopeId, Course>()
   for id, stations in @mesh.stations {
     courses[id] = Course {
@@ -144,6 +146,19 @@ pub fn Net.courses(self) -> Map<RopeId, Course> {
   }
 
   courses
+}
+
+pub spec fn Net.lies_along(self, courses: Map<RopeId, Course>) -> Bool {
+  every id, stations in @mesh.stations {
+    courses.get(id) is some(course)
+      and course.marks.size == stations.size
+      and every i, station in stations { @is_marked_by(station, course.marks[i]) }
+  }
+}
+
+pub spec fn Net.is_marked_by(self, station: Station, mark: Mark) -> Bool {
+  0 <= station.node < @pose.points.size
+    and identical(mark, Mark { along: meters(station.place), point: @pose.points[station.node] })
 }
 
 // The hardest pull anywhere along each rope, in kilograms.

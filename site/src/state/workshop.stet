@@ -28,7 +28,7 @@ var history = History<Frozen<Design>>(max_steps: 200)
 
 pub live design = @bridge.design
 pub live weaves = weaves_of(@design.rigging)
-pub live courses = @bridge.net.courses()
+pub live courses = @bridge.courses()
 pub live pulls = @bridge.net.pulls_by_rope()
 pub live party = @trial.party
 pub live stage = @trial.stage
