@@ -27,8 +27,8 @@ pub spec fn Plan.only_replaces_bare_cords(self, rigging: Rigging) -> Bool {
 pub fn plan(rigging: Rigging, scribbled: Span, style: Style) -> Plan {
   claim if succeeds { result.only_replaces_bare_cords(rigging) }
 
-  met = weaves_of(rigging).filter(row => meets(row, scribbled, style))
-  var whole = scribbled
+  var whole = finished_off(scribbled, style, rigging)
+  met = weaves_of(rigging).filter(row => meets(row, whole, style))
   for row in met { whole = whole.joined(row.span) }
   span = finished_off(whole, style, rigging)
 

@@ -63,6 +63,13 @@ test "a walkway runs on to the ends of its cable, and weighs on it" {
   expect bridge.net.mesh.kilograms.sum().is_near(118.6, 0.2)
 }
 
+test "a walkway that runs on to the end of its cable takes in a short one that's there" {
+  var bridge = cables_at([6.0, 8.0])
+  bridge.weave(:walkway, line([(8.0, 7.5), (8.5, 7.5)]))
+  bridge.weave(:walkway, line([(9.25, 7.5), (11.0, 7.5)]))
+  expect feet(bridge) == [[0, 50, 100, 150, 200, 250, 300]]
+}
+
 test "scribbling again extends a weave, even one that's all that holds its cable" {
   var bridge = cables_at([6.0, 8.0])
   bridge.weave(:ties, line(zigzag(10.0, 16.0, 6.5, 8.0)))
@@ -144,3 +151,53 @@ test "a weave comes away whole, with one of its cords or with a cable" {
 
 expect is_zigzag(line(zigzag(10.0, 14.0, 6.0, 7.0)))
 expect not is_zigzag(line([(8.0, 6.0), (12.0, 12.0), (16.0, 6.0), (20.0, 12.0), (24.0, 6.0)]))
+
+// These are in steps of 25 cm from the left cliff.
+type Column = Int where 0 <= it <= 64
+type Move = scribble(Style, Column, Column) | tie_to(u8) | untie(u8)
+
+fn make(edit bridge: Bridge, move: Move) {
+  ids = bridge.design.rigging.ropes.keys()
+  match move {
+    :scribble(style, from, to) =>
+      bridge.weave(style, line([from, to].map(column => (8.0 + F64(column) / 4.0, 7.5))))
+    :tie_to(choice) => {
+      middle = course_of(bridge, ids[Int(choice) % ids.size]).point_at(0.9)
+      draw(edit bridge, [(middle.x, middle.y), (middle.x, middle.y + 0.6)])
+    }
+    :untie(choice) => bridge.untie(ids[2..].filter(id => id % 7 == Int(choice) % 7))
+  } catch refusal {
+    expect refusal != :too_taut
+  }
+}
+
+fn expect_sound_rows(bridge: Bridge) {
+  // A cord that wasn't in a row would be neither drawn nor listed.
+  expect weaves(bridge).sum(row => row.cords.size)
+    == bridge.design.rigging.ropes.count((_, rope) => rope.weft is not none)
+
+  for places in feet(bridge) {
+    gap = places[1] - places[0]
+    expect gap > 0 and every i in 1..places.size { places[i] - places[i - 1] == gap }
+  }
+
+  // No stretch is woven twice in the same style.
+  rows = weaves(bridge)
+  for i, a in rows {
+    for b in rows[..i] {
+      if (a.style, a.span.lower, a.span.upper) != (b.style, b.span.lower, b.span.upper) { continue }
+      expect a.span.to < b.span.from or b.span.to < a.span.from
+    }
+  }
+}
+
+test "rows stay whole and evenly spaced, however they're scribbled on, tied to and untied" (
+  moves: [Move; 8],
+) {
+  set_time_limit(3m)
+  var bridge = cables_at([6.0, 8.0])
+  for move in moves {
+    make(edit bridge, move)
+    expect_sound_rows(bridge)
+  }
+}

@@ -90,7 +90,18 @@ expect even_places(0, 30, 120) == [0, 30]
 
 // The places that carry a row on at its own gap, as far as they fit in a wider stretch.
 pub fn places_beyond(row: Span, gap: Int, wider: Span) -> List<Int> {
-  require gap > 0, wider.from <= row.from, row.to <= wider.to
+  require gap > 0, wider.from <= row.from <= row.to <= wider.to
+
+  // Each is one gap further out than the row's end, or than another of them.
+  claim every place in result {
+    if place < row.from {
+      place + gap == row.from or result.has(place + gap)
+    } else {
+      place > row.to and (place - gap == row.to or result.has(place - gap))
+    }
+  }
+
+  claim every place in result { wider.from <= place <= wider.to }
 
   (before, after) = ((row.from - wider.from) / gap, (wider.to - row.to) / gap)
   List.filled_by(before, i => row.from - (before - i) * gap)
