@@ -5,6 +5,7 @@ import ../bridge/helpers { course_of, gorge }
 import ../rules/course { Course }
 import ../rules/point { Point, meters, scene_height, scene_width }
 import ../rules/rope { Rope }
+import ./trial { Trial }
 
 fn anywhere(edit rng: random.Rng) -> Point {
   Point { x: rng.float() * scene_width, y: 2.0 + rng.float() * (scene_height - 5.0) }
@@ -50,12 +51,56 @@ fn expect_true_to_its_drawing(bridge: Bridge, id: RopeId, rope: Rope) {
   }
 }
 
-fn expect_a_rating_for_each_rope(bridge: Bridge) {
+// Statics, with none of the solver's code: the pulls on each free node cancel, and only a piece
+// that's taut pulls. Nothing is off by as much as half a kilogram.
+fn expect_balance(net: Net, burdens: [Burden]) {
+  var kilograms = net.mesh.kilograms.map(mass => Point { y: mass })
+  for burden in burdens { kilograms[burden.node].y += burden.kilograms }
+  for i, link in net.mesh.links {
+    span = net.pose.points[link.to] - net.pose.points[link.from]
+    pull = net.pose.tensions[i] / 9.81
+    expect pull >= 0.0 and (pull < 0.5 or span.length() > link.length * 0.999)
+
+    // A pull is measured along the piece as it was cut, before its slight give.
+    kilograms[link.from] += span / link.length * pull
+    kilograms[link.to] -= span / link.length * pull
+  }
+
+  for node, left_over in kilograms {
+    if net.mesh.anchors[node] is none { expect left_over.length() < 0.5 }
+  }
+}
+
+// A plain survey, which tries the herder and then the llama on each node, from the empty bridge.
+fn hardest_pulls(rest: Net, route: Route?) -> Map<RopeId, F64> {
+  var loadings: List<List<Burden>> = [[]]
+  if route is some(way) {
+    for along in way.distances_to_nodes() {
+      loadings.push(way.burdens_at(along, 60.0) + way.burdens_at(along - 2.0, 130.0))
+      loadings.push(way.burdens_at(along + 2.0, 60.0) + way.burdens_at(along, 130.0))
+    }
+  }
+
+  var hardest = Map<RopeId, F64>()
+  for burdens in loadings {
+    net = rest.settled_under(burdens) else panic("a load couldn't be borne")
+    expect_balance(net, burdens)
+    for i, link in net.mesh.links {
+      hardest[link.rope] = max(hardest.get(link.rope) else 0.0, net.pose.tensions[i] / 9.81)
+    }
+  }
+
+  hardest
+}
+
+fn expect_the_right_rating_for_each_rope(bridge: Bridge) {
   rest = Bridge.at_rest(bridge.design)?.net else panic("a drawing couldn't be restored")
   route = Route.find(bridge.design, rest)
   var survey = Survey(rest, route, :herder)
   while not survey.is_done() { survey.step() }
-  expect survey.ratings().keys() == bridge.design.rigging.ropes.keys()
+  ratings = survey.ratings()
+  expect ratings.keys() == bridge.design.rigging.ropes.keys()
+  for id, pull in hardest_pulls(rest, route) { expect -0.1 < F64(ratings[id].load) - pull < 1.1 }
 }
 
 fn scrawl(seed: Int) {
@@ -64,9 +109,13 @@ fn scrawl(seed: Int) {
     make_a_stroke(edit bridge, edit rng)
     for _ in 0..1 + rng.below(30) { bridge.advance(1.0 / 30.0, [], none) }
     for id, rope in bridge.design.rigging.ropes { expect_true_to_its_drawing(bridge, id, rope) }
+
+    // Undo or a reload can ask for any of these drawings again.
+    expect Bridge.at_rest(bridge.design) is not none
+    expect Trial(bridge, :villager).stage != :unsolved
   }
 
-  expect_a_rating_for_each_rope(bridge)
+  expect_the_right_rating_for_each_rope(bridge)
 }
 
 test "any drawing keeps its lengths and its knots, and can be rated" {
@@ -74,9 +123,10 @@ test "any drawing keeps its lengths and its knots, and can be rated" {
   scrawl(each(0..40))
 }
 
-// With 4, a weave was refused because its cables were still falling. With the rest, the solver gave
-// up on a drawing that had hung well enough, so it couldn't be restored.
+// With 4, a weave was refused because its cables were still falling. With the next four, the solver
+// gave up on a drawing that had hung well enough, so it couldn't be restored. 1536 has pulls of
+// over two tonnes, where a rope's give shows in the balance.
 test "drawings that once went wrong" {
   set_time_limit(1m)
-  scrawl(each(4, 34, 303, 549, 997))
+  scrawl(each(4, 34, 303, 549, 997, 1536))
 }
