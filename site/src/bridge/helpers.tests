@@ -1,6 +1,7 @@
+import random
 import ../rules/course { Course }
 import ../rules/design { Design }
-import ../rules/point { Point }
+import ../rules/point { Point, scene_height, scene_width }
 import ../rules/rope { Anchor, Rope, RopeId }
 import ./bridge { Bridge }
 
@@ -68,4 +69,35 @@ pub fn overtaut() -> Bridge {
   })
 
   Bridge.at_rest(design) else panic("no rest")
+}
+
+fn anywhere(edit rng: random.Rng) -> Point {
+  Point { x: rng.float() * scene_width, y: 2.0 + rng.float() * (scene_height - 5.0) }
+}
+
+// Half of these are on a rope, so that ropes come to hang from one another.
+fn somewhere_on(bridge: Bridge, edit rng: random.Rng) -> Point {
+  courses = bridge.net.courses().values()
+  if courses.is_empty() or rng.below(2) == 0 { return anywhere(edit rng) }
+  course = courses[rng.below(courses.size)]
+  course.point_at(course.length() * rng.float())
+}
+
+// Draws at random, as a careless hand might.
+pub fn make_a_stroke(edit bridge: Bridge, edit rng: random.Rng) {
+  (from, to) = (somewhere_on(bridge, edit rng), somewhere_on(bridge, edit rng))
+  middle = from.toward(to, 0.5) + Point { y: F64(rng.below(4)) - 1.0 }
+  stroke = Course.through([from, middle, to])
+  match rng.below(12) {
+    0 => bridge.draw_cliff(stroke)
+    1 => bridge.untie(bridge.design.rigging.ropes.keys().filter(_ => rng.below(20) == 0))
+    2 | 3 => bridge.weave(:ties, stroke)
+    4 | 5 => bridge.weave(:walkway, stroke)
+    6 | 7 => bridge.hang(
+      bridge.draft_rope([Point { ..from, x: 7.0 }, middle, Point { ..to, x: 25.0 }], 0.5)
+    )
+    else => bridge.hang(bridge.draft_rope([from, middle, to], 0.5))
+  } catch refusal {
+    expect refusal != :too_taut
+  }
 }

@@ -1,41 +1,11 @@
 // Draws at random, as a careless hand might, and checks the brief's rules on whatever comes of it.
 import random
 import ../bridge/bridge { Bridge }
-import ../bridge/helpers { course_of, gorge }
+import ../bridge/helpers { course_of, gorge, make_a_stroke }
 import ../rules/course { Course }
-import ../rules/point { Point, meters, scene_height, scene_width }
+import ../rules/point { Point, meters }
 import ../rules/rope { Rope }
 import ./trial { Trial }
-
-fn anywhere(edit rng: random.Rng) -> Point {
-  Point { x: rng.float() * scene_width, y: 2.0 + rng.float() * (scene_height - 5.0) }
-}
-
-// Half of these are on a rope, so that ropes come to hang from one another.
-fn somewhere_on(bridge: Bridge, edit rng: random.Rng) -> Point {
-  courses = bridge.net.courses().values()
-  if courses.is_empty() or rng.below(2) == 0 { return anywhere(edit rng) }
-  course = courses[rng.below(courses.size)]
-  course.point_at(course.length() * rng.float())
-}
-
-fn make_a_stroke(edit bridge: Bridge, edit rng: random.Rng) {
-  (from, to) = (somewhere_on(bridge, edit rng), somewhere_on(bridge, edit rng))
-  middle = from.toward(to, 0.5) + Point { y: F64(rng.below(4)) - 1.0 }
-  stroke = Course.through([from, middle, to])
-  match rng.below(12) {
-    0 => bridge.draw_cliff(stroke)
-    1 => bridge.untie(bridge.design.rigging.ropes.keys().filter(_ => rng.below(20) == 0))
-    2 | 3 => bridge.weave(:ties, stroke)
-    4 | 5 => bridge.weave(:walkway, stroke)
-    6 | 7 => bridge.hang(
-      bridge.draft_rope([Point { ..from, x: 7.0 }, middle, Point { ..to, x: 25.0 }], 0.5)
-    )
-    else => bridge.hang(bridge.draft_rope([from, middle, to], 0.5))
-  } catch refusal {
-    expect refusal != :too_taut
-  }
-}
 
 fn expect_true_to_its_drawing(bridge: Bridge, id: RopeId, rope: Rope) {
   course = course_of(bridge, id)
