@@ -49,6 +49,15 @@ test "strokes that make nothing are refused, and change nothing" {
   expect bridge.design == gorge().design
 }
 
+test "a rope can be from half a meter to 80 m long" {
+  var bridge = gorge()
+  expect draw(edit bridge, [(2.0, 7.0), (2.0, 7.49)]) fails Refusal.too_short
+  expect draw(edit bridge, [(2.0, 7.0), (2.0, 87.01)]) fails Refusal.too_long
+  draw(edit bridge, [(2.0, 7.0), (2.0, 7.5)])
+  draw(edit bridge, [(4.0, 7.0), (4.0, 87.0)])
+  expect [0, 1].map(id => Int(rope_of(bridge, id).length)) == [50, 8000]
+}
+
 test "the grass runs out at 700 m" {
   var bridge = gorge()
   for _ in 0..35 { draw(edit bridge, vee) }

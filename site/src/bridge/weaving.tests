@@ -142,11 +142,30 @@ test "a scribble is refused if it could only be woven by undoing a knot" {
 test "a weave comes away whole, with one of its cords or with a cable" {
   var bridge = cables_at([6.0, 8.0])
   bridge.weave(:ties, line(zigzag(10.0, 16.0, 6.5, 8.0)))
-  for (untied, left) in [(4, [0, 1][..]), (0, [1][..])] {
+  for (untied, left) in [(4, [0, 1][..]), (0, [1][..]), (1, [0][..])] {
     var after = copy bridge
     after.untie([untied])
     expect after.design.rigging.ropes.keys() == left
   }
+}
+
+test "ties and a walkway can share a stretch, and untying one leaves the other" {
+  var bridge = cables_at([6.0, 8.0])
+  for style in [Style.ties, :walkway] { bridge.weave(style, line([(12.0, 7.5), (18.0, 7.5)])) }
+  expect weaves(bridge).map(it => (it.style, it.cords.size)) == [(:ties, 6), (:walkway, 13)]
+
+  before = weaves(bridge)
+  bridge.untie([before[0].cords[3]])
+  expect weaves(bridge) == before[1..]
+}
+
+test "only a walkway has a floor, and only on its own stretch of the lower cable" {
+  var bridge = cables_at([6.0, 8.0])
+  bridge.weave(:ties, line([(18.0, 7.5), (22.0, 7.5)]))
+  bridge.weave(:walkway, line([(12.0, 7.5), (16.0, 7.5)]))
+  deck = bridge.net.mesh.links.filter(link => link.is_deck)
+  expect deck.sum(link => link.length).is_near(4.0, 0.05)
+  expect deck.all(link => link.rope == 1 and 11.9 < bridge.net.pose.points[link.from].x < 16.0)
 }
 
 expect is_zigzag(line(zigzag(10.0, 14.0, 6.0, 7.0)))

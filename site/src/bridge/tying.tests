@@ -1,0 +1,25 @@
+import ./bridge { Bridge }
+import ./helpers { cables_at, line }
+
+// Cables 0, 1 and 2 are at heights of 6.35, 8.35 and 9.35 in the middle of the gorge.
+fn three_cables() -> Bridge { cables_at([6.0, 8.0, 9.0]) }
+
+fn swept_by(bridge: Bridge, corners: [(F64, F64)]) -> List<RopeId> {
+  swept(bridge.design, bridge.courses(), line(corners), 0.5)
+}
+
+test "a swipe takes the ropes that it crosses and no others, and a tap takes the nearest" {
+  bridge = three_cables()
+  expect swept_by(bridge, [(16.0, 5.0), (16.0, 9.0)]) == [0, 1]
+  expect swept_by(bridge, [(14.0, 7.9), (18.0, 7.9)]).is_empty()
+  expect swept_by(bridge, [(16.0, 8.9)]) == [2]
+  expect swept_by(bridge, [(16.0, 7.4)]).is_empty()
+}
+
+test "an end is tied to a cable that's nearly as close as a cord, and otherwise to the cord" {
+  var bridge = three_cables()
+  bridge.weave(:ties, line([(16.0, 7.5), (20.0, 7.5)]))
+  for (y, rope) in [(6.45, 0), (6.7, 3)] {
+    expect grip_at(bridge.design, bridge.courses(), Point { x: 16.0, y }, 0.5).end.is_on(rope)
+  }
+}
