@@ -23,6 +23,20 @@ test "a drawing is still there after a reload, and so is an undo" {
   expect tab.count(css(".cliff")) == 0 and tab.attribute("Cliff", "aria-pressed") == "true"
 }
 
+test "a redo is saved too, and the loads are worked out again for it" {
+  set_time_limit(2m)
+  tab = open_gorge()
+  draw(tab, vee)
+  with_rope = tab.stored(:local, "design")
+  tab.click("Undo")
+  wait(2s)
+  expect tab.stored(:local, "design") != with_rope
+  tab.click("Redo")
+  wait(2s)
+  expect tab.stored(:local, "design") == with_rope
+  expect tab.texts(css(".ledger td"))[2..] == ["71 kg", "3"]
+}
+
 test "a saved drawing that breaks the rules gives way to the example" {
   set_time_limit(3m)
   tab = open_gorge()

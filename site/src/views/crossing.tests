@@ -57,6 +57,7 @@ test "a walkway sends the party across by itself, and a change calls it back" {
   draw(tab, scribble)
   expect becomes_true(12s, () => traveler_at(tab, "llama").x > 9.0)
   expect progress(tab) == "There goes the herder. Ropes redden as they take the weight."
+  expect traveler_at(tab, "villager").distance_to(traveler_at(tab, "llama")).is_near(2.0, 0.05)
 
   tab.click("Rope")
   draw(tab, [(7.5, 12.0), (11.0, 12.0)])

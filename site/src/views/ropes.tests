@@ -1,4 +1,4 @@
-import test_tabs { css, wait }
+import test_tabs { BrowserTab, css, wait }
 import ../helpers { begin_stroke, draw, drawn_rope, open_gorge, vee }
 
 with test_tabs
@@ -59,4 +59,56 @@ test "a rope falls when its cliff is drawn away from under it" {
   tab.click("Cliff")
   draw(tab, [(4.0, 6.0), (4.0, 18.5)])
   expect tab.count(css(".falling")) == 1 and tab.count(css(".hanging")) == 0
+}
+
+fn center_of(tab: BrowserTab, circle: Str) -> Point {
+  [some(x), some(y)] = ["cx", "cy"].map(name => tab.attribute(css(circle), name)?.to_float())
+    else panic("there's no such circle")
+  Point { x, y }
+}
+
+test "a peg and a knot are drawn where they hold, while the ropes swing" {
+  set_time_limit(2m)
+  tab = open_gorge()
+  draw(tab, [(7.5, 8.0), (13.5, 8.0)])
+  draw(tab, [(11.5, 11.0), (11.5, 8.0)])
+  for _ in 0..3 {
+    wait(200ms)
+    (host, guest) = (drawn_rope(tab, 0), drawn_rope(tab, 1))
+    for point in [
+      host.point_at(0.0),
+      center_of(tab, ".peg"),
+      center_of(tab, ".knot[data-rope='0']"),
+    ] {
+      expect point.distance_to(Point { x: 7.5, y: 8.0 }) < 0.05
+    }
+
+    for point in [guest.point_at(9.0), center_of(tab, ".knot[data-rope='1']")] {
+      expect point.distance_to(host.point_at(4.0)) < 0.06
+    }
+  }
+}
+
+test "a rope that's folded double is still drawn at its whole length" {
+  set_time_limit(2m)
+  tab = open_gorge()
+
+  // It has three pieces, and the middle one hangs slack at the bottom of the fold.
+  draw(tab, [(7.0, 10.0), (7.0, 10.74), (7.0, 10.0)])
+  wait(2s)
+  expect drawn_rope(tab, 0).length().is_near(1.48, 0.06)
+}
+
+test "the ropes hold still while a stroke is drawn, and then go on" {
+  set_time_limit(2m)
+  tab = open_gorge()
+  draw(tab, [(7.5, 8.0), (13.5, 8.0)])
+  wait(200ms)
+  begin_stroke(tab, [(20.0, 3.0), (21.0, 3.0)])
+  held = drawn_rope(tab, 0)
+  wait(1s)
+  expect drawn_rope(tab, 0) == held
+  tab.press("escape")
+  wait(1s)
+  expect drawn_rope(tab, 0).point_at(6.0).y > held.point_at(6.0).y + 2.0
 }
