@@ -6,7 +6,7 @@ import ../rules/cliff { Cliff, gap_between }
 import ../rules/course { Course }
 import ../rules/design { Design }
 import ../rules/point { Point }
-import ../rules/rigging { is_left_after, keeps_lengths_and_knots }
+import ../rules/rigging { is_left_after, keeps_every_knot, keeps_lengths_and_knots }
 import ../rules/rope { Rope, RopeId, Style, length_to_reach }
 import ../rules/weave { with_their_weaves }
 import ./refusal { Refusal }
@@ -45,15 +45,6 @@ pub type Bridge { pub readonly design: Frozen<Design>, pub readonly net: Net }
 
 spec fn Bridge.ropes(self) -> Map<RopeId, Rope> { @design.rigging.ropes }
 
-spec fn keeps_every_knot(before: Map<RopeId, Rope>, after: Map<RopeId, Rope>) -> Bool {
-  every id, was in before {
-    if after.get(id) is some(now) {
-      (was.start is not :knot(_) or now.start == was.start)
-        and (was.finish is not :knot(_) or now.finish == was.finish)
-    }
-  }
-}
-
 spec fn keeps_every_cable(before: Map<RopeId, Rope>, after: Map<RopeId, Rope>) -> Bool {
   every id, was in before {
     if was.weft is none { after.get(id) == was }
@@ -65,6 +56,8 @@ pub fn Bridge.new() -> Bridge {
 }
 
 pub fn Bridge.at_rest(take design: Design) -> Bridge? {
+  claim if result is some(bridge) { identical(bridge.design, Frozen.of(old design)) }
+
   Bridge { net: try Net.at_rest(Frozen.of(Mesh(design.rigging))), design: Frozen.of(design) }
 }
 

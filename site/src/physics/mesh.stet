@@ -143,8 +143,6 @@ fn Mesh.add_stations(edit self, id: RopeId, rope: Rope, places: [Place]) {
 
   var stations = List<Station>()
   for at, place in places {
-    invariant identical(@stations, old @stations) and identical(@links, old @links)
-    invariant @anchors.starts_with(old @anchors)
     invariant stations.size == at and every i in 0..at { stations[i].place == places[i] }
     invariant if at > 0 { @is_tied(stations[0].node, rope.start) }
     invariant if at == places.size { @is_tied(stations[at - 1].node, rope.finish) }
@@ -192,11 +190,6 @@ fn Mesh.add_links(edit self, id: RopeId, rope: Rope, weaves: [Weave]) {
   stations = @stations.get(id) else panic("a rope has no stations")
   own_weight = if rope.weft is none { cable_kilograms_per_meter } else { cord_kilograms_per_meter }
   for i in 1..stations.size {
-    invariant @links.size == old @links.size + i - 1
-    invariant every j in 1..i {
-      joins(@links[old @links.size + j - 1], id, stations[j - 1], stations[j])
-    }
-
     (first, second) = (stations[i - 1], stations[i])
     length = meters(second.place - first.place)
     is_deck = weaves.any(weave => weave.has_floor(id, first.place, second.place))

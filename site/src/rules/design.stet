@@ -1,7 +1,7 @@
 // Everything that someone has drawn, with nothing about how it's moving. This is what's saved.
 import json { Json }
 import ./cliff { Cliff }
-import ./rigging { Rigging, is_left_after }
+import ./rigging { Rigging, is_left_after, keeps_every_knot }
 import ./rope { Anchor, End, Side }
 
 pub data Design { left: Cliff? = none, right: Cliff? = none, rigging: Rigging = Rigging() }
@@ -37,6 +37,7 @@ pub fn Design.anchors(self) -> List<Anchor> {
 // Puts a cliff in place of the one on its side. An anchor that's left in the air lets go.
 pub fn Design.set_cliff(edit self, take cliff: Cliff) {
   claim @is_redrawn_from(old self, old cliff)
+  claim keeps_every_knot(old @rigging.ropes, @rigging.ropes)
 
   @rigging.release(
     [],

@@ -53,6 +53,16 @@ spec fn keeps_knot(was: End, now: End, after: Map<RopeId, Rope>) -> Bool {
   }
 }
 
+// Whether each rope that's still here has all the knots that it had.
+pub spec fn keeps_every_knot(before: Map<RopeId, Rope>, after: Map<RopeId, Rope>) -> Bool {
+  every id, was in before {
+    if after.get(id) is some(now) {
+      (was.start is not :knot(_) or now.start == was.start)
+        and (was.finish is not :knot(_) or now.finish == was.finish)
+    }
+  }
+}
+
 pub fn Rigging.new() -> Rigging { Rigging {} }
 
 // Whether this is a cord between these two cables that has nothing tied to it.
@@ -92,6 +102,7 @@ pub fn Rigging.release(edit self, ropes: [RopeId], anchors: [Anchor]) {
   }
 
   claim is_left_after(old @ropes, @ropes, ropes, anchors)
+  claim if ropes.is_empty() { keeps_every_knot(old @ropes, @ropes) }
 
   proof untying_leaves_knots(@ropes, ropes, anchors)
   remaining = without(@ropes, ropes, anchors)
