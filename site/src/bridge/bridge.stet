@@ -147,6 +147,12 @@ fn Bridge.hardest_pull(self) -> F64? { @net.settled_under([])?.pulls_by_rope().v
 
 fn Bridge.weave_over(edit self, plan: Plan, lift: F64) {
   proved require plan.only_replaces_bare_cords(@design.rigging)
+  claim if succeeds {
+    every i, place in plan.places {
+      @ropes().get(old @design.rigging.next_id + i)?.start is some(:knot(foot))
+        and (foot.rope, foot.place) == (plan.span.lower, place)
+    }
+  }
 
   // The cords are cut to fit the cables at rest, and not as they happen to be swinging.
   rest = @net.settled_under([]) else fail Refusal.too_taut
