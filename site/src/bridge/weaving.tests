@@ -47,6 +47,23 @@ test "a sloppy scribble picks the gap that it's mostly in" {
   }
 }
 
+test "a walkway is woven between two cables, and not between the hangers that join them" {
+  var bridge = cables_at([6.0, 10.0])
+  for x in [10.0, 12.0, 14.0, 16.0, 18.0, 20.0, 22.0] { draw(edit bridge, [(x, 6.2), (x, 10.2)]) }
+  settle(edit bridge)
+  bridge.weave(:walkway, line(zigzag(9.0, 23.0, 6.6, 9.9)))
+  expect weaves(bridge).map(it => it.span) == [Span { lower: 1, upper: 0, from: 0, to: 1600 }]
+}
+
+test "ties are woven right past a rope that dangles through the gap" {
+  var bridge = cables_at([6.0, 10.0])
+  draw(edit bridge, [(16.0, 6.3), (16.0, 14.0)])
+  settle(edit bridge)
+  (left, cords) = each((13.0, 4), (15.0, 3))
+  bridge.weave(:ties, line([(left, 8.3), (17.0, 8.3)]))
+  expect weaves(bridge).map(it => (it.span.lower, it.span.upper, it.cords.size)) == [(1, 0, cords)]
+}
+
 test "a scribble needs a cable on each side, and some width" {
   var bridge = cables_at([6.0, 8.0])
   expect bridge.weave(:ties, line(zigzag(12.0, 20.0, 10.0, 12.0))) fails Refusal.no_span
