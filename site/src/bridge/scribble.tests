@@ -1,0 +1,65 @@
+import ../rules/point { meters }
+import ./bridge { Bridge }
+import ./helpers { arc, course_of, draw, gorge, line }
+
+// These are in steps of 25 cm, from a meter inside the left cliff.
+type Column = Int where 0 <= it <= 56
+type Meters = Int where 1 <= it <= 5
+type Sag = Int where 1 <= it <= 3
+type Drop = Int where 1 <= it <= 32
+
+// A rope that comes down from the upper cable, and is either tied to the lower one or left loose.
+type Crosser = hanger(Column) | dangling(Column, Drop)
+
+fn x_of(column: Column) -> F64 { 9.0 + F64(column) / 4.0 }
+
+fn height_at(bridge: Bridge, cable: RopeId, x: F64) -> F64 {
+  course = course_of(bridge, cable)
+  course.point_at(course.across_from(Point { x, y: 9.0 }, Point { x: 1.0 })).y
+}
+
+fn hang_across(edit bridge: Bridge, crosser: Crosser) {
+  (x, bottom) = match crosser {
+    :hanger(column) => (x_of(column), height_at(bridge, 1, x_of(column)))
+    :dangling(column, drop) =>
+      (x_of(column), height_at(bridge, 0, x_of(column)) + 0.75 + F64(drop) / 4.0)
+  }
+
+  draw(edit bridge, [(x, height_at(bridge, 0, x)), (x, bottom)])
+  bridge = Bridge.at_rest(copy bridge.design) else panic("no rest")
+}
+
+// A stroke along the middle of the gap, which swings this share of the way to each cable.
+fn along_the_gap(bridge: Bridge, from: Column, to: Column, swing: F64) -> Course {
+  line(List.filled_by(to - from + 1, i => {
+    x = x_of(from + i)
+    (top, bottom) = (height_at(bridge, 0, x), height_at(bridge, 1, x))
+    (x, (top + bottom) / 2.0 + (bottom - top) / 2.0 * if i % 2 == 0 { swing } else { -swing })
+  }))
+}
+
+// A scribble that's shorter than that may be meant for the gap between two hangers.
+test "a scribble that's longer than the gap is wide is woven from end to end, whatever crosses it" (
+  gap: Meters,
+  sag: Sag,
+  crossers: [Crosser?; 6],
+  start: Column,
+  extra: Column,
+  is_jagged: Bool,
+) {
+  set_time_limit(3m)
+  var bridge = gorge()
+  for y in [6.0, 6.0 + F64(gap)] { draw(edit bridge, arc((8.0, y), (24.0, y), F64(sag))) }
+  for crosser in crossers.filter_map(it => it) { hang_across(edit bridge, crosser) }
+
+  columns = min(56, 4 * gap + 4 + extra / 2)
+  from = start % (57 - columns)
+  stroke = along_the_gap(bridge, from, from + columns, if is_jagged { 0.8 } else { 0.0 })
+  span = span_of(bridge.design.rigging, bridge.courses(), stroke)
+  expect span.map(it => (it.lower, it.upper)) == (1, 0)
+
+  some(Span { from: first, to: last, .. }) = span else return
+  for (place, column) in [(first, from), (last, from + columns)] {
+    expect course_of(bridge, 1).point_at(meters(place)).x.is_near(x_of(column), 0.1)
+  }
+}
