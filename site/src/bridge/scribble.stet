@@ -8,30 +8,74 @@ import ../rules/weave { Span }
 const widest_gap = 12.0
 const shortest_span = 40
 
-// The nearest place on a cable to some point of the scribble.
-data Sighting { rope: RopeId, mark: Mark }
+// The nearest place on a cable, as it's seen from some point of the scribble. `breadth` is 1 for a
+// cable that's seen from the side, and falls to 0 for one that's seen end on.
+data Sighting { rope: RopeId, point: Point, heading: Point, breadth: F64 }
 
-// The points that lie between one pair of cables. `lean` is over zero if the first is the lower.
-data Tally { weight: F64 = 0.0, lean: F64 = 0.0, points: List<Point> = [] }
-
-// Each point votes for the cables on either side of it, so a scribble can stray over the lines. A
-// narrow gap catches fewer points, so its votes count for more.
+// The scribble is woven wherever it's between the two cables that get the most votes.
 pub fn span_of(rigging: Rigging, courses: Map<RopeId, Course>, stroke: Course) -> Span? {
   cables = courses.filter((id, _) => rigging.ropes.get(id) is some(rope) and rope.weft is none)
-  var tallies = Map<(RopeId, RopeId), Tally>()
-  for point in stroke.sampled(max(0.2, stroke.length() / 240.0)) {
-    (a, b) = cables_around(cables, point) else continue
-    edit tally = tallies.get_or_insert((a.rope, b.rope), Tally {})
-    tally.weight += 1.0 / max(a.mark.point.distance_to(b.mark.point), 0.5).sqrt()
-    tally.lean += a.mark.point.y - b.mark.point.y
-    tally.points.push(point)
+  points = stroke.sampled(max(0.2, stroke.length() / 240.0))
+  (first, second) = try likeliest_pair(cables, points)
+
+  var between = List<Point>(), lean = 0.0
+  for point in points {
+    (a, b) = (sight(first, cables[first], point), sight(second, cables[second], point))
+    if not are_opposite(a, b) { continue }
+    between.push(point)
+    lean += a.point.y - b.point.y
   }
 
-  (first, second) = try tallies.keys().max_by(pair => tallies.get(pair)?.weight else 0.0)
-  winner = try tallies.get((first, second))
-  (lower, upper) = if winner.lean > 0.0 { (first, second) } else { (second, first) }
-  (from, to) = try stretch_beside(try cables.get(lower), winner.points)
+  (lower, upper) = if lean > 0.0 { (first, second) } else { (second, first) }
+  (from, to) = try stretch_beside(cables[lower], between)
   if to - from < shortest_span { none } else { Span { lower, upper, from, to } }
+}
+
+// Each point votes for every pair of cables that it's between, so a scribble can stray over the
+// lines, and pass ropes that hang across its gap. A vote counts for more the more squarely the two
+// face each other, and in a narrow gap, since that catches fewer points.
+fn likeliest_pair(cables: Map<RopeId, Course>, points: [Point]) -> (RopeId, RopeId)? {
+  var votes = Map<(RopeId, RopeId), F64>()
+  for point in points {
+    in_view = cables_in_view(cables, point)
+    for a in in_view {
+      for b in in_view {
+        if a.rope >= b.rope or not are_opposite(a, b) { continue }
+        squareness = -a.heading.dot(b.heading) * a.breadth * b.breadth
+        votes.get_or_insert((a.rope, b.rope), 0.0) += squareness
+          / max(a.point.distance_to(b.point), 0.5).sqrt()
+      }
+    }
+  }
+
+  votes.keys().max_by(pair => votes[pair])
+}
+
+// A cable is out of view if it's behind another that runs within about 45 degrees of it.
+fn cables_in_view(cables: Map<RopeId, Course>, point: Point) -> List<Sighting> {
+  var sightings = List<Sighting>(), in_view = List<Sighting>()
+  for rope, course in cables { sightings.push(sight(rope, course, point)) }
+  for far in sightings.sorted_by(it => it.point.distance_to(point)) {
+    is_hidden = in_view.any(near => {
+      near.heading.dot(far.heading) > 0.7 and cables[near.rope].is_crossed_by(point, far.point)
+    })
+
+    if not is_hidden { in_view.push(far) }
+  }
+
+  in_view
+}
+
+fn sight(rope: RopeId, course: Course, from: Point) -> Sighting {
+  mark = course.nearest(from)
+  heading = (mark.point - from).direction()
+  run = (course.point_at(mark.along + 0.1) - course.point_at(mark.along - 0.1)).direction()
+  Sighting { rope, point: mark.point, heading, breadth: run.turned().dot(heading).abs() }
+}
+
+// Whether the point that these were seen from is in a gap between them.
+fn are_opposite(a: Sighting, b: Sighting) -> Bool {
+  a.heading.dot(b.heading) < -0.3 and a.point.distance_to(b.point) <= widest_gap
 }
 
 // The first and last places on a cable that are straight across from these points.
@@ -40,22 +84,6 @@ fn stretch_beside(cable: Course, points: [Point]) -> (Int, Int)? {
   run = cable.point_at(try nearest.max()) - cable.point_at(try nearest.min())
   places = points.map(point => centimeters(cable.across_from(point, run)))
   (try places.min(), try places.max())
-}
-
-// The nearest cable and the nearest on the other side, with the older of the two first.
-fn cables_around(cables: Map<RopeId, Course>, point: Point) -> (Sighting, Sighting)? {
-  var sightings = List<Sighting>()
-  for rope, course in cables {
-    sightings.push(Sighting { rope, mark: course.nearest(point) })
-  }
-
-  sightings.sort_by(it => it.mark.point.distance_to(point))
-
-  near = try sightings.first()
-  toward_near = (near.mark.point - point).direction()
-  far = try sightings.first_where(it => (it.mark.point - point).direction().dot(toward_near) < -0.3)
-  if near.mark.point.distance_to(far.mark.point) > widest_gap { return none }
-  if near.rope < far.rope { (near, far) } else { (far, near) }
 }
 
 // Whether a stroke doubles back so often that it can't have been meant as a rope.

@@ -26,7 +26,6 @@ fn hang_across(edit bridge: Bridge, crosser: Crosser) {
   }
 
   draw(edit bridge, [(x, height_at(bridge, 0, x)), (x, bottom)])
-  bridge = Bridge.at_rest(copy bridge.design) else panic("no rest")
 }
 
 // A stroke along the middle of the gap, which swings this share of the way to each cable.
@@ -50,6 +49,9 @@ test "a scribble that's longer than the gap is wide is woven from end to end, wh
   set_time_limit(3m)
   var bridge = gorge()
   for y in [6.0, 6.0 + F64(gap)] { draw(edit bridge, arc((8.0, y), (24.0, y), F64(sag))) }
+  bridge = Bridge.at_rest(copy bridge.design) else panic("no rest")
+
+  // The cables aren't settled again, since heavy crossers could close the gap.
   for crosser in crossers.filter_map(it => it) { hang_across(edit bridge, crosser) }
 
   columns = min(56, 4 * gap + 4 + extra / 2)
@@ -62,4 +64,15 @@ test "a scribble that's longer than the gap is wide is woven from end to end, wh
   for (place, column) in [(first, from), (last, from + columns)] {
     expect course_of(bridge, 1).point_at(meters(place)).x.is_near(x_of(column), 0.1)
   }
+}
+
+test "a scribble under a deep cable isn't woven through it to the one above" {
+  var bridge = gorge()
+  for (y, sag) in [(6.0, 0.2), (7.0, each(1.0, 3.0, 6.0)), (14.5, 0.2)] {
+    draw(edit bridge, arc((8.0, y), (24.0, y), sag))
+  }
+
+  stroke = line([(9.0, 14.0), (each(13.0, 16.0, 23.0), 14.0)])
+  expect span_of(bridge.design.rigging, bridge.courses(), stroke).map(it => (it.lower, it.upper))
+    == (2, 1)
 }

@@ -150,9 +150,8 @@ test "a scribble is refused if it could only be woven by undoing a knot" {
   for (cord, x) in [(2, 11.0), (5, 18.0)] { _ = tie_to_cord(edit bridge, cord, (x, 12.0)) }
   before = copy bridge.design
 
-  // These keep near the lower cable, so that neither new rope is taken for a side of the gap.
-  expect bridge.weave(:ties, line([(10.5, 8.0), (13.5, 8.0)])) fails Refusal.already_woven
-  expect bridge.weave(:ties, line([(12.0, 8.0), (19.0, 8.0)])) fails Refusal.knotted_rows
+  expect bridge.weave(:ties, line([(10.5, 7.0), (13.5, 7.0)])) fails Refusal.already_woven
+  expect bridge.weave(:ties, line([(12.0, 7.0), (19.0, 7.0)])) fails Refusal.knotted_rows
   expect bridge.design == before
 }
 

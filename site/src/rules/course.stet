@@ -60,6 +60,20 @@ pub fn Course.nearest(self, target: Point) -> Mark {
 
 pub fn Course.distance_to(self, target: Point) -> F64 { @nearest(target).point.distance_to(target) }
 
+// Whether the straight line between two points passes from one side of this course to the other.
+pub fn Course.is_crossed_by(self, from: Point, to: Point) -> Bool {
+  any i in 1..@marks.size {
+    (a, b) = (@marks[i - 1].point, @marks[i].point)
+    separates(from, to, a, b) and separates(a, b, from, to)
+  }
+}
+
+// Whether a and b are on different sides of the endless line through `from` and `to`.
+fn separates(from: Point, to: Point, a: Point, b: Point) -> Bool {
+  side = (to - from).turned()
+  (side.dot(a - from) > 0.0) != (side.dot(b - from) > 0.0)
+}
+
 // How far along the point is that's plumb with `target`, or level with it if `run` is steep. With
 // the picture stretched far enough in that direction, it's simply the nearest.
 pub fn Course.across_from(self, target: Point, run: Point) -> F64 {

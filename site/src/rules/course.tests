@@ -11,6 +11,14 @@ expect corner.sampled(3.5) == [at(0.0, 0.0), at(3.0, 0.0), at(4.0, 2.0)]
 expect corner.nearest(at(5.0, 1.5)) == Mark { along: 5.5, point: at(4.0, 1.5) }
 expect Course.through([at(1.0, 1.0)]).sampled(1.0) == [at(1.0, 1.0), at(1.0, 1.0)]
 
+test "a line crosses a course even right at a mark, but not if it stops short or passes its end" {
+  expect corner.is_crossed_by(at(1.0, -1.0), at(1.0, 1.0))
+  expect corner.is_crossed_by(at(3.0, 1.0), at(5.0, -1.0))
+  expect not corner.is_crossed_by(at(1.0, -1.0), at(1.0, -0.1))
+  expect not corner.is_crossed_by(at(3.0, 3.0), at(5.0, 3.0))
+  expect not corner.is_crossed_by(at(5.0, 0.0), at(6.0, 0.0))
+}
+
 test "a slack piece bends downward, whichever way it runs" (x: i8) {
   ends = [Mark { along: 0.0, point: at(0.0, 0.0) }, Mark { along: 130.0, point: at(F64(x), 0.0) }]
   shown = Course { marks: ends }.with_slack_shown().marks.map(mark => mark.point)
