@@ -100,6 +100,24 @@ test "scribbling again extends a weave, even one that's all that holds its cable
   expect weaves(bridge).map(it => it.cords.size) == [11]
 }
 
+// Ropes 1 and 2 dangle from cable 0, at x = 14 and x = 16, so neither is the lower.
+fn side_by_side() -> Bridge {
+  var bridge = cables_at([6.0])
+  for x in [14.0, 16.0] { draw(edit bridge, [(x, 6.3), (x, 18.0)]) }
+  settle(edit bridge)
+  bridge
+}
+
+test "scribbling again between two ropes that hang side by side makes one row" {
+  var bridge = side_by_side()
+  for bottom in [12.0, 14.0] {
+    bridge.weave(:ties, line([(15.0, 8.0), (15.0, bottom)]))
+    settle(edit bridge)
+  }
+
+  expect weaves(bridge).map(it => it.cords.size) == [6]
+}
+
 // Draws a rope from the middle of a cord to this point, and gives its id.
 fn tie_to_cord(edit bridge: Bridge, cord: RopeId, to: (F64, F64)) -> RopeId {
   course = course_of(bridge, cord)
