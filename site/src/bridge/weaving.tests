@@ -205,23 +205,49 @@ test "only a walkway has a floor, and only on its own stretch of the lower cable
 expect is_zigzag(line(zigzag(10.0, 14.0, 6.0, 7.0)))
 expect not is_zigzag(line([(8.0, 6.0), (12.0, 12.0), (16.0, 6.0), (20.0, 12.0), (24.0, 6.0)]))
 
-// These are in steps of 25 cm from the left cliff.
+// These are in steps of a 64th of the way along a gap.
 type Column = Int where 0 <= it <= 64
 type Move = scribble(Style, Column, Column) | tie_to(u8) | untie(u8)
 
-fn make(edit bridge: Bridge, move: Move) {
+// The gap is either between two level cables, or between two ropes that hang side by side.
+type Gap = level | upright
+
+fn spot_in(bridge: Bridge, gap: Gap, column: Column) -> (F64, F64) {
+  if gap == :level { return (8.0 + F64(column) / 4.0, 7.5) }
+  along = 1.0 + F64(column) / 6.4
+  middle = course_of(bridge, 1).point_at(along).toward(course_of(bridge, 2).point_at(along), 0.5)
+  (middle.x, middle.y)
+}
+
+fn make(edit bridge: Bridge, gap: Gap, move: Move) {
   ids = bridge.design.rigging.ropes.keys()
+  added = ids[if gap == :level { 2 } else { 3 }..]
   match move {
     :scribble(style, from, to) =>
-      bridge.weave(style, line([from, to].map(column => (8.0 + F64(column) / 4.0, 7.5))))
+      bridge.weave(style, line([from, to].map(column => spot_in(bridge, gap, column))))
     :tie_to(choice) => {
       middle = course_of(bridge, ids[Int(choice) % ids.size]).point_at(0.9)
       draw(edit bridge, [(middle.x, middle.y), (middle.x, middle.y + 0.6)])
     }
-    :untie(choice) => bridge.untie(ids[2..].filter(id => id % 7 == Int(choice) % 7))
+    :untie(choice) => bridge.untie(added.filter(id => id % 7 == Int(choice) % 7))
   } catch refusal {
     expect refusal != :too_taut
   }
+}
+
+// The places where a row's cords are tied to a cable.
+fn places_on(bridge: Bridge, row: Weave, cable: RopeId) -> List<Int> {
+  row.cords.flat_map(
+    id => [rope_of(bridge, id).start, rope_of(bridge, id).finish].filter_map(
+      end => if end is :knot(knot) and knot.rope == cable { some(Int(knot.place)) } else { none }
+    )
+  )
+}
+
+fn share_a_stretch(bridge: Bridge, a: Weave, b: Weave, cable: RopeId) -> Bool {
+  (ours, theirs) = (places_on(bridge, a, cable), places_on(bridge, b, cable))
+  ours.any(our => theirs.any(their => our <= their))
+    and ours.any(our => theirs.any(their => our >= their))
 }
 
 fn expect_sound_rows(bridge: Bridge) {
@@ -234,12 +260,12 @@ fn expect_sound_rows(bridge: Bridge) {
     expect gap > 0 and every i in 1..places.size { places[i] - places[i - 1] == gap }
   }
 
-  // No stretch is woven twice in the same style.
+  // No stretch between two cables is woven twice in the same style, whichever is the lower.
   rows = weaves(bridge)
   for i, a in rows {
     for b in rows[..i] {
-      if (a.style, a.span.lower, a.span.upper) != (b.style, b.span.lower, b.span.upper) { continue }
-      expect a.span.to < b.span.from or b.span.to < a.span.from
+      if a.style != b.style or places_on(bridge, b, a.span.upper).is_empty() { continue }
+      expect not share_a_stretch(bridge, a, b, a.span.lower)
     }
   }
 }
@@ -248,9 +274,14 @@ test "rows stay whole and evenly spaced, however they're scribbled on, tied to a
   moves: [Move; 8],
 ) {
   set_time_limit(3m)
-  var bridge = cables_at([6.0, 8.0])
+  gap = each(Gap.level, Gap.upright)
+  var bridge = if gap == :level { cables_at([6.0, 8.0]) } else { side_by_side() }
   for move in moves {
-    make(edit bridge, move)
+    make(edit bridge, gap, move)
+    if gap == :upright {
+      bridge = Bridge.at_rest(copy bridge.design) else panic("no rest")
+    }
+
     expect_sound_rows(bridge)
   }
 }
