@@ -10,7 +10,7 @@ import ../rules/rigging { is_left_after, keeps_every_knot, keeps_lengths_and_kno
 import ../rules/rope { Rope, RopeId, Style, length_to_reach }
 import ../rules/weave { with_their_weaves }
 import ./refusal { Refusal }
-import ./scribble
+import ./scribble { Scribble }
 import ./tying { Draft, shortest_stroke }
 import ./weaving { Plan }
 
@@ -123,7 +123,7 @@ pub fn Bridge.hang(edit self, draft: Draft) {
 }
 
 pub fn Bridge.weave(edit self, style: Style, stroke: Course) {
-  scribbled = scribble.span_of(@design.rigging, @net.courses(), stroke) else fail Refusal.no_span
+  scribbled = Scribble.find(@design.rigging, @net.courses(), stroke) else fail Refusal.no_span
   plan = weaving.plan(@design.rigging, scribbled, style)
 
   if style == :ties and @with_snug_ties(plan) is some(woven) {

@@ -8,12 +8,15 @@ import ../rules/weave { Span }
 const widest_gap = 12.0
 const shortest_span = 40
 
+// The stretch that a scribble covers, and the same with the other cable taken for the lower.
+pub data Scribble { span: Span, flipped: Span }
+
 // The nearest place on a cable, as it's seen from some point of the scribble. `breadth` is 1 for a
 // cable that's seen from the side, and falls to 0 for one that's seen end on.
 data Sighting { rope: RopeId, point: Point, heading: Point, breadth: F64 }
 
 // The scribble is woven wherever it's between the two cables that get the most votes.
-pub fn span_of(rigging: Rigging, courses: Map<RopeId, Course>, stroke: Course) -> Span? {
+pub fn Scribble.find(rigging: Rigging, courses: Map<RopeId, Course>, stroke: Course) -> Scribble? {
   cables = courses.filter((id, _) => rigging.ropes.get(id) is some(rope) and rope.weft is none)
   points = stroke.sampled(max(0.2, stroke.length() / 240.0))
   (first, second) = try likeliest_pair(cables, points)
@@ -27,8 +30,9 @@ pub fn span_of(rigging: Rigging, courses: Map<RopeId, Course>, stroke: Course) -
   }
 
   (lower, upper) = if lean > 0.0 { (first, second) } else { (second, first) }
-  (from, to) = try stretch_beside(cables[lower], between)
-  if to - from < shortest_span { none } else { Span { lower, upper, from, to } }
+  span = try span_beside(cables, lower, upper, between)
+  if span.to - span.from < shortest_span { return none }
+  Scribble { span, flipped: try span_beside(cables, upper, lower, between) }
 }
 
 // Each point votes for every pair of cables that it's between, so a scribble can stray over the
@@ -78,12 +82,18 @@ fn are_opposite(a: Sighting, b: Sighting) -> Bool {
   a.heading.dot(b.heading) < -0.3 and a.point.distance_to(b.point) <= widest_gap
 }
 
-// The first and last places on a cable that are straight across from these points.
-fn stretch_beside(cable: Course, points: [Point]) -> (Int, Int)? {
+// The stretch of the lower cable that's straight across from these points.
+fn span_beside(
+  cables: Map<RopeId, Course>,
+  lower: RopeId,
+  upper: RopeId,
+  points: [Point],
+) -> Span? {
+  cable = cables[lower]
   nearest = points.map(point => cable.nearest(point).along)
   run = cable.point_at(try nearest.max()) - cable.point_at(try nearest.min())
   places = points.map(point => centimeters(cable.across_from(point, run)))
-  (try places.min(), try places.max())
+  Span { lower, upper, from: try places.min(), to: try places.max() }
 }
 
 // Whether a stroke doubles back so often that it can't have been meant as a rope.

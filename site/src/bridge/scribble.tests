@@ -57,7 +57,7 @@ test "a scribble that's longer than the gap is wide is woven from end to end, wh
   columns = min(56, 4 * gap + 4 + extra / 2)
   from = start % (57 - columns)
   stroke = along_the_gap(bridge, from, from + columns, if is_jagged { 0.8 } else { 0.0 })
-  span = span_of(bridge.design.rigging, bridge.courses(), stroke)
+  span = Scribble.find(bridge.design.rigging, bridge.courses(), stroke)?.span
   expect span.map(it => (it.lower, it.upper)) == (1, 0)
 
   some(Span { from: first, to: last, .. }) = span else return
@@ -73,6 +73,6 @@ test "a scribble under a deep cable isn't woven through it to the one above" {
   }
 
   stroke = line([(9.0, 14.0), (each(13.0, 16.0, 23.0), 14.0)])
-  expect span_of(bridge.design.rigging, bridge.courses(), stroke).map(it => (it.lower, it.upper))
-    == (2, 1)
+  span = Scribble.find(bridge.design.rigging, bridge.courses(), stroke)?.span
+  expect span.map(it => (it.lower, it.upper)) == (2, 1)
 }

@@ -5,6 +5,7 @@ import ../rules/rigging { Rigging }
 import ../rules/rope { Knot, Rope, RopeId, Style, Weft, length_to_reach, longest_rope }
 import ../rules/weave { Span, Weave, even_places, places_beyond, spacing_of, weaves_of }
 import ./refusal { Refusal }
+import ./scribble { Scribble }
 
 // A walkway that stops this many centimeters short of its cable's end is finished off.
 const last_stretch = 150
@@ -24,26 +25,28 @@ pub spec fn Plan.only_replaces_bare_cords(self, rigging: Rigging) -> Bool {
 
 // A scribble makes one row with the rows like it that it meets, and they're woven afresh. But a row
 // that has a rope tied to it has to keep its cords, so that one grows at its own spacing.
-pub fn plan(rigging: Rigging, scribbled: Span, style: Style) -> Plan {
+pub fn plan(rigging: Rigging, scribble: Scribble, style: Style) -> Plan {
   claim if succeeds { result.only_replaces_bare_cords(rigging) }
 
-  var whole = finished_off(scribbled, style, rigging)
-  met = weaves_of(rigging).filter(row => meets(row, whole, style))
-  for row in met { whole = whole.joined(row.span) }
-  span = finished_off(whole, style, rigging)
+  rows = weaves_of(rigging).filter(row => row.style == style)
+
+  // A row that keeps its cords also keeps its lower cable, however the two hang now.
+  flipped = taking_in(rows, scribble.flipped, style, rigging)
+  is_flipped = rows.any(row => {
+    row.span.lower == flipped.lower and meets(row, flipped) and not is_bare(row, flipped, rigging)
+  })
+
+  span = if is_flipped { flipped } else { taking_in(rows, scribble.span, style, rigging) }
 
   var replaced = List<RopeId>(), knotted = List<Weave>()
-  for row in met {
-    if row.cords.all(id => rigging.is_bare_cord(id, span.lower, span.upper)) {
-      replaced.extend(row.cords)
-    } else {
-      knotted.push(row)
-    }
+  for row in rows.filter(row => meets(row, span)) {
+    if is_bare(row, span, rigging) { replaced.extend(row.cords) } else { knotted.push(row) }
   }
 
   (weave, places) = match knotted {
     [] => (rigging.next_id, even_places(span.from, span.to, spacing_of(style)))
-    [row] => (row.id, places_beyond(row.span, row.gap(), span))
+    [row] if row.span.lower == span.lower => (row.id, places_beyond(row.span, row.gap(), span))
+    [_] => fail Refusal.already_woven
     else => fail Refusal.knotted_rows
   }
 
@@ -51,11 +54,29 @@ pub fn plan(rigging: Rigging, scribbled: Span, style: Style) -> Plan {
   Plan { span, weft: Weft { style, weave }, places, replaced }
 }
 
-fn meets(row: Weave, span: Span, style: Style) -> Bool {
-  row.style == style
-    and row.span.lower == span.lower
-    and row.span.upper == span.upper
-    and max(row.span.from, span.from) - min(row.span.to, span.to) <= spacing_of(style)
+// A stretch, widened until it holds all of each row that it meets.
+fn taking_in(rows: [Weave], scribbled: Span, style: Style, rigging: Rigging) -> Span {
+  var span = scribbled
+  loop {
+    var wider = finished_off(span, style, rigging)
+    for row in rows {
+      if meets(row, wider) { wider = wider.joined(row.span_on(span.lower)) }
+    }
+
+    if wider == span { return span }
+    span = wider
+  }
+}
+
+fn meets(row: Weave, span: Span) -> Bool {
+  woven = row.span_on(span.lower)
+  woven.lower == span.lower
+    and woven.upper == span.upper
+    and max(woven.from, span.from) - min(woven.to, span.to) <= spacing_of(row.style)
+}
+
+fn is_bare(row: Weave, span: Span, rigging: Rigging) -> Bool {
+  row.cords.all(id => rigging.is_bare_cord(id, span.lower, span.upper))
 }
 
 fn finished_off(span: Span, style: Style, rigging: Rigging) -> Span {

@@ -161,6 +161,18 @@ test "a row with a rope hanging from it grows both ways at its own gap, and take
   expect rope_of(bridge, dangling).start.is_on(3)
 }
 
+test "a row with a rope tied to it grows, whichever of two upright ropes is now the lower" {
+  var bridge = side_by_side()
+  bridge.weave(:ties, line([(15.0, 8.0), (15.0, 12.0)]))
+  settle(edit bridge)
+  [row] = weaves(bridge) else panic("not one weave")
+  hanging = tie_to_cord(edit bridge, row.cords[0], (15.0, 7.0))
+
+  bridge.weave(:ties, line([(15.0, 9.0), (15.0, 15.0)]))
+  expect weaves(bridge).map(it => (it.span.lower, it.cords.size)) == [(row.span.lower, 6)]
+  expect rope_of(bridge, hanging).start.is_on(row.cords[0])
+}
+
 test "a scribble is refused if it could only be woven by undoing a knot" {
   var bridge = cables_at([6.0, 8.0])
   bridge.weave(:ties, line([(11.0, 7.0), (13.0, 7.0)]))

@@ -65,10 +65,10 @@ pub spec fn keeps_every_knot(before: Map<RopeId, Rope>, after: Map<RopeId, Rope>
 
 pub fn Rigging.new() -> Rigging { Rigging {} }
 
-// Whether this is a cord between these two cables that has nothing tied to it.
+// Whether this is a cord between these two cables, either way up, that has nothing tied to it.
 pub fn Rigging.is_bare_cord(self, id: RopeId, lower: RopeId, upper: RopeId) -> Bool {
   @ropes.get(id) is some(rope)
-    and rope.is_cord_between(lower, upper)
+    and (rope.is_cord_between(lower, upper) or rope.is_cord_between(upper, lower))
     and @ropes.all((_, other) => not other.is_tied_to(id))
 }
 

@@ -5,8 +5,8 @@ import ./rope { Place, RopeId, Style }
 // A stretch of the lower of two cables.
 pub data Span { lower: RopeId, upper: RopeId, from: Place, to: Place }
 
-// The cords are in order along the lower cable.
-pub data Weave { key id: Int, style: Style, span: Span, cords: List<RopeId> }
+// The cords are in order along the lower cable. `flipped` is their stretch of the other one.
+pub data Weave { key id: Int, style: Style, span: Span, flipped: Span, cords: List<RopeId> }
 
 // The rigging only has the cords, so this gathers them up.
 pub fn weaves_of(rigging: Rigging) -> List<Weave> {
@@ -18,9 +18,17 @@ pub fn weaves_of(rigging: Rigging) -> List<Weave> {
 
     (some(weft), :knot(foot), :knot(head)) = (rope.weft, rope.start, rope.finish) else continue
     span = Span { lower: foot.rope, upper: head.rope, from: foot.place, to: foot.place }
-    edit weave =
-      weaves.get_or_insert(weft.weave, Weave { id: weft.weave, style: weft.style, span, cords: [] })
+    flipped = Span { lower: head.rope, upper: foot.rope, from: head.place, to: head.place }
+    edit weave = weaves.get_or_insert(weft.weave, Weave {
+      id: weft.weave,
+      style: weft.style,
+      span,
+      flipped,
+      cords: [],
+    })
+
     weave.span = weave.span.joined(span)
+    weave.flipped = weave.flipped.joined(flipped)
     weave.cords.push(id)
   }
 
@@ -39,6 +47,11 @@ fn foot_of(rigging: Rigging, cord: RopeId) -> Place {
 
 // How far apart the cords are.
 pub fn Weave.gap(self) -> Int { (@span.to - @span.from) / (@cords.size - 1) }
+
+// A row's stretch of one of its cables. Ropes move, so either may come to be the lower.
+pub fn Weave.span_on(self, cable: RopeId) -> Span {
+  if cable == @span.lower { @span } else { @flipped }
+}
 
 pub fn Span.joined(self, other: Span) -> Span {
   Span { ..self, from: min(@from, other.from), to: max(@to, other.to) }

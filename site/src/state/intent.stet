@@ -1,6 +1,6 @@
 // What a stroke would do if it ended now. The preview and the change both come from this.
 import ../bridge/bridge { Bridge }
-import ../bridge/scribble
+import ../bridge/scribble { Scribble }
 import ../bridge/tying { Draft }
 import ../bridge/weaving
 import ../rules/course { Course }
@@ -37,7 +37,7 @@ pub fn intent_of(bridge: Bridge, tool: Tool, points: [Point], reach: F64) -> Int
 // This is none if the stroke isn't between two cables.
 fn cords_for(bridge: Bridge, style: Style, stroke: Course) -> List<List<Point>>? {
   (rigging, courses) = (bridge.design.rigging, bridge.net.courses())
-  plan = weaving.plan(rigging, try scribble.span_of(rigging, courses, stroke), style) catch _ {
+  plan = weaving.plan(rigging, try Scribble.find(rigging, courses, stroke), style) catch _ {
     return some([])
   }
 
