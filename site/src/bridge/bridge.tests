@@ -85,3 +85,34 @@ test "the grass also runs out at 400 pieces" {
   var bridge = Bridge.at_rest(design) else panic("no rest")
   expect draw(edit bridge, vee) fails Refusal.out_of_grass
 }
+
+// A held-down cable under a straight one. Each scribble pulls its ties tighter, until the ropes are
+// only just within the 0.5% that they may give.
+fn tightened() -> Bridge {
+  var bridge = gorge()
+  draw(edit bridge, [(8.0, 6.0), (24.0, 6.0)])
+  draw(edit bridge, [(8.0, 9.0), (16.0, 10.0), (24.0, 9.0)])
+  for x in [7.9, 24.1] { draw(edit bridge, [(16.0, 10.0), (x, 12.0)]) }
+  for _ in 0..16 {
+    settle(edit bridge)
+    bridge.weave(:ties, line([(12.0, 7.5), (20.0, 7.5)]))
+  }
+
+  bridge
+}
+
+test "a rope that's too heavy for taut ones to hold is refused, so the drawing can be restored" {
+  set_time_limit(1m)
+  var bridge = tightened(), refusals = List<Refusal>()
+  for _ in 0..7 {
+    settle(edit bridge)
+    middle = course_of(bridge, 0).point_at(8.0)
+    draw(edit bridge, [(middle.x, middle.y), (31.0, 1.0), (1.0, 1.0), (30.0, 3.0)]) catch refusal {
+      refusals.push(refusal)
+    }
+
+    expect Bridge.at_rest(bridge.design) is not none
+  }
+
+  expect refusals == [:too_taut, :too_taut]
+}
