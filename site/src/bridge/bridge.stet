@@ -24,6 +24,9 @@ pub type Bridge { pub readonly design: Frozen<Design>, pub readonly net: Net }
   // The ropes that move are the ones that were drawn.
   claim @net.mesh.is_true_to(@design.rigging.ropes)
 
+  // Any drawing that's been on the page can be hung again, as a reload, Undo or Redo has to.
+  claim can_be_hung(@design)
+
   // Whatever a stroke does, no rope changes its length and no knot slides.
   claim every pub method { keeps_lengths_and_knots(old @ropes(), @ropes()) }
 
@@ -45,6 +48,10 @@ pub type Bridge { pub readonly design: Frozen<Design>, pub readonly net: Net }
 
 spec fn Bridge.ropes(self) -> Map<RopeId, Rope> { @design.rigging.ropes }
 
+spec fn can_be_hung(design: Design) -> Bool {
+  Net.at_rest(Frozen.of(Mesh(design.rigging))) is not none
+}
+
 spec fn keeps_every_cable(before: Map<RopeId, Rope>, after: Map<RopeId, Rope>) -> Bool {
   every id, was in before {
     if was.weft is none { after.get(id) == was }
@@ -56,6 +63,7 @@ pub fn Bridge.new() -> Bridge {
 }
 
 pub fn Bridge.at_rest(take design: Design) -> Bridge? {
+  claim (result is not none) == can_be_hung(old design)
   claim if result is some(bridge) { identical(bridge.design, Frozen.of(old design)) }
 
   Bridge { net: try Net.at_rest(Frozen.of(Mesh(design.rigging))), design: Frozen.of(design) }
