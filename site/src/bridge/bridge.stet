@@ -20,7 +20,12 @@ const narrowest_gap = 2.0
 const most_rope = 70_000
 const most_pieces = 400
 
-pub type Bridge { pub readonly design: Frozen<Design>, pub readonly net: Net }
+pub type Bridge {
+  pub readonly design: Frozen<Design>,
+  pub readonly net: Net,
+  // How the ropes will hang once they've stopped moving, with nobody on them.
+  pub readonly rest: Frozen<Net>,
+}
   // The ropes that move are the ones that were drawn.
   claim @net.mesh.is_true_to(@design.rigging.ropes)
 
@@ -66,7 +71,8 @@ pub fn Bridge.at_rest(take design: Design) -> Bridge? {
   claim (result is not none) == can_be_hung(old design)
   claim if result is some(bridge) { identical(bridge.design, Frozen.of(old design)) }
 
-  Bridge { net: try Net.at_rest(Frozen.of(Mesh(design.rigging))), design: Frozen.of(design) }
+  net = try Net.at_rest(Frozen.of(Mesh(design.rigging)))
+  Bridge { design: Frozen.of(design), rest: Frozen.of(net), net }
 }
 
 // Where each rope is now, which is where the page draws it.
@@ -147,11 +153,11 @@ fn Bridge.with_snug_ties(self, plan: Plan) -> Bridge? {
 
   var woven = copy self
   woven.weave_over(plan, weaving.snug) catch _ { return none }
-  if (try woven.hardest_pull()) > 2.0 * (try @hardest_pull()) + 200.0 { none } else { woven }
+  if woven.hardest_pull() > 2.0 * @hardest_pull() + 200.0 { none } else { woven }
 }
 
 // The hardest pull on any rope at rest, in kilograms.
-fn Bridge.hardest_pull(self) -> F64? { @net.settled_under([])?.pulls_by_rope().values().max() }
+fn Bridge.hardest_pull(self) -> F64 { @rest.pulls_by_rope().values().max() else 0.0 }
 
 fn Bridge.weave_over(edit self, plan: Plan, lift: F64) {
   proved require plan.only_replaces_bare_cords(@design.rigging)
@@ -163,8 +169,7 @@ fn Bridge.weave_over(edit self, plan: Plan, lift: F64) {
   }
 
   // The cords are cut to fit the cables at rest, and not as they happen to be swinging.
-  rest = @net.settled_under([]) else fail Refusal.too_taut
-  cords = plan.cords(rest.courses(), lift: lift)
+  cords = plan.cords(@rest.courses(), lift: lift)
   var design: Design = copy @design
   design.rigging.reweave(plan.span.lower, plan.span.upper, plan.replaced, cords)
   @rebuild(design, @net.courses())
@@ -189,6 +194,8 @@ fn Bridge.rebuild(edit self, take design: Design, courses: Map<RopeId, Course>) 
     fail Refusal.out_of_grass
   }
 
-  @net = Net.laid_along(Frozen.of(Mesh(design.rigging)), courses) else fail Refusal.too_taut
+  rest = Net.at_rest(Frozen.of(Mesh(design.rigging))) else fail Refusal.too_taut
+  @net = Net.laid_along(rest.mesh, courses) else rest
+  @rest = Frozen.of(rest)
   @design = Frozen.of(design)
 }

@@ -1,5 +1,5 @@
 import ../rules/rope { Anchor, End, Knot }
-import ./helpers { course_of, draw, gorge, line, rope_of, settle }
+import ./helpers { course_of, draw, gorge, line, overtaut, rope_of, settle }
 
 // Each half of this V is 8 across and 6 down, so it's 10 long.
 const vee = [(8.0, 6.0), (16.0, 12.0), (24.0, 6.0)]
@@ -115,4 +115,11 @@ test "a rope that's too heavy for taut ones to hold is refused, so the drawing c
   }
 
   expect refusals == [:too_taut, :too_taut]
+}
+
+test "a bridge that couldn't be solved even when empty can't be drawn" {
+  var bridge = overtaut()
+  long_drop = [(16.0, 6.94), (16.0, 80.0)]
+  draw(edit bridge, long_drop)
+  expect draw(edit bridge, long_drop) fails Refusal.too_taut
 }

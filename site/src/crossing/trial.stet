@@ -44,16 +44,12 @@ pub type Trial {
   }
 
 pub fn Trial.new(bridge: Bridge, party: Party) -> Trial {
-  settled = bridge.net.settled_under([])
-  stage = if settled is none { Stage.unsolved } else { Stage.settling }
-  rest = settled else bridge.net
-  route = Route.find(bridge.design, rest)
+  route = Route.find(bridge.design, bridge.rest)
   Trial {
     party,
-    stage,
-    survey: Survey(rest, route, party),
+    survey: Survey(bridge.rest, route, party),
     route: Frozen.of(route),
-    resting_pulls: Frozen.of(rest.pulls_by_rope()),
+    resting_pulls: Frozen.of(bridge.rest.pulls_by_rope()),
   }
 }
 

@@ -90,10 +90,3 @@ test "nobody is sent, and no rope is rated, if one place on the route can't be s
   run_until(edit trial, edit bridge, :ready)
   expect trial.can_send()
 }
-
-test "nor if the empty bridge can't be solved" {
-  var bridge = overtaut()
-  for _ in 0..4 { draw(edit bridge, [(16.0, 6.94), (16.0, 80.0)]) }
-  expect bridge.net.settled_under([]) is none
-  expect_nobody_to_cross(Trial(bridge, :villager))
-}
