@@ -1,5 +1,5 @@
 import ./bridge { Bridge }
-import ./helpers { cables_at, line }
+import ./helpers { arc, cables_at, draw, gorge, line }
 
 // Cables 0, 1 and 2 are at heights of 6.35, 8.35 and 9.35 in the middle of the gorge.
 fn three_cables() -> Bridge { cables_at([6.0, 8.0, 9.0]) }
@@ -14,6 +14,17 @@ test "a swipe takes the ropes that it crosses and no others, and a tap takes the
   expect swept_by(bridge, [(14.0, 7.9), (18.0, 7.9)]).is_empty()
   expect swept_by(bridge, [(16.0, 8.9)]) == [2]
   expect swept_by(bridge, [(16.0, 7.4)]).is_empty()
+}
+
+// Ropes from lip to lip, which run close together near their ends.
+fn bundle(sags: [F64]) -> Bridge {
+  var bridge = gorge()
+  for sag in sags { draw(edit bridge, arc((8.0, 6.0), (24.0, 6.0), sag)) }
+  bridge
+}
+
+test "a swipe takes the ropes in the middle of a bundle too" {
+  expect swept_by(bundle([2.0, 2.2, 2.4, 2.6]), [(9.0, 4.0), (9.0, 12.0)]).sorted() == [0, 1, 2, 3]
 }
 
 test "an end is tied to a cable that's nearly as close as a cord, and otherwise to the cord" {
