@@ -27,6 +27,22 @@ test "a swipe takes the ropes in the middle of a bundle too" {
   expect swept_by(bundle([2.0, 2.2, 2.4, 2.6]), [(9.0, 4.0), (9.0, 12.0)]).sorted() == [0, 1, 2, 3]
 }
 
+test "a downward swipe takes every rope that it crosses, and none that it's well clear of" (
+  sags: [u8; 5],
+  across: u8,
+  down: u8,
+) {
+  set_time_limit(2m)
+  bridge = bundle(sags.map(sag => F64(sag) / 100.0))
+  (x, bottom) = (8.5 + F64(across) / 17.0, 5.5 + F64(down) / 50.0)
+  taken = swept_by(bridge, [(x, 4.0), (x, bottom)])
+  for id, course in bridge.courses() {
+    height = course.point_at(course.across_from(Point { x, y: 6.0 }, Point { x: 1.0 })).y
+    if height < bottom - 0.01 { expect taken.has(id) }
+    if height > bottom + 0.3 { expect not taken.has(id) }
+  }
+}
+
 test "an end is tied to a cable that's nearly as close as a cord, and otherwise to the cord" {
   var bridge = three_cables()
   bridge.weave(:ties, line([(16.0, 7.5), (20.0, 7.5)]))
