@@ -68,7 +68,7 @@ pub fn touched(design: Design, courses: Map<RopeId, Course>, point: Point, reach
   best
 }
 
-// The rope under a tap, or each one that a swipe passes over.
+// The rope under a tap, or each one that a swipe crosses or brushes.
 pub fn swept(
   design: Design,
   courses: Map<RopeId, Course>,
@@ -80,7 +80,12 @@ pub fn swept(
     return [knot.rope]
   }
 
-  Set.of(stroke.sampled(0.2).filter_map(point => touched(design, courses, point, 0.2)?.rope)).keys()
+  brushed = stroke.sampled(0.2).filter_map(point => touched(design, courses, point, 0.2)?.rope)
+  crossed = courses.filter((_, course) => any i in 1..stroke.marks.size {
+    course.is_crossed_by(stroke.marks[i - 1].point, stroke.marks[i].point)
+  })
+
+  Set.of(brushed + crossed.keys()).keys()
 }
 
 // A knot near a rope's end goes on that very end, or shares its anchor if it has one.
