@@ -65,6 +65,23 @@ test "a walkway sends the party across by itself, and a change calls it back" {
     and traveler_at(tab, "villager").x < 8.0
 }
 
+// A bare rope from lip to lip, and one at this height with a walkway that starts at x = `left`.
+fn open_two_ways(height: F64, left: F64) -> BrowserTab {
+  tab = open_gorge()
+  for y in [6.0, height] { draw(tab, [(8.0, y), (16.0, y + 0.3), (24.0, y)]) }
+  tab.click("Walkway")
+  draw(tab, [(left, height - 0.5), (23.0, height - 0.5)])
+  wait(5s)
+  tab
+}
+
+test "the page says so when the party passes up a walkway" {
+  set_time_limit(2m)
+  tab = open_two_ways(12.0, 16.0)
+  expect progress(tab)
+    == "The easiest way misses the walkway, but the villager is willing to try the bare rope."
+}
+
 test "a rope that doesn't reach the other side can't be crossed" {
   set_time_limit(2m)
   tab = open_gorge()
