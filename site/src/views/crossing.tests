@@ -82,6 +82,13 @@ test "the page says so when the party passes up a walkway" {
     == "The easiest way misses the walkway, but the villager is willing to try the bare rope."
 }
 
+test "the page only says that there's no walkway when it shows none" {
+  set_time_limit(3m)
+  (height, left) = each((6.0, 9.0), (8.0, 20.0), (10.0, 20.0), (17.0, 9.0))
+  tab = open_two_ways(height, left)
+  expect progress(tab).starts_with("There's no walkway") == (tab.count(css(".floor")) == 0)
+}
+
 test "a rope that doesn't reach the other side can't be crossed" {
   set_time_limit(2m)
   tab = open_gorge()
