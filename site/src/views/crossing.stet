@@ -36,6 +36,8 @@ fn news() -> Text {
     :thickening => "Twisting in strands where they're needed…"
     :ready if workshop.route is none =>
       "There's no way across yet. Ropes have to join the two cliffs, above the river."
+    :ready if workshop.weaves.any(weave => weave.style == :walkway) =>
+      "The easiest way misses the walkway, but {subject} is willing to try the bare rope."
     :ready => "There's no walkway, but {subject} is willing to try the bare rope."
     :crossing => "There goes {subject}. Ropes redden as they take the weight."
     :across => "It held, and {subject} is safely across."
