@@ -5,7 +5,7 @@ import ../rules/design { Design }
 import ../rules/point { river_level }
 import ../rules/rope { Anchor, Side }
 
-// The effort of a meter of each kind of going. Everyone takes a walkway if there is one.
+// The effort of a meter of each kind of going. A walkway is worth a fair climb or detour.
 const effort_on_deck = 1.0
 const effort_on_rope = 5.0
 const effort_on_ladder = 3.0
