@@ -29,8 +29,9 @@ pub type Bridge {
   // The ropes that move are the ones that were drawn.
   claim @net.mesh.is_true_to(@design.rigging.ropes)
 
-  // Any drawing that's been on the page can be hung again, as a reload, Undo or Redo has to.
-  claim can_be_hung(@design)
+  // Any drawing that's been on the page can be hung again, as a reload, Undo or Redo has to, and
+  // `rest` is never left over from an earlier one.
+  claim hung(@design) is some(net) and identical(@rest, Frozen.of(net))
 
   // Whatever a stroke does, no rope changes its length and no knot slides.
   claim every pub method { keeps_lengths_and_knots(old @ropes(), @ropes()) }
@@ -53,9 +54,7 @@ pub type Bridge {
 
 spec fn Bridge.ropes(self) -> Map<RopeId, Rope> { @design.rigging.ropes }
 
-spec fn can_be_hung(design: Design) -> Bool {
-  Net.at_rest(Frozen.of(Mesh(design.rigging))) is not none
-}
+spec fn hung(design: Design) -> Net? { Net.at_rest(Frozen.of(Mesh(design.rigging))) }
 
 spec fn keeps_every_cable(before: Map<RopeId, Rope>, after: Map<RopeId, Rope>) -> Bool {
   every id, was in before {
@@ -68,7 +67,7 @@ pub fn Bridge.new() -> Bridge {
 }
 
 pub fn Bridge.at_rest(take design: Design) -> Bridge? {
-  claim (result is not none) == can_be_hung(old design)
+  claim (result is none) == (hung(old design) is none)
   claim if result is some(bridge) { identical(bridge.design, Frozen.of(old design)) }
 
   net = try Net.at_rest(Frozen.of(Mesh(design.rigging)))

@@ -1,5 +1,5 @@
 // Works out which two cables a scribble is between.
-import ../rules/course { Course, Mark }
+import ../rules/course { Course }
 import ../rules/point { Point, centimeters }
 import ../rules/rigging { Rigging }
 import ../rules/rope { RopeId }
