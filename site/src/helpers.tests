@@ -45,11 +45,15 @@ pub fn open_blank() -> BrowserTab {
   tab
 }
 
-// Two square cliffs, whose lips are at (8, 6) and (24, 6), with the rope tool in hand.
-pub fn open_gorge() -> BrowserTab {
-  tab = open_blank()
+// Two square cliffs, whose lips are at (8, 6) and (24, 6). It leaves the rope tool in hand.
+pub fn draw_gorge(tab: BrowserTab) {
   draw(tab, [(2.0, 6.0), (8.0, 6.0), (8.0, 18.5)])
   draw(tab, [(30.0, 6.0), (24.0, 6.0), (24.0, 18.5)])
+}
+
+pub fn open_gorge() -> BrowserTab {
+  tab = open_blank()
+  draw_gorge(tab)
   tab
 }
 

@@ -1,5 +1,7 @@
 import test_tabs { BrowserTab, css, open_tab, wait }
-import ../helpers { begin_stroke, draw, drawn_rope, open_cables, open_gorge, scribble, vee }
+import ../helpers {
+  begin_stroke, draw, draw_gorge, drawn_rope, open_cables, open_gorge, scribble, vee,
+}
 
 with test_tabs
 
@@ -67,4 +69,71 @@ test "two tabs show one drawing, even if it changes under a tug" {
   wait(1s)
   tab.pointer_up()
   expect tab.count(css(".cord")) == 0 and tab.is_disabled("Undo")
+}
+
+fn choose(tab: BrowserTab, item: Str) {
+  tab.click("Examples")
+  tab.click(item)
+}
+
+fn offers_last_drawing(tab: BrowserTab) -> Bool {
+  tab.click("Examples")
+  expect tab.is_visible("Grass bridge")
+  is_offered = tab.is_visible("My last drawing")
+  tab.press("escape")
+  is_offered
+}
+
+fn first_length(tab: BrowserTab) -> Text { tab.texts(css(".ledger td"))[1] }
+
+test "my last drawing outlasts two examples and a reload, and bringing it back can be undone" {
+  set_time_limit(2m)
+  tab = open_tab("/")
+  tab.set_frame_rate(20)
+  expect not offers_last_drawing(tab)
+  choose(tab, "Grass bridge")
+  tab.click("Draw your own")
+  expect not offers_last_drawing(tab)
+
+  draw_gorge(tab)
+  draw(tab, vee)
+  mine = tab.stored(:local, "design")
+  choose(tab, "Grass bridge")
+  choose(tab, "Cat's cradle")
+  cradle = parts(tab)
+  tab.reload()
+  expect offers_last_drawing(tab)
+
+  choose(tab, "My last drawing")
+  wait(4s)
+  expect tab.texts(css(".ledger td")) == ["Rope 1", "20.0 m", "71 kg", "3"]
+  expect tab.count(css(".cliff")) == 2 and tab.stored(:local, "design") == mine
+  tab.click("Undo")
+  expect parts(tab) == cradle and cradle.size == 7
+}
+
+test "my last drawing changes places with another of my own" {
+  set_time_limit(2m)
+  tab = open_gorge()
+  draw(tab, vee)
+  tab.click("Draw your own")
+  draw_gorge(tab)
+  draw(tab, [(8.0, 6.0), (16.0, 8.0), (24.0, 6.0)])
+  for length in ["20.0 m", "16.5 m"] {
+    choose(tab, "My last drawing")
+    expect first_length(tab) == length
+  }
+}
+
+test "a drawing that's cleared in another tab can be brought back in this one" {
+  set_time_limit(2m)
+  tab = open_gorge()
+  draw(tab, vee)
+  other = open_tab("/")
+  other.click("Draw your own")
+  other.close()
+  wait(1s)
+  expect tab.count(css(".cord")) == 0
+  choose(tab, "My last drawing")
+  expect first_length(tab) == "20.0 m"
 }
