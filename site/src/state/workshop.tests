@@ -1,3 +1,4 @@
+import random
 import test_tabs { BrowserTab, css, open_tab, wait }
 import ../helpers {
   begin_stroke, draw, draw_gorge, drawn_rope, open_cables, open_gorge, scribble, vee,
@@ -136,4 +137,59 @@ test "a drawing that's cleared in another tab can be brought back in this one" {
   expect tab.count(css(".cord")) == 0
   choose(tab, "My last drawing")
   expect first_length(tab) == "20.0 m"
+}
+
+type Move = add_rope | open_example | clear | bring_back | reload | change_tabs
+
+// The text that's saved stands for a drawing, so a drawing has to come back to the last digit.
+fn on_show(tab: BrowserTab) -> Text { tab.stored(:local, "design") else panic("nothing was saved") }
+
+// The rope starts well inside the left cliff, which is drawn first if there's none.
+fn add_rope(tab: BrowserTab, meters: F64) {
+  if tab.count(css(".cliff")) == 0 { draw(tab, [(2.0, 6.0), (8.0, 6.0), (8.0, 18.5)]) }
+  tab.click("Rope")
+  draw(tab, [(2.0, 12.0), (2.0, 12.0 + meters)])
+}
+
+test "whatever is done in two tabs, the last of my drawings to be replaced is the one that's kept" {
+  set_time_limit(3m)
+  var rng = random.new(each(0..4))
+  var tab = open_gorge(), other = open_tab("/")
+  other.set_frame_rate(20)
+  var is_mine = false, kept: Text? = none
+  for step in 0..14 {
+    (move, before) = (Move.all[rng.below(Move.all.size)], on_show(tab))
+    match move {
+      :add_rope => {
+        add_rope(tab, 1.0 + F64(step) / 4.0)
+        is_mine = true
+      }
+      :open_example | :clear => {
+        if move == :clear {
+          tab.click("Draw your own")
+        } else {
+          choose(tab, Example.all[rng.below(Example.all.size)].label)
+        }
+
+        if is_mine { kept = before }
+        is_mine = false
+      }
+      :bring_back => if kept is some(drawing) {
+        choose(tab, "My last drawing")
+        expect on_show(tab) == drawing
+        if is_mine { kept = before }
+        is_mine = true
+      }
+      :reload => tab.reload()
+      :change_tabs => (tab, other) = (other, tab)
+    }
+
+    expect offers_last_drawing(tab) == (kept is not none)
+  }
+
+  if kept is some(drawing) {
+    tab.reload()
+    choose(tab, "My last drawing")
+    expect on_show(tab) == drawing
+  }
 }
