@@ -17,6 +17,15 @@ pub fn Example.bridge(self) -> Bridge {
   Bridge.at_rest(@design) else panic("an example can't be hung")
 }
 
+// A drawing is the user's own if it has a rope and isn't an unchanged example. One that's had a
+// rope added and untied again counts as unchanged, so that it can't push a real drawing out.
+pub fn is_own(design: Design) -> Bool {
+  not design.rigging.ropes.is_empty() and not Example.all.any(example => {
+    design.cliffs() == example.design.cliffs()
+      and design.rigging.ropes == example.design.rigging.ropes
+  })
+}
+
 fn drawn_by(strokes: fn(edit Bridge) fails Refusal) -> Design {
   var bridge = Bridge()
   strokes(edit bridge) catch refusal { panic("an example was refused: {refusal.message}") }

@@ -6,7 +6,15 @@ import ./pen
 import ./tool { Tool }
 import ./workshop
 
-pub type Action = choose(Tool) | send | undo | redo | drop_stroke | clear | open(Example)
+pub type Action =
+  | choose(Tool)
+  | send
+  | undo
+  | redo
+  | drop_stroke
+  | clear
+  | open(Example)
+  | bring_back
 
 live commands = Tool.all.map(tool => Command {
   id: Action.choose(tool),
@@ -41,6 +49,10 @@ pub fn run(chosen: Action) {
     }
     :open(example) => {
       workshop.open(example.bridge())
+      pen.choose(:rope)
+    }
+    :bring_back => if workshop.last_drawing is some(bridge) {
+      workshop.open(bridge)
       pen.choose(:rope)
     }
   }

@@ -3,7 +3,7 @@ import storage
 import extra/undo { History }
 import widgets/toasts
 import ../bridge/bridge { Bridge }
-import ../bridge/examples { Example }
+import ../bridge/examples { Example, is_own }
 import ../bridge/refusal { Refusal }
 import ../bridge/tying { Draft }
 import ../crossing/ledger
@@ -19,6 +19,9 @@ const creeping = 0.01
 const seconds_until_asleep = 0.5
 
 live saved = storage.slot("design", Design {}, on.outside_change: follow_other_tab())
+
+// The last of the user's own drawings that another was put in the place of.
+live set_aside = storage.slot("last_drawing", Design {})
 
 pub var bridge = saved_bridge() else Example.hanging_road.bridge()
 pub var trial = Trial(@bridge, :villager)
@@ -37,6 +40,13 @@ pub live ratings = @trial.ratings
 pub live entries = ledger.entries(@design.rigging, @ratings)
 pub live can_undo = @history.can_undo()
 pub live can_redo = @history.can_redo()
+
+// This is none if no drawing is kept, or if the one that's kept is damaged.
+pub live last_drawing = if not @set_aside.is_unreadable and is_own(@set_aside.value) {
+  Bridge.at_rest(@set_aside.value)
+} else {
+  none
+}
 
 pub live is_moving =
   @seconds_still < seconds_until_asleep or @trial.is_busy() or not @falls.is_empty()
@@ -79,9 +89,12 @@ fn install(take next: Bridge) {
 
 // Puts another drawing in this one's place, as a step that can be undone.
 pub fn open(take other: Bridge) {
+  if is_own(@design) { @set_aside.set(@design) }
   if other.design != @design { @history.record(@design) }
   start_afresh(other)
-  save()
+
+  // If there was no room to set the user's drawing aside, what's saved is the only copy of it.
+  if not @set_aside.has_failed { save() }
 }
 
 fn start_afresh(take other: Bridge) {

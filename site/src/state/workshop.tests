@@ -193,3 +193,41 @@ test "whatever is done in two tabs, the last of my drawings to be replaced is th
     expect on_show(tab) == drawing
   }
 }
+
+test "a kept drawing that's damaged isn't offered" {
+  set_time_limit(3m)
+  tab = open_gorge()
+  draw(tab, [(8.0, 6.0), (16.0, 11.995), (24.0, 6.0)])
+  tab.click("Draw your own")
+  text = tab.stored(:local, "last_drawing") else panic("nothing was kept")
+  for damaged in [
+    text.first_bytes(200),
+    text.replace(`"length":2000`, `"length":1500`),
+    text.replace(`"order":[0]`, `"order":[]`),
+    "\{}",
+  ] {
+    tab.store(:local, "last_drawing", text)
+    expect offers_last_drawing(tab)
+    tab.store(:local, "last_drawing", damaged)
+    expect not offers_last_drawing(tab)
+  }
+
+  tab.store(:local, "last_drawing", text.first_bytes(200), is_heard: false)
+  tab.reload()
+  expect not offers_last_drawing(tab)
+}
+
+test "with no room to keep my drawing aside, it isn't saved over" {
+  set_time_limit(2m)
+  tab = open_gorge()
+  draw(tab, vee)
+  mine = on_show(tab)
+
+  // Chromium has room for this many characters, so a blank page would fit but a second copy won't.
+  tab.store(:local, "filler", "x".repeat(5 * 1024 * 1024 - mine.size * 3 / 2))
+  tab.click("Draw your own")
+  expect tab.count(css(".cliff")) == 0
+    and tab.is_visible("Your changes couldn't be saved on this device.")
+  tab.reload()
+  expect on_show(tab) == mine and first_length(tab) == "20.0 m"
+}

@@ -44,6 +44,9 @@ pub view Toolbar() {
         for example in Example.all {
           <menus.MenuItem on.click={commands.run(:open(example))}>{example.label}</menus.MenuItem>
         }
+        if workshop.last_drawing is not none {
+          <menus.MenuItem on.click={commands.run(:bring_back)}>"My last drawing"</menus.MenuItem>
+        }
       </menus.Menu>
       <button on.click={commands.run(:clear)}><Icon name={icons.pencil}/>"Draw your own"</button>
     </div>
