@@ -100,6 +100,40 @@ test "scribbling again extends a weave, even one that's all that holds its cable
   expect weaves(bridge).map(it => it.cords.size) == [11]
 }
 
+fn rested(bridge: Bridge) -> Bridge { Bridge.at_rest(copy bridge.design) else panic("no rest") }
+
+// Scribbles ties along a level line, and lets the ropes come to rest.
+fn tie(edit bridge: Bridge, left: F64, right: F64, y: F64) {
+  bridge.weave(:ties, line([(left, y), (right, y)]))
+  bridge = rested(bridge)
+}
+
+fn expect_one_row_like(bridge: Bridge, lengths: [Int], within: Int) {
+  [row] = weaves(bridge) else panic("not one weave")
+  expect row.cords.size == lengths.size
+  for i, id in row.cords {
+    expect (rope_of(bridge, id).length - lengths[i]).abs() <= within
+  }
+}
+
+fn two_vees() -> Bridge {
+  var bridge = gorge()
+  draw(edit bridge, [(8.0, 6.0), (16.0, 7.0), (24.0, 6.0)])
+  draw(edit bridge, [(8.0, 9.0), (16.0, 11.0), (24.0, 9.0)])
+  rested(bridge)
+}
+
+const from_one_stroke = [327, 339, 349, 355, 359, 361, 359, 355, 349, 339, 327]
+
+test "a row that's scribbled in three strokes comes out as it does from one" {
+  var at_once = two_vees(), in_three = two_vees()
+  tie(edit at_once, 10.0, 22.0, 8.0)
+  expect_one_row_like(at_once, from_one_stroke, 0)
+
+  for left in [10.0, 14.0, 18.0] { tie(edit in_three, left, left + 4.0, 8.0) }
+  expect_one_row_like(in_three, from_one_stroke, 5)
+}
+
 // Ropes 1 and 2 dangle from cable 0, at x = 14 and x = 16, so neither is the lower.
 fn side_by_side() -> Bridge {
   var bridge = cables_at([6.0])

@@ -1,5 +1,5 @@
 import test_tabs { css, wait }
-import ../helpers { begin_stroke, dots_of, draw, drawn_rope, open_cables, scribble }
+import ../helpers { begin_stroke, dots_of, draw, drawn_rope, open_cables, open_gorge, scribble }
 
 with test_tabs
 
@@ -77,4 +77,38 @@ test "a rope that's tied to a tie stays there when the row is scribbled on again
   expect tab.count(css(".hanging")) == 11 and tab.count(css(".falling")) == 0
   wait(1s)
   expect drawn_rope(tab, 4).distance_to(drawn_rope(tab, 7).point_at(0.0)) < 0.01
+}
+
+const already_tied =
+  "That stretch is already tied. Scribble further past the row's end to add to it."
+
+test "scribbling over ties again and again changes nothing, and the page says so each time" {
+  set_time_limit(3m)
+  tab = open_gorge()
+  draw(tab, [(8.0, 6.0), (24.0, 6.0)])
+  draw(tab, [(8.0, 9.0), (16.0, 10.0), (24.0, 9.0)])
+  for x in [7.9, 24.1] {
+    wait(2s)
+    lowest = drawn_rope(tab, 1).point_at(8.06)
+    draw(tab, [(lowest.x, lowest.y), (x, 12.0)])
+  }
+
+  wait(2s)
+  tab.click("Ties")
+  draw(tab, [(12.0, 7.5), (20.0, 7.5)])
+  wait(5s)
+  (drawing, loads) = (tab.stored(:local, "design"), tab.texts(css(".ledger td")))
+  expect loads[16..18] == ["Ties 1", "8 cords"] and not loads.has("…")
+
+  for _ in 0..12 {
+    expect not tab.is_visible(already_tied)
+    draw(tab, [(12.0, 7.5), (20.0, 7.5)])
+    expect tab.texts(css(".ledger td")) == loads and tab.stored(:local, "design") == drawing
+    expect tab.is_visible(already_tied)
+    tab.click("Dismiss")
+    wait(1s)
+  }
+
+  tab.click("Undo")
+  expect tab.count(css(".hanging")) == 4
 }
