@@ -8,7 +8,7 @@ import ../rules/design { Design }
 import ../rules/point { Point }
 import ../rules/rigging { is_left_after, keeps_every_knot, keeps_lengths_and_knots }
 import ../rules/rope { Rope, RopeId, Style, length_to_reach }
-import ../rules/weave { with_their_weaves }
+import ../rules/weave { Span, weaves_of, with_their_weaves }
 import ./refusal { Refusal }
 import ./scribble { Scribble }
 import ./tying { Draft, shortest_stroke }
@@ -136,6 +136,9 @@ pub fn Bridge.hang(edit self, draft: Draft) {
 }
 
 pub fn Bridge.weave(edit self, style: Style, stroke: Course) {
+  // Scribbling ties again within one row of them changes no rope's length, knots or load.
+  claim if style == :ties and (old self).is_within_ties(stroke) { identical(self, old self) }
+
   scribbled = Scribble.find(@design.rigging, @net.courses(), stroke) else fail Refusal.no_span
   plan = weaving.plan(@design.rigging, scribbled, style)
 
@@ -144,6 +147,20 @@ pub fn Bridge.weave(edit self, style: Style, stroke: Course) {
   } else {
     @weave_over(plan, 0.0)
   }
+}
+
+spec fn Bridge.is_within_ties(self, stroke: Course) -> Bool {
+  Scribble.find(@design.rigging, @net.courses(), stroke) is some(scribbled)
+    and any row in weaves_of(@design.rigging) {
+      row.style == :ties
+        and (is_inside(scribbled.span, row.span) or is_inside(scribbled.flipped, row.span))
+    }
+}
+
+spec fn is_inside(inner: Span, outer: Span) -> Bool {
+  (inner.lower, inner.upper) == (outer.lower, outer.upper)
+    and outer.from <= inner.from
+    and inner.to <= outer.to
 }
 
 // Where something holds the lower cable down, snug ties would only strain the rest against it.

@@ -331,3 +331,60 @@ test "rows stay whole and evenly spaced, however they're scribbled on, tied to a
     expect_sound_rows(bridge)
   }
 }
+
+type Sag = Int where 1 <= it <= 3
+
+fn hardest_pull(bridge: Bridge) -> F64 { bridge.rest.pulls_by_rope().values().max() else 0.0 }
+
+// The ties from `first_new` on have to be those that one stroke would cut, at the same places, in
+// this drawing with their whole row untied.
+fn expect_tightened_once(bridge: Bridge, first_new: RopeId, is_held_down: Bool) {
+  row = weaves(bridge).first_where(it => it.cords.has(first_new)) else panic("nothing was woven")
+  var untied = copy bridge
+  untied.untie(row.cords)
+
+  added = Weave { ..row, cords: row.cords.filter(id => id >= first_new) }
+  weft = Weft { style: :ties, weave: row.id }
+  one_stroke = Plan { span: row.span, weft, places: places_on(bridge, added, 1), replaced: [] }
+  is_snug = not is_held_down
+    or added.cords.map(id => rope_of(bridge, id)) != one_stroke.cords(untied.rest.courses())
+  if is_snug {
+    expect added.cords.map(id => rope_of(bridge, id))
+      == one_stroke.cords(untied.rest.courses(), lift: 0.15)
+    expect hardest_pull(bridge) <= 2.0 * hardest_pull(untied) + 200.0
+  }
+}
+
+test "however a row comes together, a scribble either adds ties that are tightened once, or none" (
+  sags: (Sag, Sag),
+  is_held_down: Bool,
+  has_knot: Bool,
+  scribbles: [(Column, Column); 5],
+) {
+  set_time_limit(3m)
+  var bridge = gorge()
+  draw(edit bridge, arc((8.0, 6.0), (24.0, 6.0), F64(sags.0) / 2.0))
+  draw(edit bridge, arc((8.0, 9.0), (24.0, 9.0), F64(sags.1)))
+  for x in [7.9, 24.1] {
+    if is_held_down { draw(edit bridge, [(16.0, 9.0 + F64(sags.1)), (x, 15.0)]) }
+  }
+
+  bridge = rested(bridge)
+  for (from, to) in scribbles {
+    before = copy bridge
+    tie(edit bridge, 9.0 + F64(from) / 4.6, 9.0 + F64(to) / 4.6, 8.5) catch refusal {
+      expect refusal != :too_taut
+      continue
+    }
+
+    first_new = before.design.rigging.next_id
+    expect bridge.design.rigging.ropes.size > before.design.rigging.ropes.size
+      or weaves(bridge).size < weaves(before).size
+    expect_tightened_once(bridge, first_new, is_held_down)
+    if has_knot and weaves(before).is_empty() {
+      middle = course_of(bridge, first_new).point_at(1.0)
+      _ = tie_to_cord(edit bridge, first_new, (middle.x, middle.y + 1.5))
+      bridge = rested(bridge)
+    }
+  }
+}
