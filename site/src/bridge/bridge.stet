@@ -142,10 +142,12 @@ pub fn Bridge.weave(edit self, style: Style, stroke: Course) {
   scribbled = Scribble.find(@design.rigging, @net.courses(), stroke) else fail Refusal.no_span
   plan = weaving.plan(@design.rigging, scribbled, style)
 
-  if style == :ties and @with_snug_ties(plan) is some(woven) {
+  // Cords are cut to fit the cables at rest, and not as they happen to be swinging.
+  untied = if style == :ties { @rest_without_row(plan) } else { none }
+  if untied is some(net) and @with_snug_ties(plan, net) is some(woven) {
     self = woven
   } else {
-    @weave_over(plan, 0.0)
+    @weave_over(plan, (untied else @rest).courses(), 0.0)
   }
 }
 
@@ -163,19 +165,40 @@ spec fn is_inside(inner: Span, outer: Span) -> Bool {
     and inner.to <= outer.to
 }
 
+// How the ropes would hang without the row's earlier ties. A row is tightened from there, and so
+// only once. It's none if those ties are all that holds up a cable, or one end of it.
+fn Bridge.rest_without_row(self, plan: Plan) -> Frozen<Net>? {
+  earlier = plan.earlier_cords(@design.rigging)
+  if earlier.is_empty() { return @rest }
+  var rigging = copy @design.rigging
+  rigging.release(earlier, [])
+  untied = try Net.at_rest(Frozen.of(Mesh(rigging)))
+  (now, then) = (@rest.courses(), untied.courses())
+  for cable in [plan.span.lower, plan.span.upper] {
+    if has_dropped(now[cable], try then.get(cable)) { return none }
+  }
+
+  Frozen.of(untied)
+}
+
+// Snug ties hardly move a cable's ends, so one that's a meter lower without them hung from them.
+fn has_dropped(before: Course, after: Course) -> Bool {
+  [0.0, before.length()].any(end => after.point_at(end).y > before.point_at(end).y + 1.0)
+}
+
 // Where something holds the lower cable down, snug ties would only strain the rest against it.
-fn Bridge.with_snug_ties(self, plan: Plan) -> Bridge? {
+fn Bridge.with_snug_ties(self, plan: Plan, untied: Net) -> Bridge? {
   proved require plan.only_replaces_bare_cords(@design.rigging)
 
   var woven = copy self
-  woven.weave_over(plan, weaving.snug) catch _ { return none }
-  if woven.hardest_pull() > 2.0 * @hardest_pull() + 200.0 { none } else { woven }
+  woven.weave_over(plan, untied.courses(), weaving.snug) catch _ { return none }
+  if hardest_pull(woven.rest) > 2.0 * hardest_pull(untied) + 200.0 { none } else { woven }
 }
 
-// The hardest pull on any rope at rest, in kilograms.
-fn Bridge.hardest_pull(self) -> F64 { @rest.pulls_by_rope().values().max() else 0.0 }
+// The hardest pull on any rope, in kilograms.
+fn hardest_pull(net: Net) -> F64 { net.pulls_by_rope().values().max() else 0.0 }
 
-fn Bridge.weave_over(edit self, plan: Plan, lift: F64) {
+fn Bridge.weave_over(edit self, plan: Plan, courses: Map<RopeId, Course>, lift: F64) {
   proved require plan.only_replaces_bare_cords(@design.rigging)
   claim if succeeds {
     every i, place in plan.places {
@@ -184,8 +207,7 @@ fn Bridge.weave_over(edit self, plan: Plan, lift: F64) {
     }
   }
 
-  // The cords are cut to fit the cables at rest, and not as they happen to be swinging.
-  cords = plan.cords(@rest.courses(), lift: lift)
+  cords = plan.cords(courses, lift: lift)
   var design: Design = copy @design
   design.rigging.reweave(plan.span.lower, plan.span.upper, plan.replaced, cords)
   @rebuild(design, @net.courses())

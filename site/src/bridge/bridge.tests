@@ -1,4 +1,4 @@
-import ../rules/rope { Anchor, End, Knot }
+import ../rules/rope { Anchor, End, Knot, Weft }
 import ./helpers { course_of, draw, gorge, line, overtaut, rope_of, settle }
 
 // Each half of this V is 8 across and 6 down, so it's 10 long.
@@ -86,19 +86,34 @@ test "the grass also runs out at 400 pieces" {
   expect draw(edit bridge, vee) fails Refusal.out_of_grass
 }
 
-// A held-down cable under a straight one. Each scribble pulls its ties tighter, until the ropes are
-// only just within the 0.5% that they may give.
+// A held-down cable under a straight one, with ties so tight that the ropes are only just within
+// the 0.5% that they may give. No stroke cuts them that short, but a saved drawing can have them.
 fn tightened() -> Bridge {
   var bridge = gorge()
   draw(edit bridge, [(8.0, 6.0), (24.0, 6.0)])
   draw(edit bridge, [(8.0, 9.0), (16.0, 10.0), (24.0, 9.0)])
   for x in [7.9, 24.1] { draw(edit bridge, [(16.0, 10.0), (x, 12.0)]) }
-  for _ in 0..16 {
-    settle(edit bridge)
-    bridge.weave(:ties, line([(12.0, 7.5), (20.0, 7.5)]))
+
+  var design: Design = copy bridge.design
+  heads = [400, 515, 630, 744, 850, 965, 1079, 1194]
+  for i, length in [293, 291, 289, 288, 290, 291, 292, 294] {
+    _ = design.rigging.add(Rope {
+      length,
+      start: :knot(Knot { rope: 1, place: 401 + 115 * i }),
+      finish: :knot(Knot { rope: 0, place: heads[i] }),
+      weft: Weft { style: :ties, weave: 4 },
+    })
   }
 
-  bridge
+  Bridge.at_rest(design) else panic("no rest")
+}
+
+test "ties that are too tight stay as they are until their row grows, and are then cut afresh" {
+  var bridge = tightened()
+  expect bridge.weave(:ties, line([(12.0, 7.5), (20.0, 7.5)])) fails Refusal.already_tied
+  expect hardest_pull(bridge.rest) > 20_000.0
+  bridge.weave(:ties, line([(12.0, 7.5), (21.0, 7.5)]))
+  expect hardest_pull(bridge.rest) < 1000.0
 }
 
 test "a rope that's too heavy for taut ones to hold is refused, so the drawing can be restored" {

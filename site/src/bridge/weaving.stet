@@ -30,6 +30,10 @@ pub fn plan(rigging: Rigging, scribble: Scribble, style: Style) -> Plan {
 
   rows = weaves_of(rigging).filter(row => row.style == style)
 
+  // Counting ties isn't enough, since a fresh row may have more of them on the very same stretch.
+  is_within_row = rows.any(row => row.span.holds(scribble.span) or row.span.holds(scribble.flipped))
+  if style == :ties and is_within_row { fail Refusal.already_tied }
+
   // A row that keeps its cords also keeps its lower cable, however the two hang now.
   flipped = taking_in(rows, scribble.flipped, style, rigging)
   is_flipped = rows.any(row => {
@@ -38,8 +42,9 @@ pub fn plan(rigging: Rigging, scribble: Scribble, style: Style) -> Plan {
 
   span = if is_flipped { flipped } else { taking_in(rows, scribble.span, style, rigging) }
 
+  met = rows.filter(row => meets(row, span))
   var replaced = List<RopeId>(), knotted = List<Weave>()
-  for row in rows.filter(row => meets(row, span)) {
+  for row in met {
     if is_bare(row, span, rigging) { replaced.extend(row.cords) } else { knotted.push(row) }
   }
 
@@ -50,8 +55,14 @@ pub fn plan(rigging: Rigging, scribble: Scribble, style: Style) -> Plan {
     else => fail Refusal.knotted_rows
   }
 
+  if style == :ties and met.size == 1 and places.size <= replaced.size { fail Refusal.already_tied }
   if places.is_empty() { fail Refusal.already_woven }
   Plan { span, weft: Weft { style, weave }, places, replaced }
+}
+
+// The cords that are already in the row that this plan makes, whether it replaces them or not.
+pub fn Plan.earlier_cords(self, rigging: Rigging) -> List<RopeId> {
+  @replaced + rigging.ropes.filter((_, rope) => rope.weft == @weft).keys()
 }
 
 // A stretch, widened until it holds all of each row that it meets.

@@ -96,8 +96,9 @@ test "scribbling again extends a weave, even one that's all that holds its cable
   bridge.draw_cliff(line([(2.0, 6.0), (8.1, 6.0), (8.1, 6.4), (2.0, 7.0), (2.0, 19.0)]))
   bridge.draw_cliff(line([(30.0, 6.0), (23.9, 6.0), (23.9, 6.4), (30.0, 7.0), (30.0, 19.0)]))
   expect not rope_of(bridge, 1).is_anchored()
-  bridge.weave(:ties, line(zigzag(15.0, 22.0, 6.5, 8.0)))
-  expect weaves(bridge).map(it => it.cords.size) == [11]
+  expect bridge.weave(:ties, line(zigzag(15.0, 22.0, 6.5, 8.0))) fails Refusal.already_tied
+  bridge.weave(:ties, line(zigzag(15.0, 23.0, 6.5, 8.0)))
+  expect weaves(bridge).map(it => it.cords.size) == [12]
 }
 
 fn rested(bridge: Bridge) -> Bridge { Bridge.at_rest(copy bridge.design) else panic("no rest") }
@@ -132,6 +133,50 @@ test "a row that's scribbled in three strokes comes out as it does from one" {
 
   for left in [10.0, 14.0, 18.0] { tie(edit in_three, left, left + 4.0, 8.0) }
   expect_one_row_like(in_three, from_one_stroke, 5)
+}
+
+test "two rows that are joined come out as one stroke would make them, with no more ties" {
+  var bridge = two_vees()
+  for (left, right) in [(10.0, 15.3), (16.7, 22.0)] { tie(edit bridge, left, right, 8.0) }
+  expect weaves(bridge).map(it => it.cords.size) == [6, 6]
+  tie(edit bridge, 15.0, 17.0, 8.0)
+  expect_one_row_like(bridge, from_one_stroke, 5)
+
+  var short = two_vees()
+  for (left, right) in [(10.0, 10.5), (12.0, 12.5)] { tie(edit short, left, right, 8.0) }
+  tie(edit short, 10.5, 12.0, 8.0)
+  expect weaves(short).map(it => it.cords.size) == [3]
+}
+
+test "a row with a rope tied to it is tightened just once too" {
+  var at_once = two_vees(), grown = two_vees()
+  tie(edit at_once, 10.0, 22.0, 8.0)
+  tie(edit grown, 10.0, 13.55, 8.0)
+  _ = tie_to_cord(edit grown, 2, (10.0, 12.0))
+  for right in [16.5, 19.0, 22.4] { tie(edit grown, 13.0, right, 8.0) }
+  expect_one_row_like(grown, from_one_stroke, 5)
+}
+
+// Undercuts a cliff, so that it only holds the anchor at its lip.
+fn undercut(edit bridge: Bridge, face: F64, back: F64) {
+  bridge.draw_cliff(line([(back, 6.0), (face, 6.0), (face, 6.4), (back, 7.0), (back, 19.0)]))
+  bridge = rested(bridge)
+}
+
+test "a rope that only ties hold up, or hold by one end, is neither raised nor let down" {
+  var bridge = two_vees()
+  for left in [9.0, 17.0] { tie(edit bridge, left, left + 6.0, 8.0) }
+  undercut(edit bridge, 23.9, 30.0)
+  if each(true, false) { undercut(edit bridge, 8.1, 2.0) }
+  before = course_of(bridge, 1)
+  expect rope_of(bridge, 1).finish == :loose
+
+  tie(edit bridge, 14.0, 18.0, 8.0)
+  expect weaves(bridge).size == 1
+
+  // The rope sags in new places between the new ties, which draws its ends in a little.
+  drops = before.marks.map(mark => course_of(bridge, 1).point_at(mark.along).y - mark.point.y)
+  expect drops.sum() >= 0.0 and drops.all(drop => -0.05 < drop < 0.3)
 }
 
 // Ropes 1 and 2 dangle from cable 0, at x = 14 and x = 16, so neither is the lower.
@@ -214,9 +259,26 @@ test "a scribble is refused if it could only be woven by undoing a knot" {
   for (cord, x) in [(2, 11.0), (5, 18.0)] { _ = tie_to_cord(edit bridge, cord, (x, 12.0)) }
   before = copy bridge.design
 
-  expect bridge.weave(:ties, line([(10.5, 7.0), (13.5, 7.0)])) fails Refusal.already_woven
+  expect bridge.weave(:ties, line([(10.5, 7.0), (13.5, 7.0)])) fails Refusal.already_tied
   expect bridge.weave(:ties, line([(12.0, 7.0), (19.0, 7.0)])) fails Refusal.knotted_rows
   expect bridge.design == before
+}
+
+test "a walkway with a rope tied to it is refused for that reason, if it has no room to grow" {
+  var bridge = cables_at([6.0, 8.0])
+  bridge.weave(:walkway, line([(11.0, 7.0), (13.0, 7.0)]))
+  _ = tie_to_cord(edit bridge, 2, (11.0, 12.0))
+  expect bridge.weave(:walkway, line([(11.0, 7.0), (13.2, 7.0)])) fails Refusal.already_woven
+}
+
+test "a scribble within a row adds no tie, even where a fresh row would have more" {
+  var bridge = cables_at([6.0, 8.0])
+  tie(edit bridge, 11.0, 12.7, 7.0)
+  hanging = tie_to_cord(edit bridge, 2, (11.0, 12.0))
+  tie(edit bridge, 12.0, 20.0, 7.0)
+  bridge.untie([hanging])
+  expect feet(bridge) == [[301, 471, 641, 811, 981, 1151]]
+  expect tie(edit bridge, 11.5, 19.0, 7.0) fails Refusal.already_tied
 }
 
 test "a weave comes away whole, with one of its cords or with a cable" {
@@ -344,8 +406,8 @@ fn expect_tightened_once(bridge: Bridge, first_new: RopeId, is_held_down: Bool) 
   untied.untie(row.cords)
 
   added = Weave { ..row, cords: row.cords.filter(id => id >= first_new) }
-  weft = Weft { style: :ties, weave: row.id }
-  one_stroke = Plan { span: row.span, weft, places: places_on(bridge, added, 1), replaced: [] }
+  (weft, places) = (Weft { style: :ties, weave: row.id }, places_on(bridge, added, row.span.lower))
+  one_stroke = Plan { span: row.span, weft, places: places, replaced: [] }
   is_snug = not is_held_down
     or added.cords.map(id => rope_of(bridge, id)) != one_stroke.cords(untied.rest.courses())
   if is_snug {

@@ -57,6 +57,10 @@ pub fn Span.joined(self, other: Span) -> Span {
   Span { ..self, from: min(@from, other.from), to: max(@to, other.to) }
 }
 
+pub fn Span.holds(self, other: Span) -> Bool {
+  @lower == other.lower and @upper == other.upper and @from <= other.from and other.to <= @to
+}
+
 pub fn Weave.has_floor(self, rope: RopeId, from: Place, to: Place) -> Bool {
   @style == :walkway and @span.lower == rope and @span.from <= from and to <= @span.to
 }

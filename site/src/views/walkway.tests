@@ -3,6 +3,9 @@ import ../helpers { begin_stroke, dots_of, draw, drawn_rope, open_cables, open_g
 
 with test_tabs
 
+const already_tied =
+  "That stretch is already tied. Scribble further past the row's end to add to it."
+
 test "a scribble with the rope tool weaves the ties that it previews, evenly spaced" {
   set_time_limit(2m)
   tab = open_cables()
@@ -65,9 +68,7 @@ test "a rope that's tied to a tie stays there when the row is scribbled on again
   expect tab.count(css(".hanging")) == 8
 
   draw(tab, scribble[..11])
-  expect tab.is_visible(
-    "That row has a rope tied to it. Scribble further past its end to add to it."
-  )
+  expect tab.is_visible(already_tied)
   expect tab.count(css(".hanging")) == 8
 
   // This goes 4.5 m past the row, whose ties are 1.26 m apart.
@@ -78,9 +79,6 @@ test "a rope that's tied to a tie stays there when the row is scribbled on again
   wait(1s)
   expect drawn_rope(tab, 4).distance_to(drawn_rope(tab, 7).point_at(0.0)) < 0.01
 }
-
-const already_tied =
-  "That stretch is already tied. Scribble further past the row's end to add to it."
 
 test "scribbling over ties again and again changes nothing, and the page says so each time" {
   set_time_limit(3m)
