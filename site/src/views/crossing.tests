@@ -113,3 +113,48 @@ test "the page says so when the loads can't be worked out, and shows none" {
   expect tab.is_disabled("Send across")
   expect tab.texts(css(".ledger td")) == ["Rope 1", "16.0 m", "…", "…"]
 }
+
+const too_low = "Their weight would take the ropes into the river, so nobody will cross."
+
+fn expect_nobody_to_set_out(tab: BrowserTab) {
+  tab.press("s")
+  wait(3s)
+  expect progress(tab) == too_low and tab.is_disabled("Send across")
+  expect traveler_at(tab, "villager").x < 8.0
+}
+
+test "nobody is sent over a rope that their weight would take into the river" {
+  set_time_limit(2m)
+  tab = open_gorge()
+  draw(tab, [(8.0, 7.0), (16.0, 18.0), (24.0, 7.0)])
+  wait(6s)
+  expect drawn_rope(tab, 0).point_at(13.6).y.is_near(17.0, 0.1)
+  expect tab.texts(css(".ledger td"))[2..] == ["74 kg", "3"]
+  expect_nobody_to_set_out(tab)
+  expect width_of_rope(tab).is_near(0.075 * 3.0.sqrt(), 1e-6)
+
+  tab.click("Undo")
+  draw(tab, [(8.0, 7.0), (16.0, 17.0), (24.0, 7.0)])
+  wait(6s)
+  tab.press("s")
+  expect becomes_true(30s, () => progress(tab) == "It held, and the villager is safely across.")
+}
+
+test "nobody sets out over a walkway that their weight would take into the river" {
+  set_time_limit(2m)
+  tab = open_gorge()
+  draw(tab, [(8.0, 6.5), (16.0, 16.5), (24.0, 6.5)])
+  draw(tab, [(8.0, 8.0), (16.0, 18.0), (24.0, 8.0)])
+  wait(6s)
+  (upper, lower) = (drawn_rope(tab, 0), drawn_rope(tab, 1))
+  tab.click("Walkway")
+  draw(tab, List.filled_by(25, i => {
+    along = 0.8 + F64(i)
+    middle = upper.point_at(along).toward(lower.point_at(along), 0.5)
+    (middle.x, middle.y)
+  }))
+
+  wait(6s)
+  expect tab.count(css(".floor")) == 1
+  expect_nobody_to_set_out(tab)
+}
