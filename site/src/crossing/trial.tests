@@ -1,4 +1,5 @@
 import ../bridge/helpers { cables_at, course_of, draw, gorge, line, overtaut, zigzag }
+import ../physics/net { Net }
 
 // Runs the bridge and its trial together, as the page does, until the trial reaches this stage.
 fn run_until(edit trial: Trial, edit bridge: Bridge, stage: Stage) {
@@ -89,4 +90,60 @@ test "nobody is sent, and no rope is rated, if one place on the route can't be s
   trial.restart(bridge, :porter)
   run_until(edit trial, edit bridge, :ready)
   expect trial.can_send()
+}
+
+// Whether anyone gets onto the ropes, by themselves or by being sent at every chance.
+fn sets_out(take trial: Trial) -> Bool {
+  for _ in 0..300 {
+    trial.advance(1.0 / 30.0, 0.0)
+    trial.send()
+    if trial.stage == :crossing { return true }
+  }
+
+  false
+}
+
+// A plain survey, which stands the party every 5 cm along its route, and finds their lowest feet.
+fn lowest_feet(bridge: Bridge, route: Route, party: Party) -> F64 {
+  var lowest = 0.0, net: Net = copy bridge.rest
+  for step in 0..(route.length() * 20.0).to_int_clamped() {
+    lead = F64(step) / 20.0
+    net = net.settled_under(party.burdens(route, lead)) else panic("a load couldn't be borne")
+    for member in party.members() {
+      lowest = max(lowest, route.course_on(net).point_at(lead - member.behind).y)
+    }
+  }
+
+  lowest
+}
+
+type Height = Int where 6 <= it <= 14
+type Decimeters = Int where 0 <= it <= 12
+
+test "a party sets out just when its feet would stay out of the river, wherever it stood" (
+  party: Party,
+  ends: (Height, Height),
+  depth: Decimeters,
+  has_walkway: Bool,
+  has_tail: Bool,
+) {
+  set_time_limit(3m)
+  var bridge = gorge()
+  (left, middle, right) = (F64(ends.0), 16.9 + F64(depth) / 10.0, F64(ends.1))
+  draw(edit bridge, [(8.0, left), (16.0, middle), (24.0, right)])
+  if has_walkway {
+    draw(edit bridge, [(8.0, left - 1.0), (16.0, middle - 1.0), (24.0, right - 1.0)])
+    bridge.weave(:walkway, line([(8.3, left - 0.4), (16.0, middle - 0.5), (23.7, right - 0.4)]))
+  }
+
+  // A rope that trails in the river is no part of the route, so it stops nobody.
+  if has_tail { draw(edit bridge, [(16.0, middle), (16.0, 19.0)]) }
+
+  trial = Trial(bridge, party)
+  route = trial.route else return
+  lowest = lowest_feet(bridge, route, party)
+
+  // The plain survey can step over the very lowest place.
+  if lowest > 17.4 { expect not sets_out(trial) }
+  if lowest < 17.38 { expect sets_out(trial) }
 }
