@@ -1,8 +1,9 @@
 // Works out each rope's load. That's the hardest that it's pulled, with the bridge empty or with
-// the party standing anywhere on its route.
+// the party standing anywhere on its route. It also finds whether they'd stand in the river.
 //
 // Every place takes a solve of its own, so a survey goes a step at a time, between frames.
 import ../physics/net { Burden, Net }
+import ../rules/point { river_level }
 import ../rules/rope { RopeId }
 import ../rules/strands { Rating }
 import ./party { Party }
@@ -11,21 +12,40 @@ import ./route { Route }
 // The solver couldn't find how the ropes would hang, so there's no saying what they'd carry.
 pub data Unsolved {}
 
+// The party at one place: how far along the route each of them is, and what they put on the ropes.
+pub data Stand { feet: List<F64>, burdens: List<Burden> }
+
 pub type Survey {
   net: Net,
-  // What the party puts on the ropes from each place where it stands, and how many have been tried.
-  pub readonly stands: List<List<Burden>>,
+  pub readonly route: Frozen<Route?>,
+  // Each place where the party stands, and how many have been tried.
+  pub readonly stands: List<Stand>,
   pub readonly tried: Size = 0,
   hardest: Map<RopeId, F64>,
+  // Whether anyone's feet were under the river at one of those that have been tried.
+  pub readonly has_wet_feet: Bool = false,
 }
   // A place only counts as tried once it's been solved, and its pulls have been taken in.
   claim every method {
     identical(@stands, old @stands)
       and if @tried != old @tried {
         @tried == old @tried + 1
-          and (old @net).settled_under(@stands[old @tried]) is some(solved)
+          and (old @net).settled_under(@stands[old @tried].burdens) is some(solved)
           and covers(@hardest, solved.pulls_by_rope())
       }
+  }
+
+  // Wet feet are found just where someone would be under the river, and are never forgotten.
+  claim every method {
+    identical(@route, old @route)
+      and @has_wet_feet
+        == (old @has_wet_feet
+          or (@tried != old @tried
+            and @route is some(route)
+            and (old @net).settled_under(@stands[old @tried].burdens) is some(solved)
+            and any along in @stands[old @tried].feet {
+              route.course_on(solved).point_at(along).y > 17.4
+            }))
   }
 
   // No pull that has been found is ever forgotten.
@@ -39,16 +59,20 @@ spec fn covers(hardest: Map<RopeId, F64>, pulls: Map<RopeId, F64>) -> Bool {
 pub fn Survey.new(take rest: Net, route: Route?, party: Party) -> Survey {
   claim result.tried == 0 and covers(result.hardest, (old rest).pulls_by_rope())
   claim if route is some(way) { identical(result.stands, stands_on(way, party)) }
+  claim identical(result.route, Frozen.of(route)) and not result.has_wet_feet
 
   stands = if route is some(way) { stands_on(way, party) } else { [] }
-  Survey { hardest: rest.pulls_by_rope(), net: rest, stands }
+  Survey { hardest: rest.pulls_by_rope(), net: rest, route: Frozen.of(route), stands }
 }
 
-// A pull peaks when someone is right on a node, so those are the places to try.
-pub fn stands_on(route: Route, party: Party) -> List<List<Burden>> {
+// A pull or a dip peaks when someone is right on a node, so those are the places to try.
+pub fn stands_on(route: Route, party: Party) -> List<Stand> {
   nodes = route.distances_to_nodes()
   leads = party.members().flat_map(member => nodes.map(along => along + member.behind))
-  leads.sorted().map(along => party.burdens(route, along))
+  leads.sorted().map(along => Stand {
+    feet: party.members().map(member => along - member.behind),
+    burdens: party.burdens(route, along),
+  })
 }
 
 pub fn Survey.is_done(self) -> Bool { @tried == @stands.size }
@@ -57,9 +81,12 @@ pub fn Survey.is_done(self) -> Bool { @tried == @stands.size }
 pub fn Survey.step(edit self) {
   claim if fails { identical(self, old self) }
 
-  burdens = @stands.get(@tried) else return
-  @net = @net.settled_under(burdens) else fail Unsolved {}
+  stand = @stands.get(@tried) else return
+  route = @route else panic("the party stands on no route")
+  @net = @net.settled_under(stand.burdens) else fail Unsolved {}
   @tried += 1
+  course = route.course_on(@net)
+  if stand.feet.any(along => course.point_at(along).y > river_level) { @has_wet_feet = true }
   for id, pull in @net.pulls_by_rope() {
     edit hardest = @hardest.get_or_insert(id, 0.0)
     hardest = max(hardest, pull)

@@ -19,8 +19,9 @@ const thickening_seconds = 0.9
 // The party waits this far along its route, which leaves room for those behind the leader.
 pub const starting_line = 2.9
 
-// A trial ends as `unsolved` if the solver can't say what the ropes would carry.
-pub type Stage = settling | thickening | ready | crossing | across | unsolved
+// A trial ends as `unsolved` if the solver can't say what the ropes would carry, and as `too_low`
+// if the party's weight would take them into the river.
+pub type Stage = settling | thickening | ready | crossing | across | unsolved | too_low
 
 pub type Trial {
   pub readonly party: Party,
@@ -43,6 +44,11 @@ pub type Trial {
     @survey.tried == @survey.stands.size and identical(@ratings, Frozen.of(@survey.ratings()))
   }
 
+  // Nobody is sent over a route where they'd stand in the river, and no other is called too low.
+  claim identical(@survey.route, @route)
+  claim if @stage is :ready | :crossing | :across { not @survey.has_wet_feet }
+  claim if @stage == :too_low { @survey.has_wet_feet }
+
 pub fn Trial.new(bridge: Bridge, party: Party) -> Trial {
   route = Route.find(bridge.design, bridge.rest)
   Trial {
@@ -63,30 +69,36 @@ pub fn Trial.advance(edit self, seconds: F64, top_speed: F64) {
   @seconds_in_stage += seconds
   match @stage {
     :settling => @weigh(top_speed)
-
-    // A bridge with a walkway is a finished one, so nobody waits to be sent.
-    :thickening => if @seconds_in_stage >= thickening_seconds {
-      @enter(if @route?.has_deck() == true { :crossing } else { :ready })
-    }
+    :thickening => if @seconds_in_stage >= thickening_seconds { @enter(@stage_once_thickened()) }
     :crossing => {
       finish = (@route?.length() else 0.0) - 0.8
       @along = min(@along + meters_per_second * seconds, finish)
       if @along == finish { @enter(:across) }
     }
-    :ready | :across | :unsolved => {}
+    :ready | :across | :unsolved | :too_low => {}
   }
+}
+
+fn Trial.stage_once_thickened(self) -> Stage {
+  if @survey.has_wet_feet { return :too_low }
+
+  // A bridge with a walkway is a finished one, so nobody waits to be sent.
+  if @route?.has_deck() == true { :crossing } else { :ready }
 }
 
 fn Trial.enter(edit self, stage: Stage) {
   proved require stage != :crossing or @route is not none
   proved require stage == :unsolved
     or (@survey.is_done() and identical(@ratings, Frozen.of(@survey.ratings())))
+  proved require stage is :thickening | :unsolved or (stage == :too_low) == @survey.has_wet_feet
 
   @stage = stage
   @seconds_in_stage = 0.0
 }
 
 fn Trial.weigh(edit self, top_speed: F64) {
+  proved require @stage == :settling
+
   for _ in 0..stands_per_frame {
     @survey.step() catch _ {
       @enter(:unsolved)

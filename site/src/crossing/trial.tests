@@ -103,6 +103,34 @@ fn sets_out(take trial: Trial) -> Bool {
   false
 }
 
+// Two share the rope between them, so neither goes as low as the villager would alone.
+test "whether the ropes are too low is worked out afresh for each party and each change" {
+  var bridge = gorge()
+  draw(edit bridge, [(8.0, 7.0), (16.0, 17.47), (24.0, 7.0)])
+  var trial = Trial(bridge, :villager)
+  run_until(edit trial, edit bridge, :too_low)
+  expect not trial.can_send() and not trial.is_busy() and trial.ratings.size == 1
+
+  trial.restart(bridge, :herder)
+  expect sets_out(trial)
+  trial.restart(bridge, :porter)
+  expect not sets_out(trial)
+
+  bridge.untie([0])
+  draw(edit bridge, [(8.0, 7.0), (16.0, 17.0), (24.0, 7.0)])
+  trial.restart(bridge, :porter)
+  expect sets_out(trial)
+}
+
+test "no other route is sought when the easiest is too low" {
+  var bridge = gorge()
+  for y in [13.0, 14.0] { draw(edit bridge, [(8.0, y), (16.0, y + 3.6), (24.0, y)]) }
+  bridge.weave(:walkway, line([(8.3, 13.6), (16.0, 17.1), (23.7, 13.6)]))
+  var trial = Trial(bridge, :porter)
+  expect trial.route?.has_deck() == true
+  run_until(edit trial, edit bridge, :too_low)
+}
+
 // A plain survey, which stands the party every 5 cm along its route, and finds their lowest feet.
 fn lowest_feet(bridge: Bridge, route: Route, party: Party) -> F64 {
   var lowest = 0.0, net: Net = copy bridge.rest
