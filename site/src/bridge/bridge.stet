@@ -8,7 +8,7 @@ import ../rules/design { Design }
 import ../rules/point { Point }
 import ../rules/rigging { is_left_after, keeps_every_knot, keeps_lengths_and_knots }
 import ../rules/rope { Rope, RopeId, Style, length_to_reach }
-import ../rules/weave { Span, weaves_of, with_their_weaves }
+import ../rules/weave { with_their_weaves }
 import ./refusal { Refusal }
 import ./scribble { Scribble }
 import ./tying { Draft, shortest_stroke }
@@ -153,16 +153,7 @@ pub fn Bridge.weave(edit self, style: Style, stroke: Course) {
 
 spec fn Bridge.is_within_ties(self, stroke: Course) -> Bool {
   Scribble.find(@design.rigging, @net.courses(), stroke) is some(scribbled)
-    and any row in weaves_of(@design.rigging) {
-      row.style == :ties
-        and (is_inside(scribbled.span, row.span) or is_inside(scribbled.flipped, row.span))
-    }
-}
-
-spec fn is_inside(inner: Span, outer: Span) -> Bool {
-  (inner.lower, inner.upper) == (outer.lower, outer.upper)
-    and outer.from <= inner.from
-    and inner.to <= outer.to
+    and weaving.is_within_ties(@design.rigging, scribbled)
 }
 
 // How the ropes would hang without the row's earlier ties. A row is tightened from there, and so

@@ -23,10 +23,24 @@ pub spec fn Plan.only_replaces_bare_cords(self, rigging: Rigging) -> Bool {
   every id in @replaced { rigging.is_bare_cord(id, @span.lower, @span.upper) }
 }
 
+pub spec fn is_within_ties(rigging: Rigging, scribble: Scribble) -> Bool {
+  any row in weaves_of(rigging) {
+    row.style == :ties
+      and (is_inside(scribble.span, row.span) or is_inside(scribble.flipped, row.span))
+  }
+}
+
+spec fn is_inside(inner: Span, outer: Span) -> Bool {
+  (inner.lower, inner.upper) == (outer.lower, outer.upper)
+    and outer.from <= inner.from
+    and inner.to <= outer.to
+}
+
 // A scribble makes one row with the rows like it that it meets, and they're woven afresh. But a row
 // that has a rope tied to it has to keep its cords, so that one grows at its own spacing.
 pub fn plan(rigging: Rigging, scribble: Scribble, style: Style) -> Plan {
   claim if succeeds { result.only_replaces_bare_cords(rigging) }
+  claim if style == :ties and is_within_ties(rigging, scribble) { fails }
 
   rows = weaves_of(rigging).filter(row => row.style == style)
 
