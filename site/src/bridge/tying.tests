@@ -1,5 +1,5 @@
 import ./bridge { Bridge }
-import ./helpers { arc, cables_at, draw, gorge, line }
+import ./helpers { arc, cables_at, draw, gorge, line, settle }
 
 // Cables 0, 1 and 2 are at heights of 6.35, 8.35 and 9.35 in the middle of the gorge.
 fn three_cables() -> Bridge { cables_at([6.0, 8.0, 9.0]) }
@@ -14,6 +14,15 @@ test "a swipe takes the ropes that it crosses and no others, and a tap takes the
   expect swept_by(bridge, [(14.0, 7.9), (18.0, 7.9)]).is_empty()
   expect swept_by(bridge, [(16.0, 8.9)]) == [2]
   expect swept_by(bridge, [(16.0, 7.4)]).is_empty()
+}
+
+// This rope rests at 11.31 in the middle, and curves up and away from the swipes.
+test "a swipe takes a rope that it brushes within 20 cm, and not one that it's further from" {
+  var bridge = gorge()
+  draw(edit bridge, [(8.0, 6.0), (16.0, 12.0), (24.0, 6.0)])
+  settle(edit bridge)
+  for y in [11.45, 11.49] { expect swept_by(bridge, [(15.4, y), (16.6, y)]) == [0] }
+  expect swept_by(bridge, [(15.4, 11.53), (16.6, 11.53)]).is_empty()
 }
 
 // Ropes from lip to lip, which run close together near their ends.

@@ -17,6 +17,16 @@ test "untying a rope drops it, with all that hung from it alone" {
   expect tab.count(css(".falling")) == 2 and tab.count(css(".hanging")) == 1
 }
 
+test "a swipe unties a rope that it brushes without crossing" {
+  set_time_limit(2m)
+  tab = open_gorge()
+  draw(tab, vee)
+  wait(10s)
+  tab.click("Untie")
+  draw(tab, [(15.4, 11.45), (16.6, 11.45)])
+  expect tab.count(css(".falling")) == 1 and tab.count(css(".hanging")) == 0
+}
+
 test "a tap on one tie unties the whole row, and a tap on nothing says what to do" {
   set_time_limit(2m)
   tab = open_cables()
