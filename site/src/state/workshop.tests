@@ -1,7 +1,7 @@
 import random
-import test_tabs { BrowserTab, css, open_tab, wait }
+import test_tabs { BrowserTab, becomes_true, css, open_tab, wait }
 import ../helpers {
-  begin_stroke, draw, draw_gorge, drawn_rope, open_cables, open_gorge, scribble, vee,
+  begin_stroke, draw, draw_gorge, drawn_rope, open_cables, open_gorge, progress, scribble, vee,
 }
 
 with test_tabs
@@ -137,6 +137,21 @@ test "a drawing that's cleared in another tab can be brought back in this one" {
   expect tab.count(css(".cord")) == 0
   choose(tab, "My last drawing")
   expect first_length(tab) == "20.0 m"
+}
+
+test "the chosen party stays when the drawing is replaced, and it's they who cross" {
+  set_time_limit(2m)
+  tab = open_gorge()
+  draw(tab, vee)
+  tab.click("Porter")
+  choose(tab, "Grass bridge")
+  expect tab.attribute("Porter", "aria-pressed") == "true"
+  expect becomes_true(40s, () => progress(tab) == "It held, and the porter is safely across.")
+
+  tab.click("Draw your own")
+  choose(tab, "My last drawing")
+  wait(4s)
+  expect tab.texts(css(".ledger td")) == ["Rope 1", "20.0 m", "110 kg", "5"]
 }
 
 type Move = add_rope | open_example | clear | bring_back | reload | change_tabs
