@@ -111,6 +111,10 @@ test "my last drawing outlasts two examples and a reload, and bringing it back c
   expect tab.count(css(".cliff")) == 2 and tab.stored(:local, "design") == mine
   tab.click("Undo")
   expect parts(tab) == cradle and cradle.size == 7
+
+  // That example was read back from storage, and still wasn't taken for a drawing of my own.
+  choose(tab, "My last drawing")
+  expect tab.stored(:local, "design") == mine
 }
 
 test "my last drawing changes places with another of my own" {
