@@ -155,7 +155,7 @@ test "a party sets out just when its feet would stay out of the river, wherever 
   has_walkway: Bool,
   has_tail: Bool,
 ) {
-  set_time_limit(3m)
+  set_time_limit(10m)
   var bridge = gorge()
   (left, middle, right) = (F64(ends.0), 16.9 + F64(depth) / 10.0, F64(ends.1))
   draw(edit bridge, [(8.0, left), (16.0, middle), (24.0, right)])

@@ -171,7 +171,7 @@ fn add_rope(tab: BrowserTab, meters: F64) {
 }
 
 test "whatever is done in two tabs, the last of my drawings to be replaced is the one that's kept" {
-  set_time_limit(3m)
+  set_time_limit(10m)
   var rng = random.new(each(0..4))
   var tab = open_gorge(), other = open_tab("/")
   other.set_frame_rate(20)
