@@ -1,6 +1,7 @@
 // The rigging as the physics sees it: nodes, joined by short links.
 //
 // A knot is one node that both of its ropes share, so it has no way to slide or come apart.
+import ../rules/laying { laying_order }
 import ../rules/point { meters }
 import ../rules/rigging { Rigging }
 import ../rules/rope { Anchor, End, Knot, Length, Place, Rope, RopeId }
@@ -71,7 +72,7 @@ pub fn Mesh.new(rigging: Rigging) -> Mesh {
 
   var mesh = Mesh {}
   weaves = weaves_of(rigging)
-  ids = rigging.ropes.keys().sorted()
+  ids = laying_order(rigging.ropes)
   for at, id in ids {
     invariant every other, _ in mesh.stations { ids[..at].has(other) }
     invariant every other in ids[..at] {

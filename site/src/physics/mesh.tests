@@ -15,3 +15,19 @@ test "a knot is one node of both ropes, and the links add up to each rope's leng
   expect mesh.kilograms.sum().is_near(3.55, 1e-9)
   expect mesh.anchors.filter_map(anchor => anchor) == [peg]
 }
+
+test "a knot on a newer rope is one node of both too" {
+  var rigging = Rigging()
+  for x in [i16(0), 100] {
+    _ = rigging.add(Rope {
+      length: 200,
+      start: :anchor(Anchor { side: :left, x, y: 0 }),
+      finish: :loose,
+    })
+  }
+
+  knot = Knot { rope: 1, place: 133 }
+  expect rigging.move_end(0, :finish, :knot(knot))
+  mesh = Mesh(rigging)
+  expect mesh.stations.get(0)?.last()?.node == mesh.node_at(knot)
+}

@@ -51,8 +51,8 @@ pub fn Net.laid_along(take mesh: Frozen<Mesh>, courses: Map<RopeId, Course>) -> 
   Net.at_rest(mesh)
 }
 
-// A rope that has no course starts out straight. Its knots are on older ropes, which are laid
-// first.
+// A rope that has no course starts out straight. The ropes that it's tied to come before it in the
+// mesh, so they're laid first.
 fn first_guess(mesh: Mesh, courses: Map<RopeId, Course>) -> Pose {
   var points = mesh.anchors.map(anchor => anchor?.point())
   for id, stations in mesh.stations {

@@ -1,6 +1,7 @@
 // All the ropes that are hanging, and how they're tied.
 import json { Json }
-import ./rope { Anchor, End, Rope, RopeId }
+import ./laying { has_no_ring }
+import ./rope { Anchor, End, Rope, RopeId, Tip }
 import ./support {
   are_joined, each_hangs_from_an_earlier, held_ropes, is_closed, paths_stay_inside,
 }
@@ -17,23 +18,22 @@ pub type Rigging {
   // allow(slow-guard): A drawing has a few hundred ropes, and is only read from this browser.
   claim each_hangs_from_an_earlier(@ropes, @order) and every id, _ in @ropes { @order.has(id) }
 
-  // Every knot is somewhere along an older rope that's still here.
+  // Every knot is somewhere along a rope that's still here, and no rope is tied back to itself.
   claim has_sound_knots(@ropes)
+  claim has_no_ring(@ropes)
 
-  // Whatever is done to the rigging, no rope changes its length and no knot slides.
-  claim every method { keeps_lengths_and_knots(old @ropes, @ropes) }
+  // Unless a rope is adjusted, no rope changes its length and no knot slides.
+  claim every method except [move_end] { keeps_lengths_and_knots(old @ropes, @ropes) }
 
 pub Rigging is Json
 
-fn can_tie(ropes: Map<RopeId, Rope>, id: RopeId, end: End) -> Bool {
+fn can_tie(ropes: Map<RopeId, Rope>, end: End) -> Bool {
   :knot(knot) = end else return true
-  knot.rope < id and ropes.get(knot.rope) is some(host) and knot.place <= host.length
+  ropes.get(knot.rope) is some(host) and knot.place <= host.length
 }
 
 fn has_sound_knots(ropes: Map<RopeId, Rope>) -> Bool {
-  every id, rope in ropes {
-    can_tie(ropes, id, rope.start) and can_tie(ropes, id, rope.finish)
-  }
+  every _, rope in ropes { can_tie(ropes, rope.start) and can_tie(ropes, rope.finish) }
 }
 
 pub spec fn keeps_lengths_and_knots(before: Map<RopeId, Rope>, after: Map<RopeId, Rope>) -> Bool {
@@ -76,9 +76,7 @@ pub fn Rigging.is_bare_cord(self, id: RopeId, lower: RopeId, upper: RopeId) -> B
 pub fn Rigging.add(edit self, rope: Rope) -> RopeId? {
   spec is_tied = rope.start != :loose or rope.finish != :loose
   claim (result is not none)
-    == (is_tied
-      and can_tie(old @ropes, old @next_id, rope.start)
-      and can_tie(old @ropes, old @next_id, rope.finish))
+    == (is_tied and can_tie(old @ropes, rope.start) and can_tie(old @ropes, rope.finish))
   claim if result is some(id) { @ropes.get(id) == rope and not (old @ropes).has(id) }
   claim every id, other in old @ropes { @ropes.get(id) == other }
   claim every id, _ in @ropes { (old @ropes).has(id) or result == id }
@@ -86,7 +84,7 @@ pub fn Rigging.add(edit self, rope: Rope) -> RopeId? {
 
   if rope.start == :loose and rope.finish == :loose { return none }
   id = @next_id
-  if not can_tie(@ropes, id, rope.start) or not can_tie(@ropes, id, rope.finish) { return none }
+  if not can_tie(@ropes, rope.start) or not can_tie(@ropes, rope.finish) { return none }
   @ropes[id] = rope
   @order.push(id)
   @next_id += 1
@@ -135,6 +133,18 @@ pub spec fn is_left_after(
           }
       }
     }
+}
+
+// Ties one end of a rope somewhere else, and takes away the ropes that then have no path to an
+// anchor. It returns false if that would tie the rope back to itself.
+pub fn Rigging.move_end(edit self, id: RopeId, tip: Tip, end: End) -> Bool {
+  require @ropes.has(id), can_tie(@ropes, end)
+
+  var moved = copy @ropes
+  moved[id] = @ropes[id].with_end(tip, end)
+  if not has_no_ring(moved) { return false }
+  (@ropes, @order) = only_held(moved)
+  true
 }
 
 // Hangs new cords between two cables, and takes away some bare ones that were there.

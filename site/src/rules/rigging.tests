@@ -41,3 +41,22 @@ test "ropes fall together when their last path goes" {
   rigging.release([], [left_peg])
   expect rigging.ropes.is_empty()
 }
+
+test "an end can go on a newer rope, and its rope keeps its turn" {
+  var rigging = sample()
+  _ = rigging.add(Rope { length: 900, start: :anchor(left_peg), finish: :loose })
+  expect rigging.move_end(0, :finish, on(4, 450))
+  expect rigging.ropes.keys() == [0, 1, 2, 3, 4] and rigging.ropes[0].finish == on(4, 450)
+}
+
+test "an end can't go on its own rope, or on one that's tied to it, even through others" {
+  var rigging = sample()
+  for host in 0..=3 { expect not rigging.move_end(0, :finish, on(host, 50)) }
+  expect rigging == sample()
+}
+
+test "moving an end drops just the ropes that it leaves with no path" {
+  var rigging = sample()
+  expect rigging.move_end(1, :start, :loose) and rigging.ropes.size == 4
+  expect rigging.move_end(3, :finish, :loose) and rigging.ropes.keys() == [0]
+}

@@ -18,6 +18,9 @@ pub data Anchor { side: Side, x: i16, y: i16 }
 pub data Knot { rope: RopeId, place: Place }
 pub type End = loose | anchor(Anchor) | knot(Knot)
 
+// Which of a rope's two ends is meant.
+pub type Tip = start | finish
+
 pub type Style = ties | walkway
 
 // A cord is one of the thin ropes of a weave. Its start is on the lower cable, and its finish on
@@ -38,6 +41,12 @@ pub Rope is Json
 pub fn Anchor.point(self) -> Point { Point { x: meters(@x), y: meters(@y) } }
 
 pub fn End.is_on(self, host: RopeId) -> Bool { self is :knot(knot) and knot.rope == host }
+
+pub fn Rope.end_at(self, tip: Tip) -> End { if tip == :start { @start } else { @finish } }
+
+pub fn Rope.with_end(self, tip: Tip, end: End) -> Rope {
+  if tip == :start { Rope { ..self, start: end } } else { Rope { ..self, finish: end } }
+}
 
 pub fn Rope.is_anchored(self) -> Bool { @start is :anchor(_) or @finish is :anchor(_) }
 

@@ -59,6 +59,23 @@ test "a saved drawing that breaks the rules gives way to the example" {
   expect parts(tab) == first_example
 }
 
+// This is the form that drawings were saved in when a knot had to be on an older rope.
+const earlier_save = `{"left":{"side":"left","ground":[{"x":0,"y":6},{"x":8,"y":6}],"face":[{"x":8,"y":6},{"x":8,"y":19}]},"right":null,"rigging":{"ropes":[[0,{"length":500,"start":{"anchor":{"side":"left","x":800,"y":600}},"finish":"loose"}],[1,{"length":300,"start":{"knot":{"rope":0,"place":200}},"finish":"loose"}]],"order":[0,1],"next_id":2}}`
+
+test "an earlier save still opens, but not once its ropes are tied in a ring" {
+  set_time_limit(2m)
+  tab = open_tab("/")
+  tab.store(:local, "design", earlier_save, is_heard: false)
+  tab.reload()
+  expect tab.texts(css(".ledger td:nth-child(2)")) == ["5.0 m", "3.0 m"]
+
+  ring =
+    earlier_save.replace(`600}},"finish":"loose"`, `600}},"finish":{"knot":{"rope":1,"place":100}}`)
+  tab.store(:local, "design", ring, is_heard: false)
+  tab.reload()
+  expect parts(tab) == first_example
+}
+
 test "two tabs show one drawing, even if it changes under a tug" {
   set_time_limit(2m)
   tab = open_gorge()
