@@ -3,12 +3,13 @@ import ../physics/likeness { courses_show_rope, shows }
 import ../physics/mesh { Mesh }
 import ../physics/net { Burden, Net, Tug }
 import ../rules/cliff { Cliff, gap_between }
-import ../rules/course { Course }
+import ../rules/course { Course, Mark }
 import ../rules/design { Design }
-import ../rules/point { Point }
-import ../rules/rigging { is_left_after, keeps_every_knot, keeps_lengths_and_knots }
+import ../rules/point { Point, meters }
+import ../rules/rigging { Rigging, is_left_after, keeps_every_knot, keeps_lengths_and_knots }
 import ../rules/rope { Rope, RopeId, Style, length_to_reach }
 import ../rules/weave { with_their_weaves }
+import ./adjusting
 import ./refusal { Refusal }
 import ./scribble { Scribble }
 import ./tying { Draft, shortest_stroke }
@@ -19,6 +20,11 @@ const narrowest_gap = 2.0
 // Past these, the page would be too slow to enjoy. The length is in centimeters.
 const most_rope = 70_000
 const most_pieces = 400
+
+// No adjustment may raise the hardest pull past this many kilograms. Two solves of the same ropes
+// differ a little, so a rise of less than `pull_noise` isn't one.
+const most_pull = 5000.0
+const pull_noise = 0.01
 
 pub type Bridge {
   pub readonly design: Frozen<Design>,
@@ -33,14 +39,17 @@ pub type Bridge {
   // `rest` is never left over from an earlier one.
   claim hung(@design) is some(net) and identical(@rest, Frozen.of(net))
 
-  // Whatever a stroke does, no rope changes its length and no knot slides.
-  claim every pub method { keeps_lengths_and_knots(old @ropes(), @ropes()) }
+  // Short of adjusting a rope, whatever a stroke does, no rope changes its length and no knot
+  // slides.
+  claim every pub method except [pay_out] { keeps_lengths_and_knots(old @ropes(), @ropes()) }
 
   // Only untying undoes a knot. After any other stroke, a rope that's still up has all of its own.
-  claim every pub method except [untie] { keeps_every_knot(old @ropes(), @ropes()) }
+  claim every pub method except [untie, pay_out] { keeps_every_knot(old @ropes(), @ropes()) }
 
   // Only untying or a new cliff brings down a rope that someone drew, or lets go of its anchor.
-  claim every pub method except [untie, draw_cliff] { keeps_every_cable(old @ropes(), @ropes()) }
+  claim every pub method except [untie, draw_cliff, pay_out] {
+    keeps_every_cable(old @ropes(), @ropes())
+  }
 
   // No stroke leaves more than 700 m of rope, or more than 400 pieces.
   claim every method except [advance] {
@@ -215,6 +224,26 @@ pub fn Bridge.untie(edit self, ropes: [RopeId]) {
   var design: Design = copy @design
   design.rigging.release(with_their_weaves(design.rigging, ropes), [])
   @rebuild(design, @net.courses())
+}
+
+// Lengthens a drawn rope by `amount` centimeters, or takes it in if that's negative.
+pub fn Bridge.pay_out(edit self, id: RopeId, amount: Int) {
+  rigging = adjusting.paid_out(@design.rigging, id, amount)
+  added = meters(adjusting.added_at_start(@design.rigging.ropes[id], amount))
+  var courses = @net.courses()
+  courses[id] = Course {
+    marks: courses[id].marks.map(it => Mark { ..it, along: it.along + added }),
+  }
+
+  @adjust_to(rigging, courses)
+}
+
+fn Bridge.adjust_to(edit self, take rigging: Rigging, courses: Map<RopeId, Course>) {
+  var adjusted = copy self
+  adjusted.rebuild(Design { ..@design, rigging }, courses)
+  pull = hardest_pull(adjusted.rest)
+  if pull > most_pull and pull > hardest_pull(@rest) + pull_noise { fail Refusal.overstrained }
+  self = adjusted
 }
 
 // The ropes go on from where they are. If this fails, the bridge is left as it was.

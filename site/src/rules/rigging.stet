@@ -1,7 +1,7 @@
 // All the ropes that are hanging, and how they're tied.
 import json { Json }
 import ./laying { has_no_ring }
-import ./rope { Anchor, End, Rope, RopeId, Tip }
+import ./rope { Anchor, End, Length, Rope, RopeId, Tip }
 import ./support {
   are_joined, each_hangs_from_an_earlier, held_ropes, is_closed, paths_stay_inside,
 }
@@ -23,7 +23,7 @@ pub type Rigging {
   claim has_no_ring(@ropes)
 
   // Unless a rope is adjusted, no rope changes its length and no knot slides.
-  claim every method except [move_end] { keeps_lengths_and_knots(old @ropes, @ropes) }
+  claim every method except [move_end, resize] { keeps_lengths_and_knots(old @ropes, @ropes) }
 
 pub Rigging is Json
 
@@ -145,6 +145,21 @@ pub fn Rigging.move_end(edit self, id: RopeId, tip: Tip, end: End) -> Bool {
   if not has_no_ring(moved) { return false }
   (@ropes, @order) = only_held(moved)
   true
+}
+
+// Gives a rope a new length, of which `added` is put in before its start, or taken from there if
+// it's negative. Each knot on it stays on its own bit of rope.
+pub fn Rigging.resize(edit self, id: RopeId, length: Length, added: Int) {
+  require every _, rope in @ropes { rope.is_tied_within(id, -added, length - added) }
+
+  for other, edit rope in @ropes {
+    rope = Rope {
+      ..rope,
+      length: if other == id { length } else { rope.length },
+      start: rope.start.shifted(id, added),
+      finish: rope.finish.shifted(id, added),
+    }
+  }
 }
 
 // Hangs new cords between two cables, and takes away some bare ones that were there.

@@ -42,7 +42,9 @@ pub fn Anchor.point(self) -> Point { Point { x: meters(@x), y: meters(@y) } }
 
 pub fn End.is_on(self, host: RopeId) -> Bool { self is :knot(knot) and knot.rope == host }
 
-pub fn Rope.end_at(self, tip: Tip) -> End { if tip == :start { @start } else { @finish } }
+pub fn Rope.end_at(self, tip: Tip) -> End {
+  if tip == :start { @start } else { @finish }
+}
 
 pub fn Rope.with_end(self, tip: Tip, end: End) -> Rope {
   if tip == :start { Rope { ..self, start: end } } else { Rope { ..self, finish: end } }
@@ -69,6 +71,23 @@ fn End.untied_from(self, ropes: [RopeId], anchors: [Anchor]) -> End {
   match self {
     :knot(knot) if ropes.has(knot.rope) => :loose
     :anchor(anchor) if anchors.has(anchor) => :loose
+    else => self
+  }
+}
+
+// Whether this rope's knots on `host`, if it has any, are all between these two places.
+pub fn Rope.is_tied_within(self, host: RopeId, from: Int, to: Int) -> Bool {
+  @start.is_within(host, from, to) and @finish.is_within(host, from, to)
+}
+
+fn End.is_within(self, host: RopeId, from: Int, to: Int) -> Bool {
+  self is not :knot(knot) or knot.rope != host or from <= knot.place <= to
+}
+
+// This end, once `added` centimeters have been put in before the start of `host`.
+pub fn End.shifted(self, host: RopeId, added: Int) -> End {
+  match self {
+    :knot(knot) if knot.rope == host => :knot(Knot { rope: host, place: knot.place + added })
     else => self
   }
 }

@@ -1,0 +1,204 @@
+import ../crossing/route { Route }
+import ../crossing/survey { Survey }
+import ../rules/rope { End, Knot }
+import ./bridge { Bridge }
+import ./tying { Draft }
+import ./helpers { cables_at, course_of, draw, gorge, line, rope_of }
+
+const vee = [(8.0, 6.0), (16.0, 12.0), (24.0, 6.0)]
+const straight = [(8.0, 6.0), (24.0, 6.0)]
+
+fn rest(edit bridge: Bridge) { bridge = Bridge.at_rest(bridge.design) else panic("no rest") }
+
+// Draws these ropes in the gorge, and lets each come to rest.
+fn gorge_with(ropes: [[(F64, F64)]]) -> Bridge {
+  var bridge = gorge()
+  for corners in ropes {
+    draw(edit bridge, corners)
+    rest(edit bridge)
+  }
+
+  bridge
+}
+
+// The load is with the villager crossing, and has to be right to within 2 kg.
+fn expect_rating(bridge: Bridge, id: RopeId, load: Int, strands: Int) {
+  var survey = Survey(bridge.rest, Route.find(bridge.design, bridge.rest), :villager)
+  while not survey.is_done() { survey.step() }
+  rating = survey.ratings()[id]
+  expect (rating.load - load).abs() <= 2 and rating.strands == strands
+}
+
+// Where other ropes are tied to this one, in order along it.
+fn knots_on(bridge: Bridge, host: RopeId) -> List<Int> {
+  bridge.design.rigging.ropes.values()
+    .flat_map(rope => [rope.start, rope.finish].filter_map(end => place_on(end, host)))
+    .sorted()
+}
+
+fn place_on(end: End, host: RopeId) -> Int? {
+  if end is :knot(knot) and knot.rope == host { Int(knot.place) } else { none }
+}
+
+fn row_sizes(bridge: Bridge) -> List<Int> {
+  weaves_of(bridge.design.rigging).map(row => Int(row.cords.size))
+}
+
+test "paying out and taking in leave each knot on its own bit of rope" {
+  var bridge = gorge_with([vee, [(8.6, 6.85), (8.6, 9.85)], [(16.0, 11.3), (16.0, 14.3)]])
+  (before, knots) = (copy bridge.design, knots_on(bridge, 0))
+  expect (knots[0] - 100).abs() <= 5 and (knots[1] - 1000).abs() <= 5
+
+  bridge.pay_out(0, 100)
+  expect rope_of(bridge, 0).length == 2100 and knots_on(bridge, 0) == knots.map(it => it + 50)
+  bridge.pay_out(0, -100)
+  expect bridge.design == before
+
+  expect bridge.pay_out(0, -240) fails Refusal.passes_knot
+  bridge.pay_out(0, -160)
+  expect rope_of(bridge, 0).length == 1840 and knots_on(bridge, 0) == knots.map(it => it - 80)
+  expect_rating(bridge, 0, 80, 4)
+}
+
+// Hangs a meter of rope at exactly this place.
+fn hang_from(edit bridge: Bridge, rope: RopeId, place: Int) {
+  course = line([(16.0, 10.0), (16.0, 11.0)])
+  bridge.hang(Draft { course, start: :knot(Knot { rope, place }), finish: :loose })
+}
+
+test "a rope with one tied end is adjusted there, and a knot can end up right on that end" {
+  (corners, paid, taken) = each(
+    ([(8.0, 8.0), (12.0, 8.0)], [300, 500], [0, 200]),
+    ([(12.0, 8.0), (8.0, 8.0)], [0, 200], [0, 200]),
+  )
+
+  var bridge = gorge_with([corners])
+  for place in if rope_of(bridge, 0).start == :loose { [0, 200] } else { [200, 400] } {
+    hang_from(edit bridge, 0, place)
+  }
+
+  bridge.pay_out(0, 100)
+  expect knots_on(bridge, 0) == paid
+  bridge.pay_out(0, -300)
+  expect knots_on(bridge, 0) == taken and rope_of(bridge, 0).length == 200
+  expect bridge.pay_out(0, -10) fails Refusal.passes_knot
+}
+
+test "a rope that only hangs by what's tied to it is adjusted by half at each end" {
+  var bridge = gorge_with([vee])
+  draw(edit bridge, [(16.0, 11.3), (16.0, 15.3)])
+  draw(edit bridge, [(16.0, 12.3), (24.0, 12.3)])
+  bridge.untie([0])
+  bridge.pay_out(1, 60)
+  expect knots_on(bridge, 1).map(it => (it - 130).abs() <= 2) == [true]
+}
+
+test "a walkway on straight ropes is eased, and keeps its cords as they were cut" {
+  var bridge = gorge_with([[(8.0, 4.6), (24.0, 4.6)], straight])
+  bridge.weave(:walkway, line([(8.0, 5.3), (24.0, 5.3)]))
+  bridge.pay_out(1, 50)
+  expect_rating(bridge, 0, 2156, 87)
+  expect_rating(bridge, 1, 50, 2)
+  bridge.pay_out(0, 50)
+  expect_rating(bridge, 0, 108, 5)
+  expect_rating(bridge, 1, 219, 9)
+  for cable in [0, 1] {
+    expect knots_on(bridge, cable) == List.filled_by(33, i => 25 + 50 * i)
+  }
+
+  for cord in 2..35 { expect rope_of(bridge, cord).length == 140 }
+}
+
+fn slack_cables() -> Bridge {
+  gorge_with([[(8.0, 4.6), (16.0, 8.6), (24.0, 4.6)], [(8.0, 6.0), (16.0, 10.0), (24.0, 6.0)]])
+}
+
+test "cords that are taken in past an end come away, and the rest of their row stays" {
+  var bridge = slack_cables()
+  bridge.weave(:walkway, line([(8.0, 5.3), (12.0, 7.9), (16.0, 8.8), (20.0, 7.9), (24.0, 5.3)]))
+  expect knots_on(bridge, 1) == List.filled_by(37, i => 49 * i)
+  bridge.pay_out(1, -120)
+  expect rope_of(bridge, 1).length == 1669 and row_sizes(bridge) == [34]
+  expect knots_on(bridge, 1) == List.filled_by(34, i => 38 + 49 * i)
+  expect_rating(bridge, 0, 18, 1)
+  expect_rating(bridge, 1, 212, 9)
+}
+
+// Cords 2, 3 and 4 are at 0, 46 and 92 cm along rope 1.
+fn short_row() -> Bridge {
+  var bridge = slack_cables()
+  bridge.weave(:walkway, line([(8.0, 5.3), (8.7, 6.0)]))
+  expect knots_on(bridge, 1) == [0, 46, 92]
+  bridge
+}
+
+test "a row can be left with two cords, but its last one comes away too" {
+  var bridge = short_row()
+  bridge.pay_out(1, -90)
+  expect row_sizes(bridge) == [2] and knots_on(bridge, 1) == [1, 47]
+  bridge.pay_out(1, -10)
+  expect bridge.design.rigging.ropes.keys() == [0, 1]
+}
+
+test "no cord that has a rope tied to it is taken away, even as the last of its row" {
+  (cord, most) = each((2, 0), (3, 90), (4, 90))
+  var bridge = short_row()
+  hang_from(edit bridge, cord, 70)
+  bridge.pay_out(1, -most)
+  expect bridge.pay_out(1, -10) fails Refusal.knotted_cord
+}
+
+test "a rope can be adjusted to half a meter or to 80 m, and no further" {
+  var bridge = gorge_with([[(8.0, 8.0), (10.0, 8.0)]])
+  for amount in [-160, -500] {
+    expect bridge.pay_out(0, amount) fails Refusal.too_little_left
+  }
+
+  bridge.pay_out(0, -150)
+  expect bridge.pay_out(0, 7960) fails Refusal.too_long
+  bridge.pay_out(0, 7950)
+  expect rope_of(bridge, 0).length == 8000
+}
+
+test "paying out stops at 700 m in all" {
+  var bridge = gorge()
+  for _ in 0..34 { draw(edit bridge, vee) }
+  bridge.pay_out(0, 2000)
+  expect bridge.pay_out(1, 10) fails Refusal.out_of_grass
+}
+
+fn hardest(bridge: Bridge) -> F64 { bridge.rest.pulls_by_rope().values().max() else 0.0 }
+
+// A straight rope, with 420 m hanging from its middle as ropes 1 to 6, and a meter as rope 7. Rope
+// 8 has an anchor of its own.
+fn laden() -> Bridge {
+  var bridge = gorge_with([straight])
+  for id in 1..=7 {
+    hang_from(edit bridge, 0, 800)
+    if id < 7 { bridge.pay_out(id, 6900) }
+  }
+
+  draw(edit bridge, [(8.0, 12.0), (10.0, 12.0)])
+  bridge
+}
+
+test "an adjustment can raise the hardest pull up to 5 tonnes, and not past that" {
+  set_time_limit(1m)
+  var bridge = laden()
+  for _ in 0..30 {
+    bridge.pay_out(7, 100) catch refusal { expect refusal == :overstrained }
+  }
+
+  // Each meter adds 8 kg.
+  expect 4992.0 < hardest(bridge) <= 5000.0
+}
+
+test "ropes that are over 5 tonnes can be eased or left as they are, but not pulled harder" {
+  set_time_limit(1m)
+  var bridge = laden()
+  draw(edit bridge, [(16.0, 6.2), (16.0, 80.0)])
+  expect bridge.pay_out(7, 10) fails Refusal.overstrained
+  for amount in [7000, -10, 10, -6000] { bridge.pay_out(8, amount) }
+  bridge.pay_out(1, -100)
+  expect hardest(bridge) > 5000.0
+}
