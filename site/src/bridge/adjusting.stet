@@ -1,7 +1,7 @@
 // What adjusting a drawn rope does to the rigging, before anything is hung.
 import ../rules/point { centimeters }
 import ../rules/rigging { Rigging }
-import ../rules/rope { Length, Rope, RopeId }
+import ../rules/rope { End, Length, Rope, RopeId, Tip }
 import ../rules/weave { weaves_of }
 import ./refusal { Refusal }
 import ./tying { shortest_stroke }
@@ -48,4 +48,11 @@ fn cords_lost(rigging: Rigging, id: RopeId, from: Int, to: Int) -> List<RopeId> 
   }
 
   lost
+}
+
+// The rigging with one end of a rope tied somewhere else, or left loose.
+pub fn with_end_moved(rigging: Rigging, id: RopeId, tip: Tip, end: End) -> Rigging {
+  var adjusted = copy rigging
+  if not adjusted.move_end(id, tip, end) { fail Refusal.tied_back }
+  adjusted
 }

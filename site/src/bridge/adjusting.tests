@@ -1,6 +1,7 @@
 import ../crossing/route { Route }
 import ../crossing/survey { Survey }
-import ../rules/rope { End, Knot }
+import ../rules/point { Point }
+import ../rules/rope { Anchor, Knot }
 import ./bridge { Bridge }
 import ./tying { Draft }
 import ./helpers { cables_at, course_of, draw, gorge, line, rope_of }
@@ -201,4 +202,83 @@ test "ropes that are over 5 tonnes can be eased or left as they are, but not pul
   for amount in [7000, -10, 10, -6000] { bridge.pay_out(8, amount) }
   bridge.pay_out(1, -100)
   expect hardest(bridge) > 5000.0
+}
+
+fn drop_end(edit bridge: Bridge, id: RopeId, tip: Tip, at: (F64, F64)) {
+  bridge.move_end(id, tip, bridge.grip_for(id, Point { x: at.0, y: at.1 }, 0.5))
+}
+
+fn lowest_point(bridge: Bridge, id: RopeId) -> Point {
+  bridge.rest.courses()[id].marks.max_by(mark => mark.point.y)?.point else panic("no marks")
+}
+
+test "an end goes to another anchor if it can reach, or is left loose, and then the rope falls" {
+  var bridge = gorge_with([vee])
+  expect drop_end(edit bridge, 0, :finish, (29.0, 6.0)) fails Refusal.too_taut
+
+  drop_end(edit bridge, 0, :finish, (24.0, 10.0))
+  expect rope_of(bridge, 0).length == 2000
+  expect lowest_point(bridge, 0).distance_to(Point { x: 17.5, y: 13.25 }) < 0.3
+  expect_rating(bridge, 0, 76, 4)
+
+  // A loose end swings from where it was dropped.
+  drop_end(edit bridge, 0, :finish, (16.0, 3.0))
+  expect course_of(bridge, 0).point_at(20.0).distance_to(Point { x: 16.0, y: 3.0 }) < 0.3
+  expect rope_of(bridge, 0).finish == :loose and Route.find(bridge.design, bridge.rest) is none
+
+  drop_end(edit bridge, 0, :start, (16.0, 3.0))
+  expect bridge.design.rigging.ropes.is_empty()
+}
+
+test "an end can go on a newer rope, which then can't be tied to it" {
+  var bridge =
+    gorge_with([[(8.0, 9.0), (16.0, 11.0), (24.0, 9.0)], [(8.0, 6.0), (16.0, 8.0), (24.0, 6.0)]])
+  drop_end(edit bridge, 0, :finish, (16.0, 7.75))
+  rest(edit bridge)
+  expect knots_on(bridge, 1) == [825] and [0, 1].all(id => rope_of(bridge, id).length == 1650)
+  expect_rating(bridge, 0, 10, 1)
+  expect_rating(bridge, 1, 160, 7)
+  expect drop_end(edit bridge, 1, :finish, (11.7, 15.1)) fails Refusal.tied_back
+
+  bridge.untie([1])
+  expect rope_of(bridge, 0).is_anchored() and rope_of(bridge, 0).finish == :loose
+}
+
+test "a moved end takes its knots along, and leaves the others at its anchor" {
+  var bridge = gorge_with([vee, [(8.0, 6.0), (16.0, 8.0), (24.0, 6.0)]])
+  hang_from(edit bridge, 0, 0)
+  before = copy bridge.design.rigging.ropes
+  drop_end(edit bridge, 0, :start, (8.0, 12.0))
+  expect rope_of(bridge, 0).start == :anchor(Anchor { side: :left, x: 800, y: 1200 })
+  expect [1, 2].all(id => rope_of(bridge, id) == before[id])
+  expect bridge.rest.courses()[2].point_at(0.0) == Point { x: 8.0, y: 12.0 }
+}
+
+test "an end that's dropped on its own rope is left loose" {
+  var bridge = gorge_with([vee])
+  drop_end(edit bridge, 0, :finish, (16.0, 11.3))
+  expect rope_of(bridge, 0).finish == :loose
+}
+
+test "an end can go on the cable that its rope is woven to, but not on one of their cords" {
+  var bridge = cables_at([6.0, 8.0])
+  bridge.weave(:ties, line([(12.0, 7.0), (14.4, 7.0)]))
+  expect drop_end(edit bridge, 1, :finish, (14.4, 7.3)) fails Refusal.tied_back
+  drop_end(edit bridge, 1, :finish, (20.0, 6.3))
+  expect rope_of(bridge, 1).finish.is_on(0) and row_sizes(bridge) == [3]
+}
+
+test "a rope falls with the last cords that held it up" {
+  var bridge = short_row()
+  for tip in [Tip.start, :finish] { drop_end(edit bridge, 0, tip, (16.0, 1.0)) }
+  expect row_sizes(bridge) == [3]
+  bridge.pay_out(1, -100)
+  expect bridge.design.rigging.ropes.keys() == [1]
+}
+
+test "moving an end is refused if it would raise the pull past 5 tonnes" {
+  set_time_limit(1m)
+  var bridge = laden()
+  bridge.pay_out(8, 7000)
+  expect drop_end(edit bridge, 8, :start, (12.0, 6.1)) fails Refusal.overstrained
 }

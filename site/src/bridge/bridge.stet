@@ -7,12 +7,12 @@ import ../rules/course { Course, Mark }
 import ../rules/design { Design }
 import ../rules/point { Point, meters }
 import ../rules/rigging { Rigging, is_left_after, keeps_every_knot, keeps_lengths_and_knots }
-import ../rules/rope { Rope, RopeId, Style, length_to_reach }
+import ../rules/rope { Rope, RopeId, Style, Tip, length_to_reach }
 import ../rules/weave { with_their_weaves }
 import ./adjusting
 import ./refusal { Refusal }
 import ./scribble { Scribble }
-import ./tying { Draft, shortest_stroke }
+import ./tying { Draft, Grip, shortest_stroke }
 import ./weaving { Plan }
 
 const narrowest_gap = 2.0
@@ -41,13 +41,13 @@ pub type Bridge {
 
   // Short of adjusting a rope, whatever a stroke does, no rope changes its length and no knot
   // slides.
-  claim every pub method except [pay_out] { keeps_lengths_and_knots(old @ropes(), @ropes()) }
+  claim every pub method except [pay_out, move_end] { keeps_lengths_and_knots(old @ropes(), @ropes()) }
 
-  // Only untying undoes a knot. After any other stroke, a rope that's still up has all of its own.
-  claim every pub method except [untie, pay_out] { keeps_every_knot(old @ropes(), @ropes()) }
+  // Only untying or adjusting changes a knot. After any other stroke, a rope that's still up has all of its own.
+  claim every pub method except [untie, pay_out, move_end] { keeps_every_knot(old @ropes(), @ropes()) }
 
-  // Only untying or a new cliff brings down a rope that someone drew, or lets go of its anchor.
-  claim every pub method except [untie, draw_cliff, pay_out] {
+  // Only those or a new cliff bring down a rope that someone drew, or let go of its anchor.
+  claim every pub method except [untie, draw_cliff, pay_out, move_end] {
     keeps_every_cable(old @ropes(), @ropes())
   }
 
@@ -236,6 +236,30 @@ pub fn Bridge.pay_out(edit self, id: RopeId, amount: Int) {
   }
 
   @adjust_to(rigging, courses)
+}
+
+// What an end of this rope would be tied to at a point. Like a new line, it isn't tied to itself.
+pub fn Bridge.grip_for(self, id: RopeId, point: Point, reach: F64) -> Grip {
+  tying.grip_at(@design, @net.courses().filter((other, _) => other != id), point, reach)
+}
+
+pub fn Bridge.move_end(edit self, id: RopeId, tip: Tip, grip: Grip) {
+  rigging = adjusting.with_end_moved(@design.rigging, id, tip, grip.end)
+  var courses = @net.courses()
+  courses[id] = carried(courses[id], tip, grip.point)
+  @adjust_to(rigging, courses)
+}
+
+// A course with one end taken to `goal`, and the rest drawn after it by less and less.
+fn carried(course: Course, tip: Tip, goal: Point) -> Course {
+  end = if tip == :start { 0.0 } else { course.length() }
+  move = goal - course.point_at(end)
+  Course {
+    marks: course.marks.map(mark => Mark {
+      ..mark,
+      point: mark.point + move * (1.0 - (mark.along - end).abs() / course.length()),
+    }),
+  }
 }
 
 fn Bridge.adjust_to(edit self, take rigging: Rigging, courses: Map<RopeId, Course>) {

@@ -16,5 +16,6 @@ pub table Refusal  | message: Str {
   too_little_left  | "No rope can be shorter than half a meter."
   passes_knot      | "Taking in that much would pass another rope's knot."
   knotted_cord     | "Taking in that much would take away a cord that has a rope tied to it."
+  tied_back | "An end can't go on a rope or a cord that's tied to this one, even through others."
   overstrained     | "That would pull the ropes too tight, at over 5 tonnes."
 }
