@@ -11,7 +11,7 @@
   stroke-linejoin: round;
 }
 
-.scene[data-tool="tug"] { cursor: grab; }
+.scene:is([data-tool="tug"], [data-tool="adjust"]) { cursor: grab; }
 
 .foam { fill: none; stroke: #d9f1ee; stroke-width: 0.08; opacity: 0.55; }
 
@@ -35,6 +35,7 @@
 .halo.doomed { stroke: #e02424; opacity: 0.6; }
 .leash { stroke: #fff; stroke-width: 0.08; stroke-dasharray: 0.05 0.2; }
 .cursor { fill: #35291f; stroke: #fff; stroke-width: 0.08; }
+.handle { fill: #fffaf0b3; stroke: #1f7f86; stroke-width: 0.1; }
 .grip { fill: #fff6; stroke: #fff; stroke-width: 0.09; }
 
 .guide path { fill: none; stroke: #35291f; stroke-width: 0.1; stroke-dasharray: 0 0.35; opacity: 0.55; }
@@ -48,6 +49,8 @@
   stroke-width: 5px;
   paint-order: stroke;
 }
+
+.caption.refused { fill: #c11f1f; }
 
 .callouts { animation: call-out 4s forwards; }
 .callouts .caption { font-size: 14px; }

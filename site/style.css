@@ -29,6 +29,7 @@ h1 { font-size: 1.7rem; line-height: 1.1; }
 
 .toolbar { display: flex; flex-wrap: wrap; gap: 0.5rem; align-items: center; }
 
+.tools button { padding-inline: 0.4rem; }
 .actions { display: flex; gap: 0.25rem; margin-inline-start: auto; }
 
 .hint { min-height: 1lh; color: var(--muted-foreground); }
@@ -95,7 +96,7 @@ h2 { font-size: 1.1rem; }
 }
 
 @media (width < 34rem) {
-  .tools { display: grid; grid-template-columns: repeat(6, 1fr); width: 100%; }
+  .tools { display: grid; grid-template-columns: repeat(7, 1fr); width: 100%; }
   .tools button { flex-direction: column; gap: 0.1rem; height: auto; padding: 0.35rem 0; font-size: 0.75rem; }
   .actions { width: 100%; }
   .actions > :nth-child(2) { margin-inline-end: auto; }

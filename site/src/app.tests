@@ -54,7 +54,7 @@ test "opening an example or clearing the page can be undone, and doing it twice 
 
 test "the page fits a phone, and no number in the table is cut off" {
   tab = open_tab("/")
-  for (width, height) in [(360, 740), (844, 390), (1280, 720)] {
+  for (width, height) in [(360, 740), (545, 740), (844, 390), (1280, 720)] {
     tab.resize(width, height)
     expect not tab.overflows_horizontally(css("html"))
       and not tab.overflows_horizontally(css(".ledger"))

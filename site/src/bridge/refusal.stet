@@ -13,6 +13,7 @@ pub table Refusal  | message: Str {
   out_of_grass     | "The village has run out of grass. Untie something first."
   too_taut         | "That would pull the ropes too tight to hang."
   unheld           | "Neither end touched a cliff or a rope, so that one fell."
+  nothing_to_adjust | "Drag a drawn rope up or down, or drag one of its ends."
   too_little_left  | "No rope can be shorter than half a meter."
   passes_knot      | "Taking in that much would pass another rope's knot."
   knotted_cord     | "Taking in that much would take away a cord that has a rope tied to it."

@@ -1,5 +1,6 @@
 // What a stroke would do if it ended now. The preview and the change both come from this.
 import ../bridge/bridge { Bridge }
+import ../bridge/drag { Adjustment }
 import ../bridge/scribble { Scribble }
 import ../bridge/tying { Draft }
 import ../bridge/weaving
@@ -10,13 +11,14 @@ import ../rules/weave { with_their_weaves }
 import ./tool { Tool }
 
 // A weave has the two ends of each cord, and has no cords if it would be refused.
-pub type Intent = cliff | rope(Draft) | weave(Style, List<List<Point>>) | tug | untie(List<RopeId>)
+pub type Intent = cliff | rope(Draft) | weave(Style, List<List<Point>>) | tug | untie(List<RopeId>) | adjust(Adjustment?)
 
 pub fn intent_of(bridge: Bridge, tool: Tool, points: [Point], reach: F64) -> Intent {
   stroke = Course.through(points)
   match tool {
     :cliff => :cliff
     :tug => :tug
+    :adjust => :adjust(Adjustment.find(bridge, points, reach))
     :ties => :weave(:ties, cords_for(bridge, :ties, stroke) else [])
     :walkway => :weave(:walkway, cords_for(bridge, :walkway, stroke) else [])
     :untie => {

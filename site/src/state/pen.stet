@@ -86,6 +86,7 @@ pub fn lift(pointer: Int) {
     :weave(style, _) => workshop.change(bridge => bridge.weave(style, Course.through(points)))
     :tug => {}
     :untie(ropes) => workshop.change(bridge => bridge.untie(ropes))
+    :adjust(adjustment) => workshop.adjust(adjustment)
     :rope(draft) => {
       workshop.hang(draft)
       linger(points)

@@ -3,6 +3,7 @@ import storage
 import extra/undo { History }
 import widgets/toasts
 import ../bridge/bridge { Bridge }
+import ../bridge/drag { Adjustment }
 import ../bridge/examples { Example, is_own }
 import ../bridge/refusal { Refusal }
 import ../bridge/tying { Draft }
@@ -122,6 +123,12 @@ fn restore(stored: Design) {
 pub fn hang(draft: Draft) {
   was_hung = change(bridge => bridge.hang(draft))
   if not was_hung and draft.would_fall() { @falls.push(Fall { course: draft.course }) }
+}
+
+// One that asks for the rope as it already is takes no step of Undo.
+pub fn adjust(asked: Adjustment?) {
+  adjustment = asked else return toasts.show(Refusal.nothing_to_adjust.message)
+  if adjustment.changes(@design.rigging) { change(bridge => adjustment.make(edit bridge)) }
 }
 
 pub fn choose_party(party: Party) {

@@ -6,6 +6,7 @@ import ../rules/course { Course }
 import ../rules/point { Point, meters, scene_width }
 import ../state/pen
 import ../state/workshop
+import ./adjust { AdjustSketch }
 import ./paths { through }
 import ./ropes { Halo }
 
@@ -26,6 +27,9 @@ pub view Sketch() {
       <path class="pencil scribble" d={through(points)}/>
     }
     :rope(draft) => <RopeSketch draft={draft}/>
+    :adjust(asked) => if asked is some(adjustment) {
+      <AdjustSketch adjustment={adjustment} press={points[0]} tip={points[points.size - 1]}/>
+    }
     :weave(style, cords) => {
       <path class="pencil scribble" d={through(points)}/>
       for i, ends in cords key i { <path class="cord-sketch" d={through(ends)}/> }
@@ -60,9 +64,9 @@ view RopeSketch(draft: Draft) {
 }
 
 // A few words above a point, kept inside the scene.
-pub view Caption(near: Point, text: Str) {
+pub view Caption(near: Point, text: Str, ...text) {
   margin = 0.3 + F64(text.size) * 0.14
   (x, y) = (near.x.clamp(margin, scene_width - margin), max(near.y - 0.8, 0.7))
 
-  <text class="caption" transform="translate({x} {y}) scale(0.03)">{text}</text>
+  <text class="caption" transform="translate({x} {y}) scale(0.03)" ...>{text}</text>
 }

@@ -3,6 +3,7 @@ import ../rules/point { scene_height, scene_width }
 import ../state/hands
 import ../state/pen
 import ../state/workshop
+import ./adjust { Handles }
 import ./guide { Guides }
 import ./labels { Labels }
 import ./rock { Rock }
@@ -48,6 +49,7 @@ pub view Stage() {
     <River/>
     <Splashes/>
     <Guides/>
+    if pen.tool == :adjust { <Handles/> }
     <Labels/>
     <Sketch/>
     if hands.shows_cursor {
