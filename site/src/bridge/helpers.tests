@@ -76,7 +76,7 @@ fn anywhere(edit rng: random.Rng) -> Point {
 }
 
 // Half of these are on a rope, so that ropes come to hang from one another.
-fn somewhere_on(bridge: Bridge, edit rng: random.Rng) -> Point {
+pub fn somewhere_on(bridge: Bridge, edit rng: random.Rng) -> Point {
   courses = bridge.net.courses().values()
   if courses.is_empty() or rng.below(2) == 0 { return anywhere(edit rng) }
   course = courses[rng.below(courses.size)]
