@@ -40,7 +40,7 @@
 
 .guide path { fill: none; stroke: #35291f; stroke-width: 0.1; stroke-dasharray: 0 0.35; opacity: 0.55; }
 
-.caption {
+.caption, .callouts text {
   font-size: 16px;
   font-weight: 600;
   text-anchor: middle;
@@ -53,7 +53,8 @@
 .caption.refused { fill: #c11f1f; }
 
 .callouts { animation: call-out 4s forwards; }
-.callouts .caption { font-size: 14px; }
+.callouts text { dominant-baseline: central; }
+.leader { fill: #fffaf0; stroke: #35291f; stroke-width: 0.045; }
 
 .cord { fill: none; }
 .cord .edge { stroke: #573a17; }

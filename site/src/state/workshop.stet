@@ -31,6 +31,7 @@ var seconds_still = 0.0
 var history = History<Frozen<Design>>(max_steps: 200)
 
 pub live design = @bridge.design
+pub live rest = @bridge.rest
 pub live weaves = weaves_of(@design.rigging)
 pub live courses = @bridge.courses()
 pub live pulls = @bridge.net.pulls_by_rope()

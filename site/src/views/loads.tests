@@ -15,7 +15,7 @@ test "the table gives a rope's length, load and strands, and never those of an e
   wait(4s)
   expect cells(tab) == ["Rope 1", "20.0 m", "71 kg", "3"]
   expect tab.texts(css(".grass b")) == ["60 m"]
-    and tab.texts(css(".callouts text")) == ["3 strands"]
+    and tab.texts(css(".callouts text")) == ["Rope 1: 3 strands"]
 
   tab.click("Porter")
   expect cells(tab) == ["Rope 1", "20.0 m", "…", "…"]
