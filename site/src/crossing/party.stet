@@ -27,6 +27,9 @@ pub fn Party.members(self) -> List<Member> {
 
 pub fn Party.kilograms(self) -> F64 { @members().sum(member => member.figure.kilograms) }
 
+// How far the last of them is behind the leader.
+pub fn Party.length(self) -> F64 { @members().map(member => member.behind).max() else 0.0 }
+
 // What the party puts on the ropes when its leader is this far along.
 pub fn Party.burdens(self, route: Route, along: F64) -> List<Burden> {
   @members().flat_map(member => route.burdens_at(along - member.behind, member.figure.kilograms))

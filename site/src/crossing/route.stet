@@ -10,6 +10,11 @@ import ./wayfinding { find_way }
 // How many meters of ground are walked on each side.
 const approach = 4.5
 
+// A leader waits this far along the route, which leaves room for those behind. Someone who's this
+// far from the edge of the scene is wholly in it.
+const usual_wait = 2.9
+const elbow_room = 1.0
+
 // Where a ladder is needed, it leans by this much for each meter that it climbs.
 const ladder_lean = 0.45
 
@@ -62,6 +67,13 @@ fn footing_between(a: Point, b: Point) -> Footing {
 }
 
 pub fn Route.length(self) -> F64 { @resting.length() }
+
+// Where the leader waits, if the last of the party keeps this far behind. They move up to bring that
+// one into the picture, as far as there's ground to stand on.
+pub fn Route.starting_line(self, behind: F64) -> F64 {
+  out_of_view = elbow_room - @resting.point_at(usual_wait - behind).x
+  min(usual_wait + max(out_of_view, 0.0), approach)
+}
 
 pub fn Route.has_deck(self) -> Bool { @stops.any(stop => stop.footing == :deck) }
 

@@ -16,9 +16,6 @@ const least_settling_seconds = 0.8
 const most_settling_seconds = 3.0
 const thickening_seconds = 0.9
 
-// The party waits this far along its route, which leaves room for those behind the leader.
-pub const starting_line = 2.9
-
 // A trial ends as `unsolved` if the solver can't say what the ropes would carry, and as `too_low`
 // if the party's weight would take them into the river.
 pub type Stage = settling | thickening | ready | crossing | across | unsolved | too_low
@@ -29,7 +26,7 @@ pub type Trial {
   pub readonly route: Frozen<Route?>,
   // This is empty until the survey is done.
   pub readonly ratings: Frozen<Map<RopeId, Rating>> = Frozen.of(Map()),
-  pub readonly along: F64 = starting_line,
+  pub readonly along: F64,
   survey: Survey,
   resting_pulls: Frozen<Map<RopeId, F64>>,
   seconds_in_stage: F64 = 0.0,
@@ -53,10 +50,15 @@ pub fn Trial.new(bridge: Bridge, party: Party) -> Trial {
   route = Route.find(bridge.design, bridge.rest)
   Trial {
     party,
+    along: starting_line(route, party),
     survey: Survey(bridge.rest, route, party),
     route: Frozen.of(route),
     resting_pulls: Frozen.of(bridge.rest.pulls_by_rope()),
   }
+}
+
+fn starting_line(route: Route?, party: Party) -> F64 {
+  route?.starting_line(party.length()) else 0.0
 }
 
 // Starts over for a bridge or a party that has changed.
@@ -118,7 +120,7 @@ pub fn Trial.can_send(self) -> Bool { @route is not none and @stage is :ready | 
 
 pub fn Trial.send(edit self) {
   if not @can_send() { return }
-  @along = starting_line
+  @along = starting_line(@route, @party)
   @enter(:crossing)
 }
 

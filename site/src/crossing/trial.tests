@@ -52,6 +52,20 @@ test "a bare rope waits for someone to be sent, and nobody sets out before it's 
   expect trial.burdens().is_empty() and trial.can_send()
 }
 
+test "on a narrow cliff the party moves up each time it sets out, but doesn't wait on the ropes" {
+  (lip, leader) = each((8.0, 6.4), (4.0, 3.0), (2.0, 2.0))
+  var bridge = gorge()
+  bridge.draw_cliff(line([(0.0, 6.0), (lip, 6.0), (lip, 19.0)]))
+  draw(edit bridge, [(lip, 6.0), (16.0, 9.0), (24.0, 6.0)])
+  var trial = Trial(bridge, :herder)
+  waiting = trial.along
+  expect trial.route?.course_on(bridge.rest).point_at(waiting).x.is_near(leader, 0.05) == true
+
+  run_until(edit trial, edit bridge, :ready)
+  trial.send()
+  expect trial.along == waiting
+}
+
 test "a walkway is crossed unasked, and no rope is pulled much harder than its rating says" {
   var bridge = cables_at([6.0, 9.0, 10.0])
   bridge.weave(:ties, line(zigzag(10.0, 22.0, 7.0, 9.0)))

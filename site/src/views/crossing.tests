@@ -2,7 +2,7 @@ import json
 import test_tabs { BrowserTab, becomes_true, css, open_tab, wait }
 import ../bridge/helpers as bridges { overtaut }
 import ../helpers {
-  draw, drawn_rope, open_cables, open_gorge, progress, scribble, traveler_at, vee,
+  draw, drawn_rope, open_cables, open_gorge, progress, scene, scribble, traveler_at, vee,
 }
 import ../rules/design { Design }
 import ../rules/point { Point }
@@ -63,6 +63,18 @@ test "a walkway sends the party across by itself, and a change calls it back" {
   draw(tab, [(7.5, 12.0), (11.0, 12.0)])
   expect progress(tab) == "The ropes are finding their curve…"
     and traveler_at(tab, "villager").x < 8.0
+}
+
+test "the llama waits wholly in the picture, and the herder at the top of the ladder or before it" {
+  set_time_limit(2m)
+  tab = open_tab("/")
+  tab.click("With a llama")
+  for example in ["Hanging road", "Grass bridge", "Cat's cradle"] {
+    tab.click("Examples")
+    tab.click(example)
+    expect tab.bounding_box(css(".traveler[data-figure='llama']")).x > tab.bounding_box(scene).x
+    expect traveler_at(tab, "villager").y.is_near(traveler_at(tab, "llama").y, 0.4)
+  }
 }
 
 // A bare rope from lip to lip, and one at this height with a walkway that starts at x = `left`.
