@@ -10,7 +10,7 @@
 
 body { display: grid; grid-template-columns: minmax(0, 1fr); align-content: safe center; min-height: 100dvh; background: var(--paper); }
 
-/* The scene is as large as the window allows, with the notes beside it. */
+/* The scene is as large as the window allows, with the notes beside it, which may be taller. */
 .page {
   --scene-width: calc((100dvh - 9rem) * 32 / 19);
   display: grid;
@@ -18,6 +18,7 @@ body { display: grid; grid-template-columns: minmax(0, 1fr); align-content: safe
     "main title" auto
     "main notes" 1fr / minmax(0, max(var(--scene-width), 47rem)) 21rem;
   justify-content: center;
+  min-height: min(100dvh, 44rem);
   gap: 1.25rem 1.5rem;
   padding: 1rem 1.25rem;
 }
@@ -48,7 +49,7 @@ h1 { font-size: 1.7rem; line-height: 1.1; }
 .keys { display: none; }
 .frame:has(:focus-visible) + .hint .keys { display: inline; }
 
-/* The notes scroll inside the scene's height, so that a new row never moves the scene under the pen. */
+/* The notes scroll inside the page's height, so that a new row never moves the scene under the pen. */
 aside {
   grid-area: notes;
   display: flex;
@@ -69,7 +70,9 @@ h2 { font-size: 1.1rem; }
 .parties small { font-weight: normal; }
 .progress { min-height: 2lh; color: var(--muted-foreground); }
 
-.ledger { max-height: 17rem; font-size: 0.875rem; }
+/* In a short window the table gives way, so that the total under it stays in view. */
+aside .loads { display: flex; flex-direction: column; min-height: 0; }
+.ledger { min-height: 4.5rem; max-height: 17rem; font-size: 0.875rem; }
 .ledger :is(th, td) { white-space: nowrap; padding-inline: 0.25rem; }
 .ledger tr { --row-background: var(--paper); }
 .ledger td { height: 2rem; padding-block: 0.25rem; }
@@ -80,6 +83,7 @@ h2 { font-size: 1.1rem; }
 
   .page {
     grid-template: "title" "main" "notes" / minmax(0, max(var(--scene-width), 36rem));
+    min-height: 0;
     gap: 1rem;
     padding: 1rem 0.75rem;
   }

@@ -1,4 +1,4 @@
-import test_tabs { BrowserTab, css, wait }
+import test_tabs { BrowserTab, becomes_true, css, open_tab, wait }
 import ../helpers { draw, open_cables, open_gorge, scribble, trace_through, vee }
 
 with test_tabs
@@ -21,6 +21,27 @@ test "the table gives a rope's length, load and strands, and never those of an e
   expect cells(tab) == ["Rope 1", "20.0 m", "…", "…"]
   wait(4s)
   expect cells(tab) == ["Rope 1", "20.0 m", "110 kg", "5"]
+}
+
+fn bottom_of(tab: BrowserTab, selector: Str) -> F64 {
+  box = tab.bounding_box(css(selector))
+  box.y + box.height
+}
+
+test "the total of strand stays in view under a long table" {
+  set_time_limit(2m)
+  tab = open_tab("/")
+  tab.click("Examples")
+  tab.click("Cat's cradle")
+  expect becomes_true(10s, () => tab.count(css(".grass")) == 1)
+  for (width, height) in [(1366, 625), (1280, 720), (1280, 800)] {
+    tab.resize(width, height)
+    expect bottom_of(tab, ".grass") <= min(bottom_of(tab, "aside") + 0.5, F64(height))
+  }
+
+  // That window has room for every row as well.
+  last = tab.bounding_box(css(".ledger td", text: "Ties 1"))
+  expect last.y + last.height <= bottom_of(tab, ".ledger") + 0.5
 }
 
 test "pointing at a rope describes it" {
