@@ -41,10 +41,15 @@ pub type Bridge {
 
   // Short of adjusting a rope, whatever a stroke does, no rope changes its length and no knot
   // slides.
-  claim every pub method except [pay_out, move_end] { keeps_lengths_and_knots(old @ropes(), @ropes()) }
+  claim every pub method except [pay_out, move_end] {
+    keeps_lengths_and_knots(old @ropes(), @ropes())
+  }
 
-  // Only untying or adjusting changes a knot. After any other stroke, a rope that's still up has all of its own.
-  claim every pub method except [untie, pay_out, move_end] { keeps_every_knot(old @ropes(), @ropes()) }
+  // Only untying or adjusting changes a knot. After any other stroke, a rope that's still up has
+  // all of its own.
+  claim every pub method except [untie, pay_out, move_end] {
+    keeps_every_knot(old @ropes(), @ropes())
+  }
 
   // Only those or a new cliff bring down a rope that someone drew, or let go of its anchor.
   claim every pub method except [untie, draw_cliff, pay_out, move_end] {

@@ -68,8 +68,8 @@ fn footing_between(a: Point, b: Point) -> Footing {
 
 pub fn Route.length(self) -> F64 { @resting.length() }
 
-// Where the leader waits, if the last of the party keeps this far behind. They move up to bring that
-// one into the picture, as far as there's ground to stand on.
+// Where the leader waits, if the last of the party keeps this far behind. They move up to bring
+// that one into the picture, as far as there's ground to stand on.
 pub fn Route.starting_line(self, behind: F64) -> F64 {
   out_of_view = elbow_room - @resting.point_at(usual_wait - behind).x
   min(usual_wait + max(out_of_view, 0.0), approach)

@@ -11,7 +11,13 @@ import ../rules/weave { with_their_weaves }
 import ./tool { Tool }
 
 // A weave has the two ends of each cord, and has no cords if it would be refused.
-pub type Intent = cliff | rope(Draft) | weave(Style, List<List<Point>>) | tug | untie(List<RopeId>) | adjust(Adjustment?)
+pub type Intent =
+  | cliff
+  | rope(Draft)
+  | weave(Style, List<List<Point>>)
+  | tug
+  | untie(List<RopeId>)
+  | adjust(Adjustment?)
 
 pub fn intent_of(bridge: Bridge, tool: Tool, points: [Point], reach: F64) -> Intent {
   stroke = Course.through(points)

@@ -8,5 +8,5 @@ pub table Tool | label: Str | key: Str | icon: icons.Drawing {
   walkway      | "Walkway"  | "4"      | icons.fence
   tug          | "Tug"      | "5"      | icons.hand
   untie        | "Untie"    | "6"      | icons.scissors
-  adjust | "Adjust" | "7" | icons.move_vertical
+  adjust       | "Adjust"   | "7"      | icons.move_vertical
 }

@@ -34,28 +34,35 @@ fn Plate.crowds(self, center: Point, half: Point = Point {}) -> Bool {
     and (center.y - @center.y).abs() < @half.y + half.y + margin
 }
 
-// In a drawing with no clear place, it matters most to keep off its own rope and the other callouts.
+// In a drawing with no clear place, it matters most to keep off its own rope and the other
+// callouts.
 pub fn Berth.find(own: Course, half: Point, ropes: [Course], taken: [Berth]) -> Berth {
   tried = distances.flat_map(distance => shares.flat_map(share => {
     [1.0, -1.0].map(side => beside(own, own.length() * share, side, half, distance))
   }))
 
-  tried.min_by(it => (
-    marks_under(it.plate, own) + taken.count(other => it.obscures(other) or other.obscures(it)),
-    ropes.sum(course => marks_under(it.plate, course)),
-  )) else panic("no place was tried")
+  tried.min_by(
+    it => (
+      marks_under(it.plate, own) + taken.count(other => it.obscures(other) or other.obscures(it)),
+      ropes.sum(course => marks_under(it.plate, course)),
+    )
+  ) else panic("no place was tried")
 }
 
 // Whether this plate, or the line to it from its rope, is in the way of the other's words.
 fn Berth.obscures(self, other: Berth) -> Bool {
   leader = Course.through([@point, @plate.nearest(@point)])
-  other.plate.crowds(@plate.center, half: @plate.half) or leader.sampled(margin).any(it => other.plate.crowds(it))
+  other.plate.crowds(@plate.center, half: @plate.half)
+    or leader.sampled(margin).any(it => other.plate.crowds(it))
 }
 
-fn marks_under(plate: Plate, course: Course) -> Int { course.marks.count(mark => plate.crowds(mark.point)) }
+fn marks_under(plate: Plate, course: Course) -> Int {
+  course.marks.count(mark => plate.crowds(mark.point))
+}
 
 fn beside(course: Course, along: F64, side: F64, half: Point, distance: F64) -> Berth {
-  outward = (course.point_at(along + 0.2) - course.point_at(along - 0.2)).direction().turned() * side
+  outward =
+    (course.point_at(along + 0.2) - course.point_at(along - 0.2)).direction().turned() * side
   clearance = outward.x.abs() * (half.x + margin) + outward.y.abs() * (half.y + margin)
   point = course.point_at(along)
   center = point + outward * (clearance + distance)

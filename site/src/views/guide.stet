@@ -29,7 +29,8 @@ fn advice() -> Str {
     :walkway => "Scribble between two ropes. The lower gets a floor, and the upper is its handrail."
     :tug => "Drag any rope, and watch the rest follow."
     :untie => "Tap a rope, or swipe across several. Whatever has no path to an anchor falls."
-    :adjust => "Drag a rope down to pay it out, or up to take it in. Drag an end to tie it somewhere else."
+    :adjust =>
+      "Drag a rope down to pay it out, or up to take it in. Drag an end to tie it somewhere else."
   }
 }
 
