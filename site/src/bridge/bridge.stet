@@ -6,8 +6,10 @@ import ../rules/cliff { Cliff, gap_between }
 import ../rules/course { Course, Mark }
 import ../rules/design { Design }
 import ../rules/point { Point, meters }
-import ../rules/rigging { Rigging, is_left_after, keeps_every_knot, keeps_lengths_and_knots }
-import ../rules/rope { Rope, RopeId, Style, Tip, length_to_reach }
+import ../rules/rigging {
+  Rigging, has_end_moved, is_left_after, keeps_every_knot, keeps_lengths_and_knots,
+}
+import ../rules/rope { End, Length, Rope, RopeId, Style, Tip, length_to_reach }
 import ../rules/weave { with_their_weaves }
 import ./adjusting
 import ./refusal { Refusal }
@@ -233,6 +235,14 @@ pub fn Bridge.untie(edit self, ropes: [RopeId]) {
 
 // Lengthens a drawn rope by `amount` centimeters, or takes it in if that's negative.
 pub fn Bridge.pay_out(edit self, id: RopeId, amount: Int) {
+  claim if succeeds { adjusting.is_paid_out(old @ropes(), @ropes(), id, amount) }
+  claim if succeeds {
+    adjusting.keeps_all_it_can(old @design.rigging, @design.rigging, id, amount)
+  }
+
+  claim keeps_knots_apart(old @ropes(), @ropes())
+  claim @has_cliffs_of(old self) and @is_no_worse_than(old self)
+
   rigging = adjusting.paid_out(@design.rigging, id, amount)
   added = meters(adjusting.added_at_start(@design.rigging.ropes[id], amount))
   var courses = @net.courses()
@@ -243,12 +253,71 @@ pub fn Bridge.pay_out(edit self, id: RopeId, amount: Int) {
   @adjust_to(rigging, courses)
 }
 
+// Any two knots on one rope are as far apart along it as they were, if their own ropes are still
+// up.
+spec fn keeps_knots_apart(before: Map<RopeId, Rope>, after: Map<RopeId, Rope>) -> Bool {
+  every a, first in after {
+    every b, second in after {
+      every ours: Tip {
+        every theirs: Tip {
+          before.has(a)
+            and before.has(b)
+            and gap(first.end_at(ours), second.end_at(theirs))
+              == gap(before[a].end_at(ours), before[b].end_at(theirs))
+        }
+      }
+    }
+  }
+}
+
+spec fn gap(a: End, b: End) -> Int? {
+  if a is :knot(from) and b is :knot(to) and from.rope == to.rope {
+    to.place - from.place
+  } else {
+    none
+  }
+}
+
+// The hardest pull isn't over 5 tonnes, or else it hasn't risen by more than 10 grams.
+spec fn Bridge.is_no_worse_than(self, before: Bridge) -> Bool {
+  not (hardest_pull(@rest) > 5000.0 and hardest_pull(@rest) > hardest_pull(before.rest) + 0.01)
+}
+
+// Paying a rope out and taking as much in again gives back just the drawing that there was.
+pub proof fn taking_in_undoes_paying_out(bridge: Bridge, id: RopeId, amount: Length) {
+  require bridge.ropes().has(id)
+  claim if paid_out(bridge, id, amount) is some(paid)
+      and paid_out(paid, id, -amount) is some(back) {
+    back.design.rigging == bridge.design.rigging
+      and back.ropes().keys() == bridge.ropes().keys()
+      and back.has_cliffs_of(bridge)
+  }
+
+  paid = paid_out(bridge, id, amount) else return
+  back = paid_out(paid, id, -amount) else return
+  adjusting.comes_back(bridge.design.rigging, paid.design.rigging, back.design.rigging, id, amount)
+}
+
+// This is none if it's refused.
+spec fn paid_out(bridge: Bridge, id: RopeId, amount: Int) -> Bridge? {
+  var paid = bridge
+  paid.pay_out(id, amount) catch _ { return none }
+  paid
+}
+
+spec fn Bridge.has_cliffs_of(self, other: Bridge) -> Bool {
+  identical(@design.left, other.design.left) and identical(@design.right, other.design.right)
+}
+
 // What an end of this rope would be tied to at a point. Like a new line, it isn't tied to itself.
 pub fn Bridge.grip_for(self, id: RopeId, point: Point, reach: F64) -> Grip {
   tying.grip_at(@design, @net.courses().filter((other, _) => other != id), point, reach)
 }
 
 pub fn Bridge.move_end(edit self, id: RopeId, tip: Tip, grip: Grip) {
+  claim if succeeds { has_end_moved(old @ropes(), @ropes(), id, tip, grip.end) }
+  claim @has_cliffs_of(old self) and @is_no_worse_than(old self)
+
   rigging = adjusting.with_end_moved(@design.rigging, id, tip, grip.end)
   var courses = @net.courses()
   courses[id] = carried(courses[id], tip, grip.point)

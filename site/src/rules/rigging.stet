@@ -1,6 +1,6 @@
 // All the ropes that are hanging, and how they're tied.
 import json { Json }
-import ./laying { has_no_ring }
+import ./laying { can_still_be_laid, has_no_ring }
 import ./rope { Anchor, End, Length, Rope, RopeId, Tip }
 import ./support {
   are_joined, each_hangs_from_an_earlier, held_ropes, is_closed, paths_stay_inside,
@@ -88,6 +88,7 @@ pub fn Rigging.add(edit self, rope: Rope) -> RopeId? {
   @ropes[id] = rope
   @order.push(id)
   @next_id += 1
+  proof can_still_be_laid(old @ropes, @ropes)
   id
 }
 
@@ -111,6 +112,7 @@ pub fn Rigging.release(edit self, ropes: [RopeId], anchors: [Anchor]) {
   }
 
   (@ropes, @order) = only_held(remaining)
+  proof can_still_be_laid(old @ropes, @ropes)
 }
 
 // What has to be true once some ropes and anchors have been taken away.
@@ -139,26 +141,95 @@ pub spec fn is_left_after(
 // anchor. It returns false if that would tie the rope back to itself.
 pub fn Rigging.move_end(edit self, id: RopeId, tip: Tip, end: End) -> Bool {
   require @ropes.has(id), can_tie(@ropes, end)
+  claim if result {
+    has_end_moved(old @ropes, @ropes, id, tip, end)
+  } else {
+    identical(self, old self)
+  }
 
   var moved = copy @ropes
   moved[id] = @ropes[id].with_end(tip, end)
   if not has_no_ring(moved) { return false }
   (@ropes, @order) = only_held(moved)
+  proof can_still_be_laid(moved, @ropes)
   true
+}
+
+// Just that end has changed, on any rope that's still up. A rope stays if it has an anchor, or is
+// tied to one that stays, or one that stays is tied to it.
+pub spec fn has_end_moved(
+  before: Map<RopeId, Rope>,
+  after: Map<RopeId, Rope>,
+  id: RopeId,
+  tip: Tip,
+  end: End,
+) -> Bool {
+  (every other, _ in after { before.has(other) }) and every other, was in before {
+    now = if other == id { was.with_end(tip, end) } else { was }
+    if after.has(other) { after.get(other) == now } else { is_adrift(other, now, after) }
+  }
+}
+
+pub spec fn is_adrift(id: RopeId, rope: Rope, hanging: Map<RopeId, Rope>) -> Bool {
+  not rope.is_anchored()
+    and every other, held in hanging { not rope.is_tied_to(other) and not held.is_tied_to(id) }
 }
 
 // Gives a rope a new length, of which `added` is put in before its start, or taken from there if
 // it's negative. Each knot on it stays on its own bit of rope.
 pub fn Rigging.resize(edit self, id: RopeId, length: Length, added: Int) {
   require every _, rope in @ropes { rope.is_tied_within(id, -added, length - added) }
+  claim @is_resized_from(old self, id, length, added)
 
   for other, edit rope in @ropes {
+    invariant @ropes.keys() == (old @ropes).keys()
+    invariant every it, was in old @ropes {
+      @ropes.get(it) is some(now)
+        and if _rest.has(it) {
+          now == was
+        } else {
+          is_resized(was, now, if it == id { length } else { was.length }, id, added)
+        }
+    }
+
     rope = Rope {
       ..rope,
       length: if other == id { length } else { rope.length },
       start: rope.start.shifted(id, added),
       finish: rope.finish.shifted(id, added),
     }
+  }
+
+  proof can_still_be_laid(old @ropes, @ropes)
+}
+
+pub spec fn Rigging.is_resized_from(
+  self,
+  before: Rigging,
+  id: RopeId,
+  length: Int,
+  added: Int,
+) -> Bool {
+  (@order, @next_id) == (before.order, before.next_id)
+    and @ropes.keys() == before.ropes.keys()
+    and every other, was in before.ropes {
+      @ropes.get(other) is some(now)
+        and is_resized(was, now, if other == id { length } else { was.length }, id, added)
+    }
+}
+
+pub spec fn is_resized(was: Rope, now: Rope, length: Int, host: RopeId, added: Int) -> Bool {
+  now.length == length
+    and now.weft == was.weft
+    and keeps_its_bit(was.start, now.start, host, added)
+    and keeps_its_bit(was.finish, now.finish, host, added)
+}
+
+spec fn keeps_its_bit(was: End, now: End, host: RopeId, added: Int) -> Bool {
+  if was is :knot(knot) and knot.rope == host {
+    now is :knot(moved) and moved.rope == host and moved.place == knot.place + added
+  } else {
+    now == was
   }
 }
 
