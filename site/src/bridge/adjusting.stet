@@ -2,7 +2,7 @@
 import ../rules/point { centimeters }
 import ../rules/rigging { Rigging, has_end_moved, is_adrift, is_resized }
 import ../rules/rope { End, Length, Rope, RopeId, Tip }
-import ../rules/weave { weaves_of }
+import ../rules/weave { are_evenly_spaced, weaves_of }
 import ./refusal { Refusal }
 import ./tying { shortest_stroke }
 
@@ -120,17 +120,18 @@ fn cords_lost(rigging: Rigging, id: RopeId, from: Int, to: Int) -> List<RopeId> 
   passed = rigging.ropes.filter((_, rope) => not rope.is_tied_within(id, from, to))
   if passed.any((_, rope) => rope.weft is none) { fail Refusal.passes_knot }
 
-  // One cord is no row.
-  last_cords = weaves_of(rigging).flat_map(row => {
-    left = row.cords.filter(cord => not passed.has(cord))
-    if left.size == 1 and left.size < row.cords.size { left } else { [] }
-  })
+  remnants = weaves_of(rigging)
+    .filter(row => row.cords.any(cord => passed.has(cord)))
+    .map(row => row.cords.filter(cord => not passed.has(cord)))
 
-  lost = passed.keys() + last_cords
+  // One cord is no row.
+  lost = passed.keys() + remnants.filter(cords => cords.size == 1).flat_map(cords => copy cords)
   if rigging.ropes.any((_, rope) => lost.any(cord => rope.is_tied_to(cord))) {
     fail Refusal.knotted_cord
   }
 
+  // Where a row's cords cross, one from its middle can be the nearest to the upper rope's end.
+  if not remnants.all(cords => are_evenly_spaced(rigging, cords)) { fail Refusal.uneven_row }
   lost
 }
 

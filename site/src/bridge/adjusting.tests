@@ -1,7 +1,9 @@
+import ../crossing/ledger { grass_needed }
 import ../crossing/route { Route }
 import ../crossing/survey { Survey }
 import ../rules/point { Point }
-import ../rules/rope { Anchor, Knot }
+import ../rules/rope { Anchor, Knot, Weft }
+import ../rules/strands { Rating }
 import ./bridge { Bridge }
 import ./tying { Draft }
 import ./helpers { cables_at, course_of, draw, gorge, line, rope_of }
@@ -22,11 +24,19 @@ fn gorge_with(ropes: [[(F64, F64)]]) -> Bridge {
   bridge
 }
 
-// The load is with the villager crossing, and has to be right to within 2 kg.
-fn expect_rating(bridge: Bridge, id: RopeId, load: Int, strands: Int) {
+fn ratings(bridge: Bridge) -> Map<RopeId, Rating> {
   var survey = Survey(bridge.rest, Route.find(bridge.design, bridge.rest), :villager)
   while not survey.is_done() { survey.step() }
-  rating = survey.ratings()[id]
+  survey.ratings()
+}
+
+fn meters_of_strand(bridge: Bridge) -> Int? {
+  grass_needed(bridge.design.rigging, ratings(bridge))?.ceil_div(100)
+}
+
+// The load is with the villager crossing, and has to be right to within 2 kg.
+fn expect_rating(bridge: Bridge, id: RopeId, load: Int, strands: Int) {
+  rating = ratings(bridge)[id]
   expect (rating.load - load).abs() <= 2 and rating.strands == strands
 }
 
@@ -97,12 +107,14 @@ test "a rope that only hangs by what's tied to it is adjusted by half at each en
 test "a walkway on straight ropes is eased, and keeps its cords as they were cut" {
   var bridge = gorge_with([[(8.0, 4.6), (24.0, 4.6)], straight])
   bridge.weave(:walkway, line([(8.0, 5.3), (24.0, 5.3)]))
+  expect meters_of_strand(bridge) == 1850
   bridge.pay_out(1, 50)
   expect_rating(bridge, 0, 2156, 87)
   expect_rating(bridge, 1, 50, 2)
   bridge.pay_out(0, 50)
   expect_rating(bridge, 0, 108, 5)
   expect_rating(bridge, 1, 219, 9)
+  expect meters_of_strand(bridge) == 279
   for cable in [0, 1] {
     expect knots_on(bridge, cable) == List.filled_by(33, i => 25 + 50 * i)
   }
@@ -147,6 +159,21 @@ test "no cord that has a rope tied to it is taken away, even as the last of its 
   hang_from(edit bridge, cord, 70)
   bridge.pay_out(1, -most)
   expect bridge.pay_out(1, -10) fails Refusal.knotted_cord
+}
+
+test "a row whose cords cross isn't left with a hole, though it can lose all that leads to one" {
+  var rigging = copy slack_cables().design.rigging
+  for i, head in [40, 10, 200, 250, 300] {
+    _ = rigging.add(Rope {
+      length: 300,
+      start: :knot(Knot { rope: 1, place: 100 + 50 * i }),
+      finish: :knot(Knot { rope: 0, place: head }),
+      weft: Weft { style: :walkway, weave: 2 },
+    })
+  }
+
+  expect paid_out(rigging, 0, -30) fails Refusal.uneven_row
+  expect paid_out(rigging, 0, -90).ropes.keys() == [0, 1, 4, 5, 6]
 }
 
 test "a rope can be adjusted to half a meter or to 80 m, and no further" {

@@ -17,6 +17,7 @@ pub table Refusal   | message: Str {
   too_little_left   | "No rope can be shorter than half a meter."
   passes_knot       | "Taking in that much would pass another rope's knot."
   knotted_cord      | "Taking in that much would take away a cord that has a rope tied to it."
+  uneven_row        | "Taking in that much would leave a hole in the middle of a row of cords."
   tied_back         | "An end can't go on a rope or a cord that's tied to this one, even through others."
   overstrained      | "That would pull the ropes too tight, at over 5 tonnes."
 }

@@ -5,7 +5,6 @@ import ../crossing/trial { Trial }
 import ../rules/design { Design }
 import ../rules/point { Point }
 import ../rules/rope { End, Knot, Rope, RopeId, Tip }
-import ../rules/weave { weaves_of }
 import ./bridge { Bridge }
 import ./drag { Adjustment }
 import ./examples { Example }
@@ -34,6 +33,16 @@ fn without_the_fallen(ropes: Ropes) -> Ropes {
     if more.size == held.size { return more }
     held = more
   }
+}
+
+fn has_even_rows(ropes: Ropes) -> Bool {
+  ropes.values().filter_map(rope => rope.weft).all(weft => {
+    feet = ropes.values()
+      .filter(rope => rope.weft == weft)
+      .map(cord => Int(knots_of(cord)[0].place))
+      .sorted()
+    feet.size >= 2 and every i in 1..feet.size { feet[i] - feet[i - 1] == feet[1] - feet[0] }
+  })
 }
 
 fn paid_out(ropes: Ropes, id: RopeId, amount: Int) -> Ropes {
@@ -65,6 +74,7 @@ fn paid_out(ropes: Ropes, id: RopeId, amount: Int) -> Ropes {
     fail Refusal.knotted_cord
   }
 
+  if not has_even_rows(left) { fail Refusal.uneven_row }
   left[id].length = length
   for _, edit other in left {
     if edit other.start is :knot(knot) and knot.rope == id { knot.place += shift }
@@ -139,7 +149,7 @@ fn tinker(seed: Int) {
     }
 
     for _ in 0..rng.below(10) { bridge.advance(1.0 / 30.0, [], none) }
-    expect weaves_of(bridge.design.rigging).all(row => row.cords.size >= 2)
+    expect has_even_rows(bridge.design.rigging.ropes)
     design: Design = copy bridge.design
     expect json.decode<Design>(json.encode(design)) == design
     _ = Trial(bridge, :villager)
@@ -149,4 +159,10 @@ fn tinker(seed: Int) {
 test "adjustments agree with the model, among strokes of every other kind" {
   set_time_limit(3m)
   tinker(each(0..30))
+}
+
+// Here a walkway is woven between tangled ropes, so its cords cross.
+test "taking in once left a hole in a row" {
+  set_time_limit(1m)
+  tinker(1039)
 }

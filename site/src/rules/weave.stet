@@ -45,6 +45,12 @@ fn foot_of(rigging: Rigging, cord: RopeId) -> Place {
   foot.place
 }
 
+// Whether these cords of a row, which are in order, are all the same distance apart.
+pub fn are_evenly_spaced(rigging: Rigging, cords: [RopeId]) -> Bool {
+  feet = cords.map(cord => Int(foot_of(rigging, cord)))
+  every i in 2..feet.size { feet[i] - feet[i - 1] == feet[1] - feet[0] }
+}
+
 // How far apart the cords are.
 pub fn Weave.gap(self) -> Int { (@span.to - @span.from) / (@cords.size - 1) }
 
