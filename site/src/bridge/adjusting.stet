@@ -124,6 +124,10 @@ fn cords_lost(rigging: Rigging, id: RopeId, from: Int, to: Int) -> List<RopeId> 
     .filter(row => row.cords.any(cord => passed.has(cord)))
     .map(row => row.cords.filter(cord => not passed.has(cord)))
 
+  prove every cords in remnants {
+    every cord in cords { rigging.ropes.get(cord)?.weft is not none }
+  }
+
   // One cord is no row.
   lost = passed.keys() + remnants.filter(cords => cords.size == 1).flat_map(cords => copy cords)
   if rigging.ropes.any((_, rope) => lost.any(cord => rope.is_tied_to(cord))) {
