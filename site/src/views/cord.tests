@@ -39,7 +39,8 @@ test "every cable, tie and walkway cord is drawn and described with the strands 
 
   // The cables are called out from the hardest-working down.
   cables = [0, 1, 2].sorted_by(id => -ratings[id].load)
-  expect tab.texts(css(".callouts text")) == cables.map(id => "{ratings[id].strands} strands")
+  expect tab.texts(css(".callouts text"))
+    == cables.map(id => "Rope {id + 1}: {ratings[id].strands} strands")
 
   rows = weaves_of(Example.hanging_road.design.rigging)
   for i, name in ["Walkway 1", "Ties 1"] {
