@@ -25,7 +25,7 @@ fn gorge_with(ropes: [[(F64, F64)]]) -> Bridge {
 }
 
 fn ratings(bridge: Bridge) -> Map<RopeId, Rating> {
-  var survey = Survey(bridge.rest, Route.find(bridge.design, bridge.rest), :villager)
+  var survey = Survey(bridge.rest, Route.find(bridge.design, bridge.rest, :villager), :villager)
   while not survey.is_done() { survey.step() }
   survey.ratings()
 }
@@ -251,7 +251,8 @@ test "an end goes to another anchor if it can reach, or is left loose, and then 
   // A loose end swings from where it was dropped.
   drop_end(edit bridge, 0, :finish, (16.0, 3.0))
   expect course_of(bridge, 0).point_at(20.0).distance_to(Point { x: 16.0, y: 3.0 }) < 0.3
-  expect rope_of(bridge, 0).finish == :loose and Route.find(bridge.design, bridge.rest) is none
+  expect rope_of(bridge, 0).finish == :loose
+    and Route.find(bridge.design, bridge.rest, :villager) is none
 
   drop_end(edit bridge, 0, :start, (16.0, 3.0))
   expect bridge.design.rigging.ropes.is_empty()

@@ -3,7 +3,7 @@ import ./helpers { draw, gorge }
 
 test "every example can be built and crossed" {
   bridge = each(Example.hanging_road, Example.grass_bridge, Example.cats_cradle).bridge()
-  expect Route.find(bridge.design, bridge.net) is not none
+  expect Route.find(bridge.design, bridge.net, :villager) is not none
 }
 
 test "a drawing is the user's own once it has a rope" {

@@ -2,10 +2,12 @@
 import ../physics/net { Burden }
 import ./route { Route }
 
-pub table Figure | kilograms: F64 {
-  villager       | 60.0
-  porter         | 100.0
-  llama          | 130.0
+// `stance` is how far from their middle their feet reach when they stand, and `height` is how far
+// above the ground they're drawn.
+pub table Figure | kilograms: F64 | stance: F64 | height: F64 {
+  villager       | 60.0           | 0.2         | 2.3
+  porter         | 100.0          | 0.2         | 2.3
+  llama          | 130.0          | 0.5         | 2.5
 }
 
 pub table Party | label: Str     | subject: Str {
@@ -29,6 +31,11 @@ pub fn Party.kilograms(self) -> F64 { @members().sum(member => member.figure.kil
 
 // How far the last of them is behind the leader.
 pub fn Party.length(self) -> F64 { @members().map(member => member.behind).max() else 0.0 }
+
+// How much ground it takes behind the leader for all of their feet to be on it.
+pub fn Party.ground_needed(self) -> F64 {
+  @members().map(member => member.behind + member.figure.stance).max() else 0.0
+}
 
 // What the party puts on the ropes when its leader is this far along.
 pub fn Party.burdens(self, route: Route, along: F64) -> List<Burden> {

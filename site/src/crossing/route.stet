@@ -1,35 +1,32 @@
 // A whole crossing: over the left cliff top, along the ropes, and off over the right one.
 import ../physics/mesh { Node }
 import ../physics/net { Burden, Net }
-import ../rules/cliff { Cliff }
 import ../rules/course { Course, Mark }
 import ../rules/design { Design }
 import ../rules/point { Point }
+import ../rules/rope { Side }
+import ./clifftop { Clifftop, approach, elbow_room }
+import ./party { Party }
 import ./wayfinding { find_way }
 
-// How many meters of ground are walked on each side.
-const approach = 4.5
-
-// A leader waits this far along the route, which leaves room for those behind. Someone who's this
-// far from the edge of the scene is wholly in it.
+// A leader waits this far along the route, which leaves room for those behind.
 const usual_wait = 2.9
-const elbow_room = 1.0
-
-// Where a ladder is needed, it leans by this much for each meter that it climbs.
-const ladder_lean = 0.45
 
 pub type Footing = ground | ladder | deck | rope
 
 // `footing` is what's underfoot from the stop before to this one. A stop on the ropes has a node.
 data Stop { footing: Footing, node: Node? }
 
-// `resting` has a mark for each stop, as it lies with nobody on the bridge.
-pub type Route { stops: List<Stop>, resting: Course }
+// `resting` has a mark for each stop, as it lies with nobody on the bridge. A leader finishes this
+// far short of its left or its right end.
+pub type Route { stops: List<Stop>, resting: Course, left_finish: F64, right_finish: F64 }
 
-pub fn Route.find(design: Design, net: Net) -> Route? {
+pub fn Route.find(design: Design, net: Net, party: Party) -> Route? {
   steps = try find_way(design, net)
-  onto = path_to(try design.cliff(:left), net.pose.points[steps[0].node])
-  off = path_to(try design.cliff(:right), net.pose.points[steps[steps.size - 1].node])
+  points = steps.map(step => net.pose.points[step.node])
+  left = Clifftop.leading_to(points[0], try design.cliff(:left), party)
+  right = Clifftop.leading_to(points[points.size - 1], try design.cliff(:right), party)
+  (onto, off) = (left.points, right.points)
 
   var stops = onto.map(_ => Stop { footing: :ground, node: none })
   for step in steps {
@@ -41,25 +38,18 @@ pub fn Route.find(design: Design, net: Net) -> Route? {
     stops.push(Stop { footing, node: step.node })
   }
 
-  points = steps.map(step => net.pose.points[step.node])
   stops.push(Stop {
     footing: footing_between(points[points.size - 1], off[off.size - 1]),
     node: none,
   })
 
   stops.grow_by(off.size - 1, Stop { footing: :ground, node: none })
-  Route { stops, resting: Course.through(onto + points + off.reversed()) }
-}
-
-// The points along a cliff top that lead to an anchor, up to where the ladder starts.
-fn path_to(cliff: Cliff, anchor: Point) -> List<Point> {
-  inland = if cliff.side == :left { -1.0 } else { 1.0 }
-  above = if cliff.ground_at(anchor.x) is some(y) { Point { x: anchor.x, y } } else { cliff.lip() }
-  ladder_top = above.x + inland * min(2.0, (anchor.y - above.y).abs() * ladder_lean)
-  List.filled_by(10, i => {
-    x = ladder_top + inland * approach * F64(9 - i) / 9.0
-    Point { x, y: cliff.ground_at(x) else cliff.ground[0].y }
-  })
+  Route {
+    stops,
+    resting: Course.through(onto + points + off.reversed()),
+    left_finish: left.finish,
+    right_finish: right.finish,
+  }
 }
 
 fn footing_between(a: Point, b: Point) -> Footing {
@@ -73,6 +63,11 @@ pub fn Route.length(self) -> F64 { @resting.length() }
 pub fn Route.starting_line(self, behind: F64) -> F64 {
   out_of_view = elbow_room - @resting.point_at(usual_wait - behind).x
   min(usual_wait + max(out_of_view, 0.0), approach)
+}
+
+// Where the leader stops on this cliff.
+pub fn Route.finish_line(self, side: Side) -> F64 {
+  if side == :left { @left_finish } else { @length() - @right_finish }
 }
 
 pub fn Route.has_deck(self) -> Bool { @stops.any(stop => stop.footing == :deck) }

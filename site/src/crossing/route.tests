@@ -1,7 +1,7 @@
 import ../bridge/bridge { Bridge }
 import ../bridge/helpers { cables_at, draw, gorge, line, settle, zigzag }
 
-fn route_over(bridge: Bridge) -> Route? { Route.find(bridge.design, bridge.net) }
+fn route_over(bridge: Bridge) -> Route? { Route.find(bridge.design, bridge.net, :villager) }
 
 fn middle_of(route: Route) -> Point { route.resting.point_at(route.length() / 2.0) }
 

@@ -65,7 +65,7 @@ fn hardest_pulls(rest: Net, route: Route?) -> Map<RopeId, F64> {
 
 fn expect_the_right_rating_for_each_rope(bridge: Bridge) {
   rest = Bridge.at_rest(bridge.design)?.net else panic("a drawing couldn't be restored")
-  route = Route.find(bridge.design, rest)
+  route = Route.find(bridge.design, rest, :herder)
   var survey = Survey(rest, route, :herder)
   while not survey.is_done() { survey.step() }
   ratings = survey.ratings()

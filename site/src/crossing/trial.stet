@@ -47,7 +47,7 @@ pub type Trial {
   claim if @stage == :too_low { @survey.has_wet_feet }
 
 pub fn Trial.new(bridge: Bridge, party: Party) -> Trial {
-  route = Route.find(bridge.design, bridge.rest)
+  route = Route.find(bridge.design, bridge.rest, party)
   Trial {
     party,
     along: starting_line(route, party),
@@ -73,7 +73,7 @@ pub fn Trial.advance(edit self, seconds: F64, top_speed: F64) {
     :settling => @weigh(top_speed)
     :thickening => if @seconds_in_stage >= thickening_seconds { @enter(@stage_once_thickened()) }
     :crossing => {
-      finish = (@route?.length() else 0.0) - 0.8
+      finish = @route?.finish_line(:right) else 0.0
       @along = min(@along + meters_per_second * seconds, finish)
       if @along == finish { @enter(:across) }
     }

@@ -37,6 +37,13 @@ pub fn Course.point_at(self, along: F64) -> Point {
   @marks[before].point.toward(next.point, share)
 }
 
+// The corners of the stretch from one distance to a greater one, or one point if they're equal.
+pub fn Course.between(self, from: F64, to: F64) -> List<Point> {
+  if from == to { return [@point_at(from)] }
+  inner = @marks.filter(mark => from < mark.along < to).map(mark => mark.point)
+  [@point_at(from)] + inner + [@point_at(to)]
+}
+
 // Points from end to end, at equal distances of no more than `spacing`.
 pub fn Course.sampled(self, spacing: F64) -> List<Point> {
   steps = (@length() / spacing).ceil().to_int_clamped(1, 100_000)

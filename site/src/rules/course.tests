@@ -8,6 +8,8 @@ expect [-1.0, 1.0, 4.0, 5.0, 9.0].map(along => corner.point_at(along))
   == [at(0.0, 0.0), at(1.0, 0.0), at(4.0, 0.0), at(4.0, 1.0), at(4.0, 2.0)]
 
 expect corner.sampled(3.5) == [at(0.0, 0.0), at(3.0, 0.0), at(4.0, 2.0)]
+expect corner.between(1.0, 5.0) == [at(1.0, 0.0), at(4.0, 0.0), at(4.0, 0.0), at(4.0, 1.0)]
+expect corner.between(1.0, 1.0) == [at(1.0, 0.0)]
 expect corner.nearest(at(5.0, 1.5)) == Mark { along: 5.5, point: at(4.0, 1.5) }
 expect Course.through([at(1.0, 1.0)]).sampled(1.0) == [at(1.0, 1.0), at(1.0, 1.0)]
 
