@@ -1,6 +1,7 @@
 // Who crosses the bridge.
 import ../physics/net { Burden }
-import ./route { Route }
+import ../rules/rope { Side }
+import ./route { Route, forward }
 
 // `stance` is how far from their middle their feet reach when they stand, and `height` is how far
 // above the ground they're drawn.
@@ -37,7 +38,17 @@ pub fn Party.ground_needed(self) -> F64 {
   @members().map(member => member.behind + member.figure.stance).max() else 0.0
 }
 
-// What the party puts on the ropes when its leader is this far along.
-pub fn Party.burdens(self, route: Route, along: F64) -> List<Burden> {
-  @members().flat_map(member => route.burdens_at(along - member.behind, member.figure.kilograms))
+// How far along the route each of them is, when they follow their leader toward this cliff.
+pub fn Party.in_file(self, lead: F64, goal: Side) -> List<F64> {
+  @members().map(member => lead - forward(goal) * member.behind)
+}
+
+// What the party puts on the ropes when each of them is this far along.
+pub fn Party.burdens(self, route: Route, feet: [F64]) -> List<Burden> {
+  var burdens = List<Burden>()
+  for i, member in @members() {
+    burdens += route.burdens_at(feet[i], member.figure.kilograms)
+  }
+
+  burdens
 }

@@ -56,6 +56,11 @@ fn footing_between(a: Point, b: Point) -> Footing {
   if a.distance_to(b) > 0.7 { :ladder } else { :ground }
 }
 
+// A route is measured from the left, so this is what a meter toward a cliff adds to a distance.
+pub fn forward(goal: Side) -> F64 {
+  if goal == :right { 1.0 } else { -1.0 }
+}
+
 pub fn Route.length(self) -> F64 { @resting.length() }
 
 // Where the leader waits, if the last of the party keeps this far behind. They move up to bring

@@ -1,13 +1,14 @@
 // Works out each rope's load. That's the hardest that it's pulled, with the bridge empty or with
-// the party standing anywhere on its route. It also finds whether they'd stand in the river.
+// the party standing anywhere on its route, going either way. It also finds whether they'd stand in
+// the river.
 //
 // Every place takes a solve of its own, so a survey goes a step at a time, between frames.
 import ../physics/net { Burden, Net }
 import ../rules/point { river_level }
-import ../rules/rope { RopeId }
+import ../rules/rope { RopeId, Side }
 import ../rules/strands { Rating }
 import ./party { Party }
-import ./route { Route }
+import ./route { Route, forward }
 
 // The solver couldn't find how the ropes would hang, so there's no saying what they'd carry.
 pub data Unsolved {}
@@ -65,13 +66,24 @@ pub fn Survey.new(take rest: Net, route: Route?, party: Party) -> Survey {
   Survey { hardest: rest.pulls_by_rope(), net: rest, route: Frozen.of(route), stands }
 }
 
-// A pull or a dip peaks when someone is right on a node, so those are the places to try.
+// The llama is on the herder's other side on the way back, which pulls the ropes differently.
+// Someone who's alone stands just as they did on the way over.
 pub fn stands_on(route: Route, party: Party) -> List<Stand> {
+  over = stands_toward(:right, route, party)
+  if party.members().size == 1 { return over }
+
+  // Each solve starts from the one before, so these are in the order that they're walked.
+  over + stands_toward(:left, route, party).reversed()
+}
+
+// A pull or a dip peaks when someone is right on a node, so those are the places to try.
+fn stands_toward(goal: Side, route: Route, party: Party) -> List<Stand> {
   nodes = route.distances_to_nodes()
-  leads = party.members().flat_map(member => nodes.map(along => along + member.behind))
-  leads.sorted().map(along => Stand {
-    feet: party.members().map(member => along - member.behind),
-    burdens: party.burdens(route, along),
+  leads =
+    party.members().flat_map(member => nodes.map(along => along + forward(goal) * member.behind))
+  leads.sorted().map(lead => {
+    feet = party.in_file(lead, goal)
+    Stand { feet, burdens: party.burdens(route, feet) }
   })
 }
 

@@ -41,13 +41,16 @@ fn expect_balance(net: Net, burdens: [Burden]) {
   }
 }
 
-// A plain survey, which tries the herder and then the llama on each node, from the empty bridge.
+// A plain survey, which tries the herder and then the llama on each node, going each way. Each
+// solve starts from the empty bridge.
 fn hardest_pulls(rest: Net, route: Route?) -> Map<RopeId, F64> {
   var loadings: List<List<Burden>> = [[]]
   if route is some(way) {
     for along in way.distances_to_nodes() {
-      loadings.push(way.burdens_at(along, 60.0) + way.burdens_at(along - 2.0, 130.0))
-      loadings.push(way.burdens_at(along + 2.0, 60.0) + way.burdens_at(along, 130.0))
+      for gap in [2.0, -2.0] {
+        loadings.push(way.burdens_at(along, 60.0) + way.burdens_at(along - gap, 130.0))
+        loadings.push(way.burdens_at(along + gap, 60.0) + way.burdens_at(along, 130.0))
+      }
     }
   }
 

@@ -7,6 +7,7 @@ import ./party { Party }
 import ./route { Route }
 import ./survey { Survey, stands_on }
 
+// This is for each of the party, so that surveying the llama's way back adds nothing to the wait.
 const stands_per_frame = 2
 const meters_per_second = 1.9
 
@@ -101,7 +102,7 @@ fn Trial.enter(edit self, stage: Stage) {
 fn Trial.weigh(edit self, top_speed: F64) {
   proved require @stage == :settling
 
-  for _ in 0..stands_per_frame {
+  for _ in 0..stands_per_frame * @party.members().size {
     @survey.step() catch _ {
       @enter(:unsolved)
       return
@@ -128,7 +129,7 @@ pub fn Trial.burdens(self) -> List<Burden> {
   claim @stage == :crossing or result.is_empty()
 
   route = @route else return []
-  if @stage == :crossing { @party.burdens(route, @along) } else { [] }
+  if @stage == :crossing { @party.burdens(route, @party.in_file(@along, :right)) } else { [] }
 }
 
 // How many strands to draw a rope with, which is only fractional while it's being thickened.

@@ -34,6 +34,14 @@ test "a rope is rated for the worst place that the party can stand" {
   expect rated(vee_bridge(), :herder) == [(200, 8)]
 }
 
+// The way back over one of these ropes is the way over the other, and the two ways differ.
+test "a rope is rated for the herder's way back as well as the way over" {
+  (left, right) = each((6.0, 10.0), (10.0, 6.0))
+  var bridge = gorge()
+  draw(edit bridge, [(8.0, left), (16.0, 12.0), (24.0, right)])
+  expect rated(bridge, :herder) == [(249, 10)]
+}
+
 test "with no way across, a rope is rated for what hangs from it" {
   var bridge = gorge()
   draw(edit bridge, [(8.0, 6.0), (18.0, 6.0)])
@@ -146,17 +154,26 @@ test "no other route is sought when the easiest is too low" {
 }
 
 // A plain survey, which stands the party every 5 cm along its route, and finds their lowest feet.
-fn lowest_feet(bridge: Bridge, route: Route, party: Party) -> F64 {
+// The llama is `llama_ahead` meters further along than the herder.
+fn lowest_feet(bridge: Bridge, route: Route, party: Party, llama_ahead: F64) -> F64 {
   var lowest = 0.0, net: Net = copy bridge.rest
   for step in 0..(route.length() * 20.0).to_int_clamped() {
     lead = F64(step) / 20.0
-    net = net.settled_under(party.burdens(route, lead)) else panic("a load couldn't be borne")
-    for member in party.members() {
-      lowest = max(lowest, route.course_on(net).point_at(lead - member.behind).y)
-    }
+    feet: List<F64> = if party == :herder { [lead, lead + llama_ahead] } else { [lead] }
+    net = net.settled_under(party.burdens(route, feet)) else panic("a load couldn't be borne")
+    for along in feet { lowest = max(lowest, route.course_on(net).point_at(along).y) }
   }
 
   lowest
+}
+
+test "the herder doesn't set out over a rope that would only be too low on the way back" {
+  var bridge = gorge()
+  draw(edit bridge, [(8.0, 14.0), (16.0, 16.8), (24.0, 6.0)])
+  var trial = Trial(bridge, :herder)
+  route = trial.route else panic("no route")
+  expect lowest_feet(bridge, route, :herder, -2.0) < 17.4 < lowest_feet(bridge, route, :herder, 2.0)
+  run_until(edit trial, edit bridge, :too_low)
 }
 
 type Height = Int where 6 <= it <= 14
@@ -183,7 +200,8 @@ test "a party sets out just when its feet would stay out of the river, wherever 
 
   trial = Trial(bridge, party)
   route = trial.route else return
-  lowest = lowest_feet(bridge, route, party)
+  var lowest = lowest_feet(bridge, route, party, -2.0)
+  if party == :herder { lowest = max(lowest, lowest_feet(bridge, route, party, 2.0)) }
 
   // The plain survey can step over the very lowest place.
   if lowest > 17.4 { expect not sets_out(trial) }
