@@ -1,10 +1,11 @@
-// What happens to a bridge after each change: it settles, it's thickened, and someone crosses it.
+// What happens to a bridge after each change: it settles, it's thickened, and someone crosses it,
+// to and fro.
 import ../bridge/bridge { Bridge }
 import ../physics/net { Burden }
-import ../rules/rope { RopeId }
+import ../rules/rope { RopeId, Side }
 import ../rules/strands { Rating, kilograms_per_strand }
 import ./party { Party }
-import ./route { Route }
+import ./route { Route, forward }
 import ./survey { Survey, stands_on }
 
 // This is for each of the party, so that surveying the llama's way back adds nothing to the wait.
@@ -17,6 +18,7 @@ const least_settling_seconds = 0.8
 const most_settling_seconds = 3.0
 const thickening_seconds = 0.9
 
+// The party is `across` after a crossing in either direction.
 // A trial ends as `unsolved` if the solver can't say what the ropes would carry, and as `too_low`
 // if the party's weight would take them into the river.
 pub type Stage = settling | thickening | ready | crossing | across | unsolved | too_low
@@ -27,7 +29,10 @@ pub type Trial {
   pub readonly route: Frozen<Route?>,
   // This is empty until the survey is done.
   pub readonly ratings: Frozen<Map<RopeId, Rating>> = Frozen.of(Map()),
-  pub readonly along: F64,
+  // The cliff that the party is on, or that it set out from if it's crossing.
+  pub readonly cliff: Side = :left,
+  // How far along the route each of them is, with the leader first.
+  pub readonly feet: List<F64>,
   survey: Survey,
   resting_pulls: Frozen<Map<RopeId, F64>>,
   seconds_in_stage: F64 = 0.0,
@@ -51,15 +56,11 @@ pub fn Trial.new(bridge: Bridge, party: Party) -> Trial {
   route = Route.find(bridge.design, bridge.rest, party)
   Trial {
     party,
-    along: starting_line(route, party),
+    feet: party.in_file(route?.starting_line(party.length()) else 0.0, :right),
     survey: Survey(bridge.rest, route, party),
     route: Frozen.of(route),
     resting_pulls: Frozen.of(bridge.rest.pulls_by_rope()),
   }
-}
-
-fn starting_line(route: Route?, party: Party) -> F64 {
-  route?.starting_line(party.length()) else 0.0
 }
 
 // Starts over for a bridge or a party that has changed.
@@ -73,13 +74,40 @@ pub fn Trial.advance(edit self, seconds: F64, top_speed: F64) {
   match @stage {
     :settling => @weigh(top_speed)
     :thickening => if @seconds_in_stage >= thickening_seconds { @enter(@stage_once_thickened()) }
-    :crossing => {
-      finish = @route?.finish_line(:right) else 0.0
-      @along = min(@along + meters_per_second * seconds, finish)
-      if @along == finish { @enter(:across) }
-    }
+    :crossing => @walk(meters_per_second * seconds)
     :ready | :across | :unsolved | :too_low => {}
   }
+}
+
+fn Trial.walk(edit self, meters: F64) {
+  proved require @stage == :crossing
+
+  goal = @cliff.opposite()
+  finish = @route?.finish_line(goal) else panic("the party walks on no route")
+  lead = nearer_to(@cliff, @feet[0] + forward(goal) * meters, finish)
+
+  // Turning round leaves the llama in front, so it stays where it is until the herder has passed.
+  for i, place in @party.in_file(lead, goal) { @feet[i] = nearer_to(goal, @feet[i], place) }
+  if @feet[0] == finish {
+    @cliff = goal
+    @enter(:across)
+  }
+}
+
+// Whichever of two distances along the route is nearer to this cliff's end of it.
+fn nearer_to(side: Side, a: F64, b: F64) -> F64 {
+  if side == :right { max(a, b) } else { min(a, b) }
+}
+
+// The cliff that they're making for. Once they've reached it, they face that way until they're
+// sent.
+pub fn Trial.goal(self) -> Side {
+  if @stage == :across { @cliff } else { @cliff.opposite() }
+}
+
+// Whether this one of the party is on the move, and not waiting for the leader to pass.
+pub fn Trial.is_walking(self, member: Int) -> Bool {
+  @stage == :crossing and @feet[member] == @party.in_file(@feet[0], @goal())[member]
 }
 
 fn Trial.stage_once_thickened(self) -> Stage {
@@ -120,16 +148,14 @@ pub fn Trial.is_busy(self) -> Bool { @stage is :settling | :thickening | :crossi
 pub fn Trial.can_send(self) -> Bool { @route is not none and @stage is :ready | :across }
 
 pub fn Trial.send(edit self) {
-  if not @can_send() { return }
-  @along = starting_line(@route, @party)
-  @enter(:crossing)
+  if @can_send() { @enter(:crossing) }
 }
 
 pub fn Trial.burdens(self) -> List<Burden> {
   claim @stage == :crossing or result.is_empty()
 
   route = @route else return []
-  if @stage == :crossing { @party.burdens(route, @party.in_file(@along, :right)) } else { [] }
+  if @stage == :crossing { @party.burdens(route, @feet) } else { [] }
 }
 
 // How many strands to draw a rope with, which is only fractional while it's being thickened.

@@ -1,5 +1,9 @@
-import ../bridge/helpers { cables_at, course_of, draw, gorge, line, overtaut, zigzag }
+import random
+import ../bridge/helpers {
+  cables_at, course_of, draw, gorge, line, make_a_stroke, overtaut, zigzag,
+}
 import ../physics/net { Net }
+import ../rules/course { Course }
 
 // Runs the bridge and its trial together, as the page does, until the trial reaches this stage.
 fn run_until(edit trial: Trial, edit bridge: Bridge, stage: Stage) {
@@ -60,18 +64,18 @@ test "a bare rope waits for someone to be sent, and nobody sets out before it's 
   expect trial.burdens().is_empty() and trial.can_send()
 }
 
-test "on a narrow cliff the party moves up each time it sets out, but doesn't wait on the ropes" {
+test "on a narrow cliff the party moves up, and sets out from there, but doesn't wait on the ropes" {
   (lip, leader) = each((8.0, 6.4), (4.0, 3.0), (2.0, 2.0))
   var bridge = gorge()
   bridge.draw_cliff(line([(0.0, 6.0), (lip, 6.0), (lip, 19.0)]))
   draw(edit bridge, [(lip, 6.0), (16.0, 9.0), (24.0, 6.0)])
   var trial = Trial(bridge, :herder)
-  waiting = trial.along
+  waiting = trial.feet[0]
   expect trial.route?.course_on(bridge.rest).point_at(waiting).x.is_near(leader, 0.05) == true
 
   run_until(edit trial, edit bridge, :ready)
   trial.send()
-  expect trial.along == waiting
+  expect trial.feet[0] == waiting
 }
 
 test "a walkway is crossed unasked, and no rope is pulled much harder than its rating says" {
@@ -80,16 +84,82 @@ test "a walkway is crossed unasked, and no rope is pulled much harder than its r
   bridge.weave(:walkway, line(zigzag(9.0, 23.0, 9.4, 10.0)))
   var trial = Trial(bridge, :herder)
   run_until(edit trial, edit bridge, :crossing)
-  var hardest = 0.0
-  while trial.stage == :crossing {
-    bridge.advance(1.0 / 30.0, trial.burdens(), none)
-    trial.advance(1.0 / 30.0, 0.0)
-    for id, pull in bridge.net.pulls_by_rope() {
-      hardest = max(hardest, (pull - 5.0) / F64(trial.ratings.get(id)?.load else 1))
+  for _ in ["over", "back"] {
+    var hardest = 0.0
+    while trial.stage == :crossing {
+      bridge.advance(1.0 / 30.0, trial.burdens(), none)
+      trial.advance(1.0 / 30.0, 0.0)
+      for id, pull in bridge.net.pulls_by_rope() {
+        hardest = max(hardest, (pull - 5.0) / F64(trial.ratings.get(id)?.load else 1))
+      }
+    }
+
+    expect 0.95 < hardest < 1.1
+    trial.send()
+  }
+}
+
+// Walks the party to the other side, and sends them again at every step. Nobody jumps or goes
+// backward, the leader keeps the pace, and a llama that's on the ropes is 2 m behind.
+fn expect_a_steady_walk(edit trial: Trial, route: Route, onward: F64) {
+  nodes = route.distances_to_nodes()
+  while trial.stage != :across {
+    before = copy trial.feet
+    trial.send()
+    trial.advance(0.1, 0.0)
+    for i, along in trial.feet {
+      stride = (along - before[i]) * onward
+      expect 0.0 <= stride < 0.1901
+      if i == 0 and trial.stage == :crossing { expect stride.is_near(0.19, 1e-9) }
+      if i == 1 and nodes[0] < along < nodes[nodes.size - 1] {
+        expect ((trial.feet[0] - along) * onward).is_near(2.0, 1e-9)
+      }
     }
   }
+}
 
-  expect 0.95 < hardest < 1.1
+test "on any drawing they go to and fro without a jump, and stop on each cliff's top in turn" {
+  set_time_limit(3m)
+  var bridge = gorge(), rng = random.new(each(0..24))
+  for _ in 0..8 { make_a_stroke(edit bridge, edit rng) }
+  var trial = Trial(bridge, each(Party.porter, Party.herder))
+  route = copy trial.route else return
+  while trial.stage is :settling | :thickening { trial.advance(0.1, 0.0) }
+  if trial.stage is :too_low | :unsolved { return }
+
+  for (goal, onward) in [
+    (Side.right, 1.0),
+    (Side.left, -1.0),
+    (Side.right, 1.0),
+    (Side.left, -1.0),
+  ] {
+    waiting = copy trial.feet
+    trial.send()
+    expect trial.feet == waiting and trial.stage == :crossing
+    expect_a_steady_walk(edit trial, route, onward)
+
+    cliff = bridge.design.cliff(goal) else panic("no cliff")
+    for along in trial.feet {
+      expect Course.through(cliff.ground).distance_to(route.course_on(bridge.rest).point_at(along))
+        < 1e-6
+    }
+  }
+}
+
+test "the llama stands still until the herder has passed it" {
+  var bridge = vee_bridge(), trial = Trial(bridge, :herder)
+  run_until(edit trial, edit bridge, :ready)
+  trial.send()
+  expect trial.is_walking(0) and trial.is_walking(1)
+  run_until(edit trial, edit bridge, :across)
+  llama = trial.feet[1]
+
+  // The herder has 4 m to go, at 1.9 m a second.
+  trial.send()
+  trial.advance(2.1, 0.0)
+  expect trial.is_walking(0) and not trial.is_walking(1) and trial.feet[1] == llama
+  trial.advance(0.1, 0.0)
+  expect trial.is_walking(1) and trial.feet[1] < llama
 }
 
 fn expect_nobody_to_cross(take trial: Trial) {

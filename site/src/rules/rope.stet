@@ -13,6 +13,10 @@ pub type Place = Int where 0 <= it <= longest_rope
 
 pub type Side = left | right
 
+pub fn Side.opposite(self) -> Side {
+  if self == :left { :right } else { :left }
+}
+
 // A fixed point on one of the cliffs, measured from the scene's top left corner.
 pub data Anchor { side: Side, x: i16, y: i16 }
 pub data Knot { rope: RopeId, place: Place }

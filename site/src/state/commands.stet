@@ -22,7 +22,7 @@ live commands = Tool.all.map(tool => Command {
   keys: tool.key,
 })
   + [
-    Command { id: Action.send, label: "Send across", keys: "s" },
+    Command { id: Action.send, label: workshop.send_label, keys: "s" },
     Command { id: Action.undo, label: "Undo", keys: "mod+z" },
     Command { id: Action.redo, label: "Redo", keys: "mod+shift+z" },
     Command { id: Action.drop_stroke, label: "Drop the stroke", keys: "escape" },

@@ -37,6 +37,7 @@ pub live courses = @bridge.courses()
 pub live pulls = @bridge.net.pulls_by_rope()
 pub live party = @trial.party
 pub live stage = @trial.stage
+pub live send_label = if @trial.cliff == :left { "Send across" } else { "Send back" }
 pub live route = @trial.route
 pub live ratings = @trial.ratings
 pub live entries = ledger.entries(@design.rigging, @ratings)

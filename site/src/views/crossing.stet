@@ -22,7 +22,7 @@ pub view Crossing() {
     </div>
     <button class="primary" disabled={not @can_send} on.click={workshop.send()}>
       <Icon name={icons.footprints}/>
-      "Send across"
+      {workshop.send_label}
     </button>
     <p class="progress" role="status">{news()}</p>
   </section>
@@ -30,6 +30,7 @@ pub view Crossing() {
 
 fn news() -> Text {
   subject = workshop.party.subject
+  is_return = workshop.trial.goal() == :left
   if workshop.design.rigging.ropes.is_empty() { return "There's no way across yet." }
   match workshop.stage {
     :settling => "The ropes are finding their curve…"
@@ -39,7 +40,9 @@ fn news() -> Text {
     :ready if workshop.weaves.any(weave => weave.style == :walkway) =>
       "The easiest way misses the walkway, but {subject} is willing to try the bare rope."
     :ready => "There's no walkway, but {subject} is willing to try the bare rope."
+    :crossing if is_return => "Here comes {subject}. Ropes redden as they take the weight."
     :crossing => "There goes {subject}. Ropes redden as they take the weight."
+    :across if is_return => "It held, and {subject} is safely back."
     :across => "It held, and {subject} is safely across."
     :too_low => "Their weight would take the ropes into the river, so nobody will cross."
     :unsolved => "There's no saying what these ropes would have to carry, so nobody will cross."

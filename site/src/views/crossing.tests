@@ -2,10 +2,8 @@ import json
 import test_tabs { BrowserTab, becomes_true, css, open_tab, wait }
 import ../bridge/helpers as bridges { overtaut }
 import ../helpers {
-  corners_of, draw, drawn_rope, open_cables, open_gorge, progress, scene, scribble, traveler_at,
-  vee,
+  draw, drawn_rope, open_cables, open_gorge, progress, scene, scribble, traveler_at, vee,
 }
-import ../rules/course { Course }
 import ../rules/design { Design }
 import ../rules/point { Point }
 
@@ -77,29 +75,6 @@ test "the llama waits wholly in the picture, and the herder at the top of the la
     expect tab.bounding_box(css(".traveler[data-figure='llama']")).x > tab.bounding_box(scene).x
     expect traveler_at(tab, "villager").y.is_near(traveler_at(tab, "llama").y, 0.4)
   }
-}
-
-// Every part of them is in the picture, and they stand on the turf of one cliff, which is 0 for the
-// left and 1 for the right.
-fn expect_in_view_on(tab: BrowserTab, cliff: Int, figures: [Str]) {
-  picture = tab.bounding_box(scene)
-  turf = Course.through(corners_of(tab, ".cliff:has(#rock-{cliff}) .turf"))
-  for figure in figures {
-    box = tab.bounding_box(css(".traveler[data-figure='{figure}']"))
-    expect picture.x < box.x and box.x + box.width < picture.x + picture.width and picture.y < box.y
-    expect turf.distance_to(traveler_at(tab, figure) + Point { y: 0.2 }) < 0.01
-  }
-}
-
-test "the herder and the llama finish Hanging road wholly in the picture, on the cliff's top" {
-  set_time_limit(3m)
-  tab = open_tab("/")
-  tab.set_frame_rate(20)
-  tab.click("With a llama")
-  tab.click("Examples")
-  tab.click("Hanging road")
-  expect becomes_true(60s, () => progress(tab) == "It held, and the herder is safely across.")
-  expect_in_view_on(tab, 1, ["villager", "llama"])
 }
 
 // A bare rope from lip to lip, and one at this height with a walkway that starts at x = `left`.

@@ -1,7 +1,7 @@
 // Puts the party on its route, and walks it.
 import math { pi }
 import ../crossing/party { Figure }
-import ../crossing/route { Footing }
+import ../crossing/route { Footing, forward }
 import ../rules/course { Course }
 import ../rules/point { Point }
 import ../state/workshop
@@ -17,24 +17,38 @@ const sole = 0.2
 pub view Travelers() {
   cliff = workshop.design.left else return
   course = workshop.route?.course_on(workshop.bridge.net) else Course.through(cliff.ground)
-  lead = if workshop.route is not none { workshop.trial.along } else { course.length() - 1.6 }
+  places = if workshop.route is not none {
+    workshop.trial.feet
+  } else {
+    workshop.party.in_file(course.length() - 1.6, :right)
+  }
 
   for i, member in workshop.party.members() key i {
-    along = lead - member.behind
+    along = places[i]
     <Traveler
       figure={member.figure}
       course={course}
       along={along}
+      onward={forward(workshop.trial.goal())}
+      is_walking={workshop.trial.is_walking(i)}
       footing={workshop.route?.footing_at(along) else :ground}
     />
   }
 }
 
-view Traveler(figure: Figure, course: Course, along: F64, footing: Footing) {
+// `onward` is 1 on the way to the right cliff, and -1 on the way back.
+view Traveler(
+  figure: Figure,
+  course: Course,
+  along: F64,
+  onward: F64,
+  is_walking: Bool,
+  footing: Footing,
+) {
   here = course.point_at(along)
-  heading = course.point_at(along + 0.5) - course.point_at(along - 0.5)
-  mirror = Point { x: if heading.x < -0.2 { -1.0 } else { 1.0 }, y: 1.0 }
-  gait = if workshop.stage == :crossing { some(along / step_length * pi) } else { none }
+  heading = course.point_at(along + onward * 0.5) - course.point_at(along - onward * 0.5)
+  mirror = Point { x: if heading.x * onward < -0.2 { -onward } else { onward }, y: 1.0 }
+  gait = if is_walking { some(along / step_length * pi) } else { none }
 
   <g
     class="traveler"
@@ -42,8 +56,8 @@ view Traveler(figure: Figure, course: Course, along: F64, footing: Footing) {
     transform="translate({spot(here - Point { y: sole })}) scale({spot(mirror)})"
   >
     if figure == :llama {
-      hind = feet(course, along - 0.38, gait).map(foot => (foot - here) * mirror)
-      fore = feet(course, along + 0.38, gait.map(phase => phase + 1.2))
+      hind = feet(course, along - onward * 0.38, gait).map(foot => (foot - here) * mirror)
+      fore = feet(course, along + onward * 0.38, gait.map(phase => phase + 1.2))
         .map(foot => (foot - here) * mirror)
       <Llama
         feet={hind + fore}
