@@ -84,7 +84,9 @@ pub fn change(make: fn(edit Bridge) fails Refusal) -> ignorable Bool {
   true
 }
 
+// The same drawing over again is no change, so it leaves the party where it is.
 fn install(take next: Bridge) {
+  if next.design == @design { return }
   @bridge = next
   @trial.restart(@bridge, @party)
   @seconds_still = 0.0
@@ -101,6 +103,7 @@ pub fn open(take other: Bridge) {
 }
 
 fn start_afresh(take other: Bridge) {
+  if other.design == @design { return }
   install(other)
   @trial = Trial(@bridge, @party)
   @falls.clear()

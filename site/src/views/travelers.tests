@@ -171,3 +171,42 @@ test "the herder and the llama finish Hanging road wholly in the picture, on eac
   wait_for(tab, "It held, and the herder is safely back.")
   expect_in_view_on(tab, 0, ["villager", "llama"])
 }
+
+test "the party stays where it is when the drawing is replaced by the very same one" {
+  set_time_limit(3m)
+  tab = open_tab("/")
+  tab.set_frame_rate(10)
+  wait_for(tab, "It held, and the villager is safely across.")
+
+  // Nothing has been saved yet, so this tab hears of it when the other saves the same example.
+  other = open_tab("/")
+  open_example(other, "Hanging road")
+  other.close()
+  wait(1s)
+  expect tab.is_enabled("Send back")
+
+  open_example(tab, "Hanging road")
+  expect tab.is_enabled("Send back") and feet_of(tab, "villager").x > 26.0
+  open_example(tab, "Grass bridge")
+  expect tab.is_disabled("Send across") and feet_of(tab, "villager").x < 7.0
+}
+
+test "the party stays where it is after steps that leave the drawing and the party as they were" {
+  set_time_limit(3m)
+  tab = open_rope("Villager", vee)
+  send_across(tab, "villager")
+  (saved, finish) = (tab.stored(:local, "design"), feet_of(tab, "villager"))
+
+  tab.click("Villager")
+  for tool in ["Rope", "Untie", "Adjust", "Tug"] {
+    tab.click(tool)
+    draw(tab, [(16.0, 2.0)])
+  }
+
+  tab.click("Cliff")
+  draw(tab, [(2.0, 6.0), (8.0, 6.0), (8.0, 18.5)])
+  tab.click("Undo")
+  wait(1s)
+  expect tab.stored(:local, "design") == saved
+  expect tab.is_enabled("Send back") and feet_of(tab, "villager") == finish
+}
