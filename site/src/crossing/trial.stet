@@ -52,6 +52,25 @@ pub type Trial {
   claim if @stage is :ready | :crossing | :across { not @survey.has_wet_feet }
   claim if @stage == :too_low { @survey.has_wet_feet }
 
+  // The party starts on the left cliff. Short of starting over, it only changes cliffs by finishing
+  // a crossing, which leaves its leader at the finish on the other side.
+  claim if @stage is not :crossing | :across { @cliff == :left }
+  claim every pub method except [restart] {
+    (@cliff != old @cliff) == (old @stage == :crossing and @stage != :crossing)
+  }
+  claim if @stage == :across {
+    @route is some(route) and @feet[0] == route.finish_line(@cliff)
+  }
+
+  // Nobody is moved between one crossing and the next, even as they set out.
+  claim @feet.size == @party.members().size
+  claim every pub method except [restart] { old @stage == :crossing or identical(@feet, old @feet) }
+
+  // Only the first crossing can start by itself.
+  claim every pub method except [restart, send] {
+    if old @stage is :ready | :across { @stage == old @stage }
+  }
+
 pub fn Trial.new(bridge: Bridge, party: Party) -> Trial {
   route = Route.find(bridge.design, bridge.rest, party)
   Trial {
@@ -65,6 +84,8 @@ pub fn Trial.new(bridge: Bridge, party: Party) -> Trial {
 
 // Starts over for a bridge or a party that has changed.
 pub fn Trial.restart(edit self, bridge: Bridge, party: Party) {
+  claim @cliff == :left and @stage == :settling
+
   strands = Map.of(bridge.design.rigging.ropes.keys(), id => (id, @strands_shown(id)))
   self = Trial { ..Trial(bridge, party), earlier_strands: Frozen.of(strands) }
 }
@@ -122,6 +143,9 @@ fn Trial.enter(edit self, stage: Stage) {
   proved require stage == :unsolved
     or (@survey.is_done() and identical(@ratings, Frozen.of(@survey.ratings())))
   proved require stage is :thickening | :unsolved or (stage == :too_low) == @survey.has_wet_feet
+  proved require stage is :crossing | :across or @cliff == :left
+  proved require stage != :across
+    or (@route is some(route) and @feet[0] == route.finish_line(@cliff))
 
   @stage = stage
   @seconds_in_stage = 0.0
@@ -148,6 +172,9 @@ pub fn Trial.is_busy(self) -> Bool { @stage is :settling | :thickening | :crossi
 pub fn Trial.can_send(self) -> Bool { @route is not none and @stage is :ready | :across }
 
 pub fn Trial.send(edit self) {
+  claim if old @stage == :across { @stage == :crossing and @goal() != old @cliff }
+  claim if old @stage == :crossing { identical(self, old self) }
+
   if @can_send() { @enter(:crossing) }
 }
 

@@ -140,10 +140,18 @@ pub fn choose_party(party: Party) {
   if party != @party { @trial.restart(@bridge, party) }
 }
 
-pub fn send() { @trial.send() }
+// Neither sending the party nor walking it changes the drawing, saves it or touches its history.
+pub fn send() {
+  claim identical(@bridge, old @bridge) and identical(@history, old @history)
+  claim never uses Storage
+
+  @trial.send()
+}
 
 pub fn advance(seconds: F64, tug: Tug?) {
   require seconds > 0.0
+  claim identical(@bridge.design, old @bridge.design) and identical(@history, old @history)
+  claim never uses Storage
 
   @bridge.advance(seconds, @trial.burdens(), tug)
   @trial.advance(seconds, @bridge.net.top_speed())
