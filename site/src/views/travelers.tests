@@ -172,6 +172,21 @@ test "the herder and the llama finish Hanging road wholly in the picture, on eac
   expect_in_view_on(tab, 0, ["villager", "llama"])
 }
 
+test "they finish in the picture past a ladder on a narrow cliff, and a post at the very edge" {
+  set_time_limit(3m)
+  tab = open_gorge()
+  tab.click("Cliff")
+  draw(tab, [(31.5, 6.0), (28.7, 6.0), (28.7, 18.5)])
+  tab.click("Rope")
+  tab.click("With a llama")
+  draw(tab, [(1.0, 5.0), (16.0, 12.0), (28.7, 11.0)])
+  send_across(tab, "herder")
+  expect_in_view_on(tab, 1, ["villager", "llama"])
+  tab.press("s")
+  wait_for(tab, "It held, and the herder is safely back.")
+  expect_in_view_on(tab, 0, ["villager", "llama"])
+}
+
 test "the party stays where it is when the drawing is replaced by the very same one" {
   set_time_limit(3m)
   tab = open_tab("/")
