@@ -8,7 +8,7 @@ import ./party { Party }
 import ./route { Route, forward }
 import ./survey { Survey, stands_on }
 
-// This is for each of the party, so that surveying the llama's way back adds nothing to the wait.
+// This is for each of the party, so that surveying the llama's way back takes no more frames.
 const stands_per_frame = 2
 const meters_per_second = 1.9
 
