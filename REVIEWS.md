@@ -40,7 +40,7 @@ between strokes. Each bug was seen on the built page, in Chromium.
   (24, 18.5), and a rope (8, 6), (16, 9), (24, 6). Send the villager across.
 - Right: they stop on the ledge or on the level top, since both have room. TICKET.md and README.md
   say that everyone finishes on the ground, on a cliff that has room for them.
-- Seen: they stand and wave at (26.3, 4.3), which is 1.7 m up a wall that's drawn at about 80 degrees.
+- Seen: they stand and wave at (26.3, 4.3), which is 1.7 m up a wall that's shown at about 80 degrees.
   With that cliff mirrored on the left, the llama waits on the wall, and the herder comes back to it.
 
 **4. On a left cliff that rises inland, the llama waits with its head out of the picture.**
@@ -68,7 +68,7 @@ between strokes. Each bug was seen on the built page, in Chromium.
 - Undo and Redo across examples, reloads, full storage, and a second tab that replaces the drawing
   in the middle of a drag. Walkways between ropes that cross, share their anchors or are straight.
 - The gaps that README.md names. Walking on ropes just clear of the river dipped nobody in three tries,
-  and repeating a scribble on a deep rope added no tie in five.
+  and repeating a scribble on a deep rope added no tie in six.
 - The limits: ropes of 79.9 and 80.1 m, and a drawing of 399 drawn ropes. That one opens in about 4 s,
   and takes 8 s to work out its loads for the llama.
 - 2,000 random drawings of nine strokes each, with weaves, untying and adjusting, played frame by frame
