@@ -76,3 +76,71 @@ between strokes. Each bug was seen on the built page, in Chromium.
 - Three slips, planted in a copy, to see what the claims allow. The claims in crossing/ were still
   proved with a walk back that ends halfway and starts over by itself, with loads worked out for the
   wrong bridge, and with a strand too many in the table. README.md now calls those only tested.
+
+## 2027-01-09, a second review, of dd18816
+
+The code is the same as above, so bugs 1 to 4 are still open, and the numbers go on from there. Places
+and the gorge are as above. Everything here was seen on the built page, in Chromium.
+
+### Bugs, worst first
+
+**5. On a phone that's under 390 pixels wide, the right of the page is off the screen.**
+
+- Input: open the page on a 360 by 740 touch screen, and let the villager cross Hanging road. This was
+  Chromium emulating a phone, with touch, and not a real one.
+- Right: the page fits, as it does with a mouse in a window of that size. README.md says that "the whole
+  scene is always in view", and TICKET.md that everyone finishes wholly in the picture.
+- Seen: the page is 390 pixels wide, and the last 2.6 m of the picture are past the screen's edge. The
+  villager walks out of sight before the page says "safely across". Half of Adjust, and the ends of
+  "Draw your own" and the hint, are cut off too.
+- The reason for a refusal is lost as well. With Ties, draw (10, 2), (12, 2). The message starts 18 pixels
+  from the bottom of the screen, so only the top half of its first line shows.
+- The page is as wide on screens of 320 and 375 pixels. It fits those of 390 and 412.
+
+**6. Until there's a way across, the llama waits half outside the picture on a cliff that has room.**
+
+- Input: choose Draw your own, and draw a left cliff (0.5, 6), (3.5, 6), (3.5, 18.5) and the gorge's right
+  one. Choose "With a llama".
+- Right: README.md says that the party waits in the picture unless the left cliff has too little ground,
+  and that about 3 m is enough. This top is 3.5 m wide, and level.
+- Seen: the llama stands at x = 0, with its back half cut off, and 1.6 m of ground is empty in front of
+  the herder. Draw a rope (3.5, 6), (14, 9), (24, 6), and both jump wholly into view.
+- Part of the llama is still cut off on a top of 4 m. The villager alone is cut in half on one of 1.5 m,
+  and fits there too once there's a rope. Unlike bug 4, this needs no slope, and goes when a route appears.
+
+### For the owner to decide
+
+- **Should a walkway that grows come out as it would from one stroke, as ties do?** In the gorge, draw
+  ropes (7.9, 4.6), (16, 8.6), (24.1, 4.6) and (8, 6), (16, 10), (24, 6). With Walkway, scribble (8, 5.3),
+  (12, 7.9), (16, 8.8), (20, 7.9), (24, 5.3). The handrail carries 35 kg on 2 strands, and the bridge takes
+  195 m of strand. Lift the pen at (16, 8.8) and go on from there, and it's 165 kg, 7 strands and 347 m.
+  The two bridges look alike, and both have 37 cords, but the second's are up to 6 cm shorter on the right.
+- **Should a handrail's end slide down its own post?** Open Grass bridge. With Adjust, drag (6.4, 6.5) down
+  by 30, 60 or 90 cm. Each is refused, with "An end can't go on a rope or a cord that's tied to this one",
+  since the walkway's first cord hangs in front of the post. That's within the rules that were given for
+  Adjust, but it's the obvious way to lower a handrail.
+- **Should ropes more than 12 m apart be woven?** In the gorge, draw ropes (7.8, 4.2), (16, 4.6), (24.2, 4.2)
+  and (8, 16.6), (16, 17), (24, 16.6). With Ties, zigzag between y = 8 and 12, from x = 10 to 22. It's refused
+  with "Scribble along the space between two ropes", which is what was done. With the lower rope 40 cm
+  higher it makes 11 ties. Neither the page nor README.md gives this limit.
+- **Should a narrow ledge take a post?** Draw a left cliff (0.5, 4), (6, 4), (6, 9), (9, 9), (9, 18.5), the
+  gorge's right one, and a rope (8.5, 7.6), (17, 10), (24, 6). Its start is 1.4 m above the ledge, but is left
+  loose. If the ledge reaches to x = 12, a start at (11.5, 7.6) gets a post. README.md promises one "up to
+  2 m above a cliff".
+
+### What else was tried, and held
+
+- 42 random drawings of 18 strokes each, made with the mouse on the built page, on uneven cliffs and with
+  all three parties. After each stroke, every rope was drawn at its saved length, and its strands fitted its
+  load. Undo and Redo gave back the very drawing, and Redo and a reload the same table. In the 38 that could
+  be crossed, the party went over and back with no jump and no dip in the river, and finished in view.
+- Ties scribbled again, in 35 ways, within the rows of Hanging road and Cat's cradle, and a walkway scribbled
+  again. Rows of ties grown in three strokes, over a walkway and on a slant, matched one stroke exactly.
+  Scribbles were woven past ropes that cross the gap at about 50 to 90 degrees.
+- Paying out and taking in with a knot on the rope, and letting go of a walkway's four anchors one by one.
+- A tab that was frozen, or left and reached again by Back, while another changed the drawing. Both caught up.
+  With storage blocked, the page works and says that it couldn't save.
+- Keys on a fresh page, a capital S, a mouse tap after using the keyboard, reduced motion, and a phone on its side.
+- Eleven shapes of cliff, such as overhangs, mounds and closed outlines. Both cliffs drawn in one stroke make
+  one rock that fills the gorge.
+- A drawing of 351 pieces, with ten walkways. Its loads took under 3 s, and previews under 30 ms a move.
