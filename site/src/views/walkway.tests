@@ -1,5 +1,10 @@
-import test_tabs { css, wait }
-import ../helpers { begin_stroke, dots_of, draw, drawn_rope, open_cables, open_gorge, scribble }
+import json
+import test_tabs { BrowserTab, css, wait }
+import ../bridge/helpers as strokes { zigzag }
+import ../helpers {
+  begin_stroke, dots_of, draw, drawn_rope, open_cables, open_gorge, scribble, vee,
+}
+import ../rules/design { Design }
 
 with test_tabs
 
@@ -109,4 +114,85 @@ test "scribbling over ties again and again changes nothing, and the page says so
 
   tab.click("Undo")
   expect tab.count(css(".hanging")) == 4
+}
+
+// Draws these ropes in the gorge, lets each settle, and picks up a tool.
+fn open_ropes(ropes: [[(F64, F64)]], tool: Str) -> BrowserTab {
+  tab = open_gorge()
+  for corners in ropes { draw_and_settle(tab, corners) }
+  tab.click(tool)
+  tab
+}
+
+fn draw_and_settle(tab: BrowserTab, corners: [(F64, F64)]) {
+  draw(tab, corners)
+  wait(6s)
+}
+
+// The lengths of the drawing's cords, by their ids.
+fn cords(tab: BrowserTab) -> Map<Int, Int> {
+  design = json.decode<Design>(tab.stored(:local, "design") else panic("nothing was saved"))
+  cords = design.rigging.ropes.filter((_, rope) => rope.weft is not none)
+  Map.of(cords.keys(), id => (id, Int(cords[id].length)))
+}
+
+fn expect_lengths(found: [Int], lengths: [Int], within: Int) {
+  expect found.size == lengths.size
+  for i, length in found { expect (length - lengths[i]).abs() <= within }
+}
+
+fn expect_upper_ends(tab: BrowserTab, left: F64, right: F64) {
+  heads = cords(tab).keys().map(id => drawn_rope(tab, id)).map(it => it.point_at(it.length()).x)
+  expect heads[0].is_near(left, 0.25) and heads[heads.size - 1].is_near(right, 0.25)
+}
+
+// The load and the strands in a row of the table.
+fn rating(tab: BrowserTab, row: Int) -> List<Text> {
+  tab.texts(css(".ledger td"))[4 * row + 2..4 * row + 4]
+}
+
+const shallow = [(8.0, 6.0), (16.0, 7.0), (24.0, 6.0)]
+const deep = [(8.0, 8.0), (16.0, 16.0), (24.0, 8.0)]
+
+test "ties over a deep rope are woven where they're scribbled" {
+  set_time_limit(3m)
+  over_left = zigzag(10.0, 15.0, 8.0, 10.0)
+  plain: List<(F64, F64)> = [(10.0, 9.0), (15.0, 9.0)]
+  lengths: List<Int> = [454, 526, 590, 645, 688, 713]
+  (stroke, left, expected) = each(
+    (over_left, 10.0, lengths),
+    (plain, 10.0, lengths),
+    (over_left.map(((x, y)) => (32.0 - x, y)), 17.0, lengths.reversed()),
+  )
+
+  tab = open_ropes([shallow, deep], "Ties")
+  draw_and_settle(tab, stroke)
+  expect_lengths(cords(tab).values(), expected, 10)
+  expect_upper_ends(tab, left, left + 5.0)
+  expect rating(tab, 0)[0] == "310 kg" and rating(tab, 2)[1] == "1"
+}
+
+test "so is a walkway" {
+  set_time_limit(2m)
+  tab = open_ropes([shallow, deep], "Walkway")
+  draw_and_settle(tab, zigzag(10.0, 15.0, 8.0, 10.0))
+  lengths = cords(tab).values()
+  expect lengths.size == 14
+  expect_lengths([lengths[0], lengths[13]], [506, 818], 10)
+  expect_upper_ends(tab, 10.0, 15.0)
+}
+
+test "a stroke over the whole of a deep rope makes 13 ties" {
+  set_time_limit(2m)
+  tab = open_ropes([shallow, deep], "Ties")
+  draw_and_settle(tab, [(10.0, 9.0), (22.0, 9.0)])
+  expect cords(tab).size == 13 and rating(tab, 0)[0] == "344 kg"
+}
+
+test "ties are woven where they're scribbled in the corner between two ropes that share an anchor" {
+  set_time_limit(2m)
+  tab = open_ropes([shallow, vee], "Ties")
+  draw_and_settle(tab, zigzag(9.5, 12.5, 7.0, 8.0))
+  expect_lengths(cords(tab).values(), [135, 198, 254, 300], 10)
+  expect_upper_ends(tab, 9.5, 12.5)
 }
