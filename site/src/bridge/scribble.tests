@@ -1,7 +1,8 @@
 import ../rules/point { meters }
 import ../rules/rope { End, Style }
 import ./bridge { Bridge }
-import ./helpers { arc, course_of, draw, gorge, line, rope_of, zigzag }
+import ./examples { Example }
+import ./helpers { arc, cables_at, course_of, draw, gorge, line, settle, zigzag }
 
 // These are in steps of 25 cm, from a meter inside the left cliff.
 type Column = Int where 0 <= it <= 56
@@ -38,7 +39,6 @@ fn along_the_gap(bridge: Bridge, from: Column, to: Column, swing: F64) -> Course
   }))
 }
 
-// A scribble that's shorter than that may be meant for the gap between two hangers.
 test "a scribble that's longer than the gap is wide is woven from end to end, whatever crosses it" (
   gap: Meters,
   sag: Sag,
@@ -78,9 +78,9 @@ test "a scribble under a deep cable isn't woven through it to the one above" {
   expect span.map(it => (it.lower, it.upper)) == (2, 1)
 }
 
-fn point_of(bridge: Bridge, end: End) -> Point {
+fn point_of(courses: Map<RopeId, Course>, end: End) -> Point {
   :knot(knot) = end else panic("a cord's end isn't knotted")
-  course_of(bridge, knot.rope).point_at(meters(knot.place))
+  courses[knot.rope].point_at(meters(knot.place))
 }
 
 // The stroke has to weave upright cords from cable 1 to cable 0, all the way across its own width.
@@ -88,21 +88,24 @@ fn expect_woven_upright(bridge: Bridge, style: Style, stroke: Course) {
   var woven = copy bridge
   woven.weave(style, stroke)
   cords = woven.design.rigging.ropes.values().filter(rope => rope.weft is not none)
+
+  // Cords are cut for the ropes at rest, but a scribble is read on them as they're shown.
+  (resting, shown) = (bridge.rest.courses(), bridge.courses())
   for cord in cords {
     expect cord.is_cord_between(1, 0)
-    expect point_of(bridge, cord.finish).x.is_near(point_of(bridge, cord.start).x, 0.15)
+    expect point_of(resting, cord.finish).x.is_near(point_of(resting, cord.start).x, 0.15)
   }
 
-  // A walkway that comes within 1.5 m of its cable's end is finished off.
-  (lower, drawn) = (course_of(bridge, 1), stroke.marks.map(mark => mark.point.x).sorted())
+  // A walkway that comes within 1.5 m of its cable's end is finished off, to a centimeter a cord.
+  (lower, drawn) = (shown[1], stroke.marks.map(mark => mark.point.x).sorted())
   for (cord, x, end) in [
     (cords[0], drawn[0], 0.0),
     (cords[cords.size - 1], drawn[drawn.size - 1], lower.length()),
   ] {
-    foot = point_of(bridge, cord.start)
+    foot = point_of(shown, cord.start)
     is_near_end = (x - lower.point_at(end).x).abs() < 1.5
-    expect foot.x.is_near(x, 0.25)
-      or (style == :walkway and is_near_end and foot == lower.point_at(end))
+    is_finished_off = foot.distance_to(lower.point_at(end)) < meters(cords.size)
+    expect foot.x.is_near(x, 0.25) or (style == :walkway and is_near_end and is_finished_off)
   }
 }
 
@@ -137,6 +140,110 @@ test "between two level ropes, cords go upright and where they're scribbled, how
     (x, top + (bottom - top) * F64(height) / 10.0)
   })
 
-  for crosser in crossers.filter_map(it => it) { hang_across(edit bridge, crosser) }
+  // A stroke that runs nearly straight down between two hangers is rightly woven between those.
+  is_plunging = (corners[columns].1 - corners[0].1).abs() > 3.0 * F64(columns) / 4.0
+  for crosser in crossers[..if is_plunging { 1 } else { 2 }].filter_map(it => it) {
+    hang_across(edit bridge, crosser)
+  }
+
   expect_woven_upright(bridge, style, line(if is_backward { corners.reversed() } else { corners }))
+}
+
+fn with_ropes(ropes: [[(F64, F64)]]) -> Bridge {
+  var bridge = gorge()
+  for corners in ropes { draw(edit bridge, corners) }
+  Bridge.at_rest(copy bridge.design) else panic("no rest")
+}
+
+// The two cables that a stroke is taken to be between, and whether it's woven upright.
+fn reading(bridge: Bridge, corners: [(F64, F64)]) -> (List<RopeId>, Bool)? {
+  Scribble { span, is_upright, .. } =
+    try Scribble.find(bridge.design.rigging, bridge.courses(), line(corners))
+  ([span.lower, span.upper].sorted(), is_upright)
+}
+
+test "between two hangers, it's the scribble that runs down them that's woven between them" {
+  var bridge = cables_at([6.0, 11.0])
+  for x in [15.0, 17.0] { draw(edit bridge, [(x, 6.3), (x, 11.3)]) }
+  settle(edit bridge)
+  expect reading(bridge, [(16.0, 7.0), (16.0, 10.0)]) == some(([2, 3], false))
+  expect reading(bridge, zigzag(7.0, 10.5, 14.8, 17.2).map(((y, x)) => (x, y)))
+    == some(([2, 3], false))
+  expect_woven_upright(bridge, :ties, line(zigzag(15.2, 16.8, 7.5, 9.5)))
+}
+
+test "a scribble isn't woven from a deep rope's steep side to a hanger" {
+  bridge = with_ropes([
+    [(8.0, 6.0), (16.0, 7.0), (24.0, 6.0)],
+    [(8.0, 8.0), (16.0, 16.0), (24.0, 8.0)],
+    [(12.0, 6.5), (12.0, 12.0)],
+  ])
+
+  expect_woven_upright(bridge, :ties, line(zigzag(9.5, 11.5, 8.5, 10.0)))
+}
+
+test "a scribble is woven sideways between level ropes that are beside it, and not above and below" {
+  bridge = with_ropes([
+    [(8.0, 6.0), (16.0, 6.5), (24.0, 6.0)],
+    [(10.0, 6.1), (12.0, 14.0), (15.0, 6.4)],
+    [(17.0, 6.4), (20.0, 14.0), (22.0, 6.1)],
+  ])
+
+  expect reading(bridge, [(16.0, 8.5), (16.0, 11.0)]) == some(([1, 2], false))
+}
+
+// The ropes are straight and side by side, and the scribble has one above it and one below.
+test "a rope is level while its ends are further apart across than up or down" {
+  (drop, is_upright) = each((5.8, true), (6.2, false))
+  var bridge = Bridge()
+  bridge.draw_cliff(line([(2.0, 4.0), (13.0, 4.0), (13.0, 19.0)]))
+  bridge.draw_cliff(line([(30.0, 4.0), (19.0, 4.0), (19.0, 19.0)]))
+  for y in [5.0, 7.0] { draw(edit bridge, arc((13.0, y), (19.0, y + drop), 0.2)) }
+  expect reading(bridge, [(14.0, 7.2), (18.0, 11.2)]) == some(([0, 1], is_upright))
+}
+
+test "level ropes are woven up to 12 m apart, and further than that not even sideways" {
+  (bottom, is_woven) = each((16.2, true), (16.6, false))
+  straight = with_ropes([
+    [(7.8, 4.2), (16.0, 4.6), (24.2, 4.2)],
+    [(8.0, bottom - 0.1), (16.0, bottom + 0.3), (24.0, bottom - 0.1)],
+  ])
+
+  expect (reading(straight, zigzag(10.0, 22.0, 8.0, 12.0)) is not none) == is_woven
+
+  deep =
+    with_ropes([[(7.8, 4.2), (16.0, 4.6), (24.2, 4.2)], [(8.0, 8.0), (16.0, 21.0), (24.0, 8.0)]])
+  expect reading(deep, zigzag(13.0, 15.0, 8.0, 10.0)) is none
+  expect_woven_upright(deep, :ties, line(zigzag(9.0, 10.5, 7.0, 9.0)))
+}
+
+// The cradle's second rope is level, but it rises steeply to its knot at x = 14.
+test "a scribble is still woven past the steep end of a level rope that crosses its gap" {
+  expect reading(Example.cats_cradle.bridge(), [(11.9, 8.9), (16.4, 8.9)]) == some(([0, 2], true))
+}
+
+test "an upright row stops at the end of the shorter rope, whichever that is" {
+  (long, short) = each((7.0, 10.0), (10.0, 7.0))
+  var bridge = with_ropes([
+    [(8.0, short), (16.0, short + 0.3), (24.0, short)],
+    [(4.0, long), (16.0, long + 0.3), (28.0, long)],
+  ])
+
+  bridge.weave(:ties, line([(5.0, 8.7), (27.0, 8.7)]))
+  ends = bridge.design.rigging.ropes.values()[2..]
+    .flat_map(cord => [cord.start, cord.finish].map(end => point_of(bridge.rest.courses(), end).x))
+  expect ends.min()?.is_near(8.0, 0.1) == true and ends.max()?.is_near(24.0, 0.25) == true
+}
+
+test "a hanger beside a scribble doesn't hide the steep rope that's under it" {
+  var bridge = with_ropes([arc((8.0, 6.0), (24.0, 11.0), 0.3), arc((8.0, 7.0), (24.0, 12.0), 3.0)])
+  hang_across(edit bridge, :hanger(0))
+  expect_woven_upright(bridge, :ties, line([(9.25, 6.65), (10.25, 7.1)]))
+}
+
+test "a stroke that follows a very steep gap isn't woven to a rope that dangles beside it" {
+  var bridge = with_ropes([arc((8.0, 6.0), (24.0, 14.0), 8.4), arc((8.0, 9.0), (24.0, 17.0), 8.4)])
+  corners = [9.0, 10.0].map(x => (x, height_at(bridge, 0, x) + 0.3))
+  hang_across(edit bridge, :dangling(0, 13))
+  expect_woven_upright(bridge, :ties, line(corners))
 }

@@ -5,7 +5,7 @@ import ../rules/rigging { Rigging }
 import ../rules/rope { Knot, Rope, RopeId, Style, Weft, length_to_reach, longest_rope }
 import ../rules/weave { Span, Weave, even_places, places_beyond, spacing_of, weaves_of }
 import ./refusal { Refusal }
-import ./scribble { Scribble }
+import ./scribble { Scribble, run_of }
 
 // A walkway that stops this many centimeters short of its cable's end is finished off.
 const last_stretch = 150
@@ -16,8 +16,13 @@ pub const snug = 0.15
 
 // What a scribble adds to a drawing, which is a cord at each of these places on the lower cable,
 // and the cords that those take over from.
-pub data Plan { span: Span, weft: Weft, places: List<Int>, replaced: List<RopeId> }
-  where not places.is_empty()
+pub data Plan {
+  span: Span,
+  is_upright: Bool,
+  weft: Weft,
+  places: List<Int>,
+  replaced: List<RopeId>,
+} where not places.is_empty()
 
 pub spec fn Plan.only_replaces_bare_cords(self, rigging: Rigging) -> Bool {
   every id in @replaced { rigging.is_bare_cord(id, @span.lower, @span.upper) }
@@ -71,7 +76,7 @@ pub fn plan(rigging: Rigging, scribble: Scribble, style: Style) -> Plan {
 
   if style == :ties and met.size == 1 and places.size <= replaced.size { fail Refusal.already_tied }
   if places.is_empty() { fail Refusal.already_woven }
-  Plan { span, weft: Weft { style, weave }, places, replaced }
+  Plan { span, is_upright: scribble.is_upright, weft: Weft { style, weave }, places, replaced }
 }
 
 // The cords that are already in the row that this plan makes, whether it replaces them or not.
@@ -126,7 +131,7 @@ pub fn Plan.cords(self, courses: Map<RopeId, Course>, lift: F64 = 0.0) -> List<R
 
   lower = courses.get(@span.lower) else panic("a span has no lower cable")
   upper = courses.get(@span.upper) else panic("a span has no upper cable")
-  run = lower.point_at(meters(@span.to)) - lower.point_at(meters(@span.from))
+  run = run_of(lower, meters(@span.from), meters(@span.to), @is_upright)
   chord = Course.through([lower.point_at(0.0), lower.point_at(lower.length())])
   @places.map(place => {
     foot = lower.point_at(meters(place))

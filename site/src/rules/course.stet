@@ -67,6 +67,20 @@ pub fn Course.nearest(self, target: Point) -> Mark {
 
 pub fn Course.distance_to(self, target: Point) -> F64 { @nearest(target).point.distance_to(target) }
 
+// How far this course passes under a point, which is negative if it passes over, and none if it
+// does neither. Where it passes more than once, the nearest counts.
+pub fn Course.depth_under(self, target: Point) -> F64? {
+  var depths = List<F64>()
+  for i in 1..@marks.size {
+    (a, b) = (@marks[i - 1].point, @marks[i].point)
+    if a.x != b.x and min(a.x, b.x) <= target.x <= max(a.x, b.x) {
+      depths.push(a.toward(b, (target.x - a.x) / (b.x - a.x)).y - target.y)
+    }
+  }
+
+  depths.min_by(depth => depth.abs())
+}
+
 // Whether the straight line between two points passes from one side of this course to the other.
 pub fn Course.is_crossed_by(self, from: Point, to: Point) -> Bool {
   any i in 1..@marks.size {

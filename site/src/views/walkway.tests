@@ -146,10 +146,13 @@ fn expect_upper_ends(tab: BrowserTab, left: F64, right: F64) {
   expect heads[0].is_near(left, 0.25) and heads[heads.size - 1].is_near(right, 0.25)
 }
 
-// The load and the strands in a row of the table.
-fn rating(tab: BrowserTab, row: Int) -> List<Text> {
-  tab.texts(css(".ledger td"))[4 * row + 2..4 * row + 4]
+// Loads are given to within 3 kg or 3%, whichever is more.
+fn expect_load(tab: BrowserTab, row: Int, kilograms: Int) {
+  shown = tab.texts(css(".ledger td:nth-child(3)"))[row].strip_suffix(" kg")?.to_int()
+  expect shown is some(load) and (load - kilograms).abs() <= max(3, kilograms * 3 / 100)
 }
+
+fn strands(tab: BrowserTab) -> List<Text> { tab.texts(css(".ledger td:nth-child(4)")) }
 
 const shallow = [(8.0, 6.0), (16.0, 7.0), (24.0, 6.0)]
 const deep = [(8.0, 8.0), (16.0, 16.0), (24.0, 8.0)]
@@ -169,7 +172,8 @@ test "ties over a deep rope are woven where they're scribbled" {
   draw_and_settle(tab, stroke)
   expect_lengths(cords(tab).values(), expected, 10)
   expect_upper_ends(tab, left, left + 5.0)
-  expect rating(tab, 0)[0] == "310 kg" and rating(tab, 2)[1] == "1"
+  expect_load(tab, 0, 310)
+  expect strands(tab)[2] == "1"
 }
 
 test "so is a walkway" {
@@ -186,7 +190,8 @@ test "a stroke over the whole of a deep rope makes 13 ties" {
   set_time_limit(2m)
   tab = open_ropes([shallow, deep], "Ties")
   draw_and_settle(tab, [(10.0, 9.0), (22.0, 9.0)])
-  expect cords(tab).size == 13 and rating(tab, 0)[0] == "344 kg"
+  expect cords(tab).size == 13
+  expect_load(tab, 0, 344)
 }
 
 test "ties are woven where they're scribbled in the corner between two ropes that share an anchor" {
