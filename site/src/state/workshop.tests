@@ -147,6 +147,35 @@ test "my last drawing changes places with another of my own" {
   }
 }
 
+// The page shows a rope of 20.0 m, and the drawing that's kept has one of 17.1 m.
+fn open_second_drawing() -> BrowserTab {
+  tab = open_gorge()
+  draw(tab, [(8.0, 6.0), (16.0, 9.0), (24.0, 6.0)])
+  tab.click("Draw your own")
+  draw_gorge(tab)
+  draw(tab, vee)
+  tab
+}
+
+fn lengths(tab: BrowserTab) -> Text { tab.texts(css(".ledger td:nth-child(2)")).join(", ") }
+
+test "undoing or redoing a look at my last drawing keeps both drawings through a reload" {
+  set_time_limit(3m)
+  (presses, shown, kept) = each(
+    ("Undo", "20.0 m", "17.1 m"),
+    ("Undo Redo", "17.1 m", "20.0 m"),
+    ("Undo Undo", "", "17.1 m"),
+  )
+
+  tab = open_second_drawing()
+  choose(tab, "My last drawing")
+  for button in presses.words() { tab.click(button) }
+  tab.reload()
+  expect lengths(tab) == shown and tab.count(css(".cliff")) == 2
+  choose(tab, "My last drawing")
+  expect lengths(tab) == kept
+}
+
 test "a drawing that's cleared in another tab can be brought back in this one" {
   set_time_limit(2m)
   tab = open_gorge()
