@@ -259,6 +259,69 @@ test "whatever is done in two tabs, the last of my drawings to be replaced is th
   }
 }
 
+fn on_file(tab: BrowserTab) -> Text {
+  tab.stored(:local, "last_drawing") else panic("nothing was kept")
+}
+
+// Most of these go back and forth, so that they pass over the steps that the others make.
+const buttons = ["Undo", "Undo", "Undo", "Redo", "Redo", "Last", "Last", "Rope", "Clear", "Example"]
+
+// A step of Undo, from one saved text to another.
+data ModelStep { from: Text, to: Text, is_swap: Bool }
+
+test "whatever is undone and redone, going to or from my last drawing leaves both drawings saved" {
+  set_time_limit(10m)
+  var rng = random.new(each(0..3))
+  tab = open_second_drawing()
+  tab.reload()
+  var kept = on_file(tab), mine = Set.of([on_show(tab), on_file(tab)])
+  var done = List<ModelStep>(), undone = List<ModelStep>()
+  for turn in 0..30 {
+    (button, before) = (buttons[rng.below(buttons.size)], on_show(tab))
+    var step: ModelStep? = none
+    match button {
+      "Undo" | "Redo" => {
+        step = if button == "Undo" { done.pop() } else { undone.pop() }
+        expect tab.is_disabled(button) == (step is none)
+        taken = step else continue
+        tab.click(button)
+        expect on_show(tab) == if button == "Undo" { taken.from } else { taken.to }
+        if button == "Undo" { undone.push(taken) } else { done.push(taken) }
+        if taken.is_swap and mine.has(before) { kept = before }
+      }
+      else => {
+        match button {
+          "Last" => choose(tab, "My last drawing")
+          "Clear" => tab.click("Draw your own")
+          "Example" => choose(tab, "Cat's cradle")
+          else => {
+            if tab.count(css(".cliff")) == 0 { continue }
+            add_rope(tab, 1.0 + F64(turn) / 8.0)
+            mine.add(on_show(tab))
+          }
+        }
+
+        if button == "Last" { expect on_show(tab) == kept }
+        if button != "Rope" and mine.has(before) { kept = before }
+        if on_show(tab) != before {
+          done.push(ModelStep { from: before, to: on_show(tab), is_swap: button == "Last" })
+          step = done.last()
+          undone.clear()
+        }
+      }
+    }
+
+    // These two are all that a reload would find.
+    if step is some(ModelStep { from, to, is_swap: true }) {
+      for drawing in [from, to] {
+        expect not mine.has(drawing) or drawing == on_show(tab) or drawing == on_file(tab)
+      }
+    }
+
+    expect on_file(tab) == kept
+  }
+}
+
 test "a kept drawing that's damaged isn't offered" {
   set_time_limit(3m)
   tab = open_gorge()
@@ -295,4 +358,23 @@ test "with no room to keep my drawing aside, it isn't saved over" {
     and tab.is_visible("Your changes couldn't be saved on this device.")
   tab.reload()
   expect on_show(tab) == mine and first_length(tab) == "20.0 m"
+}
+
+test "with no room to keep the drawing that I looked at, undoing the look doesn't save over it" {
+  set_time_limit(2m)
+  tab = open_tab("/")
+  tab.set_frame_rate(20)
+  add_rope(tab, 1.0)
+  tab.click("Draw your own")
+  add_rope(tab, 2.0)
+  choose(tab, "My last drawing")
+  (large, small) = (on_show(tab), on_file(tab))
+
+  // There's room for one of each, but not for the large one twice.
+  tab.store(:local, "filler", "x".repeat(5 * 1024 * 1024 - (3 * large.size + small.size) / 2))
+  tab.click("Undo")
+  expect lengths(tab) == "2.0 m"
+    and tab.is_visible("Your changes couldn't be saved on this device.")
+  tab.reload()
+  expect (on_show(tab), on_file(tab)) == (large, small)
 }
