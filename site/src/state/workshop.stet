@@ -19,6 +19,9 @@ import ../rules/weave { weaves_of }
 const creeping = 0.01
 const seconds_until_asleep = 0.5
 
+// A drawing in the history, and whether it was My last drawing that put it on the page.
+data Version { design: Frozen<Design>, was_brought_back: Bool }
+
 live saved = storage.slot("design", Design {}, on.outside_change: follow_other_tab())
 
 // The last of the user's own drawings that another was put in the place of.
@@ -28,7 +31,8 @@ pub var bridge = saved_bridge() else Example.hanging_road.bridge()
 pub var trial = Trial(@bridge, :villager)
 pub var falls = List<Fall>()
 var seconds_still = 0.0
-var history = History<Frozen<Design>>(max_steps: 200)
+var history = History<Version>(max_steps: 200)
+var was_brought_back = false
 
 pub live design = @bridge.design
 pub live rest = @bridge.rest
@@ -64,6 +68,21 @@ fn follow_other_tab() {
 
 fn save() { @saved.set(@design) }
 
+fn version() -> Version {
+  Version { design: @design, was_brought_back: @was_brought_back }
+}
+
+fn record_step(is_bringing_back: Bool = false) {
+  @history.record(version())
+  @was_brought_back = is_bringing_back
+}
+
+// Returns false if there was no room, which leaves what's saved as the only copy of the drawing.
+fn set_own_drawing_aside() -> Bool {
+  if is_own(@design) { @set_aside.set(@design) }
+  not @set_aside.has_failed
+}
+
 // Makes a change, or says why it was refused.
 pub fn change(make: fn(edit Bridge) fails Refusal) -> ignorable Bool {
   var changed = copy @bridge
@@ -78,7 +97,7 @@ pub fn change(make: fn(edit Bridge) fails Refusal) -> ignorable Bool {
     }
   }
 
-  @history.record(@design)
+  record_step()
   install(changed)
   save()
   true
@@ -93,13 +112,11 @@ fn install(take next: Bridge) {
 }
 
 // Puts another drawing in this one's place, as a step that can be undone.
-pub fn open(take other: Bridge) {
-  if is_own(@design) { @set_aside.set(@design) }
-  if other.design != @design { @history.record(@design) }
+pub fn open(take other: Bridge, is_bringing_back: Bool = false) {
+  can_save = set_own_drawing_aside()
+  if other.design != @design { record_step(is_bringing_back: is_bringing_back) }
   start_afresh(other)
-
-  // If there was no room to set the user's drawing aside, what's saved is the only copy of it.
-  if not @set_aside.has_failed { save() }
+  if can_save { save() }
 }
 
 fn start_afresh(take other: Bridge) {
@@ -110,19 +127,22 @@ fn start_afresh(take other: Bridge) {
 }
 
 pub fn go_back() {
-  var earlier = copy @design
-  if @history.undo(edit earlier) { restore(earlier) }
+  var earlier = version()
+  if @history.undo(edit earlier) { restore(earlier, is_swap: @was_brought_back) }
 }
 
 pub fn go_forward() {
-  var later = copy @design
-  if @history.redo(edit later) { restore(later) }
+  var later = version()
+  if @history.redo(edit later) { restore(later, is_swap: later.was_brought_back) }
 }
 
-fn restore(stored: Design) {
-  install(Bridge.at_rest(stored) else panic("a design that has hung before can't be hung"))
+// Undoing or redoing My last drawing is a swap, which keeps the drawing that it takes off the page.
+fn restore(stored: Version, is_swap: Bool) {
+  can_save = if is_swap { set_own_drawing_aside() } else { true }
+  install(Bridge.at_rest(stored.design) else panic("a design that has hung before can't be hung"))
+  @was_brought_back = stored.was_brought_back
   @falls.clear()
-  save()
+  if can_save { save() }
 }
 
 pub fn hang(draft: Draft) {
@@ -143,6 +163,7 @@ pub fn choose_party(party: Party) {
 // Neither sending the party nor walking it changes the drawing, saves it or touches its history.
 pub fn send() {
   claim identical(@bridge, old @bridge) and identical(@history, old @history)
+  claim @was_brought_back == old @was_brought_back
   claim never uses Storage
 
   @trial.send()
@@ -151,6 +172,7 @@ pub fn send() {
 pub fn advance(seconds: F64, tug: Tug?) {
   require seconds > 0.0
   claim identical(@bridge.design, old @bridge.design) and identical(@history, old @history)
+  claim @was_brought_back == old @was_brought_back
   claim never uses Storage
 
   @bridge.advance(seconds, @trial.burdens(), tug)
