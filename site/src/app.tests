@@ -1,5 +1,5 @@
-import test_tabs { becomes_true, css, open_tab, wait }
-import ./helpers { corners_of, draw, open_blank, open_gorge, progress, vee }
+import test_tabs { BrowserTab, becomes_true, css, open_blank_tab, open_tab, wait }
+import ./helpers { corners_of, draw, open_blank, open_gorge, progress, scene, vee }
 import ./rules/point { Point }
 
 with test_tabs
@@ -59,6 +59,47 @@ test "the page fits a phone, and no number in the table is cut off" {
     expect not tab.overflows_horizontally(css("html"))
       and not tab.overflows_horizontally(css(".ledger"))
   }
+}
+
+const screen_height = 740
+
+fn open_screen(width: Int, has_touch: Bool) -> BrowserTab {
+  tab = open_blank_tab()
+  if has_touch { tab.add_touch_screen() }
+  tab.resize(width, screen_height)
+  tab.visit("/")
+  tab.set_frame_rate(20)
+  tab
+}
+
+fn is_on_screen(tab: BrowserTab, target: Str, width: Int) -> Bool {
+  box = tab.bounding_box(target)
+  0.0 <= box.x < box.x + box.width <= F64(width)
+    and 0.0 <= box.y < box.y + box.height <= F64(screen_height)
+}
+
+test "on a small touch screen, the picture, the controls, the villager and a refusal are all in view" {
+  set_time_limit(3m)
+  width = each(320, 360, 375, 390)
+  tab = open_screen(width, true)
+  expect not tab.overflows_horizontally(css("html"))
+  for target in [
+    scene, "Cliff", "Rope", "Ties", "Walkway", "Tug", "Untie", "Adjust", "Undo", "Redo", "Examples",
+    "Draw your own", css(".hint"),
+  ] {
+    expect is_on_screen(tab, target, width)
+  }
+
+  expect becomes_true(40s, () => progress(tab) == "It held, and the villager is safely across.")
+  expect is_on_screen(tab, css(".traveler"), width)
+
+  tab.tap("Ties")
+  tab.finger_down(scene, 10.0, 2.0)
+  tab.finger_move(scene, 12.0, 2.0)
+  tab.finger_up()
+  wait(1s)
+  refusal = "Scribble along the space between two ropes to weave them together."
+  expect is_on_screen(tab, css("*:not(:has(*))", text: refusal), width)
 }
 
 test "a gorge that's full of walkways can still be crossed" {
