@@ -1,5 +1,5 @@
 import test_tabs { BrowserTab, becomes_true, css, open_blank_tab, open_tab, wait }
-import ./helpers { corners_of, draw, open_blank, open_gorge, progress, scene, vee }
+import ./helpers { begin_stroke, corners_of, draw, open_blank, open_gorge, progress, scene, vee }
 import ./rules/point { Point }
 
 with test_tabs
@@ -100,6 +100,48 @@ test "on a small touch screen, the picture, the controls, the villager and a ref
   wait(1s)
   refusal = "Scribble along the space between two ropes to weave them together."
   expect is_on_screen(tab, css("*:not(:has(*))", text: refusal), width)
+}
+
+// Every element is within the screen's width, and no words are cut off by what they're in.
+fn expect_all_to_fit(tab: BrowserTab, width: Int) {
+  expect not tab.overflows_horizontally(css("html, button, .ledger, td"))
+  for box in tab.bounding_boxes(css("body *:not(.scene *)")) {
+    expect box.x >= 0.0 and box.x + box.width <= F64(width)
+  }
+
+  frame = tab.bounding_box(scene)
+  for box in tab.bounding_boxes(css(".caption")) {
+    expect box.x >= frame.x and box.x + box.width <= frame.x + frame.width
+  }
+}
+
+// Most of these are on either side of a width where the style sheet changes the layout.
+const widths = [320, 335, 351, 352, 360, 383, 384, 400, 415, 416, 543, 544, 700, 900, 1151, 1152]
+
+test "from 320 pixels up, with touch or a mouse, everything on the page fits across it" {
+  set_time_limit(5m)
+  tab = open_screen(320, each(true, false))
+  wait(4s)
+  for width in widths {
+    tab.resize(width, screen_height)
+    tab.click("Examples")
+    expect tab.is_visible("Grass bridge")
+    expect_all_to_fit(tab, width)
+    tab.press("escape")
+
+    // This shows a refusal, and then a caption at each side of the picture.
+    tab.click("Adjust")
+    draw(tab, [(16.0, 2.0)])
+    for x in [0.1, 31.9] {
+      begin_stroke(tab, [(5.2, 3.9), (x, 9.0)])
+      expect tab.texts(css(".caption")) == ["To the cliff"] and tab.is_visible("Dismiss")
+      expect_all_to_fit(tab, width)
+      tab.press("escape")
+      tab.pointer_up()
+    }
+
+    tab.click("Dismiss")
+  }
 }
 
 test "a gorge that's full of walkways can still be crossed" {
