@@ -24,14 +24,14 @@ body { display: grid; grid-template-columns: minmax(0, 1fr); align-content: safe
 }
 
 hgroup { grid-area: title; margin: 0; }
-main { grid-area: main; display: grid; gap: 0.75rem; align-content: start; }
+main { grid-area: main; display: grid; grid-template-columns: minmax(0, 1fr); gap: 0.75rem; align-content: start; }
 
 h1 { font-size: 1.7rem; line-height: 1.1; }
 
 .toolbar { display: flex; flex-wrap: wrap; gap: 0.5rem; align-items: center; }
 
 .tools button { padding-inline: 0.4rem; }
-.actions { display: flex; gap: 0.25rem; margin-inline-start: auto; }
+.actions { display: flex; flex-wrap: wrap; gap: 0.25rem; margin-inline-start: auto; }
 
 .hint { min-height: 1lh; color: var(--muted-foreground); }
 .hint b { color: var(--foreground); }
@@ -105,4 +105,20 @@ aside .loads { display: flex; flex-direction: column; min-height: 0; }
   .actions { width: 100%; }
   .actions > :nth-child(2) { margin-inline-end: auto; }
   .scene .caption { font-size: 28px; stroke-width: 8px; }
+}
+
+/* A touch screen has larger buttons, which have to close up to stay in one row. */
+@media (width < 26rem) {
+  .actions button:not(.icon, [role="menuitem"]) { gap: 0.25rem; padding-inline: 0.375rem; font-size: 0.875rem; }
+}
+
+/* The table's columns share out what room there is, so that none has to be scrolled to. */
+@media (width < 24rem) {
+  .ledger table { min-width: 0; table-layout: auto; }
+  .ledger :is(th, td) { width: auto; font-size: 0.8125rem; }
+}
+
+@media (width < 22rem) {
+  .actions { gap: 0.125rem; }
+  .actions > :last-child svg { display: none; }
 }

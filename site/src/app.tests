@@ -104,14 +104,9 @@ test "on a small touch screen, the picture, the controls, the villager and a ref
 
 // Every element is within the screen's width, and no words are cut off by what they're in.
 fn expect_all_to_fit(tab: BrowserTab, width: Int) {
-  expect not tab.overflows_horizontally(css("html, button, .ledger, td"))
-  for box in tab.bounding_boxes(css("body *:not(.scene *)")) {
+  expect not tab.overflows_horizontally(css("html, button, button span, .ledger, td"))
+  for box in tab.bounding_boxes(css("body *:not(.scene *, [style*=contents])")) {
     expect box.x >= 0.0 and box.x + box.width <= F64(width)
-  }
-
-  frame = tab.bounding_box(scene)
-  for box in tab.bounding_boxes(css(".caption")) {
-    expect box.x >= frame.x and box.x + box.width <= frame.x + frame.width
   }
 }
 
@@ -136,6 +131,8 @@ test "from 320 pixels up, with touch or a mouse, everything on the page fits acr
       begin_stroke(tab, [(5.2, 3.9), (x, 9.0)])
       expect tab.texts(css(".caption")) == ["To the cliff"] and tab.is_visible("Dismiss")
       expect_all_to_fit(tab, width)
+      (frame, caption) = (tab.bounding_box(scene), tab.bounding_box(css(".caption")))
+      expect caption.x >= frame.x and caption.x + caption.width <= frame.x + frame.width
       tab.press("escape")
       tab.pointer_up()
     }
