@@ -1,8 +1,8 @@
 import json
-import test_tabs { BrowserTab, css, wait }
+import test_tabs { BrowserTab, becomes_true, css, wait }
 import ../bridge/helpers as strokes { zigzag }
 import ../helpers {
-  begin_stroke, dots_of, draw, drawn_rope, open_cables, open_gorge, scribble, vee,
+  begin_stroke, dots_of, draw, drawn_rope, open_cables, open_gorge, progress, scribble, vee,
 }
 import ../rules/design { Design }
 
@@ -200,4 +200,33 @@ test "ties are woven where they're scribbled in the corner between two ropes tha
   draw_and_settle(tab, zigzag(9.5, 12.5, 7.0, 8.0))
   expect_lengths(cords(tab).values(), [135, 198, 254, 300], 10)
   expect_upper_ends(tab, 9.5, 12.5)
+}
+
+const handrail = [(7.9, 4.6), (16.0, 8.6), (24.1, 4.6)]
+const footrope = [(8.0, 6.0), (16.0, 10.0), (24.0, 6.0)]
+const whole_way = [(8.0, 5.3), (12.0, 7.9), (16.0, 8.8), (20.0, 7.9), (24.0, 5.3)]
+
+// Gives the lengths of its cords.
+fn expect_light_handrail(tab: BrowserTab) -> List<Int> {
+  expect_load(tab, 0, 35)
+  expect_load(tab, 1, 134)
+  expect strands(tab)[..2] == ["2", "6"] and cords(tab).size == 37
+  cords(tab).values()
+}
+
+test "a walkway has the same loads and strands, wherever the pen is lifted" {
+  set_time_limit(4m)
+  tab = open_ropes([handrail, footrope], "Walkway")
+  draw_and_settle(tab, whole_way)
+  from_one_stroke = expect_light_handrail(tab)
+
+  tab.click("Undo")
+  (left, right) = (whole_way[..3], whole_way[2..])
+  [first, second] = each([left, right], [right, left])
+
+  // Half a walkway is enough to bring the villager out, and the ropes only settle once they're off.
+  draw(tab, first)
+  expect becomes_true(40s, () => progress(tab) == "It held, and the villager is safely across.")
+  draw_and_settle(tab, second)
+  expect_lengths(expect_light_handrail(tab), from_one_stroke, 1)
 }
