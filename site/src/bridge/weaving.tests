@@ -1,3 +1,4 @@
+import ../rules/point { Point }
 import ../rules/weave { weaves_of }
 import ./bridge { Bridge }
 import ./helpers { arc, cables_at, course_of, draw, gorge, line, rope_of, settle, zigzag }
@@ -449,4 +450,77 @@ test "however a row comes together, a scribble either adds ties that are tighten
       bridge = rested(bridge)
     }
   }
+}
+
+// The cords of a drawing's one walkway, from left to right.
+fn walkway_of(bridge: Bridge) -> List<Rope> {
+  [row] = weaves(bridge).filter(it => it.style == :walkway) else panic("not one walkway")
+  row.cords.map(id => Rope { ..rope_of(bridge, id), weft: none })
+}
+
+// Scribbles a walkway along the middle of the gap, and lets the ropes come to rest.
+fn lay(edit bridge: Bridge, from: Column, to: Column) {
+  middles = List.filled_by(9, i => {
+    spot = Point { x: 8.1 + (F64(from) + F64(to - from) * F64(i) / 8.0) / 4.05 }
+    heights = [0, 1].filter_map(id => course_of(bridge, id).depth_under(spot))
+    Point { ..spot, y: (heights[0] + heights[1]) / 2.0 }
+  })
+
+  bridge.weave(:walkway, Course.through(middles))
+  bridge = rested(bridge)
+}
+
+test "whatever was laid before it, a walkway from end to end has the very cords of one stroke" (
+  sags: (Sag, Sag),
+  has_ties: Bool,
+  earlier: [(Column, Column); 3],
+) {
+  set_time_limit(3m)
+  var at_once = gorge()
+  draw(edit at_once, arc((8.0, 6.0), (24.0, 6.0), F64(sags.0)))
+  draw(edit at_once, arc((8.0, 9.0), (24.0, 9.0), F64(sags.1) + 1.0))
+  at_once = rested(at_once)
+  if has_ties { tie(edit at_once, 10.0, 14.0, 9.0) }
+
+  var in_parts = copy at_once
+  for (from, to) in earlier {
+    lay(edit in_parts, from, to) catch refusal { expect refusal == :no_span }
+  }
+
+  lay(edit at_once, 0, 64)
+  lay(edit in_parts, 0, 64)
+  expect walkway_of(in_parts) == walkway_of(at_once)
+}
+
+test "a walkway with a rope tied to it gains the cords that one stroke would cut" {
+  var grown = two_vees()
+  lay(edit grown, 0, 28)
+  kept = walkway_of(grown)
+  _ = tie_to_cord(edit grown, 6, (10.0, 13.0))
+  lay(edit grown, 20, 64)
+  expect walkway_of(grown)[..kept.size] == kept
+
+  // The new cords just span the gap that there was before the walkway, and aren't pulled snug.
+  courses = two_vees().courses()
+  for cord in walkway_of(grown)[kept.size..] {
+    (:knot(foot), :knot(head)) = (cord.start, cord.finish) else panic("a cord isn't knotted")
+    gap = courses[1].point_at(meters(foot.place))
+      .distance_to(courses[0].point_at(meters(head.place)))
+    expect meters(cord.length).is_near(gap, 0.011)
+  }
+}
+
+test "a rope that only a walkway holds up, or holds by one end, stays where it is as that grows" {
+  var bridge = two_vees()
+  for (from, to) in [(0, 28), (36, 64)] { lay(edit bridge, from, to) }
+  undercut(edit bridge, 23.9, 30.0)
+  if each(true, false) { undercut(edit bridge, 8.1, 2.0) }
+  before = course_of(bridge, 1)
+  expect rope_of(bridge, 1).finish == :loose and weaves(bridge).size == 2
+
+  lay(edit bridge, 24, 40)
+  expect weaves(bridge).size == 1
+  expect before.marks.all(
+    mark => course_of(bridge, 1).point_at(mark.along).distance_to(mark.point) < 0.3
+  )
 }
