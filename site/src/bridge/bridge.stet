@@ -159,8 +159,8 @@ pub fn Bridge.weave(edit self, style: Style, stroke: Course) {
   plan = weaving.plan(@design.rigging, scribbled, style)
 
   // Cords are cut to fit the cables at rest, and not as they happen to be swinging.
-  untied = if style == :ties { @rest_without_row(plan) } else { none }
-  if untied is some(net) and @with_snug_ties(plan, net) is some(woven) {
+  untied = @rest_without_row(plan)
+  if style == :ties and untied is some(net) and @with_snug_ties(plan, net) is some(woven) {
     self = woven
   } else {
     @weave_over(plan, (untied else @rest).courses(), 0.0)
@@ -172,8 +172,8 @@ spec fn Bridge.is_within_ties(self, stroke: Course) -> Bool {
     and weaving.is_within_ties(@design.rigging, scribbled)
 }
 
-// How the ropes would hang without the row's earlier ties. A row is tightened from there, and so
-// only once. It's none if those ties are all that holds up a cable, or one end of it.
+// How the ropes would hang without the row's earlier cords. New ones are cut for that, as they
+// would be in one stroke. It's none if those cords are all that holds up a cable, or one end of it.
 fn Bridge.rest_without_row(self, plan: Plan) -> Frozen<Net>? {
   earlier = plan.earlier_cords(@design.rigging)
   if earlier.is_empty() { return @rest }
@@ -188,7 +188,7 @@ fn Bridge.rest_without_row(self, plan: Plan) -> Frozen<Net>? {
   Frozen.of(untied)
 }
 
-// Snug ties hardly move a cable's ends, so one that's a meter lower without them hung from them.
+// A row hardly lifts a cable's ends, so one that's a meter lower without it hung from it.
 fn has_dropped(before: Course, after: Course) -> Bool {
   [0.0, before.length()].any(end => after.point_at(end).y > before.point_at(end).y + 1.0)
 }
