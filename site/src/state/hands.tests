@@ -1,5 +1,5 @@
-import test_tabs { BrowserTab, css }
-import ../helpers { drawn_rope, open_gorge, scene }
+import test_tabs { BrowserTab, becomes_true, css, wait }
+import ../helpers { draw, drawn_rope, open_gorge, progress, scene }
 
 with test_tabs
 
@@ -30,4 +30,57 @@ test "leaving the scene drops the keyboard's stroke" {
   expect tab.count(css(".pencil")) == 0
     and tab.count(css(".cursor")) == 0
     and tab.count(css(".cord")) == 0
+}
+
+fn cells(tab: BrowserTab) -> List<Text> { tab.texts(css(".ledger td")) }
+
+fn expect_anchored_at(tab: BrowserTab, x: F64, y: F64) {
+  wait(6s)
+  rope = drawn_rope(tab, 0)
+  expect rope.point_at(rope.length()).distance_to(Point { x, y }) < 0.02
+}
+
+test "an end that's let go past either side of the picture is anchored on that edge" {
+  set_time_limit(3m)
+  (start, past, edge) = each((8.0, 33.0, 32.0), (24.0, -1.0, 0.0))
+  tab = open_gorge()
+  draw(tab, [(start, 8.0), (16.0, 11.0), (past, 8.0)])
+  expect_anchored_at(tab, edge, 8.0)
+  expect cells(tab) == ["Rope 1", "24.8 m", "144 kg", "6"]
+  tab.press("s")
+  expect becomes_true(40s, () => progress(tab) == "It held, and the villager is safely across.")
+}
+
+type Hand = mouse | finger | keys | adjust
+
+test "a rope hangs from the right edge, whatever takes its end there" {
+  set_time_limit(3m)
+  hand = each(Hand.mouse, Hand.finger, Hand.keys, Hand.adjust)
+  tab = open_gorge()
+  match hand {
+    :mouse => draw(tab, [(20.0, 8.0), (33.0, 8.0)])
+    :finger => {
+      tab.finger_down(scene, 20.0, 8.0)
+      tab.finger_move(scene, 33.0, 8.0)
+      tab.finger_up()
+    }
+    :keys => {
+      tab.focus(scene)
+      tab.press("shift+down")
+      press_keys(tab, "shift+right", 6)
+      tab.press("space")
+      press_keys(tab, "shift+right", 7)
+      tab.press("space")
+    }
+    :adjust => {
+      draw(tab, [(20.0, 8.0), (31.0, 8.0)])
+      wait(6s)
+      tab.click("Adjust")
+      draw(tab, [(31.0, 8.0), (33.0, 8.0)])
+    }
+  }
+
+  expect tab.count(css(".hanging")) == 1
+  expect cells(tab)[1] == if hand == :adjust { "11.0 m" } else { "12.0 m" }
+  expect_anchored_at(tab, 32.0, 8.0)
 }
