@@ -42,3 +42,23 @@ test "a post at the very lip is one that the cliff holds" {
   cliff = traced([at(1.125, 0.0)])
   expect cliff.holds(cliff.anchor_for(at(1.125, 0.0), 3.0) else panic("no anchor"))
 }
+
+type Inset = Int where 0 <= it <= 49
+type Eighths = Int where 0 <= it <= 8
+
+// Every cliff is solid from its ground to the bottom, for half a meter in from the picture's edge.
+test "an end that's on any cliff is anchored just there, right up to the picture's edges" (
+  corners: [(u8, u8); 4],
+  inset: Inset,
+  down: Eighths,
+) {
+  side = each(Side.left, Side.right)
+  scrawl = corners.map(((x, y)) => at(F64(x) / 17.0, F64(y) / 14.0))
+  cliff = traced(scrawl.map(it => if side == :left { it } else { at(32.0 - it.x, it.y) }))
+
+  x = if side == :left { inset } else { 3200 - inset }
+  top = centimeters(cliff.ground_at(F64(x) / 100.0) else panic("no ground"))
+  y = top + (1900 - top) * down / 8
+  anchor = Anchor { side, x: i16(x), y: i16(y) }
+  expect cliff.anchor_for(anchor.point(), 0.5) == anchor and cliff.holds(anchor)
+}
