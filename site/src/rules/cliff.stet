@@ -104,15 +104,15 @@ pub fn Cliff.outline(self) -> List<Point> {
   @ground + @face + [Point { x: @ground[0].x, y: scene_height }]
 }
 
+// This counts the outline's crossings on the way to the gorge, so the rock includes the side of the
+// scene. It includes the bottom too, since a stroke that leaves the scene ends exactly on its edge.
 pub fn Cliff.contains(self, point: Point) -> Bool {
-  outline = @outline()
+  (outline, x) = (@outline().map(it => mirrored(@side, it)), mirrored(@side, point).x)
   var is_inside = false
   for i, a in outline {
     b = outline[(i + 1) % outline.size]
-    is_level = (a.y > point.y) != (b.y > point.y)
-    if is_level and a.toward(b, (point.y - a.y) / (b.y - a.y)).x > point.x {
-      is_inside = not is_inside
-    }
+    is_level = (a.y >= point.y) != (b.y >= point.y)
+    if is_level and a.toward(b, (point.y - a.y) / (b.y - a.y)).x > x { is_inside = not is_inside }
   }
 
   is_inside

@@ -42,7 +42,7 @@ fn expect_anchored_at(tab: BrowserTab, x: F64, y: F64) {
 
 test "an end that's let go past either side of the picture is anchored on that edge" {
   set_time_limit(3m)
-  (start, past, edge) = each((8.0, 33.0, 32.0), (24.0, -1.0, 0.0))
+  (start, past, edge) = each((8.0, 33.0, 32.0), (24.0, -0.3, 0.0))
   tab = open_gorge()
   draw(tab, [(start, 8.0), (16.0, 11.0), (past, 8.0)])
   expect_anchored_at(tab, edge, 8.0)
