@@ -1,5 +1,8 @@
 # Reviews
 
+Bugs 1, 2 and 5 below have been fixed, and so have the two questions about Undo and about a walkway that
+grows. The owner has left the rest as it is, and README.md gives it under Limits.
+
 ## 2027-01-09, of f1c4f9a
 
 Places are in meters, with y pointing down. The gorge is the two cliffs (2, 6), (8, 6), (8, 18.5) and
