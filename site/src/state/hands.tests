@@ -1,5 +1,5 @@
 import test_tabs { BrowserTab, becomes_true, css, wait }
-import ../helpers { draw, drawn_rope, open_gorge, progress, scene }
+import ../helpers { begin_stroke, draw, drawn_rope, open_gorge, progress, scene, vee }
 
 with test_tabs
 
@@ -30,6 +30,17 @@ test "leaving the scene drops the keyboard's stroke" {
   expect tab.count(css(".pencil")) == 0
     and tab.count(css(".cursor")) == 0
     and tab.count(css(".cord")) == 0
+}
+
+test "going to another tab drops a stroke that's under way" {
+  set_time_limit(2m)
+  tab = open_gorge()
+  begin_stroke(tab, vee)
+  expect tab.count(css(".pencil")) == 1
+  tab.hide()
+  tab.show()
+  tab.pointer_up()
+  expect tab.count(css(".pencil")) == 0 and tab.count(css(".cord")) == 0
 }
 
 fn cells(tab: BrowserTab) -> List<Text> { tab.texts(css(".ledger td")) }
@@ -83,4 +94,19 @@ test "a rope hangs from the right edge, whatever takes its end there" {
   expect tab.count(css(".hanging")) == 1
   expect cells(tab)[1] == if hand == :adjust { "11.0 m" } else { "12.0 m" }
   expect_anchored_at(tab, 32.0, 8.0)
+}
+
+test "ends that are a meter short of the cliffs only reach them on a small screen" {
+  set_time_limit(2m)
+  short = [(9.0, 6.0), (16.0, 10.0), (23.0, 6.0)]
+  tab = open_gorge()
+  tab.resize(1280, 800)
+  draw(tab, short)
+  expect tab.count(css(".falling")) == 1 and tab.count(css(".hanging")) == 0
+  expect tab.is_visible("Neither end touched a cliff or a rope, so that one fell.")
+
+  tab.resize(360, 740)
+  draw(tab, short)
+  wait(6s)
+  expect tab.count(css(".peg")) == 2 and cells(tab)[3] == "4"
 }

@@ -43,6 +43,19 @@ test "a straight rope can't be taken in, and paying it out is a step that's save
   expect cells(tab)[1] == "16.5 m" and tab.count(css(".handle")) == 0
 }
 
+test "a drag's words turn red once it would leave under half a meter, and then it's refused" {
+  set_time_limit(2m)
+  tab = open_ropes([[(8.0, 8.0), (10.0, 8.0)]])
+  begin_stroke(tab, [(8.0, 9.0)])
+  for (y, words, red) in [(5.25, "0.5 m", 0), (5.0, "0.4 m", 1), (4.0, "None left", 1)] {
+    trace_through(tab, [(8.0, y)])
+    expect captions(tab) == [words] and tab.count(css(".caption.refused")) == red
+  }
+
+  tab.pointer_up()
+  expect tab.is_visible("No rope can be shorter than half a meter.") and cells(tab)[1] == "2.0 m"
+}
+
 test "a finger takes in a rope that was too low, and then the villager crosses" {
   set_time_limit(2m)
   tab = open_ropes([[(8.0, 7.0), (16.0, 18.0), (24.0, 7.0)]])

@@ -1,6 +1,6 @@
 import test_tabs { BrowserTab, becomes_true, css, open_blank_tab, wait }
 import ../bridge/examples { Example }
-import ../helpers { drawn_rope, scene }
+import ../helpers { draw, drawn_rope, open_gorge, scene }
 
 with test_tabs
 
@@ -48,4 +48,17 @@ test "each callout names its rope, and is in the picture, clear of every rope an
       ((from, to)) => to.x < low.x or high.x < from.x or to.y < low.y or high.y < from.y
     )
   }
+}
+
+test "of five ropes that have been thickened, just the four that work hardest are called out" {
+  set_time_limit(3m)
+  tab = open_gorge()
+  for (ends, middle) in [(6.0, 7.0), (8.0, 8.8), (10.0, 10.6), (12.0, 12.4), (14.0, 15.2)] {
+    draw(tab, [(8.0, ends), (16.0, middle), (24.0, ends)])
+    wait(6s)
+  }
+
+  expect tab.texts(css(".ledger td:nth-child(4)")) == ["11", "2", "3", "4", "2"]
+  expect tab.texts(css(".callouts text"))
+    == ["Rope 1: 11 strands", "Rope 4: 4 strands", "Rope 3: 3 strands", "Rope 2: 2 strands"]
 }

@@ -68,3 +68,40 @@ test "pointing at a weave's row picks out its cords" {
   tab.hover("Porter")
   expect tab.count(css(".halo")) == 0
 }
+
+fn open_three_ropes() -> BrowserTab {
+  tab = open_gorge()
+  for (ends, middle) in [(6.0, 7.0), (9.0, 11.0), (12.0, 15.0)] {
+    draw(tab, [(8.0, ends), (16.0, middle), (24.0, ends)])
+    wait(6s)
+  }
+
+  tab
+}
+
+const three_ropes: List<Text> = [
+  "Rope 1", "16.1 m", "269 kg", "11", "Rope 2", "16.5 m", "21 kg", "1", "Rope 3", "17.1 m", "16 kg",
+  "1",
+]
+
+test "clicking a heading sorts the table upward, and clicking it again sorts it downward" {
+  set_time_limit(2m)
+  tab = open_three_ropes()
+  expect cells(tab) == three_ropes
+  tab.click("Load")
+  expect tab.texts(css(".ledger td:first-child")) == ["Rope 3", "Rope 2", "Rope 1"]
+  tab.click("Load")
+  expect cells(tab) == three_ropes
+}
+
+test "later ropes are numbered afresh when one is untied, and Undo gives their names back" {
+  set_time_limit(2m)
+  tab = open_three_ropes()
+  tab.click("Untie")
+  draw(tab, [(16.0, 5.0), (16.0, 7.5)])
+  wait(6s)
+  expect cells(tab) == ["Rope 1", "16.5 m", "142 kg", "6", "Rope 2", "17.1 m", "16 kg", "1"]
+  tab.click("Undo")
+  wait(6s)
+  expect cells(tab) == three_ropes
+}

@@ -112,3 +112,15 @@ test "the ropes hold still while a stroke is drawn, and then go on" {
   wait(1s)
   expect drawn_rope(tab, 0).point_at(6.0).y > held.point_at(6.0).y + 2.0
 }
+
+test "an end that's up to 2 m above a cliff gets a post, and one that's higher is left frayed" {
+  set_time_limit(2m)
+  (height, posts, frayed, row) =
+    each((4.1, 2, 0, "Rope 1, 19.6 m, 92 kg, 4"), (3.9, 1, 1, "Rope 1, 19.7 m, 20 kg, 1"))
+
+  tab = open_gorge()
+  draw(tab, [(7.0, 4.1), (16.0, 8.0), (25.0, height)])
+  wait(6s)
+  expect tab.count(css(".post")) == posts and tab.count(css(".fray")) == frayed
+  expect tab.texts(css(".ledger td")).join(", ") == row
+}
