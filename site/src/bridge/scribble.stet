@@ -1,5 +1,5 @@
 // Works out which two cables a scribble is between.
-import ../rules/course { Course }
+import ../rules/course { Axis, Course }
 import ../rules/point { Point, centimeters }
 import ../rules/rigging { Rigging }
 import ../rules/rope { RopeId }
@@ -164,14 +164,14 @@ fn span_beside(
 ) -> Span? {
   cable = cables[lower]
   nearest = points.map(point => cable.nearest(point).along)
-  run = run_of(cable, try nearest.min(), try nearest.max(), is_upright)
-  places = points.map(point => centimeters(cable.across_from(point, run)))
+  axis = axis_of(cable, try nearest.min(), try nearest.max(), is_upright)
+  places = points.map(point => centimeters(cable.across_from(point, axis)))
   Span { lower, upper, from: try places.min(), to: try places.max() }
 }
 
-// The way that a row runs on this stretch of its lower cable. Its cords go across that.
-pub fn run_of(cable: Course, from: F64, to: F64, is_upright: Bool) -> Point {
-  if is_upright { Point { x: 1.0 } } else { cable.point_at(to) - cable.point_at(from) }
+// The way that a row's cords go from this stretch of its lower cable.
+pub fn axis_of(cable: Course, from: F64, to: F64, is_upright: Bool) -> Axis {
+  if is_upright { :vertical } else { cable.axis_across(from, to) }
 }
 
 // Whether a stroke doubles back so often that it can't have been meant as a rope.

@@ -17,7 +17,7 @@ fn x_of(column: Column) -> F64 { 9.0 + F64(column) / 4.0 }
 
 fn height_at(bridge: Bridge, cable: RopeId, x: F64) -> F64 {
   course = course_of(bridge, cable)
-  course.point_at(course.across_from(Point { x, y: 9.0 }, Point { x: 1.0 })).y
+  course.point_at(course.across_from(Point { x, y: 9.0 }, :vertical)).y
 }
 
 fn hang_across(edit bridge: Bridge, crosser: Crosser) {

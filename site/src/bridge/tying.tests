@@ -46,7 +46,7 @@ test "a downward swipe takes every rope that it crosses, and none that it's well
   (x, bottom) = (8.5 + F64(across) / 17.0, 5.5 + F64(down) / 50.0)
   taken = swept_by(bridge, [(x, 4.0), (x, bottom)])
   for id, course in bridge.courses() {
-    height = course.point_at(course.across_from(Point { x, y: 6.0 }, Point { x: 1.0 })).y
+    height = course.point_at(course.across_from(Point { x, y: 6.0 }, :vertical)).y
     if height < bottom - 0.01 { expect taken.has(id) }
     if height > bottom + 0.3 { expect not taken.has(id) }
   }

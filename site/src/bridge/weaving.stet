@@ -5,7 +5,7 @@ import ../rules/rigging { Rigging }
 import ../rules/rope { Knot, Rope, RopeId, Style, Weft, length_to_reach, longest_rope }
 import ../rules/weave { Span, Weave, even_places, places_beyond, spacing_of, weaves_of }
 import ./refusal { Refusal }
-import ./scribble { Scribble, run_of }
+import ./scribble { Scribble, axis_of }
 
 // A walkway that stops this many centimeters short of its cable's end is finished off.
 const last_stretch = 150
@@ -131,11 +131,11 @@ pub fn Plan.cords(self, courses: Map<RopeId, Course>, lift: F64 = 0.0) -> List<R
 
   lower = courses.get(@span.lower) else panic("a span has no lower cable")
   upper = courses.get(@span.upper) else panic("a span has no upper cable")
-  run = run_of(lower, meters(@span.from), meters(@span.to), @is_upright)
+  axis = axis_of(lower, meters(@span.from), meters(@span.to), @is_upright)
   chord = Course.through([lower.point_at(0.0), lower.point_at(lower.length())])
   @places.map(place => {
     foot = lower.point_at(meters(place))
-    head = centimeters(upper.across_from(foot, run))
+    head = centimeters(upper.across_from(foot, axis))
     gap = foot.distance_to(upper.point_at(meters(head)))
     taken_up = min(chord.distance_to(foot), 2.0 * gap) * lift
     Rope {

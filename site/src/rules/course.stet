@@ -4,6 +4,8 @@ import ./point { Point }
 pub data Mark { along: F64, point: Point }
 pub data Course { marks: List<Mark> } where not marks.is_empty()
 
+pub type Axis = vertical | horizontal
+
 // Marks each point with its distance along the line.
 pub fn Course.through(points: [Point]) -> Course {
   require not points.is_empty()
@@ -95,15 +97,16 @@ fn separates(from: Point, to: Point, a: Point, b: Point) -> Bool {
   (side.dot(a - from) > 0.0) != (side.dot(b - from) > 0.0)
 }
 
-// How far along the point is that's plumb with `target`, or level with it if `run` is steep. With
-// the picture stretched far enough in that direction, it's simply the nearest.
-pub fn Course.across_from(self, target: Point, run: Point) -> F64 {
-  scale = if run.x.abs() >= run.y.abs() {
-    Point { x: 20.0, y: 1.0 }
-  } else {
-    Point { x: 1.0, y: 20.0 }
-  }
+// The way across a stretch of this course, which is vertical unless the stretch is steep.
+pub fn Course.axis_across(self, from: F64, to: F64) -> Axis {
+  run = @point_at(to) - @point_at(from)
+  if run.x.abs() >= run.y.abs() { :vertical } else { :horizontal }
+}
 
+// How far along the point is that's reached by going from `target` along an axis. With the picture
+// stretched far enough the other way, it's simply the nearest.
+pub fn Course.across_from(self, target: Point, axis: Axis) -> F64 {
+  scale = if axis == :vertical { Point { x: 20.0, y: 1.0 } } else { Point { x: 1.0, y: 20.0 } }
   Course { marks: @marks.map(mark => Mark { ..mark, point: mark.point * scale }) }.nearest(
     target * scale
   ).along

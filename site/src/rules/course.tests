@@ -11,6 +11,9 @@ expect corner.sampled(3.5) == [at(0.0, 0.0), at(3.0, 0.0), at(4.0, 2.0)]
 expect corner.between(1.0, 5.0) == [at(1.0, 0.0), at(4.0, 0.0), at(4.0, 0.0), at(4.0, 1.0)]
 expect corner.between(1.0, 1.0) == [at(1.0, 0.0)]
 expect corner.nearest(at(5.0, 1.5)) == Mark { along: 5.5, point: at(4.0, 1.5) }
+expect corner.axis_across(2.0, 6.0) == :vertical and corner.axis_across(3.0, 6.0) == :horizontal
+expect corner.across_from(at(3.0, 1.5), :vertical) == 3.0
+expect corner.across_from(at(3.0, 1.5), :horizontal) == 5.5
 expect Course.through([at(1.0, 1.0)]).sampled(1.0) == [at(1.0, 1.0), at(1.0, 1.0)]
 
 test "a line crosses a course even right at a mark, but not if it stops short or passes its end" {
