@@ -155,20 +155,20 @@ fn with_ropes(ropes: [[(F64, F64)]]) -> Bridge {
   Bridge.at_rest(copy bridge.design) else panic("no rest")
 }
 
-// The two cables that a stroke is taken to be between, and whether it's woven upright.
-fn reading(bridge: Bridge, corners: [(F64, F64)]) -> (List<RopeId>, Bool)? {
-  Scribble { span, is_upright, .. } =
+// The two cables that a stroke is taken to be between, and which way it's read.
+fn read_as(bridge: Bridge, corners: [(F64, F64)]) -> (List<RopeId>, Reading)? {
+  Scribble { span, reading, .. } =
     try Scribble.find(bridge.design.rigging, bridge.courses(), line(corners))
-  ([span.lower, span.upper].sorted(), is_upright)
+  ([span.lower, span.upper].sorted(), reading)
 }
 
 test "between two hangers, it's the scribble that runs down them that's woven between them" {
   var bridge = cables_at([6.0, 11.0])
   for x in [15.0, 17.0] { draw(edit bridge, [(x, 6.3), (x, 11.3)]) }
   settle(edit bridge)
-  expect reading(bridge, [(16.0, 7.0), (16.0, 10.0)]) == some(([2, 3], false))
-  expect reading(bridge, zigzag(7.0, 10.5, 14.8, 17.2).map(((y, x)) => (x, y)))
-    == some(([2, 3], false))
+  expect read_as(bridge, [(16.0, 7.0), (16.0, 10.0)]) == some(([2, 3], :facing))
+  expect read_as(bridge, zigzag(7.0, 10.5, 14.8, 17.2).map(((y, x)) => (x, y)))
+    == some(([2, 3], :facing))
   expect_woven_upright(bridge, :ties, line(zigzag(15.2, 16.8, 7.5, 9.5)))
 }
 
@@ -189,17 +189,17 @@ test "a scribble is woven sideways between level ropes that are beside it, and n
     [(17.0, 6.4), (20.0, 14.0), (22.0, 6.1)],
   ])
 
-  expect reading(bridge, [(16.0, 8.5), (16.0, 11.0)]) == some(([1, 2], false))
+  expect read_as(bridge, [(16.0, 8.5), (16.0, 11.0)]) == some(([1, 2], :facing))
 }
 
 // The ropes are straight and side by side, and the scribble has one above it and one below.
 test "a rope is level while its ends are further apart across than up or down" {
-  (drop, is_upright) = each((5.8, true), (6.2, false))
+  (drop, reading) = each((5.8, Reading.upright), (6.2, Reading.facing))
   var bridge = Bridge()
   bridge.draw_cliff(line([(2.0, 4.0), (13.0, 4.0), (13.0, 19.0)]))
   bridge.draw_cliff(line([(30.0, 4.0), (19.0, 4.0), (19.0, 19.0)]))
   for y in [5.0, 7.0] { draw(edit bridge, arc((13.0, y), (19.0, y + drop), 0.2)) }
-  expect reading(bridge, [(14.0, 7.2), (18.0, 11.2)]) == some(([0, 1], is_upright))
+  expect read_as(bridge, [(14.0, 7.2), (18.0, 11.2)]) == some(([0, 1], reading))
 }
 
 test "level ropes are woven up to 12 m apart, and further than that not even sideways" {
@@ -209,17 +209,18 @@ test "level ropes are woven up to 12 m apart, and further than that not even sid
     [(8.0, bottom - 0.1), (16.0, bottom + 0.3), (24.0, bottom - 0.1)],
   ])
 
-  expect (reading(straight, zigzag(10.0, 22.0, 8.0, 12.0)) is not none) == is_woven
+  expect (read_as(straight, zigzag(10.0, 22.0, 8.0, 12.0)) is not none) == is_woven
 
   deep =
     with_ropes([[(7.8, 4.2), (16.0, 4.6), (24.2, 4.2)], [(8.0, 8.0), (16.0, 21.0), (24.0, 8.0)]])
-  expect reading(deep, zigzag(13.0, 15.0, 8.0, 10.0)) is none
+  expect read_as(deep, zigzag(13.0, 15.0, 8.0, 10.0)) is none
   expect_woven_upright(deep, :ties, line(zigzag(9.0, 10.5, 7.0, 9.0)))
 }
 
 // The cradle's second rope is level, but it rises steeply to its knot at x = 14.
 test "a scribble is still woven past the steep end of a level rope that crosses its gap" {
-  expect reading(Example.cats_cradle.bridge(), [(11.9, 8.9), (16.4, 8.9)]) == some(([0, 2], true))
+  expect read_as(Example.cats_cradle.bridge(), [(11.9, 8.9), (16.4, 8.9)])
+    == some(([0, 2], :upright))
 }
 
 test "an upright row stops at the end of the shorter rope, whichever that is" {

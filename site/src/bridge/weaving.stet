@@ -4,8 +4,9 @@ import ../rules/point { centimeters, meters }
 import ../rules/rigging { Rigging }
 import ../rules/rope { Knot, Rope, RopeId, Style, Weft, length_to_reach, longest_rope }
 import ../rules/weave { Span, Weave, even_places, places_beyond, spacing_of, weaves_of }
+import ./gap { Reading }
 import ./refusal { Refusal }
-import ./scribble { Scribble, axis_of }
+import ./scribble { Scribble }
 
 // A walkway that stops this many centimeters short of its cable's end is finished off.
 const last_stretch = 150
@@ -18,7 +19,7 @@ pub const snug = 0.15
 // and the cords that those take over from.
 pub data Plan {
   span: Span,
-  is_upright: Bool,
+  reading: Reading,
   weft: Weft,
   places: List<Int>,
   replaced: List<RopeId>,
@@ -76,7 +77,7 @@ pub fn plan(rigging: Rigging, scribble: Scribble, style: Style) -> Plan {
 
   if style == :ties and met.size == 1 and places.size <= replaced.size { fail Refusal.already_tied }
   if places.is_empty() { fail Refusal.already_woven }
-  Plan { span, is_upright: scribble.is_upright, weft: Weft { style, weave }, places, replaced }
+  Plan { span, reading: scribble.reading, weft: Weft { style, weave }, places, replaced }
 }
 
 // The cords that are already in the row that this plan makes, whether it replaces them or not.
@@ -131,7 +132,7 @@ pub fn Plan.cords(self, courses: Map<RopeId, Course>, lift: F64 = 0.0) -> List<R
 
   lower = courses.get(@span.lower) else panic("a span has no lower cable")
   upper = courses.get(@span.upper) else panic("a span has no upper cable")
-  axis = axis_of(lower, meters(@span.from), meters(@span.to), @is_upright)
+  axis = @reading.axis_of_cords(lower, meters(@span.from), meters(@span.to))
   chord = Course.through([lower.point_at(0.0), lower.point_at(lower.length())])
   @places.map(place => {
     foot = lower.point_at(meters(place))

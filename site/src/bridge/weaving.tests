@@ -408,7 +408,7 @@ fn expect_tightened_once(bridge: Bridge, first_new: RopeId, is_held_down: Bool) 
 
   added = Weave { ..row, cords: row.cords.filter(id => id >= first_new) }
   (weft, places) = (Weft { style: :ties, weave: row.id }, places_on(bridge, added, row.span.lower))
-  one_stroke = Plan { span: row.span, is_upright: true, weft, places: places, replaced: [] }
+  one_stroke = Plan { span: row.span, reading: :upright, weft, places: places, replaced: [] }
   is_snug = not is_held_down
     or added.cords.map(id => rope_of(bridge, id)) != one_stroke.cords(untied.rest.courses())
   if is_snug {
