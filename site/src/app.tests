@@ -1,5 +1,7 @@
 import test_tabs { BrowserTab, becomes_true, css, open_blank_tab, open_tab, wait }
-import ./helpers { begin_stroke, corners_of, draw, open_blank, open_gorge, progress, scene, vee }
+import ./helpers {
+  begin_stroke, choose, corners_of, draw, open_blank, open_gorge, parts, progress, scene, vee,
+}
 import ./rules/point { Point }
 
 with test_tabs
@@ -42,14 +44,12 @@ test "a blank page leads from two cliffs to the first rope" {
 test "opening an example or clearing the page can be undone, and doing it twice is one step" {
   tab = open_blank()
   tab.click("Draw your own")
-  tab.click("Examples")
-  tab.click("Grass bridge")
-  expect tab.texts(css(".ledger td:first-child")) == ["Rope 1", "Rope 2", "Walkway 1"]
+  choose(tab, "Grass bridge")
+  expect parts(tab) == ["Rope 1", "Rope 2", "Walkway 1"]
   tab.click("Undo")
   expect tab.count(css(".cliff")) == 0
   tab.click("Undo")
-  expect tab.texts(css(".ledger td:first-child"))
-    == ["Rope 1", "Rope 2", "Rope 3", "Walkway 1", "Ties 1"]
+  expect parts(tab) == ["Rope 1", "Rope 2", "Rope 3", "Walkway 1", "Ties 1"]
 }
 
 test "the page fits a phone, and no number in the table is cut off" {

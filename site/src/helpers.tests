@@ -1,6 +1,8 @@
 // Steps and readings that the page tests share. Positions are in the scene's meters.
+import json
 import test_tabs { BrowserTab, css, open_tab, wait }
 import ./rules/course { Course }
+import ./rules/design { Design }
 import ./rules/point { Point }
 
 pub const scene = css(".scene")
@@ -19,6 +21,17 @@ pub fn begin_stroke(tab: BrowserTab, corners: [(F64, F64)]) {
 pub fn draw(tab: BrowserTab, corners: [(F64, F64)]) {
   begin_stroke(tab, corners)
   tab.pointer_up()
+}
+
+pub fn draw_and_settle(tab: BrowserTab, corners: [(F64, F64)]) {
+  draw(tab, corners)
+  wait(6s)
+}
+
+// Chooses from the Examples menu.
+pub fn choose(tab: BrowserTab, item: Str) {
+  tab.click("Examples")
+  tab.click(item)
 }
 
 // The corners of a path that's drawn with only M and L.
@@ -57,6 +70,14 @@ pub fn open_gorge() -> BrowserTab {
   tab
 }
 
+// Draws these ropes in the gorge, lets each settle, and picks up a tool.
+pub fn open_ropes(ropes: [[(F64, F64)]], tool: Str = "Rope") -> BrowserTab {
+  tab = open_gorge()
+  for corners in ropes { draw_and_settle(tab, corners) }
+  tab.click(tool)
+  tab
+}
+
 // Each half of this V is 8 across and 6 down, so it's 20 m long.
 pub const vee = [(8.0, 6.0), (16.0, 12.0), (24.0, 6.0)]
 
@@ -87,3 +108,17 @@ pub fn traveler_at(tab: BrowserTab, figure: Str) -> Point {
 }
 
 pub fn progress(tab: BrowserTab) -> Text { tab.texts(css(".progress")).join("") }
+
+pub fn captions(tab: BrowserTab) -> List<Text> { tab.texts(css(".scene > .caption")) }
+
+// The whole table, row by row, and then its first and last columns.
+pub fn cells(tab: BrowserTab) -> List<Text> { tab.texts(css(".ledger td")) }
+pub fn parts(tab: BrowserTab) -> List<Text> { tab.texts(css(".ledger td:first-child")) }
+pub fn strands(tab: BrowserTab) -> List<Text> { tab.texts(css(".ledger td:last-child")) }
+
+// The text that's saved stands for a drawing, so two that are equal are alike to the last digit.
+pub fn saved(tab: BrowserTab) -> Text {
+  tab.stored(:local, "design") else panic("nothing was saved")
+}
+
+pub fn saved_design(tab: BrowserTab) -> Design { json.decode<Design>(saved(tab)) }

@@ -1,7 +1,5 @@
 import random
-import ../bridge/helpers {
-  cables_at, course_of, draw, gorge, line, make_a_stroke, overtaut, zigzag,
-}
+import ../bridge/helpers { cables_at, draw, gorge, line, make_a_stroke, overtaut, zigzag }
 import ../physics/net { Net }
 import ../rules/course { Course }
 

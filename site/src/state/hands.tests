@@ -1,5 +1,7 @@
 import test_tabs { BrowserTab, becomes_true, css, wait }
-import ../helpers { begin_stroke, draw, drawn_rope, open_gorge, progress, scene, vee }
+import ../helpers {
+  begin_stroke, cells, draw, draw_and_settle, drawn_rope, open_gorge, progress, scene, vee,
+}
 
 with test_tabs
 
@@ -43,8 +45,6 @@ test "going to another tab drops a stroke that's under way" {
   expect tab.count(css(".pencil")) == 0 and tab.count(css(".cord")) == 0
 }
 
-fn cells(tab: BrowserTab) -> List<Text> { tab.texts(css(".ledger td")) }
-
 fn expect_anchored_at(tab: BrowserTab, x: F64, y: F64) {
   wait(6s)
   rope = drawn_rope(tab, 0)
@@ -84,8 +84,7 @@ test "a rope hangs from the right edge, whatever takes its end there" {
       tab.press("space")
     }
     :adjust => {
-      draw(tab, [(20.0, 8.0), (31.0, 8.0)])
-      wait(6s)
+      draw_and_settle(tab, [(20.0, 8.0), (31.0, 8.0)])
       tab.click("Adjust")
       draw(tab, [(31.0, 8.0), (33.0, 8.0)])
     }
@@ -106,7 +105,6 @@ test "ends that are a meter short of the cliffs only reach them on a small scree
   expect tab.is_visible("Neither end touched a cliff or a rope, so that one fell.")
 
   tab.resize(360, 740)
-  draw(tab, short)
-  wait(6s)
+  draw_and_settle(tab, short)
   expect tab.count(css(".peg")) == 2 and cells(tab)[3] == "4"
 }

@@ -1,12 +1,11 @@
 import random
 import test_tabs { BrowserTab, becomes_true, css, open_tab, wait }
 import ../helpers {
-  begin_stroke, draw, draw_gorge, drawn_rope, open_cables, open_gorge, progress, scribble, vee,
+  begin_stroke, cells, choose, draw, draw_gorge, drawn_rope, open_cables, open_gorge, parts,
+  progress, saved, scribble, vee,
 }
 
 with test_tabs
-
-fn parts(tab: BrowserTab) -> List<Text> { tab.texts(css(".ledger td:first-child")) }
 
 const first_example: List<Text> = ["Rope 1", "Rope 2", "Rope 3", "Walkway 1", "Ties 1"]
 
@@ -30,14 +29,14 @@ test "a redo is saved too, and the loads are worked out again for it" {
   set_time_limit(2m)
   tab = open_gorge()
   draw(tab, vee)
-  with_rope = tab.stored(:local, "design")
+  with_rope = saved(tab)
   tab.click("Undo")
   wait(2s)
-  expect tab.stored(:local, "design") != with_rope
+  expect saved(tab) != with_rope
   tab.click("Redo")
   wait(2s)
-  expect tab.stored(:local, "design") == with_rope
-  expect tab.texts(css(".ledger td"))[2..] == ["71 kg", "3"]
+  expect saved(tab) == with_rope
+  expect cells(tab)[2..] == ["71 kg", "3"]
 }
 
 test "a saved drawing that breaks the rules gives way to the example" {
@@ -45,7 +44,7 @@ test "a saved drawing that breaks the rules gives way to the example" {
   tab = open_gorge()
   draw(tab, [(8.0, 6.0), (16.0, 11.995), (24.0, 6.0)])
   draw(tab, [(16.0, 12.0), (16.0, 15.0)])
-  text = tab.stored(:local, "design") else panic("nothing was saved")
+  text = saved(tab)
   damaged = each(
     text.first_bytes(200),
     text.replace(`"length":2000`, `"length":1500`),
@@ -89,11 +88,6 @@ test "two tabs show one drawing, even if it changes under a tug" {
   expect tab.count(css(".cord")) == 0 and tab.is_disabled("Undo")
 }
 
-fn choose(tab: BrowserTab, item: Str) {
-  tab.click("Examples")
-  tab.click(item)
-}
-
 fn offers_last_drawing(tab: BrowserTab) -> Bool {
   tab.click("Examples")
   expect tab.is_visible("Grass bridge")
@@ -102,7 +96,7 @@ fn offers_last_drawing(tab: BrowserTab) -> Bool {
   is_offered
 }
 
-fn first_length(tab: BrowserTab) -> Text { tab.texts(css(".ledger td"))[1] }
+fn first_length(tab: BrowserTab) -> Text { cells(tab)[1] }
 
 test "my last drawing outlasts two examples and a reload, and bringing it back can be undone" {
   set_time_limit(2m)
@@ -115,7 +109,7 @@ test "my last drawing outlasts two examples and a reload, and bringing it back c
 
   draw_gorge(tab)
   draw(tab, vee)
-  mine = tab.stored(:local, "design")
+  mine = saved(tab)
   choose(tab, "Grass bridge")
   choose(tab, "Cat's cradle")
   cradle = parts(tab)
@@ -124,14 +118,14 @@ test "my last drawing outlasts two examples and a reload, and bringing it back c
 
   choose(tab, "My last drawing")
   wait(4s)
-  expect tab.texts(css(".ledger td")) == ["Rope 1", "20.0 m", "71 kg", "3"]
-  expect tab.count(css(".cliff")) == 2 and tab.stored(:local, "design") == mine
+  expect cells(tab) == ["Rope 1", "20.0 m", "71 kg", "3"]
+  expect tab.count(css(".cliff")) == 2 and saved(tab) == mine
   tab.click("Undo")
   expect parts(tab) == cradle and cradle.size == 7
 
   // That example was read back from storage, and still wasn't taken for a drawing of my own.
   choose(tab, "My last drawing")
-  expect tab.stored(:local, "design") == mine
+  expect saved(tab) == mine
 }
 
 test "my last drawing changes places with another of my own" {
@@ -201,13 +195,10 @@ test "the chosen party stays when the drawing is replaced, and it's they who cro
   tab.click("Draw your own")
   choose(tab, "My last drawing")
   wait(4s)
-  expect tab.texts(css(".ledger td")) == ["Rope 1", "20.0 m", "110 kg", "5"]
+  expect cells(tab) == ["Rope 1", "20.0 m", "110 kg", "5"]
 }
 
 type Move = add_rope | open_example | clear | bring_back | reload | change_tabs
-
-// The text that's saved stands for a drawing, so a drawing has to come back to the last digit.
-fn on_show(tab: BrowserTab) -> Text { tab.stored(:local, "design") else panic("nothing was saved") }
 
 // The rope starts well inside the left cliff, which is drawn first if there's none.
 fn add_rope(tab: BrowserTab, meters: F64) {
@@ -223,7 +214,7 @@ test "whatever is done in two tabs, the last of my drawings to be replaced is th
   other.set_frame_rate(20)
   var is_mine = false, kept: Text? = none
   for step in 0..14 {
-    (move, before) = (Move.all[rng.below(Move.all.size)], on_show(tab))
+    (move, before) = (Move.all[rng.below(Move.all.size)], saved(tab))
     match move {
       :add_rope => {
         add_rope(tab, 1.0 + F64(step) / 4.0)
@@ -241,7 +232,7 @@ test "whatever is done in two tabs, the last of my drawings to be replaced is th
       }
       :bring_back => if kept is some(drawing) {
         choose(tab, "My last drawing")
-        expect on_show(tab) == drawing
+        expect saved(tab) == drawing
         if is_mine { kept = before }
         is_mine = true
       }
@@ -255,7 +246,7 @@ test "whatever is done in two tabs, the last of my drawings to be replaced is th
   if kept is some(drawing) {
     tab.reload()
     choose(tab, "My last drawing")
-    expect on_show(tab) == drawing
+    expect saved(tab) == drawing
   }
 }
 
@@ -274,10 +265,10 @@ test "whatever is undone and redone, going to or from my last drawing leaves bot
   var rng = random.new(each(0..3))
   tab = open_second_drawing()
   tab.reload()
-  var kept = on_file(tab), mine = Set.of([on_show(tab), on_file(tab)])
+  var kept = on_file(tab), mine = Set.of([saved(tab), on_file(tab)])
   var done = List<ModelStep>(), undone = List<ModelStep>()
   for turn in 0..30 {
-    (button, before) = (buttons[rng.below(buttons.size)], on_show(tab))
+    (button, before) = (buttons[rng.below(buttons.size)], saved(tab))
     var step: ModelStep? = none
     match button {
       "Undo" | "Redo" => {
@@ -285,7 +276,7 @@ test "whatever is undone and redone, going to or from my last drawing leaves bot
         expect tab.is_disabled(button) == (step is none)
         taken = step else continue
         tab.click(button)
-        expect on_show(tab) == if button == "Undo" { taken.from } else { taken.to }
+        expect saved(tab) == if button == "Undo" { taken.from } else { taken.to }
         if button == "Undo" { undone.push(taken) } else { done.push(taken) }
         if taken.is_swap and mine.has(before) { kept = before }
       }
@@ -297,14 +288,14 @@ test "whatever is undone and redone, going to or from my last drawing leaves bot
           else => {
             if tab.count(css(".cliff")) == 0 { continue }
             add_rope(tab, 1.0 + F64(turn) / 8.0)
-            mine.add(on_show(tab))
+            mine.add(saved(tab))
           }
         }
 
-        if button == "Last" { expect on_show(tab) == kept }
+        if button == "Last" { expect saved(tab) == kept }
         if button != "Rope" and mine.has(before) { kept = before }
-        if on_show(tab) != before {
-          done.push(ModelStep { from: before, to: on_show(tab), is_swap: button == "Last" })
+        if saved(tab) != before {
+          done.push(ModelStep { from: before, to: saved(tab), is_swap: button == "Last" })
           step = done.last()
           undone.clear()
         }
@@ -314,7 +305,7 @@ test "whatever is undone and redone, going to or from my last drawing leaves bot
     // These two are all that a reload would find.
     if step is some(ModelStep { from, to, is_swap: true }) {
       for drawing in [from, to] {
-        expect not mine.has(drawing) or drawing == on_show(tab) or drawing == on_file(tab)
+        expect not mine.has(drawing) or drawing == saved(tab) or drawing == on_file(tab)
       }
     }
 
@@ -349,7 +340,7 @@ test "with no room to keep my drawing aside, it isn't saved over" {
   set_time_limit(2m)
   tab = open_gorge()
   draw(tab, vee)
-  mine = on_show(tab)
+  mine = saved(tab)
 
   // Chromium has room for this many characters, so a blank page would fit but a second copy won't.
   tab.store(:local, "filler", "x".repeat(5 * 1024 * 1024 - mine.size * 3 / 2))
@@ -357,7 +348,7 @@ test "with no room to keep my drawing aside, it isn't saved over" {
   expect tab.count(css(".cliff")) == 0
     and tab.is_visible("Your changes couldn't be saved on this device.")
   tab.reload()
-  expect on_show(tab) == mine and first_length(tab) == "20.0 m"
+  expect saved(tab) == mine and first_length(tab) == "20.0 m"
 }
 
 test "with no room to keep the drawing that I looked at, undoing the look doesn't save over it" {
@@ -368,7 +359,7 @@ test "with no room to keep the drawing that I looked at, undoing the look doesn'
   tab.click("Draw your own")
   add_rope(tab, 2.0)
   choose(tab, "My last drawing")
-  (large, small) = (on_show(tab), on_file(tab))
+  (large, small) = (saved(tab), on_file(tab))
 
   // There's room for one of each, but not for the large one twice.
   tab.store(:local, "filler", "x".repeat(5 * 1024 * 1024 - (3 * large.size + small.size) / 2))
@@ -376,5 +367,5 @@ test "with no room to keep the drawing that I looked at, undoing the look doesn'
   expect lengths(tab) == "2.0 m"
     and tab.is_visible("Your changes couldn't be saved on this device.")
   tab.reload()
-  expect (on_show(tab), on_file(tab)) == (large, small)
+  expect (saved(tab), on_file(tab)) == (large, small)
 }

@@ -1,31 +1,14 @@
-import json
 import test_tabs { BrowserTab, becomes_true, css, open_tab, wait }
 import ../helpers {
-  begin_stroke, draw, drawn_rope, open_gorge, progress, scene, trace_through, vee,
+  begin_stroke, captions, cells, choose, draw, drawn_rope, open_ropes, progress, saved,
+  saved_design, scene, trace_through, vee,
 }
-import ../rules/design { Design }
 
 with test_tabs
 
-fn cells(tab: BrowserTab) -> List<Text> { tab.texts(css(".ledger td")) }
-fn captions(tab: BrowserTab) -> List<Text> { tab.texts(css(".scene > .caption")) }
-fn saved(tab: BrowserTab) -> Text? { tab.stored(:local, "design") }
-
-// Draws these ropes in the gorge, lets each settle, and picks up the Adjust tool.
-fn open_ropes(ropes: [[(F64, F64)]]) -> BrowserTab {
-  tab = open_gorge()
-  for corners in ropes {
-    draw(tab, corners)
-    wait(6s)
-  }
-
-  tab.click("Adjust")
-  tab
-}
-
 test "a straight rope can't be taken in, and paying it out is a step that's saved" {
   set_time_limit(2m)
-  tab = open_ropes([[(8.0, 6.0), (24.0, 6.0)]])
+  tab = open_ropes([[(8.0, 6.0), (24.0, 6.0)]], tool: "Adjust")
   expect cells(tab)[1] == "16.0 m" and cells(tab)[3] == "58" and tab.count(css(".handle")) == 2
   draw(tab, [(16.0, 6.1), (16.0, 5.85)])
   expect tab.is_visible("That would pull the ropes too tight to hang.") and cells(tab)[3] == "58"
@@ -45,7 +28,7 @@ test "a straight rope can't be taken in, and paying it out is a step that's save
 
 test "a drag's words turn red once it would leave under half a meter, and then it's refused" {
   set_time_limit(2m)
-  tab = open_ropes([[(8.0, 8.0), (10.0, 8.0)]])
+  tab = open_ropes([[(8.0, 8.0), (10.0, 8.0)]], tool: "Adjust")
   begin_stroke(tab, [(8.0, 9.0)])
   for (y, words, red) in [(5.25, "0.5 m", 0), (5.0, "0.4 m", 1), (4.0, "None left", 1)] {
     trace_through(tab, [(8.0, y)])
@@ -58,7 +41,7 @@ test "a drag's words turn red once it would leave under half a meter, and then i
 
 test "a finger takes in a rope that was too low, and then the villager crosses" {
   set_time_limit(2m)
-  tab = open_ropes([[(8.0, 7.0), (16.0, 18.0), (24.0, 7.0)]])
+  tab = open_ropes([[(8.0, 7.0), (16.0, 18.0), (24.0, 7.0)]], tool: "Adjust")
   expect cells(tab)[1] == "27.2 m" and progress(tab).contains("into the river")
   tab.finger_down(scene, 16.0, 17.0)
   tab.finger_move(scene, 16.0, 13.0)
@@ -71,10 +54,10 @@ test "a finger takes in a rope that was too low, and then the villager crosses" 
 
 test "the cords that would come away are marked, and one Undo brings them back" {
   set_time_limit(3m)
-  tab = open_ropes([
-    [(8.0, 4.6), (16.0, 8.6), (24.0, 4.6)],
-    [(8.0, 6.0), (16.0, 10.0), (24.0, 6.0)],
-  ])
+  tab = open_ropes(
+    [[(8.0, 4.6), (16.0, 8.6), (24.0, 4.6)], [(8.0, 6.0), (16.0, 10.0), (24.0, 6.0)]],
+    tool: "Adjust",
+  )
   tab.click("Walkway")
   draw(tab, [(8.0, 5.3), (12.0, 7.9), (16.0, 8.8), (20.0, 7.9), (24.0, 5.3)])
   wait(1s)
@@ -94,7 +77,7 @@ test "the cords that would come away are marked, and one Undo brings them back" 
 
 test "a dragged end shows where it will be tied, and its rope falls once neither end is" {
   set_time_limit(2m)
-  tab = open_ropes([vee])
+  tab = open_ropes([vee], tool: "Adjust")
   draw(tab, [(24.0, 6.0), (29.0, 6.0)])
   expect tab.is_visible("That would pull the ropes too tight to hang.")
 
@@ -117,10 +100,10 @@ test "a dragged end shows where it will be tied, and its rope falls once neither
 
 test "a rope that's tied to a newer one keeps its name and its place, even after a reload" {
   set_time_limit(2m)
-  tab = open_ropes([
-    [(8.0, 9.0), (16.0, 11.0), (24.0, 9.0)],
-    [(8.0, 6.0), (16.0, 8.0), (24.0, 6.0)],
-  ])
+  tab = open_ropes(
+    [[(8.0, 9.0), (16.0, 11.0), (24.0, 9.0)], [(8.0, 6.0), (16.0, 8.0), (24.0, 6.0)]],
+    tool: "Adjust",
+  )
   begin_stroke(tab, [(24.0, 9.0), (16.0, 7.75)])
   expect captions(tab) == ["To Rope 2"]
   tab.pointer_up()
@@ -146,14 +129,7 @@ test "a rope that's tied to a newer one keeps its name and its place, even after
   expect tab.count(css(".hanging[data-rope='0']")) == 1 and tab.count(css(".fray")) == 1
 }
 
-fn saved_length(tab: BrowserTab, id: Int) -> Int {
-  json.decode<Design>(saved(tab) else panic("nothing was saved")).rigging.ropes[id].length
-}
-
-fn choose(tab: BrowserTab, item: Str) {
-  tab.click("Examples")
-  tab.click(item)
-}
+fn saved_length(tab: BrowserTab, id: Int) -> Int { saved_design(tab).rigging.ropes[id].length }
 
 test "taps and a dropped drag change nothing, and an example that the keyboard adjusts is mine" {
   set_time_limit(3m)
@@ -187,7 +163,7 @@ test "taps and a dropped drag change nothing, and an example that the keyboard a
 
 test "a drag adjusts nothing if another tab takes its rope away" {
   set_time_limit(2m)
-  tab = open_ropes([vee])
+  tab = open_ropes([vee], tool: "Adjust")
   other = open_tab("/")
   begin_stroke(tab, each([(16.0, 11.3), (16.0, 13.0)], [(24.0, 6.0), (24.0, 9.0)]))
   other.click("Draw your own")

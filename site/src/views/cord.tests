@@ -2,7 +2,7 @@ import test_tabs { BrowserTab, becomes_true, css, open_tab, wait }
 import ../bridge/examples { Example }
 import ../crossing/party { Party }
 import ../crossing/trial { Trial }
-import ../helpers { draw, drawn_rope, open_gorge, progress, trace_through, vee }
+import ../helpers { captions, cells, draw, drawn_rope, open_gorge, progress, trace_through, vee }
 import ../rules/rope { RopeId }
 import ../rules/strands { Rating }
 import ../rules/weave { weaves_of }
@@ -49,14 +49,13 @@ test "every cable, tie and walkway cord is drawn and described with the strands 
 
     // Drawing a whole row with one thickness would be noticed.
     expect least.strands < most.strands
-    expect tab.texts(css(".ledger td"))[12 + 4 * i..16 + 4 * i]
+    expect cells(tab)[12 + 4 * i..16 + 4 * i]
       == [name, "{cords.size} cords", "{most.load} kg", "{least.strands}–{most.strands}"]
 
     cord = drawn_rope(tab, cords[cords.size - 1])
     middle = cord.point_at(cord.length() / 2.0)
     trace_through(tab, [(middle.x, middle.y)])
-    expect tab.texts(css(".scene > .caption"))
-      == ["A cord of {name}: {most.load} kg, {most.strands} strands"]
+    expect captions(tab) == ["A cord of {name}: {most.load} kg, {most.strands} strands"]
   }
 }
 

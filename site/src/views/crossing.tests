@@ -2,7 +2,8 @@ import json
 import test_tabs { BrowserTab, becomes_true, css, open_tab, wait }
 import ../bridge/helpers as bridges { overtaut }
 import ../helpers {
-  draw, drawn_rope, open_cables, open_gorge, progress, scene, scribble, traveler_at, vee,
+  cells, choose, draw, draw_and_settle, drawn_rope, open_cables, open_gorge, progress, scene,
+  scribble, traveler_at, vee,
 }
 import ../rules/design { Design }
 import ../rules/point { Point }
@@ -70,8 +71,7 @@ test "the llama waits wholly in the picture, and the herder at the top of the la
   tab = open_tab("/")
   tab.click("With a llama")
   for example in ["Hanging road", "Grass bridge", "Cat's cradle"] {
-    tab.click("Examples")
-    tab.click(example)
+    choose(tab, example)
     expect tab.bounding_box(css(".traveler[data-figure='llama']")).x > tab.bounding_box(scene).x
     expect traveler_at(tab, "villager").y.is_near(traveler_at(tab, "llama").y, 0.4)
   }
@@ -123,7 +123,7 @@ test "the page says so when the loads can't be worked out, and shows none" {
   expect progress(tab)
     == "There's no saying what these ropes would have to carry, so nobody will cross."
   expect tab.is_disabled("Send across")
-  expect tab.texts(css(".ledger td")) == ["Rope 1", "16.0 m", "…", "…"]
+  expect cells(tab) == ["Rope 1", "16.0 m", "…", "…"]
 }
 
 const too_low = "Their weight would take the ropes into the river, so nobody will cross."
@@ -138,16 +138,14 @@ fn expect_nobody_to_set_out(tab: BrowserTab) {
 test "nobody is sent over a rope that their weight would take into the river" {
   set_time_limit(2m)
   tab = open_gorge()
-  draw(tab, [(8.0, 7.0), (16.0, 18.0), (24.0, 7.0)])
-  wait(6s)
+  draw_and_settle(tab, [(8.0, 7.0), (16.0, 18.0), (24.0, 7.0)])
   expect drawn_rope(tab, 0).point_at(13.6).y.is_near(17.0, 0.1)
-  expect tab.texts(css(".ledger td"))[2..] == ["74 kg", "3"]
+  expect cells(tab)[2..] == ["74 kg", "3"]
   expect_nobody_to_set_out(tab)
   expect width_of_rope(tab).is_near(0.075 * 3.0.sqrt(), 1e-6)
 
   tab.click("Undo")
-  draw(tab, [(8.0, 7.0), (16.0, 17.0), (24.0, 7.0)])
-  wait(6s)
+  draw_and_settle(tab, [(8.0, 7.0), (16.0, 17.0), (24.0, 7.0)])
   tab.press("s")
   expect becomes_true(30s, () => progress(tab) == "It held, and the villager is safely across.")
 }
@@ -156,8 +154,7 @@ test "nobody sets out over a walkway that their weight would take into the river
   set_time_limit(2m)
   tab = open_gorge()
   draw(tab, [(8.0, 6.5), (16.0, 16.5), (24.0, 6.5)])
-  draw(tab, [(8.0, 8.0), (16.0, 18.0), (24.0, 8.0)])
-  wait(6s)
+  draw_and_settle(tab, [(8.0, 8.0), (16.0, 18.0), (24.0, 8.0)])
   (upper, lower) = (drawn_rope(tab, 0), drawn_rope(tab, 1))
   tab.click("Walkway")
   draw(tab, List.filled_by(25, i => {

@@ -1,5 +1,5 @@
-import test_tabs { BrowserTab, css, wait }
-import ../helpers { draw, open_gorge }
+import test_tabs { BrowserTab, css }
+import ../helpers { draw, draw_and_settle, open_gorge }
 
 with test_tabs
 
@@ -14,13 +14,11 @@ test "the rope tool's hint leads from the first rope to the first weave" {
   tab = open_gorge()
   expect hint(tab) == first
 
-  draw(tab, [(8.0, 6.0), (16.0, 7.0), (24.0, 6.0)])
-  wait(6s)
+  draw_and_settle(tab, [(8.0, 6.0), (16.0, 7.0), (24.0, 6.0)])
   expect hint(tab)
     == "Rope. Draw another a little above or below the first, and then you can weave between them."
 
-  draw(tab, [(8.0, 9.0), (16.0, 11.0), (24.0, 9.0)])
-  wait(6s)
+  draw_and_settle(tab, [(8.0, 9.0), (16.0, 11.0), (24.0, 9.0)])
   expect hint(tab) == "Rope. Draw more, or pick Walkway or Ties and scribble between two ropes."
 
   tab.click("Ties")

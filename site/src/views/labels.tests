@@ -1,6 +1,6 @@
-import test_tabs { BrowserTab, becomes_true, css, open_blank_tab, wait }
+import test_tabs { BrowserTab, becomes_true, css, open_blank_tab }
 import ../bridge/examples { Example }
-import ../helpers { draw, drawn_rope, open_gorge, scene }
+import ../helpers { choose, draw_and_settle, drawn_rope, open_gorge, scene, strands }
 
 with test_tabs
 
@@ -31,8 +31,7 @@ test "each callout names its rope, and is in the picture, clear of every rope an
   tab.resize(each(1280, 390), 800)
   tab.visit("/")
   tab.click(party)
-  tab.click("Examples")
-  tab.click(example.label)
+  choose(tab, example.label)
   expect becomes_true(10s, () => tab.count(css(".callouts text")) > 0)
   texts = tab.texts(css(".callouts text"))
   expect texts.join(", ") == expected
@@ -54,11 +53,10 @@ test "of five ropes that have been thickened, just the four that work hardest ar
   set_time_limit(3m)
   tab = open_gorge()
   for (ends, middle) in [(6.0, 7.0), (8.0, 8.8), (10.0, 10.6), (12.0, 12.4), (14.0, 15.2)] {
-    draw(tab, [(8.0, ends), (16.0, middle), (24.0, ends)])
-    wait(6s)
+    draw_and_settle(tab, [(8.0, ends), (16.0, middle), (24.0, ends)])
   }
 
-  expect tab.texts(css(".ledger td:nth-child(4)")) == ["11", "2", "3", "4", "2"]
+  expect strands(tab) == ["11", "2", "3", "4", "2"]
   expect tab.texts(css(".callouts text"))
     == ["Rope 1: 11 strands", "Rope 4: 4 strands", "Rope 3: 3 strands", "Rope 2: 2 strands"]
 }

@@ -1,9 +1,10 @@
 import test_tabs { BrowserTab, becomes_true, css, open_tab, wait }
-import ../helpers { draw, open_cables, open_gorge, scribble, trace_through, vee }
+import ../helpers {
+  captions, cells, choose, draw, draw_and_settle, open_cables, open_gorge, open_ropes, parts,
+  scribble, trace_through, vee,
+}
 
 with test_tabs
-
-fn cells(tab: BrowserTab) -> List<Text> { tab.texts(css(".ledger td")) }
 
 // The loads are those that crossing/trial.tests works out for this rope.
 test "the table gives a rope's length, load and strands, and never those of an earlier party" {
@@ -31,8 +32,7 @@ fn bottom_of(tab: BrowserTab, selector: Str) -> F64 {
 test "the total of strand stays in view under a long table" {
   set_time_limit(2m)
   tab = open_tab("/")
-  tab.click("Examples")
-  tab.click("Cat's cradle")
+  choose(tab, "Cat's cradle")
   expect becomes_true(10s, () => tab.count(css(".grass")) == 1)
   for (width, height) in [(1366, 625), (1280, 720), (1280, 800)] {
     tab.resize(width, height)
@@ -51,9 +51,9 @@ test "pointing at a rope describes it" {
   draw(tab, [(7.9, 12.0), (12.9, 12.0)])
   wait(8s)
   trace_through(tab, [(16.0, 11.3)])
-  expect tab.texts(css(".scene > .caption")) == ["Rope 1: 71 kg, 3 strands"]
+  expect captions(tab) == ["Rope 1: 71 kg, 3 strands"]
   trace_through(tab, [(7.9, 12.6)])
-  expect tab.texts(css(".scene > .caption")) == ["Rope 2: 5 kg, 1 strand"]
+  expect captions(tab) == ["Rope 2: 5 kg, 1 strand"]
   tab.hover("Porter")
   expect tab.count(css(".scene > .caption")) == 0
 }
@@ -69,39 +69,33 @@ test "pointing at a weave's row picks out its cords" {
   expect tab.count(css(".halo")) == 0
 }
 
-fn open_three_ropes() -> BrowserTab {
-  tab = open_gorge()
-  for (ends, middle) in [(6.0, 7.0), (9.0, 11.0), (12.0, 15.0)] {
-    draw(tab, [(8.0, ends), (16.0, middle), (24.0, ends)])
-    wait(6s)
-  }
+const three_ropes: [[(F64, F64)]] = [
+  [(8.0, 6.0), (16.0, 7.0), (24.0, 6.0)],
+  [(8.0, 9.0), (16.0, 11.0), (24.0, 9.0)],
+  [(8.0, 12.0), (16.0, 15.0), (24.0, 12.0)],
+]
 
-  tab
-}
-
-const three_ropes: List<Text> = [
+const three_rows: List<Text> = [
   "Rope 1", "16.1 m", "269 kg", "11", "Rope 2", "16.5 m", "21 kg", "1", "Rope 3", "17.1 m", "16 kg",
   "1",
 ]
 
 test "clicking a heading sorts the table upward, and clicking it again sorts it downward" {
   set_time_limit(2m)
-  tab = open_three_ropes()
-  expect cells(tab) == three_ropes
+  tab = open_ropes(three_ropes)
+  expect cells(tab) == three_rows
   tab.click("Load")
-  expect tab.texts(css(".ledger td:first-child")) == ["Rope 3", "Rope 2", "Rope 1"]
+  expect parts(tab) == ["Rope 3", "Rope 2", "Rope 1"]
   tab.click("Load")
-  expect cells(tab) == three_ropes
+  expect cells(tab) == three_rows
 }
 
 test "later ropes are numbered afresh when one is untied, and Undo gives their names back" {
   set_time_limit(2m)
-  tab = open_three_ropes()
-  tab.click("Untie")
-  draw(tab, [(16.0, 5.0), (16.0, 7.5)])
-  wait(6s)
+  tab = open_ropes(three_ropes, tool: "Untie")
+  draw_and_settle(tab, [(16.0, 5.0), (16.0, 7.5)])
   expect cells(tab) == ["Rope 1", "16.5 m", "142 kg", "6", "Rope 2", "17.1 m", "16 kg", "1"]
   tab.click("Undo")
   wait(6s)
-  expect cells(tab) == three_ropes
+  expect cells(tab) == three_rows
 }

@@ -1,5 +1,7 @@
 import test_tabs { BrowserTab, css, wait }
-import ../helpers { begin_stroke, draw, drawn_rope, open_gorge, vee }
+import ../helpers {
+  begin_stroke, captions, cells, draw, draw_and_settle, drawn_rope, open_gorge, vee,
+}
 
 with test_tabs
 
@@ -7,7 +9,7 @@ test "a drawn line shows its length, and then settles into a catenary of that le
   set_time_limit(2m)
   tab = open_gorge()
   begin_stroke(tab, vee)
-  expect tab.texts(css(".scene > .caption")) == ["20.0 m"] and tab.count(css(".grip")) == 2
+  expect captions(tab) == ["20.0 m"] and tab.count(css(".grip")) == 2
   tab.pointer_up()
   for _ in 0..10 {
     wait(500ms)
@@ -119,8 +121,7 @@ test "an end that's up to 2 m above a cliff gets a post, and one that's higher i
     each((4.1, 2, 0, "Rope 1, 19.6 m, 92 kg, 4"), (3.9, 1, 1, "Rope 1, 19.7 m, 20 kg, 1"))
 
   tab = open_gorge()
-  draw(tab, [(7.0, 4.1), (16.0, 8.0), (25.0, height)])
-  wait(6s)
+  draw_and_settle(tab, [(7.0, 4.1), (16.0, 8.0), (25.0, height)])
   expect tab.count(css(".post")) == posts and tab.count(css(".fray")) == frayed
-  expect tab.texts(css(".ledger td")).join(", ") == row
+  expect cells(tab).join(", ") == row
 }

@@ -1,20 +1,15 @@
 import test_tabs { BrowserTab, becomes_true, css, open_tab, wait }
-import ../helpers { corners_of, draw, drawn_rope, open_gorge, progress, scene, traveler_at, vee }
+import ../helpers {
+  cells, choose, corners_of, draw, drawn_rope, open_gorge, progress, saved, scene, traveler_at, vee,
+}
 
 with test_tabs
-
-fn cells(tab: BrowserTab) -> List<Text> { tab.texts(css(".ledger td"))[1..] }
 
 fn feet_of(tab: BrowserTab, figure: Str) -> Point { traveler_at(tab, figure) + Point { y: sole } }
 
 fn faces_left(tab: BrowserTab, figure: Str) -> Bool {
   transform = tab.attribute(css(".traveler[data-figure='{figure}']"), "transform")
   transform?.ends_with("scale(-1 1)") else panic("nobody's there")
-}
-
-fn open_example(tab: BrowserTab, label: Str) {
-  tab.click("Examples")
-  tab.click(label)
 }
 
 fn open_rope(party: Str, corners: [(F64, F64)]) -> BrowserTab {
@@ -48,7 +43,7 @@ test "the villager turns round, walks back over the rope, and can be sent across
   set_time_limit(3m)
   tab = open_rope("Villager", vee)
   send_across(tab, "villager")
-  expect cells(tab) == ["20.0 m", "71 kg", "3"] and tab.is_enabled("Send back")
+  expect cells(tab) == ["Rope 1", "20.0 m", "71 kg", "3"] and tab.is_enabled("Send back")
   finish = feet_of(tab, "villager")
   expect finish.x > 24.0 and not faces_left(tab, "villager")
 
@@ -62,7 +57,7 @@ test "the villager turns round, walks back over the rope, and can be sent across
 
   wait_for(tab, "It held, and the villager is safely back.")
   expect_in_view_on(tab, 0, ["villager"])
-  expect tab.is_enabled("Send across") and cells(tab) == ["20.0 m", "71 kg", "3"]
+  expect tab.is_enabled("Send across") and cells(tab) == ["Rope 1", "20.0 m", "71 kg", "3"]
 
   tab.press("s")
   expect feet_of(tab, "villager").x < 8.0 and not faces_left(tab, "villager")
@@ -75,7 +70,7 @@ test "the porter comes back down the ladder" {
   set_time_limit(3m)
   tab = open_rope("Porter", [(8.0, 6.0), (16.0, 12.0), (24.0, 10.0)])
   send_across(tab, "porter")
-  expect cells(tab) == ["18.3 m", "142 kg", "6"]
+  expect cells(tab) == ["Rope 1", "18.3 m", "142 kg", "6"]
   tab.click("Send back")
   for place in [Point { x: 24.9, y: 8.0 }, Point { x: 24.0, y: 10.0 }, Point { x: 8.0, y: 6.0 }] {
     expect becomes_true(15s, () => feet_of(tab, "porter").distance_to(place) < 0.15)
@@ -90,7 +85,7 @@ test "the herder leads the llama back" {
   set_time_limit(3m)
   tab = open_rope("With a llama", [(8.0, 6.0), (16.0, 10.0), (24.0, 6.0)])
   send_across(tab, "herder")
-  expect cells(tab) == ["17.9 m", "222 kg", "9"]
+  expect cells(tab) == ["Rope 1", "17.9 m", "222 kg", "9"]
   llama = feet_of(tab, "llama")
   tab.click("Send back")
   expect feet_of(tab, "llama") == llama and faces_left(tab, "llama")
@@ -110,8 +105,8 @@ test "only the first crossing starts by itself, and walking is neither saved nor
   set_time_limit(3m)
   tab = open_tab("/")
   tab.set_frame_rate(20)
-  open_example(tab, "Grass bridge")
-  saved = tab.stored(:local, "design")
+  choose(tab, "Grass bridge")
+  drawing = saved(tab)
   wait_for(tab, "It held, and the villager is safely across.")
   wait(1m)
   expect_in_view_on(tab, 1, ["villager"])
@@ -126,7 +121,7 @@ test "only the first crossing starts by itself, and walking is neither saved nor
   expect_in_view_on(tab, 0, ["villager"])
 
   // The one step of Undo is the opening of the example.
-  expect tab.stored(:local, "design") == saved
+  expect saved(tab) == drawing
   tab.click("Undo")
   expect tab.count(css(".ladder")) == 2 and tab.is_disabled("Undo")
 }
@@ -146,13 +141,13 @@ test "another party, an adjustment or a reload puts them on the left cliff" {
   expect becomes_true(10s, () => feet_of(tab, "villager").x < 20.0)
   tab.click("Porter")
   expect_to_wait_on_the_left(tab, "porter")
-  expect cells(tab) == ["20.0 m", "110 kg", "5"]
+  expect cells(tab) == ["Rope 1", "20.0 m", "110 kg", "5"]
 
   send_across(tab, "porter")
   tab.click("Adjust")
   draw(tab, [(16.0, 11.3), (16.0, 13.8)])
   expect_to_wait_on_the_left(tab, "porter")
-  expect cells(tab) == ["21.0 m", "111 kg", "5"]
+  expect cells(tab) == ["Rope 1", "21.0 m", "111 kg", "5"]
 
   send_across(tab, "porter")
   tab.reload()
@@ -164,7 +159,7 @@ test "the herder and the llama finish Hanging road wholly in the picture, on eac
   tab = open_tab("/")
   tab.set_frame_rate(20)
   tab.click("With a llama")
-  open_example(tab, "Hanging road")
+  choose(tab, "Hanging road")
   wait_for(tab, "It held, and the herder is safely across.")
   expect_in_view_on(tab, 1, ["villager", "llama"])
   tab.press("s")
@@ -195,14 +190,14 @@ test "the party stays where it is when the drawing is replaced by the very same 
 
   // Nothing has been saved yet, so this tab hears of it when the other saves the same example.
   other = open_tab("/")
-  open_example(other, "Hanging road")
+  choose(other, "Hanging road")
   other.close()
   wait(1s)
   expect tab.is_enabled("Send back")
 
-  open_example(tab, "Hanging road")
+  choose(tab, "Hanging road")
   expect tab.is_enabled("Send back") and feet_of(tab, "villager").x > 26.0
-  open_example(tab, "Grass bridge")
+  choose(tab, "Grass bridge")
   expect tab.is_disabled("Send across") and feet_of(tab, "villager").x < 7.0
 }
 
@@ -210,7 +205,7 @@ test "the party stays where it is after steps that leave the drawing and the par
   set_time_limit(3m)
   tab = open_rope("Villager", vee)
   send_across(tab, "villager")
-  (saved, finish) = (tab.stored(:local, "design"), feet_of(tab, "villager"))
+  (drawing, finish) = (saved(tab), feet_of(tab, "villager"))
 
   tab.click("Villager")
   for tool in ["Rope", "Untie", "Adjust", "Tug"] {
@@ -222,6 +217,6 @@ test "the party stays where it is after steps that leave the drawing and the par
   draw(tab, [(2.0, 6.0), (8.0, 6.0), (8.0, 18.5)])
   tab.click("Undo")
   wait(1s)
-  expect tab.stored(:local, "design") == saved
+  expect saved(tab) == drawing
   expect tab.is_enabled("Send back") and feet_of(tab, "villager") == finish
 }

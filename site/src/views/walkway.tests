@@ -1,10 +1,9 @@
-import json
 import test_tabs { BrowserTab, becomes_true, css, wait }
 import ../bridge/helpers as strokes { zigzag }
 import ../helpers {
-  begin_stroke, dots_of, draw, drawn_rope, open_cables, open_gorge, progress, scribble, vee,
+  begin_stroke, captions, cells, dots_of, draw, draw_and_settle, drawn_rope, open_cables,
+  open_gorge, open_ropes, progress, saved, saved_design, scribble, strands, vee,
 }
-import ../rules/design { Design }
 
 with test_tabs
 
@@ -15,7 +14,7 @@ test "a scribble with the rope tool weaves the ties that it previews, evenly spa
   set_time_limit(2m)
   tab = open_cables()
   begin_stroke(tab, scribble)
-  expect tab.texts(css(".scene > .caption")) == ["9 ties"] and tab.count(css(".cord-sketch")) == 9
+  expect captions(tab) == ["9 ties"] and tab.count(css(".cord-sketch")) == 9
   tab.pointer_up()
   wait(2s)
   expect tab.count(css(".hanging")) == 11 and tab.count(css(".floor")) == 0
@@ -78,7 +77,7 @@ test "a rope that's tied to a tie stays there when the row is scribbled on again
 
   // This goes 4.5 m past the row, whose ties are 1.26 m apart.
   begin_stroke(tab, scribble[9..20])
-  expect tab.texts(css(".scene > .caption")) == ["3 ties"]
+  expect captions(tab) == ["3 ties"]
   tab.pointer_up()
   expect tab.count(css(".hanging")) == 11 and tab.count(css(".falling")) == 0
   wait(1s)
@@ -100,13 +99,13 @@ test "scribbling over ties again and again changes nothing, and the page says so
   tab.click("Ties")
   draw(tab, [(12.0, 7.5), (20.0, 7.5)])
   wait(5s)
-  (drawing, loads) = (tab.stored(:local, "design"), tab.texts(css(".ledger td")))
+  (drawing, loads) = (saved(tab), cells(tab))
   expect loads[16..18] == ["Ties 1", "8 cords"] and not loads.has("…")
 
   for _ in 0..12 {
     expect not tab.is_visible(already_tied)
     draw(tab, [(12.0, 7.5), (20.0, 7.5)])
-    expect tab.texts(css(".ledger td")) == loads and tab.stored(:local, "design") == drawing
+    expect cells(tab) == loads and saved(tab) == drawing
     expect tab.is_visible(already_tied)
     tab.click("Dismiss")
     wait(1s)
@@ -116,23 +115,9 @@ test "scribbling over ties again and again changes nothing, and the page says so
   expect tab.count(css(".hanging")) == 4
 }
 
-// Draws these ropes in the gorge, lets each settle, and picks up a tool.
-fn open_ropes(ropes: [[(F64, F64)]], tool: Str) -> BrowserTab {
-  tab = open_gorge()
-  for corners in ropes { draw_and_settle(tab, corners) }
-  tab.click(tool)
-  tab
-}
-
-fn draw_and_settle(tab: BrowserTab, corners: [(F64, F64)]) {
-  draw(tab, corners)
-  wait(6s)
-}
-
 // The lengths of the drawing's cords, by their ids.
 fn cords(tab: BrowserTab) -> Map<Int, Int> {
-  design = json.decode<Design>(tab.stored(:local, "design") else panic("nothing was saved"))
-  cords = design.rigging.ropes.filter((_, rope) => rope.weft is not none)
+  cords = saved_design(tab).rigging.ropes.filter((_, rope) => rope.weft is not none)
   Map.of(cords.keys(), id => (id, Int(cords[id].length)))
 }
 
@@ -152,8 +137,6 @@ fn expect_load(tab: BrowserTab, row: Int, kilograms: Int) {
   expect shown is some(load) and (load - kilograms).abs() <= max(3, kilograms * 3 / 100)
 }
 
-fn strands(tab: BrowserTab) -> List<Text> { tab.texts(css(".ledger td:nth-child(4)")) }
-
 const shallow = [(8.0, 6.0), (16.0, 7.0), (24.0, 6.0)]
 const deep = [(8.0, 8.0), (16.0, 16.0), (24.0, 8.0)]
 
@@ -168,7 +151,7 @@ test "ties over a deep rope are woven where they're scribbled" {
     (over_left.map(((x, y)) => (32.0 - x, y)), 17.0, lengths.reversed()),
   )
 
-  tab = open_ropes([shallow, deep], "Ties")
+  tab = open_ropes([shallow, deep], tool: "Ties")
   draw_and_settle(tab, stroke)
   expect_lengths(cords(tab).values(), expected, 10)
   expect_upper_ends(tab, left, left + 5.0)
@@ -178,7 +161,7 @@ test "ties over a deep rope are woven where they're scribbled" {
 
 test "so is a walkway" {
   set_time_limit(2m)
-  tab = open_ropes([shallow, deep], "Walkway")
+  tab = open_ropes([shallow, deep], tool: "Walkway")
   draw_and_settle(tab, zigzag(10.0, 15.0, 8.0, 10.0))
   lengths = cords(tab).values()
   expect lengths.size == 14
@@ -188,7 +171,7 @@ test "so is a walkway" {
 
 test "a stroke over the whole of a deep rope makes 13 ties" {
   set_time_limit(2m)
-  tab = open_ropes([shallow, deep], "Ties")
+  tab = open_ropes([shallow, deep], tool: "Ties")
   draw_and_settle(tab, [(10.0, 9.0), (22.0, 9.0)])
   expect cords(tab).size == 13
   expect_load(tab, 0, 344)
@@ -196,7 +179,7 @@ test "a stroke over the whole of a deep rope makes 13 ties" {
 
 test "ties are woven where they're scribbled in the corner between two ropes that share an anchor" {
   set_time_limit(2m)
-  tab = open_ropes([shallow, vee], "Ties")
+  tab = open_ropes([shallow, vee], tool: "Ties")
   draw_and_settle(tab, zigzag(9.5, 12.5, 7.0, 8.0))
   expect_lengths(cords(tab).values(), [135, 198, 254, 300], 10)
   expect_upper_ends(tab, 9.5, 12.5)
@@ -216,7 +199,7 @@ fn expect_light_handrail(tab: BrowserTab) -> List<Int> {
 
 test "a walkway has the same loads and strands, wherever the pen is lifted" {
   set_time_limit(4m)
-  tab = open_ropes([handrail, footrope], "Walkway")
+  tab = open_ropes([handrail, footrope], tool: "Walkway")
   draw_and_settle(tab, whole_way)
   from_one_stroke = expect_light_handrail(tab)
 
