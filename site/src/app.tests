@@ -1,8 +1,9 @@
 import test_tabs { BrowserTab, becomes_true, css, open_blank_tab, open_tab, wait }
 import ./helpers {
-  begin_stroke, choose, corners_of, draw, open_blank, open_gorge, parts, progress, scene, vee,
+  begin_stroke, choose, corners_of, draw, open_blank, open_gorge, parts, progress, scene,
 }
 import ./rules/point { Point }
+import ./shapes { vee }
 
 with test_tabs
 

@@ -78,9 +78,6 @@ pub fn open_ropes(ropes: [[(F64, F64)]], tool: Str = "Rope") -> BrowserTab {
   tab
 }
 
-// Each half of this V is 8 across and 6 down, so it's 20 m long.
-pub const vee = [(8.0, 6.0), (16.0, 12.0), (24.0, 6.0)]
-
 // A rope's line, measured from the picture.
 pub fn drawn_rope(tab: BrowserTab, id: Int) -> Course {
   Course.through(corners_of(tab, ".hanging[data-rope='{id}'] .fiber"))

@@ -4,25 +4,14 @@ import ../crossing/survey { Survey }
 import ../rules/point { Point }
 import ../rules/rope { Anchor, Knot, Weft }
 import ../rules/strands { Rating }
+import ../shapes { vee }
 import ./bridge { Bridge }
 import ./tying { Draft }
-import ./helpers { cables_at, course_of, draw, gorge, line, rope_of }
-
-const vee = [(8.0, 6.0), (16.0, 12.0), (24.0, 6.0)]
-const straight = [(8.0, 6.0), (24.0, 6.0)]
-
-fn rest(edit bridge: Bridge) { bridge = Bridge.at_rest(bridge.design) else panic("no rest") }
-
-// Draws these ropes in the gorge, and lets each come to rest.
-fn gorge_with(ropes: [[(F64, F64)]]) -> Bridge {
-  var bridge = gorge()
-  for corners in ropes {
-    draw(edit bridge, corners)
-    rest(edit bridge)
-  }
-
-  bridge
+import ./helpers {
+  cables_at, course_of, draw, gorge, hardest_pull, line, rested, rested_after_each, rope_of,
 }
+
+const straight = [(8.0, 6.0), (24.0, 6.0)]
 
 fn ratings(bridge: Bridge) -> Map<RopeId, Rating> {
   var survey = Survey(bridge.rest, Route.find(bridge.design, bridge.rest, :villager), :villager)
@@ -56,7 +45,7 @@ fn row_sizes(bridge: Bridge) -> List<Int> {
 }
 
 test "paying out and taking in leave each knot on its own bit of rope" {
-  var bridge = gorge_with([vee, [(8.6, 6.85), (8.6, 9.85)], [(16.0, 11.3), (16.0, 14.3)]])
+  var bridge = rested_after_each([vee, [(8.6, 6.85), (8.6, 9.85)], [(16.0, 11.3), (16.0, 14.3)]])
   (before, knots) = (copy bridge.design, knots_on(bridge, 0))
   expect (knots[0] - 100).abs() <= 5 and (knots[1] - 1000).abs() <= 5
 
@@ -83,7 +72,7 @@ test "a rope with one tied end is adjusted there, and a knot can end up right on
     ([(12.0, 8.0), (8.0, 8.0)], [0, 200], [0, 200]),
   )
 
-  var bridge = gorge_with([corners])
+  var bridge = rested_after_each([corners])
   for place in if rope_of(bridge, 0).start == :loose { [0, 200] } else { [200, 400] } {
     hang_from(edit bridge, 0, place)
   }
@@ -96,7 +85,7 @@ test "a rope with one tied end is adjusted there, and a knot can end up right on
 }
 
 test "a rope that only hangs by what's tied to it is adjusted by half at each end" {
-  var bridge = gorge_with([vee])
+  var bridge = rested_after_each([vee])
   draw(edit bridge, [(16.0, 11.3), (16.0, 15.3)])
   draw(edit bridge, [(16.0, 12.3), (24.0, 12.3)])
   bridge.untie([0])
@@ -105,7 +94,7 @@ test "a rope that only hangs by what's tied to it is adjusted by half at each en
 }
 
 test "a walkway on straight ropes is eased, and keeps its cords as they were cut" {
-  var bridge = gorge_with([[(8.0, 4.6), (24.0, 4.6)], straight])
+  var bridge = rested_after_each([[(8.0, 4.6), (24.0, 4.6)], straight])
   bridge.weave(:walkway, line([(8.0, 5.3), (24.0, 5.3)]))
   expect meters_of_strand(bridge) == 1850
   bridge.pay_out(1, 50)
@@ -123,7 +112,10 @@ test "a walkway on straight ropes is eased, and keeps its cords as they were cut
 }
 
 fn slack_cables() -> Bridge {
-  gorge_with([[(8.0, 4.6), (16.0, 8.6), (24.0, 4.6)], [(8.0, 6.0), (16.0, 10.0), (24.0, 6.0)]])
+  rested_after_each([
+    [(8.0, 4.6), (16.0, 8.6), (24.0, 4.6)],
+    [(8.0, 6.0), (16.0, 10.0), (24.0, 6.0)],
+  ])
 }
 
 test "cords that are taken in past an end come away, and the rest of their row stays" {
@@ -177,7 +169,7 @@ test "a row whose cords cross isn't left with a hole, though it can lose all tha
 }
 
 test "a rope can be adjusted to half a meter or to 80 m, and no further" {
-  var bridge = gorge_with([[(8.0, 8.0), (10.0, 8.0)]])
+  var bridge = rested_after_each([[(8.0, 8.0), (10.0, 8.0)]])
   for amount in [-160, -500] {
     expect bridge.pay_out(0, amount) fails Refusal.too_little_left
   }
@@ -195,12 +187,10 @@ test "paying out stops at 700 m in all" {
   expect bridge.pay_out(1, 10) fails Refusal.out_of_grass
 }
 
-fn hardest(bridge: Bridge) -> F64 { bridge.rest.pulls_by_rope().values().max() else 0.0 }
-
 // A straight rope, with 420 m hanging from its middle as ropes 1 to 6, and a meter as rope 7. Rope
 // 8 has an anchor of its own.
 fn laden() -> Bridge {
-  var bridge = gorge_with([straight])
+  var bridge = rested_after_each([straight])
   for id in 1..=7 {
     hang_from(edit bridge, 0, 800)
     if id < 7 { bridge.pay_out(id, 6900) }
@@ -218,7 +208,7 @@ test "an adjustment can raise the hardest pull up to 5 tonnes, and not past that
   }
 
   // Each meter adds 8 kg.
-  expect 4992.0 < hardest(bridge) <= 5000.0
+  expect 4992.0 < hardest_pull(bridge) <= 5000.0
 }
 
 test "ropes that are over 5 tonnes can be eased or left as they are, but not pulled harder" {
@@ -228,7 +218,7 @@ test "ropes that are over 5 tonnes can be eased or left as they are, but not pul
   expect bridge.pay_out(7, 10) fails Refusal.overstrained
   for amount in [7000, -10, 10, -6000] { bridge.pay_out(8, amount) }
   bridge.pay_out(1, -100)
-  expect hardest(bridge) > 5000.0
+  expect hardest_pull(bridge) > 5000.0
 }
 
 fn drop_end(edit bridge: Bridge, id: RopeId, tip: Tip, at: (F64, F64)) {
@@ -240,7 +230,7 @@ fn lowest_point(bridge: Bridge, id: RopeId) -> Point {
 }
 
 test "an end goes to another anchor if it can reach, or is left loose, and then the rope falls" {
-  var bridge = gorge_with([vee])
+  var bridge = rested_after_each([vee])
   expect drop_end(edit bridge, 0, :finish, (29.0, 6.0)) fails Refusal.too_taut
 
   drop_end(edit bridge, 0, :finish, (24.0, 10.0))
@@ -259,10 +249,12 @@ test "an end goes to another anchor if it can reach, or is left loose, and then 
 }
 
 test "an end can go on a newer rope, which then can't be tied to it" {
-  var bridge =
-    gorge_with([[(8.0, 9.0), (16.0, 11.0), (24.0, 9.0)], [(8.0, 6.0), (16.0, 8.0), (24.0, 6.0)]])
+  var bridge = rested_after_each([
+    [(8.0, 9.0), (16.0, 11.0), (24.0, 9.0)],
+    [(8.0, 6.0), (16.0, 8.0), (24.0, 6.0)],
+  ])
   drop_end(edit bridge, 0, :finish, (16.0, 7.75))
-  rest(edit bridge)
+  bridge = rested(bridge.design)
   expect knots_on(bridge, 1) == [825] and [0, 1].all(id => rope_of(bridge, id).length == 1650)
   expect_rating(bridge, 0, 10, 1)
   expect_rating(bridge, 1, 160, 7)
@@ -273,7 +265,7 @@ test "an end can go on a newer rope, which then can't be tied to it" {
 }
 
 test "a moved end takes its knots along, and leaves the others at its anchor" {
-  var bridge = gorge_with([vee, [(8.0, 6.0), (16.0, 8.0), (24.0, 6.0)]])
+  var bridge = rested_after_each([vee, [(8.0, 6.0), (16.0, 8.0), (24.0, 6.0)]])
   hang_from(edit bridge, 0, 0)
   before = copy bridge.design.rigging.ropes
   drop_end(edit bridge, 0, :start, (8.0, 12.0))
@@ -283,7 +275,7 @@ test "a moved end takes its knots along, and leaves the others at its anchor" {
 }
 
 test "an end that's dropped on its own rope is left loose" {
-  var bridge = gorge_with([vee])
+  var bridge = rested_after_each([vee])
   drop_end(edit bridge, 0, :finish, (16.0, 11.3))
   expect rope_of(bridge, 0).finish == :loose
 }

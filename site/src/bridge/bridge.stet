@@ -199,11 +199,8 @@ fn Bridge.with_snug_ties(self, plan: Plan, untied: Net) -> Bridge? {
 
   var woven = copy self
   woven.weave_over(plan, untied.courses(), weaving.snug) catch _ { return none }
-  if hardest_pull(woven.rest) > 2.0 * hardest_pull(untied) + 200.0 { none } else { woven }
+  if woven.rest.hardest_pull() > 2.0 * untied.hardest_pull() + 200.0 { none } else { woven }
 }
-
-// The hardest pull on any rope, in kilograms.
-fn hardest_pull(net: Net) -> F64 { net.pulls_by_rope().values().max() else 0.0 }
 
 fn Bridge.weave_over(edit self, plan: Plan, courses: Map<RopeId, Course>, lift: F64) {
   proved require plan.only_replaces_bare_cords(@design.rigging)
@@ -280,7 +277,7 @@ spec fn gap(a: End, b: End) -> Int? {
 
 // The hardest pull isn't over 5 tonnes, or else it hasn't risen by more than 10 grams.
 spec fn Bridge.is_no_worse_than(self, before: Bridge) -> Bool {
-  not (hardest_pull(@rest) > 5000.0 and hardest_pull(@rest) > hardest_pull(before.rest) + 0.01)
+  not (@rest.hardest_pull() > 5000.0 and @rest.hardest_pull() > before.rest.hardest_pull() + 0.01)
 }
 
 // Paying a rope out and taking as much in again gives back just the drawing that there was.
@@ -339,8 +336,8 @@ fn carried(course: Course, tip: Tip, goal: Point) -> Course {
 fn Bridge.adjust_to(edit self, take rigging: Rigging, courses: Map<RopeId, Course>) {
   var adjusted = copy self
   adjusted.rebuild(Design { ..@design, rigging }, courses)
-  pull = hardest_pull(adjusted.rest)
-  if pull > most_pull and pull > hardest_pull(@rest) + pull_noise { fail Refusal.overstrained }
+  pull = adjusted.rest.hardest_pull()
+  if pull > most_pull and pull > @rest.hardest_pull() + pull_noise { fail Refusal.overstrained }
   self = adjusted
 }
 

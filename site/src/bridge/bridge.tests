@@ -1,8 +1,6 @@
 import ../rules/rope { Anchor, End, Knot, Weft }
-import ./helpers { course_of, draw, gorge, line, overtaut, rope_of, settle }
-
-// Each half of this V is 8 across and 6 down, so it's 10 long.
-const vee = [(8.0, 6.0), (16.0, 12.0), (24.0, 6.0)]
+import ../shapes { vee }
+import ./helpers { course_of, draw, gorge, hardest_pull, line, overtaut, rested, rope_of, settle }
 
 const left_peg = End.anchor(Anchor { side: :left, x: 800, y: 600 })
 const right_peg = End.anchor(Anchor { side: :right, x: 2400, y: 600 })
@@ -82,7 +80,7 @@ test "the grass also runs out at 400 pieces" {
     _ = design.rigging.add(Rope { length: 50, start: left_peg, finish: :loose })
   }
 
-  var bridge = Bridge.at_rest(design) else panic("no rest")
+  var bridge = rested(design)
   expect draw(edit bridge, vee) fails Refusal.out_of_grass
 }
 
@@ -105,15 +103,15 @@ fn tightened() -> Bridge {
     })
   }
 
-  Bridge.at_rest(design) else panic("no rest")
+  rested(design)
 }
 
 test "ties that are too tight stay as they are until their row grows, and are then cut afresh" {
   var bridge = tightened()
   expect bridge.weave(:ties, line([(12.0, 7.5), (20.0, 7.5)])) fails Refusal.already_tied
-  expect hardest_pull(bridge.rest) > 20_000.0
+  expect hardest_pull(bridge) > 20_000.0
   bridge.weave(:ties, line([(12.0, 7.5), (21.0, 7.5)]))
-  expect hardest_pull(bridge.rest) < 1000.0
+  expect hardest_pull(bridge) < 1000.0
 }
 
 test "a rope that's too heavy for taut ones to hold is refused, so the drawing can be restored" {

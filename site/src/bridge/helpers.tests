@@ -21,20 +21,34 @@ pub fn draw(edit bridge: Bridge, pairs: [(F64, F64)]) {
   bridge.hang(bridge.draft_rope(points(pairs), 0.5))
 }
 
-// An arc that sags by this much in the middle.
-pub fn arc(from: (F64, F64), to: (F64, F64), sag: F64) -> List<(F64, F64)> {
-  List.filled_by(25, i => {
-    share = F64(i) / 24.0
-    (
-      from.0 + (to.0 - from.0) * share,
-      from.1 + (to.1 - from.1) * share + 4.0 * sag * share * (1.0 - share),
-    )
-  })
-}
-
 pub fn settle(edit bridge: Bridge) {
   for _ in 0..300 { bridge.advance(1.0 / 30.0, [], none) }
 }
+
+// A drawing with its ropes at rest, as a reload would hang it.
+pub fn rested(design: Design) -> Bridge { Bridge.at_rest(design) else panic("no rest") }
+
+// Draws these ropes in the gorge. Each is drawn over the others as they hang at rest.
+pub fn rested_after_each(ropes: [[(F64, F64)]]) -> Bridge {
+  var bridge = gorge()
+  for corners in ropes {
+    draw(edit bridge, corners)
+    bridge = rested(bridge.design)
+  }
+
+  bridge
+}
+
+// Draws these ropes in the gorge. Each is drawn over the others while they're still as they were
+// drawn.
+pub fn rested_after_all(ropes: [[(F64, F64)]]) -> Bridge {
+  var bridge = gorge()
+  for corners in ropes { draw(edit bridge, corners) }
+  rested(bridge.design)
+}
+
+// The hardest pull on any rope at rest, in kilograms.
+pub fn hardest_pull(bridge: Bridge) -> F64 { bridge.rest.pulls_by_rope().values().max() else 0.0 }
 
 pub fn rope_of(bridge: Bridge, id: RopeId) -> Rope {
   bridge.design.rigging.ropes.get(id) else panic("no such rope")
@@ -42,12 +56,6 @@ pub fn rope_of(bridge: Bridge, id: RopeId) -> Rope {
 
 pub fn course_of(bridge: Bridge, id: RopeId) -> Course {
   bridge.net.courses().get(id) else panic("no such rope")
-}
-
-// A zigzag from left to right, with a corner every half a meter.
-pub fn zigzag(left: F64, right: F64, top: F64, bottom: F64) -> List<(F64, F64)> {
-  corners = ((right - left) * 2.0).to_int_clamped(0, 100)
-  List.filled_by(corners + 1, i => (left + F64(i) / 2.0, if i % 2 == 0 { top } else { bottom }))
 }
 
 // A gorge with a nearly straight cable at each of these heights.
@@ -68,7 +76,7 @@ pub fn overtaut() -> Bridge {
     finish: :anchor(Anchor { side: :right, x: 2400, y: 788 }),
   })
 
-  Bridge.at_rest(design) else panic("no rest")
+  rested(design)
 }
 
 fn anywhere(edit rng: random.Rng) -> Point {

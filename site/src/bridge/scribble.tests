@@ -1,8 +1,9 @@
 import ../rules/point { meters }
 import ../rules/rope { End, Style }
+import ../shapes { arc, zigzag }
 import ./bridge { Bridge }
 import ./examples { Example }
-import ./helpers { arc, cables_at, course_of, draw, gorge, line, settle, zigzag }
+import ./helpers { cables_at, course_of, draw, gorge, line, rested, rested_after_all, settle }
 
 // These are in steps of 25 cm, from a meter inside the left cliff.
 type Column = Int where 0 <= it <= 56
@@ -50,7 +51,7 @@ test "a scribble that's longer than the gap is wide is woven from end to end, wh
   set_time_limit(3m)
   var bridge = gorge()
   for y in [6.0, 6.0 + F64(gap)] { draw(edit bridge, arc((8.0, y), (24.0, y), F64(sag))) }
-  bridge = Bridge.at_rest(copy bridge.design) else panic("no rest")
+  bridge = rested(bridge.design)
 
   // The cables aren't settled again, since heavy crossers could close the gap.
   for crosser in crossers.filter_map(it => it) { hang_across(edit bridge, crosser) }
@@ -131,7 +132,7 @@ test "between two level ropes, cords go upright and where they're scribbled, how
     draw(edit bridge, arc((8.0, y), (24.0, y + F64(tilt)), 0.3 + F64(sag) * 0.9))
   }
 
-  bridge = Bridge.at_rest(copy bridge.design) else panic("no rest")
+  bridge = rested(bridge.design)
   columns = 4 + extra / 3
   from = start % (57 - columns)
   corners = List.filled_by(columns + 1, i => {
@@ -147,12 +148,6 @@ test "between two level ropes, cords go upright and where they're scribbled, how
   }
 
   expect_woven_upright(bridge, style, line(if is_backward { corners.reversed() } else { corners }))
-}
-
-fn with_ropes(ropes: [[(F64, F64)]]) -> Bridge {
-  var bridge = gorge()
-  for corners in ropes { draw(edit bridge, corners) }
-  Bridge.at_rest(copy bridge.design) else panic("no rest")
 }
 
 // The two cables that a stroke is taken to be between, and which way it's read.
@@ -173,7 +168,7 @@ test "between two hangers, it's the scribble that runs down them that's woven be
 }
 
 test "a scribble isn't woven from a deep rope's steep side to a hanger" {
-  bridge = with_ropes([
+  bridge = rested_after_all([
     [(8.0, 6.0), (16.0, 7.0), (24.0, 6.0)],
     [(8.0, 8.0), (16.0, 16.0), (24.0, 8.0)],
     [(12.0, 6.5), (12.0, 12.0)],
@@ -183,7 +178,7 @@ test "a scribble isn't woven from a deep rope's steep side to a hanger" {
 }
 
 test "a scribble is woven sideways between level ropes that are beside it, and not above and below" {
-  bridge = with_ropes([
+  bridge = rested_after_all([
     [(8.0, 6.0), (16.0, 6.5), (24.0, 6.0)],
     [(10.0, 6.1), (12.0, 14.0), (15.0, 6.4)],
     [(17.0, 6.4), (20.0, 14.0), (22.0, 6.1)],
@@ -204,15 +199,17 @@ test "a rope is level while its ends are further apart across than up or down" {
 
 test "level ropes are woven up to 12 m apart, and further than that not even sideways" {
   (bottom, is_woven) = each((16.2, true), (16.6, false))
-  straight = with_ropes([
+  straight = rested_after_all([
     [(7.8, 4.2), (16.0, 4.6), (24.2, 4.2)],
     [(8.0, bottom - 0.1), (16.0, bottom + 0.3), (24.0, bottom - 0.1)],
   ])
 
   expect (read_as(straight, zigzag(10.0, 22.0, 8.0, 12.0)) is not none) == is_woven
 
-  deep =
-    with_ropes([[(7.8, 4.2), (16.0, 4.6), (24.2, 4.2)], [(8.0, 8.0), (16.0, 21.0), (24.0, 8.0)]])
+  deep = rested_after_all([
+    [(7.8, 4.2), (16.0, 4.6), (24.2, 4.2)],
+    [(8.0, 8.0), (16.0, 21.0), (24.0, 8.0)],
+  ])
   expect read_as(deep, zigzag(13.0, 15.0, 8.0, 10.0)) is none
   expect_woven_upright(deep, :ties, line(zigzag(9.0, 10.5, 7.0, 9.0)))
 }
@@ -225,7 +222,7 @@ test "a scribble is still woven past the steep end of a level rope that crosses 
 
 test "an upright row stops at the end of the shorter rope, whichever that is" {
   (long, short) = each((7.0, 10.0), (10.0, 7.0))
-  var bridge = with_ropes([
+  var bridge = rested_after_all([
     [(8.0, short), (16.0, short + 0.3), (24.0, short)],
     [(4.0, long), (16.0, long + 0.3), (28.0, long)],
   ])
@@ -237,13 +234,15 @@ test "an upright row stops at the end of the shorter rope, whichever that is" {
 }
 
 test "a hanger beside a scribble doesn't hide the steep rope that's under it" {
-  var bridge = with_ropes([arc((8.0, 6.0), (24.0, 11.0), 0.3), arc((8.0, 7.0), (24.0, 12.0), 3.0)])
+  var bridge =
+    rested_after_all([arc((8.0, 6.0), (24.0, 11.0), 0.3), arc((8.0, 7.0), (24.0, 12.0), 3.0)])
   hang_across(edit bridge, :hanger(0))
   expect_woven_upright(bridge, :ties, line([(9.25, 6.65), (10.25, 7.1)]))
 }
 
 test "a stroke that follows a very steep gap isn't woven to a rope that dangles beside it" {
-  var bridge = with_ropes([arc((8.0, 6.0), (24.0, 14.0), 8.4), arc((8.0, 9.0), (24.0, 17.0), 8.4)])
+  var bridge =
+    rested_after_all([arc((8.0, 6.0), (24.0, 14.0), 8.4), arc((8.0, 9.0), (24.0, 17.0), 8.4)])
   corners = [9.0, 10.0].map(x => (x, height_at(bridge, 0, x) + 0.3))
   hang_across(edit bridge, :dangling(0, 13))
   expect_woven_upright(bridge, :ties, line(corners))

@@ -1,5 +1,6 @@
+import ../shapes { arc, vee }
 import ./bridge { Bridge }
-import ./helpers { arc, cables_at, draw, gorge, line, settle }
+import ./helpers { cables_at, draw, gorge, line, settle }
 
 // Cables 0, 1 and 2 are at heights of 6.35, 8.35 and 9.35 in the middle of the gorge.
 fn three_cables() -> Bridge { cables_at([6.0, 8.0, 9.0]) }
@@ -19,7 +20,7 @@ test "a swipe takes the ropes that it crosses and no others, and a tap takes the
 // This rope rests at 11.31 in the middle, and curves up and away from the swipes.
 test "a swipe takes a rope that it brushes within 20 cm, and not one that it's further from" {
   var bridge = gorge()
-  draw(edit bridge, [(8.0, 6.0), (16.0, 12.0), (24.0, 6.0)])
+  draw(edit bridge, vee)
   settle(edit bridge)
   for y in [11.45, 11.49] { expect swept_by(bridge, [(15.4, y), (16.6, y)]) == [0] }
   expect swept_by(bridge, [(15.4, 11.53), (16.6, 11.53)]).is_empty()

@@ -1,7 +1,10 @@
 import ../rules/point { Point }
 import ../rules/weave { weaves_of }
+import ../shapes { arc, zigzag }
 import ./bridge { Bridge }
-import ./helpers { arc, cables_at, course_of, draw, gorge, line, rope_of, settle, zigzag }
+import ./helpers {
+  cables_at, course_of, draw, gorge, hardest_pull, line, rested, rested_after_all, rope_of, settle,
+}
 import ./refusal { Refusal }
 import ./scribble { is_zigzag }
 
@@ -102,12 +105,10 @@ test "scribbling again extends a weave, even one that's all that holds its cable
   expect weaves(bridge).map(it => it.cords.size) == [12]
 }
 
-fn rested(bridge: Bridge) -> Bridge { Bridge.at_rest(copy bridge.design) else panic("no rest") }
-
 // Scribbles ties along a level line, and lets the ropes come to rest.
 fn tie(edit bridge: Bridge, left: F64, right: F64, y: F64) {
   bridge.weave(:ties, line([(left, y), (right, y)]))
-  bridge = rested(bridge)
+  bridge = rested(bridge.design)
 }
 
 fn expect_one_row_like(bridge: Bridge, lengths: [Int], within: Int) {
@@ -119,10 +120,10 @@ fn expect_one_row_like(bridge: Bridge, lengths: [Int], within: Int) {
 }
 
 fn two_vees() -> Bridge {
-  var bridge = gorge()
-  draw(edit bridge, [(8.0, 6.0), (16.0, 7.0), (24.0, 6.0)])
-  draw(edit bridge, [(8.0, 9.0), (16.0, 11.0), (24.0, 9.0)])
-  rested(bridge)
+  rested_after_all([
+    [(8.0, 6.0), (16.0, 7.0), (24.0, 6.0)],
+    [(8.0, 9.0), (16.0, 11.0), (24.0, 9.0)],
+  ])
 }
 
 const from_one_stroke = [327, 339, 349, 355, 359, 361, 359, 355, 349, 339, 327]
@@ -161,7 +162,7 @@ test "a row with a rope tied to it is tightened just once too" {
 // Undercuts a cliff, so that it only holds the anchor at its lip.
 fn undercut(edit bridge: Bridge, face: F64, back: F64) {
   bridge.draw_cliff(line([(back, 6.0), (face, 6.0), (face, 6.4), (back, 7.0), (back, 19.0)]))
-  bridge = rested(bridge)
+  bridge = rested(bridge.design)
 }
 
 test "a rope that only ties hold up, or hold by one end, is neither raised nor let down" {
@@ -387,17 +388,13 @@ test "rows stay whole and evenly spaced, however they're scribbled on, tied to a
   var bridge = if gap == :level { cables_at([6.0, 8.0]) } else { side_by_side() }
   for move in moves {
     make(edit bridge, gap, move)
-    if gap == :upright {
-      bridge = Bridge.at_rest(copy bridge.design) else panic("no rest")
-    }
+    if gap == :upright { bridge = rested(bridge.design) }
 
     expect_sound_rows(bridge)
   }
 }
 
 type Sag = Int where 1 <= it <= 3
-
-fn hardest_pull(bridge: Bridge) -> F64 { bridge.rest.pulls_by_rope().values().max() else 0.0 }
 
 // The ties from `first_new` on have to be those that one stroke would cut, at the same places, in
 // this drawing with their whole row untied.
@@ -432,7 +429,7 @@ test "however a row comes together, a scribble either adds ties that are tighten
     if is_held_down { draw(edit bridge, [(16.0, 9.0 + F64(sags.1)), (x, 15.0)]) }
   }
 
-  bridge = rested(bridge)
+  bridge = rested(bridge.design)
   for (from, to) in scribbles {
     before = copy bridge
     tie(edit bridge, 9.0 + F64(from) / 4.6, 9.0 + F64(to) / 4.6, 8.5) catch refusal {
@@ -447,7 +444,7 @@ test "however a row comes together, a scribble either adds ties that are tighten
     if has_knot and weaves(before).is_empty() {
       middle = course_of(bridge, first_new).point_at(1.0)
       _ = tie_to_cord(edit bridge, first_new, (middle.x, middle.y + 1.5))
-      bridge = rested(bridge)
+      bridge = rested(bridge.design)
     }
   }
 }
@@ -467,7 +464,7 @@ fn lay(edit bridge: Bridge, from: Column, to: Column) {
   })
 
   bridge.weave(:walkway, Course.through(middles))
-  bridge = rested(bridge)
+  bridge = rested(bridge.design)
 }
 
 test "whatever was laid before it, a walkway from end to end has the very cords of one stroke" (
@@ -476,10 +473,11 @@ test "whatever was laid before it, a walkway from end to end has the very cords 
   earlier: [(Column, Column); 3],
 ) {
   set_time_limit(3m)
-  var at_once = gorge()
-  draw(edit at_once, arc((8.0, 6.0), (24.0, 6.0), F64(sags.0)))
-  draw(edit at_once, arc((8.0, 9.0), (24.0, 9.0), F64(sags.1) + 1.0))
-  at_once = rested(at_once)
+  var at_once = rested_after_all([
+    arc((8.0, 6.0), (24.0, 6.0), F64(sags.0)),
+    arc((8.0, 9.0), (24.0, 9.0), F64(sags.1) + 1.0),
+  ])
+
   if has_ties { tie(edit at_once, 10.0, 14.0, 9.0) }
 
   var in_parts = copy at_once

@@ -1,5 +1,6 @@
 import ../bridge/bridge { Bridge }
-import ../bridge/helpers { cables_at, draw, gorge, line, settle, zigzag }
+import ../bridge/helpers { cables_at, draw, gorge, line, settle }
+import ../shapes { zigzag }
 
 fn route_over(bridge: Bridge) -> Route? { Route.find(bridge.design, bridge.net, :villager) }
 

@@ -1,7 +1,7 @@
 // Draws at random, as a careless hand might, and checks the brief's rules on whatever comes of it.
 import random
 import ../bridge/bridge { Bridge }
-import ../bridge/helpers { course_of, gorge, make_a_stroke }
+import ../bridge/helpers { course_of, gorge, make_a_stroke, rested }
 import ../rules/course { Course }
 import ../rules/point { Point, meters }
 import ../rules/rope { Rope }
@@ -67,7 +67,7 @@ fn hardest_pulls(rest: Net, route: Route?) -> Map<RopeId, F64> {
 }
 
 fn expect_the_right_rating_for_each_rope(bridge: Bridge) {
-  rest = Bridge.at_rest(bridge.design)?.net else panic("a drawing couldn't be restored")
+  rest = rested(bridge.design).net
   route = Route.find(bridge.design, rest, :herder)
   var survey = Survey(rest, route, :herder)
   while not survey.is_done() { survey.step() }

@@ -1,7 +1,8 @@
 import random
-import ../bridge/helpers { cables_at, draw, gorge, line, make_a_stroke, overtaut, zigzag }
+import ../bridge/helpers { cables_at, draw, gorge, line, make_a_stroke, overtaut }
 import ../physics/net { Net }
 import ../rules/course { Course }
+import ../shapes { vee, zigzag }
 
 // Runs the bridge and its trial together, as the page does, until the trial reaches this stage.
 fn run_until(edit trial: Trial, edit bridge: Bridge, stage: Stage) {
@@ -23,7 +24,7 @@ fn rated(take bridge: Bridge, party: Party) -> List<(Int, Int)> {
 // This rope is 20 m long, over a span of 16 m.
 fn vee_bridge() -> Bridge {
   var bridge = gorge()
-  draw(edit bridge, [(8.0, 6.0), (16.0, 12.0), (24.0, 6.0)])
+  draw(edit bridge, vee)
   bridge
 }
 

@@ -1,6 +1,6 @@
 import random
 import ../bridge/bridge { Bridge }
-import ../bridge/helpers { gorge, make_a_stroke }
+import ../bridge/helpers { gorge, make_a_stroke, rested }
 
 // The effort of climbing to or from a node, if it's an anchor on this side.
 fn climb(bridge: Bridge, node: Int, side: Side) -> F64? {
@@ -51,7 +51,7 @@ test "a way is found just when there is one, and it's unbroken, dry and the easi
   var bridge = gorge(), rng = random.new(each(0..30))
   for _ in 0..12 {
     make_a_stroke(edit bridge, edit rng)
-    bridge = Bridge.at_rest(copy bridge.design) else panic("no rest")
+    bridge = rested(bridge.design)
     if find_way(bridge.design, bridge.net) is some(way) {
       expect least_effort(bridge)?.is_near(effort_along(bridge, way), 1e-6) == true
     } else {

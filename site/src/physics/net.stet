@@ -175,3 +175,6 @@ pub fn Net.pulls_by_rope(self) -> Map<RopeId, F64> {
 
   hardest
 }
+
+// The hardest pull on any rope, in kilograms.
+pub fn Net.hardest_pull(self) -> F64 { @pulls_by_rope().values().max() else 0.0 }

@@ -1,7 +1,8 @@
 import test_tabs { BrowserTab, becomes_true, css, wait }
 import ../helpers {
-  begin_stroke, cells, draw, draw_and_settle, drawn_rope, open_gorge, progress, scene, vee,
+  begin_stroke, cells, draw, draw_and_settle, drawn_rope, open_gorge, progress, scene,
 }
+import ../shapes { vee }
 
 with test_tabs
 

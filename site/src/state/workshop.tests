@@ -2,8 +2,9 @@ import random
 import test_tabs { BrowserTab, becomes_true, css, open_tab, wait }
 import ../helpers {
   begin_stroke, cells, choose, draw, draw_gorge, drawn_rope, open_cables, open_gorge, parts,
-  progress, saved, scribble, vee,
+  progress, saved, scribble,
 }
+import ../shapes { vee }
 
 with test_tabs
 

@@ -1,8 +1,9 @@
 import test_tabs { BrowserTab, becomes_true, css, open_tab, wait }
 import ../helpers {
   begin_stroke, captions, cells, choose, draw, drawn_rope, open_ropes, progress, saved,
-  saved_design, scene, trace_through, vee,
+  saved_design, scene, trace_through,
 }
+import ../shapes { vee }
 
 with test_tabs
 

@@ -2,10 +2,11 @@ import test_tabs { BrowserTab, becomes_true, css, open_tab, wait }
 import ../bridge/examples { Example }
 import ../crossing/party { Party }
 import ../crossing/trial { Trial }
-import ../helpers { captions, cells, draw, drawn_rope, open_gorge, progress, trace_through, vee }
+import ../helpers { captions, cells, draw, drawn_rope, open_gorge, progress, trace_through }
 import ../rules/rope { RopeId }
 import ../rules/strands { Rating }
 import ../rules/weave { weaves_of }
+import ../shapes { vee }
 
 with test_tabs
 

@@ -3,10 +3,11 @@ import test_tabs { BrowserTab, becomes_true, css, open_tab, wait }
 import ../bridge/helpers as bridges { overtaut }
 import ../helpers {
   cells, choose, draw, draw_and_settle, drawn_rope, open_cables, open_gorge, progress, scene,
-  scribble, traveler_at, vee,
+  scribble, traveler_at,
 }
 import ../rules/design { Design }
 import ../rules/point { Point }
+import ../shapes { vee }
 
 with test_tabs
 

@@ -1,8 +1,9 @@
 import test_tabs { BrowserTab, becomes_true, css, open_tab, wait }
 import ../helpers {
   captions, cells, choose, draw, draw_and_settle, open_cables, open_gorge, open_ropes, parts,
-  scribble, trace_through, vee,
+  scribble, trace_through,
 }
+import ../shapes { vee }
 
 with test_tabs
 

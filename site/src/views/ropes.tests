@@ -1,7 +1,6 @@
 import test_tabs { BrowserTab, css, wait }
-import ../helpers {
-  begin_stroke, captions, cells, draw, draw_and_settle, drawn_rope, open_gorge, vee,
-}
+import ../helpers { begin_stroke, captions, cells, draw, draw_and_settle, drawn_rope, open_gorge }
+import ../shapes { vee }
 
 with test_tabs
 

@@ -1,5 +1,6 @@
 import test_tabs { css, wait }
-import ../helpers { begin_stroke, draw, drawn_rope, open_cables, open_gorge, scene, scribble, vee }
+import ../helpers { begin_stroke, draw, drawn_rope, open_cables, open_gorge, scene, scribble }
+import ../shapes { vee }
 
 with test_tabs
 

@@ -1,7 +1,8 @@
 import test_tabs { BrowserTab, becomes_true, css, open_tab, wait }
 import ../helpers {
-  cells, choose, corners_of, draw, drawn_rope, open_gorge, progress, saved, scene, traveler_at, vee,
+  cells, choose, corners_of, draw, drawn_rope, open_gorge, progress, saved, scene, traveler_at,
 }
+import ../shapes { vee }
 
 with test_tabs
 

@@ -1,9 +1,9 @@
 import test_tabs { BrowserTab, becomes_true, css, wait }
-import ../bridge/helpers as strokes { zigzag }
 import ../helpers {
   begin_stroke, captions, cells, dots_of, draw, draw_and_settle, drawn_rope, open_cables,
-  open_gorge, open_ropes, progress, saved, saved_design, scribble, strands, vee,
+  open_gorge, open_ropes, progress, saved, saved_design, scribble, strands,
 }
+import ../shapes { vee, zigzag }
 
 with test_tabs
 
