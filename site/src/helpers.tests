@@ -119,3 +119,25 @@ pub fn saved(tab: BrowserTab) -> Text {
 }
 
 pub fn saved_design(tab: BrowserTab) -> Design { json.decode<Design>(saved(tab)) }
+
+// The lengths of the drawing's cords, by their ids.
+pub fn cords(tab: BrowserTab) -> Map<Int, Int> {
+  cords = saved_design(tab).rigging.ropes.filter((_, rope) => rope.weft is not none)
+  Map.of(cords.keys(), id => (id, Int(cords[id].length)))
+}
+
+pub fn expect_lengths(found: [Int], lengths: [Int], within: Int) {
+  expect found.size == lengths.size
+  for i, length in found { expect (length - lengths[i]).abs() <= within }
+}
+
+pub fn expect_upper_ends(tab: BrowserTab, left: F64, right: F64) {
+  heads = cords(tab).keys().map(id => drawn_rope(tab, id)).map(it => it.point_at(it.length()).x)
+  expect heads[0].is_near(left, 0.25) and heads[heads.size - 1].is_near(right, 0.25)
+}
+
+// Loads are given to within 3 kg or 3%, whichever is more.
+pub fn expect_load(tab: BrowserTab, row: Int, kilograms: Int) {
+  shown = tab.texts(css(".ledger td:nth-child(3)"))[row].strip_suffix(" kg")?.to_int()
+  expect shown is some(load) and (load - kilograms).abs() <= max(3, kilograms * 3 / 100)
+}

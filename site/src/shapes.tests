@@ -3,6 +3,10 @@
 // Each half of this V is 8 across and 6 down, so it's 20 m long.
 pub const vee = [(8.0, 6.0), (16.0, 12.0), (24.0, 6.0)]
 
+// Two ropes, one over the other, of which the lower has steep sides.
+pub const shallow = [(8.0, 6.0), (16.0, 7.0), (24.0, 6.0)]
+pub const deep = [(8.0, 8.0), (16.0, 16.0), (24.0, 8.0)]
+
 // An arc that sags by this much in the middle.
 pub fn arc(from: (F64, F64), to: (F64, F64), sag: F64) -> List<(F64, F64)> {
   List.filled_by(25, i => {

@@ -1,6 +1,6 @@
 import ../rules/point { meters }
 import ../rules/rope { End, Style }
-import ../shapes { arc, zigzag }
+import ../shapes { arc, deep, shallow, zigzag }
 import ./bridge { Bridge }
 import ./examples { Example }
 import ./helpers { cables_at, course_of, draw, gorge, line, rested, rested_after_all, settle }
@@ -168,12 +168,7 @@ test "between two hangers, it's the scribble that runs down them that's woven be
 }
 
 test "a scribble isn't woven from a deep rope's steep side to a hanger" {
-  bridge = rested_after_all([
-    [(8.0, 6.0), (16.0, 7.0), (24.0, 6.0)],
-    [(8.0, 8.0), (16.0, 16.0), (24.0, 8.0)],
-    [(12.0, 6.5), (12.0, 12.0)],
-  ])
-
+  bridge = rested_after_all([shallow, deep, [(12.0, 6.5), (12.0, 12.0)]])
   expect_woven_upright(bridge, :ties, line(zigzag(9.5, 11.5, 8.5, 10.0)))
 }
 
@@ -206,12 +201,12 @@ test "level ropes are woven up to 12 m apart, and further than that not even sid
 
   expect (read_as(straight, zigzag(10.0, 22.0, 8.0, 12.0)) is not none) == is_woven
 
-  deep = rested_after_all([
+  plunging = rested_after_all([
     [(7.8, 4.2), (16.0, 4.6), (24.2, 4.2)],
     [(8.0, 8.0), (16.0, 21.0), (24.0, 8.0)],
   ])
-  expect read_as(deep, zigzag(13.0, 15.0, 8.0, 10.0)) is none
-  expect_woven_upright(deep, :ties, line(zigzag(9.0, 10.5, 7.0, 9.0)))
+  expect read_as(plunging, zigzag(13.0, 15.0, 8.0, 10.0)) is none
+  expect_woven_upright(plunging, :ties, line(zigzag(9.0, 10.5, 7.0, 9.0)))
 }
 
 // The cradle's second rope is level, but it rises steeply to its knot at x = 14.

@@ -242,7 +242,7 @@ test "a row with a rope hanging from it grows both ways at its own gap, and take
   expect rope_of(bridge, dangling).start.is_on(3)
 }
 
-test "a row with a rope tied to it grows, whichever of two upright ropes is now the lower" {
+test "a row with a rope tied to it grows, whichever of two dangling ropes is now the lower" {
   var bridge = side_by_side()
   bridge.weave(:ties, line([(15.0, 8.0), (15.0, 12.0)]))
   settle(edit bridge)
@@ -319,22 +319,23 @@ expect not is_zigzag(line([(8.0, 6.0), (12.0, 12.0), (16.0, 6.0), (20.0, 12.0), 
 type Column = Int where 0 <= it <= 64
 type Move = scribble(Style, Column, Column) | tie_to(u8) | untie(u8)
 
-// The gap is either between two level cables, or between two ropes that hang side by side.
-type Gap = level | upright
+// How the two ropes hang. A row is woven upright between the first kind, and sideways between the
+// second.
+type Pair = one_above_another | side_by_side
 
-fn spot_in(bridge: Bridge, gap: Gap, column: Column) -> (F64, F64) {
-  if gap == :level { return (8.0 + F64(column) / 4.0, 7.5) }
+fn spot_in(bridge: Bridge, pair: Pair, column: Column) -> (F64, F64) {
+  if pair == :one_above_another { return (8.0 + F64(column) / 4.0, 7.5) }
   along = 1.0 + F64(column) / 6.4
   middle = course_of(bridge, 1).point_at(along).toward(course_of(bridge, 2).point_at(along), 0.5)
   (middle.x, middle.y)
 }
 
-fn make(edit bridge: Bridge, gap: Gap, move: Move) {
+fn make(edit bridge: Bridge, pair: Pair, move: Move) {
   ids = bridge.design.rigging.ropes.keys()
-  added = ids[if gap == :level { 2 } else { 3 }..]
+  added = ids[if pair == :one_above_another { 2 } else { 3 }..]
   match move {
     :scribble(style, from, to) =>
-      bridge.weave(style, line([from, to].map(column => spot_in(bridge, gap, column))))
+      bridge.weave(style, line([from, to].map(column => spot_in(bridge, pair, column))))
     :tie_to(choice) => {
       middle = course_of(bridge, ids[Int(choice) % ids.size]).point_at(0.9)
       draw(edit bridge, [(middle.x, middle.y), (middle.x, middle.y + 0.6)])
@@ -384,11 +385,11 @@ test "rows stay whole and evenly spaced, however they're scribbled on, tied to a
   moves: [Move; 8],
 ) {
   set_time_limit(3m)
-  gap = each(Gap.level, Gap.upright)
-  var bridge = if gap == :level { cables_at([6.0, 8.0]) } else { side_by_side() }
+  pair = each(Pair.one_above_another, Pair.side_by_side)
+  var bridge = if pair == :one_above_another { cables_at([6.0, 8.0]) } else { side_by_side() }
   for move in moves {
-    make(edit bridge, gap, move)
-    if gap == :upright { bridge = rested(bridge.design) }
+    make(edit bridge, pair, move)
+    if pair == :side_by_side { bridge = rested(bridge.design) }
 
     expect_sound_rows(bridge)
   }
