@@ -52,7 +52,7 @@ pub fn run(chosen: Action) {
       pen.choose(:rope)
     }
     :bring_back => if workshop.last_drawing is some(bridge) {
-      workshop.open(bridge, is_bringing_back: true)
+      workshop.open(bridge, is_swap: true)
       pen.choose(:rope)
     }
   }

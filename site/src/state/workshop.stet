@@ -1,6 +1,5 @@
 // The bridge that's on the page, and every change to it.
 import storage
-import extra/undo { History }
 import widgets/toasts
 import ../bridge/bridge { Bridge }
 import ../bridge/drag { Adjustment }
@@ -14,13 +13,11 @@ import ../physics/fall { Fall }
 import ../physics/net { Tug }
 import ../rules/design { Design }
 import ../rules/weave { weaves_of }
+import ./timeline { Step, Timeline }
 
 // The ropes are left alone once they've been slower than this, in meters a second, for a while.
 const creeping = 0.01
 const seconds_until_asleep = 0.5
-
-// A drawing in the history, and whether it was My last drawing that put it on the page.
-data Version { design: Frozen<Design>, was_brought_back: Bool }
 
 live saved = storage.slot("design", Design {}, on.outside_change: follow_other_tab())
 
@@ -31,8 +28,7 @@ pub var bridge = saved_bridge() else Example.hanging_road.bridge()
 pub var trial = Trial(@bridge, :villager)
 pub var falls = List<Fall>()
 var seconds_still = 0.0
-var history = History<Version>(max_steps: 200)
-var was_brought_back = false
+var history = Timeline(@bridge.design)
 
 pub live design = @bridge.design
 pub live rest = @bridge.rest
@@ -63,19 +59,10 @@ fn saved_bridge() -> Bridge? { Bridge.at_rest(try @saved.found) }
 // This tab's history is dropped, since undoing would erase the other tab's work.
 fn follow_other_tab() {
   start_afresh(saved_bridge() else return)
-  @history.clear()
+  @history = Timeline(@design)
 }
 
 fn save() { @saved.set(@design) }
-
-fn version() -> Version {
-  Version { design: @design, was_brought_back: @was_brought_back }
-}
-
-fn record_step(is_bringing_back: Bool = false) {
-  @history.record(version())
-  @was_brought_back = is_bringing_back
-}
 
 // Returns false if there was no room, which leaves what's saved as the only copy of the drawing.
 fn set_own_drawing_aside() -> Bool {
@@ -97,7 +84,7 @@ pub fn change(make: fn(edit Bridge) fails Refusal) -> ignorable Bool {
     }
   }
 
-  record_step()
+  @history.record(Step { design: changed.design })
   install(changed)
   save()
   true
@@ -112,9 +99,9 @@ fn install(take next: Bridge) {
 }
 
 // Puts another drawing in this one's place, as a step that can be undone.
-pub fn open(take other: Bridge, is_bringing_back: Bool = false) {
+pub fn open(take other: Bridge, is_swap: Bool = false) {
   can_save = set_own_drawing_aside()
-  if other.design != @design { record_step(is_bringing_back: is_bringing_back) }
+  if other.design != @design { @history.record(Step { design: other.design, is_swap }) }
   start_afresh(other)
   if can_save { save() }
 }
@@ -127,20 +114,17 @@ fn start_afresh(take other: Bridge) {
 }
 
 pub fn go_back() {
-  var earlier = version()
-  if @history.undo(edit earlier) { restore(earlier, is_swap: @was_brought_back) }
+  if @history.undo() is some(step) { restore(step) }
 }
 
 pub fn go_forward() {
-  var later = version()
-  if @history.redo(edit later) { restore(later, is_swap: later.was_brought_back) }
+  if @history.redo() is some(step) { restore(step) }
 }
 
 // Undoing or redoing My last drawing is a swap, which keeps the drawing that it takes off the page.
-fn restore(stored: Version, is_swap: Bool) {
-  can_save = if is_swap { set_own_drawing_aside() } else { true }
-  install(Bridge.at_rest(stored.design) else panic("a design that has hung before can't be hung"))
-  @was_brought_back = stored.was_brought_back
+fn restore(step: Step) {
+  can_save = if step.is_swap { set_own_drawing_aside() } else { true }
+  install(Bridge.at_rest(step.design) else panic("a design that has hung before can't be hung"))
   @falls.clear()
   if can_save { save() }
 }
@@ -163,7 +147,6 @@ pub fn choose_party(party: Party) {
 // Neither sending the party nor walking it changes the drawing, saves it or touches its history.
 pub fn send() {
   claim identical(@bridge, old @bridge) and identical(@history, old @history)
-  claim @was_brought_back == old @was_brought_back
   claim never uses Storage
 
   @trial.send()
@@ -172,7 +155,6 @@ pub fn send() {
 pub fn advance(seconds: F64, tug: Tug?) {
   require seconds > 0.0
   claim identical(@bridge.design, old @bridge.design) and identical(@history, old @history)
-  claim @was_brought_back == old @was_brought_back
   claim never uses Storage
 
   @bridge.advance(seconds, @trial.burdens(), tug)
