@@ -2,6 +2,7 @@
 import widgets/shortcuts { Command }
 import ../bridge/bridge { Bridge }
 import ../bridge/examples { Example }
+import ./last_drawing
 import ./pen
 import ./tool { Tool }
 import ./workshop
@@ -51,7 +52,7 @@ pub fn run(chosen: Action) {
       workshop.open(example.bridge())
       pen.choose(:rope)
     }
-    :bring_back => if workshop.last_drawing is some(bridge) {
+    :bring_back => if last_drawing.bridge is some(bridge) {
       workshop.open(bridge, is_swap: true)
       pen.choose(:rope)
     }

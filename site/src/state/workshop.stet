@@ -1,9 +1,10 @@
-// The bridge that's on the page, and every change to it.
+// The bridge that's on the page, and every change to it. A Timeline holds its history, and a
+// Trial its party.
 import storage
 import widgets/toasts
 import ../bridge/bridge { Bridge }
 import ../bridge/drag { Adjustment }
-import ../bridge/examples { Example, is_own }
+import ../bridge/examples { Example }
 import ../bridge/refusal { Refusal }
 import ../bridge/tying { Draft }
 import ../crossing/ledger
@@ -13,16 +14,18 @@ import ../physics/fall { Fall }
 import ../physics/net { Tug }
 import ../rules/design { Design }
 import ../rules/weave { weaves_of }
+import ./last_drawing
 import ./timeline { Step, Timeline }
 
 // The ropes are left alone once they've been slower than this, in meters a second, for a while.
 const creeping = 0.01
 const seconds_until_asleep = 0.5
 
-live saved = storage.slot("design", Design {}, on.outside_change: follow_other_tab())
+// A drawing comes onto the page as a `revision` of the one that's there, whose ropes go on from the
+// strands that they had, or as a `replacement`, which takes nothing over from it.
+type Arrival = revision | replacement
 
-// The last of the user's own drawings that another was put in the place of.
-live set_aside = storage.slot("last_drawing", Design {})
+live saved = storage.slot("design", Design {}, on.outside_change: follow_other_tab())
 
 pub var bridge = saved_bridge() else Example.hanging_road.bridge()
 pub var trial = Trial(@bridge, :villager)
@@ -44,30 +47,23 @@ pub live entries = ledger.entries(@design.rigging, @ratings)
 pub live can_undo = @history.can_undo()
 pub live can_redo = @history.can_redo()
 
-// This is none if no drawing is kept, or if the one that's kept is damaged.
-pub live last_drawing = if not @set_aside.is_unreadable and is_own(@set_aside.value) {
-  Bridge.at_rest(@set_aside.value)
-} else {
-  none
-}
-
 pub live is_moving =
   @seconds_still < seconds_until_asleep or @trial.is_busy() or not @falls.is_empty()
 
 fn saved_bridge() -> Bridge? { Bridge.at_rest(try @saved.found) }
 
-// This tab's history is dropped, since undoing would erase the other tab's work.
-fn follow_other_tab() {
-  start_afresh(saved_bridge() else return)
-  @history = Timeline(@design)
-}
-
 fn save() { @saved.set(@design) }
 
-// Returns false if there was no room, which leaves what's saved as the only copy of the drawing.
-fn set_own_drawing_aside() -> Bool {
-  if is_own(@design) { @set_aside.set(@design) }
-  not @set_aside.has_failed
+// If the replaced drawing couldn't be kept, what's saved is the only copy of it, and has to stay.
+fn save_in_place_of(replaced: Design) {
+  last_drawing.keep_if_own(replaced)
+  if not last_drawing.had_no_room { save() }
+}
+
+// This tab's history is dropped, since undoing would erase the other tab's work.
+fn follow_other_tab() {
+  install(saved_bridge() else return, :replacement)
+  @history = Timeline(@design)
 }
 
 // Makes a change, or says why it was refused.
@@ -85,32 +81,31 @@ pub fn change(make: fn(edit Bridge) fails Refusal) -> ignorable Bool {
   }
 
   @history.record(Step { design: changed.design })
-  install(changed)
+  install(changed, :revision)
   save()
   true
 }
 
 // The same drawing over again is no change, so it leaves the party where it is.
-fn install(take next: Bridge) {
+fn install(take next: Bridge, arrival: Arrival) {
   if next.design == @design { return }
   @bridge = next
-  @trial.restart(@bridge, @party)
   @seconds_still = 0.0
+  match arrival {
+    :revision => @trial.restart(@bridge, @party)
+    :replacement => {
+      @trial = Trial(@bridge, @party)
+      @falls.clear()
+    }
+  }
 }
 
 // Puts another drawing in this one's place, as a step that can be undone.
 pub fn open(take other: Bridge, is_swap: Bool = false) {
-  can_save = set_own_drawing_aside()
+  replaced = copy @design
   if other.design != @design { @history.record(Step { design: other.design, is_swap }) }
-  start_afresh(other)
-  if can_save { save() }
-}
-
-fn start_afresh(take other: Bridge) {
-  if other.design == @design { return }
-  install(other)
-  @trial = Trial(@bridge, @party)
-  @falls.clear()
+  install(other, :replacement)
+  save_in_place_of(replaced)
 }
 
 pub fn go_back() {
@@ -123,10 +118,11 @@ pub fn go_forward() {
 
 // Undoing or redoing My last drawing is a swap, which keeps the drawing that it takes off the page.
 fn restore(step: Step) {
-  can_save = if step.is_swap { set_own_drawing_aside() } else { true }
-  install(Bridge.at_rest(step.design) else panic("a design that has hung before can't be hung"))
+  replaced = copy @design
+  restored = Bridge.at_rest(step.design) else panic("a design that has hung before can't be hung")
+  install(restored, :revision)
   @falls.clear()
-  if can_save { save() }
+  if step.is_swap { save_in_place_of(replaced) } else { save() }
 }
 
 pub fn hang(draft: Draft) {

@@ -2,6 +2,7 @@ import icons { Icon }
 import widgets/menus
 import ../bridge/examples { Example }
 import ../state/commands
+import ../state/last_drawing
 import ../state/pen
 import ../state/tool { Tool }
 import ../state/workshop
@@ -44,7 +45,7 @@ pub view Toolbar() {
         for example in Example.all {
           <menus.MenuItem on.click={commands.run(:open(example))}>{example.label}</menus.MenuItem>
         }
-        if workshop.last_drawing is not none {
+        if last_drawing.bridge is not none {
           <menus.MenuItem on.click={commands.run(:bring_back)}>"My last drawing"</menus.MenuItem>
         }
       </menus.Menu>
