@@ -12,16 +12,13 @@ import ../rules/rigging {
 import ../rules/rope { End, Length, Rope, RopeId, Style, Tip, length_to_reach }
 import ../rules/weave { with_their_weaves }
 import ./adjusting
+import ./proposal { Proposal }
 import ./refusal { Refusal }
 import ./scribble { Scribble }
 import ./tying { Draft, Grip, shortest_stroke }
-import ./weaving { Plan }
+import ./weaving
 
 const narrowest_gap = 2.0
-
-// Past these, the page would be too slow to enjoy. The length is in centimeters.
-const most_rope = 70_000
-const most_pieces = 400
 
 // No adjustment may raise the hardest pull past this many kilograms. Two solves of the same ropes
 // differ a little, so a rise of less than `pull_noise` isn't one.
@@ -123,7 +120,7 @@ pub fn Bridge.draw_cliff(edit self, stroke: Course) {
     fail Refusal.no_gap
   }
 
-  @rebuild(design, @net.courses())
+  @rebuild(Proposal(design), @net.courses())
 }
 
 pub fn Bridge.draft_rope(self, stroke: [Point], reach: F64) -> Draft {
@@ -148,73 +145,22 @@ pub fn Bridge.hang(edit self, draft: Draft) {
   id = design.rigging.add(Rope { length, start: draft.start, finish: draft.finish })
     else fail Refusal.unheld
   courses[id] = draft.course
-  @rebuild(design, courses)
+  @rebuild(Proposal(design), courses)
 }
 
 pub fn Bridge.weave(edit self, style: Style, stroke: Course) {
   // Scribbling ties again within one row of them changes no rope's length, knots or load.
   claim if style == :ties and (old self).is_within_ties(stroke) { identical(self, old self) }
 
-  scribbled = Scribble.find(@design.rigging, @net.courses(), stroke) else fail Refusal.no_span
+  courses = @net.courses()
+  scribbled = Scribble.find(@design.rigging, courses, stroke) else fail Refusal.no_span
   plan = weaving.plan(@design.rigging, scribbled, style)
-
-  // Cords are cut to fit the cables at rest, and not as they happen to be swinging.
-  untied = @rest_without_row(plan)
-  if style == :ties and untied is some(net) and @with_snug_ties(plan, net) is some(woven) {
-    self = woven
-  } else {
-    @weave_over(plan, (untied else @rest).courses(), 0.0)
-  }
+  @rebuild(plan.woven_into(@design, @rest), courses)
 }
 
 spec fn Bridge.is_within_ties(self, stroke: Course) -> Bool {
   Scribble.find(@design.rigging, @net.courses(), stroke) is some(scribbled)
     and weaving.is_within_ties(@design.rigging, scribbled)
-}
-
-// How the ropes would hang without the row's earlier cords. New ones are cut for that, as they
-// would be in one stroke. It's none if those cords are all that holds up a cable, or one end of it.
-fn Bridge.rest_without_row(self, plan: Plan) -> Frozen<Net>? {
-  earlier = plan.earlier_cords(@design.rigging)
-  if earlier.is_empty() { return @rest }
-  var rigging = copy @design.rigging
-  rigging.release(earlier, [])
-  untied = try Net.at_rest(Frozen.of(Mesh(rigging)))
-  (now, then) = (@rest.courses(), untied.courses())
-  for cable in [plan.span.lower, plan.span.upper] {
-    if has_dropped(now[cable], try then.get(cable)) { return none }
-  }
-
-  Frozen.of(untied)
-}
-
-// A row hardly lifts a cable's ends, so one that's a meter lower without it hung from it.
-fn has_dropped(before: Course, after: Course) -> Bool {
-  [0.0, before.length()].any(end => after.point_at(end).y > before.point_at(end).y + 1.0)
-}
-
-// Where something holds the lower cable down, snug ties would only strain the rest against it.
-fn Bridge.with_snug_ties(self, plan: Plan, untied: Net) -> Bridge? {
-  proved require plan.only_replaces_bare_cords(@design.rigging)
-
-  var woven = copy self
-  woven.weave_over(plan, untied.courses(), weaving.snug) catch _ { return none }
-  if woven.rest.hardest_pull() > 2.0 * untied.hardest_pull() + 200.0 { none } else { woven }
-}
-
-fn Bridge.weave_over(edit self, plan: Plan, courses: Map<RopeId, Course>, lift: F64) {
-  proved require plan.only_replaces_bare_cords(@design.rigging)
-  claim if succeeds {
-    every i, place in plan.places {
-      @ropes().get(old @design.rigging.next_id + i)?.start is some(:knot(foot))
-        and (foot.rope, foot.place) == (plan.span.lower, place)
-    }
-  }
-
-  cords = plan.cords(courses, lift: lift)
-  var design: Design = copy @design
-  design.rigging.reweave(plan.span.lower, plan.span.upper, plan.replaced, cords)
-  @rebuild(design, @net.courses())
 }
 
 pub fn Bridge.untie(edit self, ropes: [RopeId]) {
@@ -227,7 +173,7 @@ pub fn Bridge.untie(edit self, ropes: [RopeId]) {
   if ropes.is_empty() { fail Refusal.nothing_to_untie }
   var design: Design = copy @design
   design.rigging.release(with_their_weaves(design.rigging, ropes), [])
-  @rebuild(design, @net.courses())
+  @rebuild(Proposal(design), @net.courses())
 }
 
 // Lengthens a drawn rope by `amount` centimeters, or takes it in if that's negative.
@@ -334,21 +280,15 @@ fn carried(course: Course, tip: Tip, goal: Point) -> Course {
 }
 
 fn Bridge.adjust_to(edit self, take rigging: Rigging, courses: Map<RopeId, Course>) {
-  var adjusted = copy self
-  adjusted.rebuild(Design { ..@design, rigging }, courses)
+  adjusted = Proposal(Design { ..@design, rigging })
   pull = adjusted.rest.hardest_pull()
   if pull > most_pull and pull > @rest.hardest_pull() + pull_noise { fail Refusal.overstrained }
-  self = adjusted
+  @rebuild(adjusted, courses)
 }
 
-// The ropes go on from where they are. If this fails, the bridge is left as it was.
-fn Bridge.rebuild(edit self, take design: Design, courses: Map<RopeId, Course>) {
-  if design.rope_used() > most_rope or design.rigging.ropes.size > most_pieces {
-    fail Refusal.out_of_grass
-  }
-
-  rest = Net.at_rest(Frozen.of(Mesh(design.rigging))) else fail Refusal.too_taut
-  @net = Net.laid_along(rest.mesh, courses) else rest
-  @rest = Frozen.of(rest)
-  @design = Frozen.of(design)
+// The ropes go on from where they are.
+fn Bridge.rebuild(edit self, next: Proposal, courses: Map<RopeId, Course>) {
+  @net = Net.laid_along(next.rest.mesh, courses) else next.rest
+  @rest = next.rest
+  @design = next.design
 }

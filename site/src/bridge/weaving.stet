@@ -1,10 +1,14 @@
-// Plans a weave, and cuts its cords.
+// Plans a row of cords, cuts them, and weaves them into a design.
+import ../physics/mesh { Mesh }
+import ../physics/net { Net }
 import ../rules/course { Course }
+import ../rules/design { Design }
 import ../rules/point { centimeters, meters }
 import ../rules/rigging { Rigging }
 import ../rules/rope { Knot, Rope, RopeId, Style, Weft, length_to_reach, longest_rope }
 import ../rules/weave { Span, Weave, even_places, places_beyond, spacing_of, weaves_of }
 import ./gap { Reading }
+import ./proposal { Proposal }
 import ./refusal { Refusal }
 import ./scribble { Scribble }
 
@@ -13,7 +17,7 @@ const last_stretch = 150
 
 // Ties are pulled snug, or they'd hang slack and carry nothing. They take up this share of the
 // lower cable's sag.
-pub const snug = 0.15
+const snug = 0.15
 
 // What a scribble adds to a drawing, which is a cord at each of these places on the lower cable,
 // and the cords that those take over from.
@@ -80,11 +84,6 @@ pub fn plan(rigging: Rigging, scribble: Scribble, style: Style) -> Plan {
   Plan { span, reading: scribble.reading, weft: Weft { style, weave }, places, replaced }
 }
 
-// The cords that are already in the row that this plan makes, whether it replaces them or not.
-pub fn Plan.earlier_cords(self, rigging: Rigging) -> List<RopeId> {
-  @replaced + rigging.ropes.filter((_, rope) => rope.weft == @weft).keys()
-}
-
 // A stretch, widened until it holds all of each row that it meets.
 fn taking_in(rows: [Weave], scribbled: Span, style: Style, rigging: Rigging) -> Span {
   var span = scribbled
@@ -118,6 +117,70 @@ fn finished_off(span: Span, style: Style, rigging: Rigging) -> Span {
     from: if span.from < last_stretch { 0 } else { span.from },
     to: if length - span.to < last_stretch { length } else { span.to },
   }
+}
+
+// Cords are cut to fit the cables at rest, and not as they happen to be swinging.
+pub fn Plan.woven_into(self, design: Design, rest: Frozen<Net>) -> Proposal {
+  proved require @only_replaces_bare_cords(design.rigging)
+
+  unwoven = @rest_without_row(design.rigging, rest)
+  if @weft.style == :ties and unwoven is some(net) and @with_snug_ties(design, net) is some(woven) {
+    return woven
+  }
+
+  @with_cords(design, (unwoven else rest).courses(), 0.0)
+}
+
+// How the ropes would hang without the row's earlier cords. New ones are cut for that, as they
+// would be in one stroke. It's none if those cords are all that holds up a cable, or one end of it.
+fn Plan.rest_without_row(self, rigging: Rigging, rest: Frozen<Net>) -> Frozen<Net>? {
+  earlier = @earlier_cords(rigging)
+  if earlier.is_empty() { return rest }
+  var remaining = copy rigging
+  remaining.release(earlier, [])
+  unwoven = try Net.at_rest(Frozen.of(Mesh(remaining)))
+  (now, then) = (rest.courses(), unwoven.courses())
+  for cable in [@span.lower, @span.upper] {
+    if has_dropped(now[cable], try then.get(cable)) { return none }
+  }
+
+  Frozen.of(unwoven)
+}
+
+// The cords that are already in the row that this plan makes, whether it replaces them or not.
+fn Plan.earlier_cords(self, rigging: Rigging) -> List<RopeId> {
+  @replaced + rigging.ropes.filter((_, rope) => rope.weft == @weft).keys()
+}
+
+// A row hardly lifts a cable's ends, so one that's a meter lower without it hung from it.
+fn has_dropped(before: Course, after: Course) -> Bool {
+  [0.0, before.length()].any(end => after.point_at(end).y > before.point_at(end).y + 1.0)
+}
+
+// This is none if the ties would be refused, or would strain the ropes.
+fn Plan.with_snug_ties(self, design: Design, unwoven: Net) -> Proposal? {
+  proved require @only_replaces_bare_cords(design.rigging)
+
+  woven = @with_cords(design, unwoven.courses(), snug) catch _ { return none }
+  if woven.rest.hardest_pull() > most_snug_pull(unwoven) { none } else { woven }
+}
+
+// The most that snug ties may raise the hardest pull to, in kilograms. Past that, something is
+// holding the lower cable down, and they'd only strain the rest against it.
+fn most_snug_pull(unwoven: Net) -> F64 { 2.0 * unwoven.hardest_pull() + 200.0 }
+
+fn Plan.with_cords(self, design: Design, courses: Map<RopeId, Course>, lift: F64) -> Proposal {
+  proved require @only_replaces_bare_cords(design.rigging)
+  claim if succeeds {
+    every i, place in @places {
+      result.design.rigging.ropes.get(design.rigging.next_id + i)?.start is some(:knot(foot))
+        and (foot.rope, foot.place) == (@span.lower, place)
+    }
+  }
+
+  var woven = copy design
+  woven.rigging.reweave(@span.lower, @span.upper, @replaced, @cords(courses, lift: lift))
+  Proposal(woven)
 }
 
 // Each cord runs straight across from the lower cable to the upper. With a `lift`, they're cut
