@@ -7,7 +7,7 @@ pub table Refusal   | message: Str {
   too_long          | "No rope can be longer than 80 m."
   no_span           | "Scribble along the space between two ropes to weave them together."
   already_tied      | "That stretch is already tied. Scribble further past the row's end to add to it."
-  already_woven     | "That row has a rope tied to it. Scribble further past its end to add to it."
+  no_room_to_grow   | "That row has a rope tied to it. Scribble further past its end to add to it."
   knotted_rows      | "Rows that each have a rope tied to them can't be woven into one."
   nothing_to_untie  | "Tap a rope, or swipe across some, to untie them."
   out_of_grass      | "The village has run out of grass. Untie something first."

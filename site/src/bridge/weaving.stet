@@ -46,46 +46,73 @@ spec fn is_inside(inner: Span, outer: Span) -> Bool {
     and inner.to <= outer.to
 }
 
-// A scribble makes one row with the rows like it that it meets, and they're woven afresh. But a row
-// that has a rope tied to it has to keep its cords, so that one grows at its own spacing.
 pub fn plan(rigging: Rigging, scribble: Scribble, style: Style) -> Plan {
   claim if succeeds { result.only_replaces_bare_cords(rigging) }
   claim if style == :ties and is_within_ties(rigging, scribble) { fails }
 
   rows = weaves_of(rigging).filter(row => row.style == style)
-
-  // Counting ties isn't enough, since a fresh row may have more of them on the very same stretch.
-  is_within_row = rows.any(row => row.span.holds(scribble.span) or row.span.holds(scribble.flipped))
-  if style == :ties and is_within_row { fail Refusal.already_tied }
-
-  // A row that keeps its cords also keeps its lower cable, however the two hang now.
-  flipped = taking_in(rows, scribble.flipped, style, rigging)
-  is_flipped = rows.any(row => {
-    row.span.lower == flipped.lower and meets(row, flipped) and not is_bare(row, flipped, rigging)
-  })
-
-  span = if is_flipped { flipped } else { taking_in(rows, scribble.span, style, rigging) }
-
-  met = rows.filter(row => meets(row, span))
-  var replaced = List<RopeId>(), knotted = List<Weave>()
-  for row in met {
-    if is_bare(row, span, rigging) { replaced.extend(row.cords) } else { knotted.push(row) }
+  meeting = Meeting.find(rows, scribble, style, rigging)
+  places = meeting.places(style)
+  if style == :ties and (is_within_a_row(rows, scribble) or meeting.gains_no_cord(places)) {
+    fail Refusal.already_tied
   }
 
-  (weave, places) = match knotted {
-    [] => (rigging.next_id, even_places(span.from, span.to, spacing_of(style)))
-    [row] if row.span.lower == span.lower => (row.id, places_beyond(row.span, row.gap(), span))
-    [_] => fail Refusal.already_woven
-    else => fail Refusal.knotted_rows
+  if meeting.knotted.size > 1 { fail Refusal.knotted_rows }
+  if places.is_empty() { fail Refusal.no_room_to_grow }
+  Plan {
+    span: meeting.span,
+    reading: scribble.reading,
+    weft: Weft { style, weave: meeting.knotted.first()?.id else rigging.next_id },
+    places,
+    replaced: meeting.bare.flat_map(row => copy row.cords),
+  }
+}
+
+// Counting cords isn't enough, since a fresh row may have more of them on the very same stretch.
+fn is_within_a_row(rows: [Weave], scribble: Scribble) -> Bool {
+  rows.any(row => row.span.holds(scribble.span) or row.span.holds(scribble.flipped))
+}
+
+// A scribble makes one row, on this stretch, with the rows like it that it meets. The `bare` ones
+// are woven afresh. A `knotted` one has a rope tied to it, so it has to keep its cords.
+data Meeting { span: Span, bare: List<Weave>, knotted: List<Weave> }
+
+// A row that keeps its cords also keeps its lower cable, however the two hang now.
+fn Meeting.find(rows: [Weave], scribble: Scribble, style: Style, rigging: Rigging) -> Meeting {
+  flipped = Meeting.on(widened(rows, scribble.flipped, style, rigging), rows, rigging)
+  if flipped.knotted.any(row => row.span.lower == flipped.span.lower) { return flipped }
+  Meeting.on(widened(rows, scribble.span, style, rigging), rows, rigging)
+}
+
+fn Meeting.on(span: Span, rows: [Weave], rigging: Rigging) -> Meeting {
+  var bare = List<Weave>(), knotted = List<Weave>()
+  for row in rows.filter(it => meets(it, span)) {
+    if is_bare(row, span, rigging) { bare.push(row) } else { knotted.push(row) }
   }
 
-  if style == :ties and met.size == 1 and places.size <= replaced.size { fail Refusal.already_tied }
-  if places.is_empty() { fail Refusal.already_woven }
-  Plan { span, reading: scribble.reading, weft: Weft { style, weave }, places, replaced }
+  Meeting { span, bare, knotted }
+}
+
+// Where the new cords go. A knotted row grows at its own spacing, and only along its lower cable.
+fn Meeting.places(self, style: Style) -> List<Int> {
+  match @knotted {
+    [] => even_places(@span.from, @span.to, spacing_of(style))
+    [row] if row.span.lower == @span.lower => places_beyond(row.span, row.gap(), @span)
+    else => []
+  }
+}
+
+// Whether just one row is met, and the stretch is too short to give it another cord.
+fn Meeting.gains_no_cord(self, places: [Int]) -> Bool {
+  match (@bare[..], @knotted[..]) {
+    ([row], []) => places.size <= row.cords.size
+    ([], [row]) => row.span.lower == @span.lower and places.is_empty()
+    else => false
+  }
 }
 
 // A stretch, widened until it holds all of each row that it meets.
-fn taking_in(rows: [Weave], scribbled: Span, style: Style, rigging: Rigging) -> Span {
+fn widened(rows: [Weave], scribbled: Span, style: Style, rigging: Rigging) -> Span {
   var span = scribbled
   loop {
     var wider = finished_off(span, style, rigging)

@@ -270,7 +270,7 @@ test "a walkway with a rope tied to it is refused for that reason, if it has no 
   var bridge = cables_at([6.0, 8.0])
   bridge.weave(:walkway, line([(11.0, 7.0), (13.0, 7.0)]))
   _ = tie_to_cord(edit bridge, 2, (11.0, 12.0))
-  expect bridge.weave(:walkway, line([(11.0, 7.0), (13.2, 7.0)])) fails Refusal.already_woven
+  expect bridge.weave(:walkway, line([(11.0, 7.0), (13.2, 7.0)])) fails Refusal.no_room_to_grow
 }
 
 test "a scribble within a row adds no tie, even where a fresh row would have more" {
