@@ -1,17 +1,21 @@
-// The walk over a cliff top, and the place on it where the party finishes.
-//
-// Distances here are along the ground, going inland from the lip.
+// The walk over a cliff top, and where the party stands on one, as it waits and once it has
+// arrived.
 import ../rules/cliff { Cliff }
 import ../rules/course { Course }
 import ../rules/point { Point, centimeters, meters, scene_width }
 import ./party { Party }
 
 // How many meters of ground are walked on each side. The leader usually stops a little short.
-pub const approach = 4.5
+const approach = 4.5
 const spare_ground = 0.8
 
+// A leader waits this far along the walk, which leaves room for those behind. With no route to
+// walk, they wait this far back from the lip.
+const usual_wait = 2.9
+const back_from_the_lip = 1.6
+
 // Someone who's this far from the edge of the scene is wholly in it.
-pub const elbow_room = 1.0
+const elbow_room = 1.0
 
 // Where a ladder is needed, it leans by this much for each meter that it climbs.
 const ladder_lean = 0.45
@@ -25,7 +29,7 @@ pub fn Clifftop.leading_to(anchor: Point, cliff: Cliff, party: Party) -> Cliffto
   above = if cliff.ground_at(anchor.x) is some(y) { Point { x: anchor.x, y } } else { cliff.lip() }
   x = above.x + inland * min(2.0, (anchor.y - above.y).abs() * ladder_lean)
 
-  // The ground goes on, level, out of the picture.
+  // Distances along this go inland from the lip. It goes on, level, out of the picture.
   edge = cliff.ground[0]
   ground = Course.through(cliff.ground.reversed() + [edge + Point { x: inland * scene_width }])
   ladder_top = ground.nearest(Point { x, y: cliff.ground_at(x) else edge.y }).along
@@ -40,8 +44,21 @@ pub fn Clifftop.leading_to(anchor: Point, cliff: Cliff, party: Party) -> Cliffto
   }
 }
 
-// Of the places for the leader that leave everyone on the ground, this shows the most of them, and
-// is otherwise the nearest to the usual one.
+// How far along the left cliff's walk the leader waits. They move up to bring the last of the party
+// into the picture, as far as there's ground to stand on.
+pub fn Clifftop.start(self, party: Party) -> F64 {
+  last = Course.through(@points).point_at(usual_wait - party.length())
+  min(usual_wait + max(elbow_room - last.x, 0.0), approach)
+}
+
+// How far along a cliff's ground, from the edge of the picture, the leader waits if there's no
+// route.
+pub fn start_without_route(cliff: Cliff) -> F64 {
+  Course.through(cliff.ground).length() - back_from_the_lip
+}
+
+// Of the places for the leader to finish that leave everyone on the ground, this shows the most of
+// them, and is otherwise the nearest to the usual one.
 fn halt_on(ground: Course, usual: F64, party: Party) -> F64 {
   var places: List<F64> = [usual]
   for along in centimeters(party.ground_needed())..centimeters(ground.length()) by 5 {

@@ -5,21 +5,24 @@ import ../rules/course { Course, Mark }
 import ../rules/design { Design }
 import ../rules/point { Point }
 import ../rules/rope { Side }
-import ./clifftop { Clifftop, approach, elbow_room }
+import ./clifftop { Clifftop }
 import ./party { Party }
 import ./wayfinding { find_way }
-
-// A leader waits this far along the route, which leaves room for those behind.
-const usual_wait = 2.9
 
 pub type Footing = ground | ladder | deck | rope
 
 // `footing` is what's underfoot from the stop before to this one. A stop on the ropes has a node.
 data Stop { footing: Footing, node: Node? }
 
-// `resting` has a mark for each stop, as it lies with nobody on the bridge. A leader finishes this
-// far short of its left or its right end.
-pub type Route { stops: List<Stop>, resting: Course, left_finish: F64, right_finish: F64 }
+// `resting` has a mark for each stop, as it lies with nobody on the bridge. A leader first waits at
+// `starting_line`, and finishes this far short of its left or its right end.
+pub type Route {
+  stops: List<Stop>,
+  resting: Course,
+  pub readonly starting_line: F64,
+  left_finish: F64,
+  right_finish: F64,
+}
 
 pub fn Route.find(design: Design, net: Net, party: Party) -> Route? {
   steps = try find_way(design, net)
@@ -47,6 +50,7 @@ pub fn Route.find(design: Design, net: Net, party: Party) -> Route? {
   Route {
     stops,
     resting: Course.through(onto + points + off.reversed()),
+    starting_line: left.start(party),
     left_finish: left.finish,
     right_finish: right.finish,
   }
@@ -62,13 +66,6 @@ pub fn forward(goal: Side) -> F64 {
 }
 
 pub fn Route.length(self) -> F64 { @resting.length() }
-
-// Where the leader waits, if the last of the party keeps this far behind. They move up to bring
-// that one into the picture, as far as there's ground to stand on.
-pub fn Route.starting_line(self, behind: F64) -> F64 {
-  out_of_view = elbow_room - @resting.point_at(usual_wait - behind).x
-  min(usual_wait + max(out_of_view, 0.0), approach)
-}
 
 // Where the leader stops on this cliff.
 pub fn Route.finish_line(self, side: Side) -> F64 {

@@ -4,6 +4,7 @@ import ../bridge/bridge { Bridge }
 import ../physics/net { Burden }
 import ../rules/rope { RopeId, Side }
 import ../rules/strands { Rating, kilograms_per_strand }
+import ./clifftop
 import ./party { Party }
 import ./route { Route, forward }
 import ./survey { Survey, stands_on }
@@ -18,10 +19,9 @@ const least_settling_seconds = 0.8
 const most_settling_seconds = 3.0
 const thickening_seconds = 0.9
 
-// The party is `across` after a crossing in either direction.
 // A trial ends as `unsolved` if the solver can't say what the ropes would carry, and as `too_low`
 // if the party's weight would take them into the river.
-pub type Stage = settling | thickening | ready | crossing | across | unsolved | too_low
+pub type Stage = settling | thickening | ready | crossing | arrived | unsolved | too_low
 
 pub type Trial {
   pub readonly party: Party,
@@ -31,7 +31,8 @@ pub type Trial {
   pub readonly ratings: Frozen<Map<RopeId, Rating>> = Frozen.of(Map()),
   // The cliff that the party is on, or that it set out from if it's crossing.
   pub readonly cliff: Side = :left,
-  // How far along the route each of them is, with the leader first.
+  // How far along the route each of them is, with the leader first. With no route, it's along the
+  // left cliff's ground.
   pub readonly feet: List<F64>,
   survey: Survey,
   resting_pulls: Frozen<Map<RopeId, F64>>,
@@ -49,16 +50,16 @@ pub type Trial {
 
   // Nobody is sent over a route where they'd stand in the river, and no other is called too low.
   claim identical(@survey.route, @route)
-  claim if @stage is :ready | :crossing | :across { not @survey.has_wet_feet }
+  claim if @stage is :ready | :crossing | :arrived { not @survey.has_wet_feet }
   claim if @stage == :too_low { @survey.has_wet_feet }
 
   // The party starts on the left cliff. Short of starting over, it only changes cliffs by finishing
   // a crossing, which leaves its leader at the finish on the other side.
-  claim if @stage is not :crossing | :across { @cliff == :left }
+  claim if @stage is not :crossing | :arrived { @cliff == :left }
   claim every pub method except [restart] {
     (@cliff != old @cliff) == (old @stage == :crossing and @stage != :crossing)
   }
-  claim if @stage == :across {
+  claim if @stage == :arrived {
     @route is some(route) and @feet[0] == route.finish_line(@cliff)
   }
 
@@ -68,14 +69,15 @@ pub type Trial {
 
   // Only the first crossing can start by itself.
   claim every pub method except [restart, send] {
-    if old @stage is :ready | :across { @stage == old @stage }
+    if old @stage is :ready | :arrived { @stage == old @stage }
   }
 
 pub fn Trial.new(bridge: Bridge, party: Party) -> Trial {
   route = Route.find(bridge.design, bridge.rest, party)
+  start = route?.starting_line else bridge.design.left.map(clifftop.start_without_route)
   Trial {
     party,
-    feet: party.in_file(route?.starting_line(party.length()) else 0.0, :right),
+    feet: party.in_file(start else 0.0, :right),
     survey: Survey(bridge.rest, route, party),
     route: Frozen.of(route),
     resting_pulls: Frozen.of(bridge.rest.pulls_by_rope()),
@@ -96,7 +98,7 @@ pub fn Trial.advance(edit self, seconds: F64, top_speed: F64) {
     :settling => @weigh(top_speed)
     :thickening => if @seconds_in_stage >= thickening_seconds { @enter(@stage_once_thickened()) }
     :crossing => @walk(meters_per_second * seconds)
-    :ready | :across | :unsolved | :too_low => {}
+    :ready | :arrived | :unsolved | :too_low => {}
   }
 }
 
@@ -111,7 +113,7 @@ fn Trial.walk(edit self, meters: F64) {
   for i, place in @party.in_file(lead, goal) { @feet[i] = nearer_to(goal, @feet[i], place) }
   if @feet[0] == finish {
     @cliff = goal
-    @enter(:across)
+    @enter(:arrived)
   }
 }
 
@@ -123,7 +125,7 @@ fn nearer_to(side: Side, a: F64, b: F64) -> F64 {
 // The cliff that they're making for. Once they've reached it, they face that way until they're
 // sent.
 pub fn Trial.goal(self) -> Side {
-  if @stage == :across { @cliff } else { @cliff.opposite() }
+  if @stage == :arrived { @cliff } else { @cliff.opposite() }
 }
 
 // Whether this one of the party is on the move, and not waiting for the leader to pass.
@@ -143,8 +145,8 @@ fn Trial.enter(edit self, stage: Stage) {
   proved require stage == :unsolved
     or (@survey.is_done() and identical(@ratings, Frozen.of(@survey.ratings())))
   proved require stage is :thickening | :unsolved or (stage == :too_low) == @survey.has_wet_feet
-  proved require stage is :crossing | :across or @cliff == :left
-  proved require stage != :across
+  proved require stage is :crossing | :arrived or @cliff == :left
+  proved require stage != :arrived
     or (@route is some(route) and @feet[0] == route.finish_line(@cliff))
 
   @stage = stage
@@ -169,10 +171,10 @@ fn Trial.weigh(edit self, top_speed: F64) {
 
 pub fn Trial.is_busy(self) -> Bool { @stage is :settling | :thickening | :crossing }
 
-pub fn Trial.can_send(self) -> Bool { @route is not none and @stage is :ready | :across }
+pub fn Trial.can_send(self) -> Bool { @route is not none and @stage is :ready | :arrived }
 
 pub fn Trial.send(edit self) {
-  claim if old @stage == :across { @stage == :crossing and @goal() != old @cliff }
+  claim if old @stage == :arrived { @stage == :crossing and @goal() != old @cliff }
   claim if old @stage == :crossing { identical(self, old self) }
 
   if @can_send() { @enter(:crossing) }

@@ -59,7 +59,7 @@ test "a bare rope waits for someone to be sent, and nobody sets out before it's 
   run_until(edit trial, edit bridge, :ready)
   expect trial.strands_shown(0) == 3.0
   trial.send()
-  run_until(edit trial, edit bridge, :across)
+  run_until(edit trial, edit bridge, :arrived)
   expect trial.burdens().is_empty() and trial.can_send()
 }
 
@@ -102,7 +102,7 @@ test "a walkway is crossed unasked, and no rope is pulled much harder than its r
 // backward, the leader keeps the pace, and a llama that's on the ropes is 2 m behind.
 fn expect_a_steady_walk(edit trial: Trial, route: Route, onward: F64) {
   nodes = route.distances_to_nodes()
-  while trial.stage != :across {
+  while trial.stage != :arrived {
     before = copy trial.feet
     trial.send()
     trial.advance(0.1, 0.0)
@@ -150,7 +150,7 @@ test "the llama stands still until the herder has passed it" {
   run_until(edit trial, edit bridge, :ready)
   trial.send()
   expect trial.is_walking(0) and trial.is_walking(1)
-  run_until(edit trial, edit bridge, :across)
+  run_until(edit trial, edit bridge, :arrived)
   llama = trial.feet[1]
 
   // The herder has 4 m to go, at 1.9 m a second.

@@ -42,8 +42,8 @@ fn news() -> Text {
     :ready => "There's no walkway, but {subject} is willing to try the bare rope."
     :crossing if is_return => "Here comes {subject}. Ropes redden as they take the weight."
     :crossing => "There goes {subject}. Ropes redden as they take the weight."
-    :across if is_return => "It held, and {subject} is safely back."
-    :across => "It held, and {subject} is safely across."
+    :arrived if is_return => "It held, and {subject} is safely back."
+    :arrived => "It held, and {subject} is safely across."
     :too_low => "Their weight would take the ropes into the river, so nobody will cross."
     :unsolved => "There's no saying what these ropes would have to carry, so nobody will cross."
   }

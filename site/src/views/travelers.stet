@@ -13,18 +13,13 @@ const step_length = 0.62
 // Feet go on top of the turf or the sticks, which are this thick.
 const sole = 0.2
 
-// With no route, the party waits near the lip of the left cliff.
+// With no route, the party stands on the left cliff's ground.
 pub view Travelers() {
   cliff = workshop.design.left else return
   course = workshop.route?.course_on(workshop.bridge.net) else Course.through(cliff.ground)
-  places = if workshop.route is not none {
-    workshop.trial.feet
-  } else {
-    workshop.party.in_file(course.length() - 1.6, :right)
-  }
 
   for i, member in workshop.party.members() key i {
-    along = places[i]
+    along = workshop.trial.feet[i]
     <Traveler
       figure={member.figure}
       course={course}
@@ -84,7 +79,7 @@ fn feet(course: Course, along: F64, gait: F64?) -> List<Point> {
 }
 
 fn bearing_on(footing: Footing) -> Bearing {
-  if workshop.stage == :across { :waving } else if footing == :rope { :balancing } else { :easy }
+  if workshop.stage == :arrived { :waving } else if footing == :rope { :balancing } else { :easy }
 }
 
 pub view Ladders() {

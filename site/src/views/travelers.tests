@@ -127,6 +127,15 @@ test "only the first crossing starts by itself, and walking is neither saved nor
   expect tab.count(css(".ladder")) == 2 and tab.is_disabled("Undo")
 }
 
+test "with no way across, the leader waits 1.6 m back from the lip, with the llama behind" {
+  set_time_limit(2m)
+  tab = open_gorge()
+  tab.click("With a llama")
+  for (figure, x) in [("villager", 6.4), ("llama", 4.4)] {
+    expect feet_of(tab, figure).distance_to(Point { x, y: 6.0 }) < 0.01
+  }
+}
+
 fn expect_to_wait_on_the_left(tab: BrowserTab, figure: Str) {
   expect feet_of(tab, figure).x < 8.0 and tab.is_visible("Send across")
   wait(5s)
