@@ -118,7 +118,7 @@ fn cords_lost(rigging: Rigging, id: RopeId, from: Int, to: Int) -> List<RopeId> 
   }
 
   passed = rigging.ropes.filter((_, rope) => not rope.is_tied_within(id, from, to))
-  if passed.any((_, rope) => rope.weft is none) { fail Refusal.passes_knot }
+  if passed.any((_, rope) => not rope.is_cord()) { fail Refusal.passes_knot }
 
   remnants = weaves_of(rigging)
     .filter(row => row.cords.any(cord => passed.has(cord)))

@@ -24,7 +24,7 @@ pub type Adjustment =
 pub data Handle { rope: RopeId, tip: Tip, point: Point }
 
 pub fn handles(rigging: Rigging, courses: Map<RopeId, Course>) -> List<Handle> {
-  cables_among(rigging, courses)
+  rigging.cables_among(courses)
     .map((rope, course) => [
       Handle { rope, tip: :start, point: course.point_at(0.0) },
       Handle { rope, tip: :finish, point: course.point_at(course.length()) },
@@ -32,16 +32,12 @@ pub fn handles(rigging: Rigging, courses: Map<RopeId, Course>) -> List<Handle> {
     .flat_map(pair => pair)
 }
 
-fn cables_among(rigging: Rigging, courses: Map<RopeId, Course>) -> Map<RopeId, Course> {
-  courses.filter((id, _) => rigging.ropes[id].weft is none)
-}
-
 // This is none if the drag didn't begin on a drawn rope. A tap asks for the rope as it already is.
 pub fn Adjustment.find(bridge: Bridge, drag: [Point], reach: F64) -> Adjustment? {
   require not drag.is_empty()
 
   (rigging, press, drop) = (bridge.design.rigging, drag[0], drag[drag.size - 1])
-  cables = cables_among(rigging, bridge.net.courses())
+  cables = rigging.cables_among(bridge.net.courses())
 
   // A hand trembles by a few pixels as it taps.
   is_tap = drag.all(point => point.distance_to(press) < reach / 4.0)

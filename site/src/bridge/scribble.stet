@@ -17,7 +17,7 @@ pub data Scribble { span: Span, flipped: Span, reading: Reading }
 data Cover { on_first: List<Int>, on_second: List<Int>, drop: F64 }
 
 pub fn Scribble.find(rigging: Rigging, courses: Map<RopeId, Course>, stroke: Course) -> Scribble? {
-  cables = courses.filter((id, _) => rigging.ropes.get(id) is some(rope) and rope.weft is none)
+  cables = rigging.cables_among(courses)
   points = stroke.sampled(max(0.2, stroke.length() / 240.0))
   outlooks = points.map(point => Outlook(cables, point))
   Choice { first, second, reading } = try Choice.by_vote(cables, outlooks)

@@ -58,7 +58,7 @@ pub fn touched(design: Design, courses: Map<RopeId, Course>, point: Point, reach
   var best: Knot? = none, least = reach
   for rope, course in courses {
     mark = course.nearest(point)
-    is_cord = design.rigging.ropes.get(rope)?.weft is not none
+    is_cord = design.rigging.ropes[rope].is_cord()
     distance = mark.point.distance_to(point) + if is_cord { reach / 3.0 } else { 0.0 }
     if distance >= least { continue }
     least = distance

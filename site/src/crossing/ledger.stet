@@ -20,10 +20,8 @@ pub Entry is fields.Fields
 
 pub fn entries(rigging: Rigging, ratings: Map<RopeId, Rating>) -> List<Entry> {
   var lines = List<Entry>()
-  for id, rope in rigging.ropes {
-    if rope.weft is none {
-      lines.push(entry("Rope {lines.size + 1}", [id], rigging, ratings))
-    }
+  for id, _ in rigging.cables() {
+    lines.push(entry("Rope {lines.size + 1}", [id], rigging, ratings))
   }
 
   weaves = weaves_of(rigging)

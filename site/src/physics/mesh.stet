@@ -189,7 +189,7 @@ fn Mesh.add_links(edit self, id: RopeId, rope: Rope, weaves: [Weave]) {
     and every i, link in old @links { identical(@links[i], link) }
 
   stations = @stations.get(id) else panic("a rope has no stations")
-  own_weight = if rope.weft is none { cable_kilograms_per_meter } else { cord_kilograms_per_meter }
+  own_weight = if rope.is_cord() { cord_kilograms_per_meter } else { cable_kilograms_per_meter }
   for i in 1..stations.size {
     (first, second) = (stations[i - 1], stations[i])
     length = meters(second.place - first.place)

@@ -1,5 +1,6 @@
 // All the ropes that are hanging, and how they're tied.
 import json { Json }
+import ./course { Course }
 import ./laying { can_still_be_laid, has_no_ring }
 import ./rope { Anchor, End, Length, Rope, RopeId, Tip }
 import ./support {
@@ -64,6 +65,13 @@ pub spec fn keeps_every_knot(before: Map<RopeId, Rope>, after: Map<RopeId, Rope>
 }
 
 pub fn Rigging.new() -> Rigging { Rigging {} }
+
+// The ropes that someone drew, from the oldest.
+pub fn Rigging.cables(self) -> Map<RopeId, Rope> { @ropes.filter((_, rope) => not rope.is_cord()) }
+
+pub fn Rigging.cables_among(self, courses: Map<RopeId, Course>) -> Map<RopeId, Course> {
+  courses.filter((id, _) => not @ropes[id].is_cord())
+}
 
 // Whether this is a cord between these two cables, either way up, that has nothing tied to it.
 pub fn Rigging.is_bare_cord(self, id: RopeId, lower: RopeId, upper: RopeId) -> Bool {

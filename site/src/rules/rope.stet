@@ -31,7 +31,7 @@ pub type Style = ties | walkway
 // the upper. The cords of one weave have the same `weave`.
 pub data Weft { style: Style, weave: Int }
 
-// A rope that isn't a weft is a cable, which someone drew.
+// A rope with a weft is a cord. Any other is a cable, which someone drew.
 pub data Rope { length: Length, start: End, finish: End, weft: Weft? = none }
 
 pub Side is Json
@@ -54,12 +54,14 @@ pub fn Rope.with_end(self, tip: Tip, end: End) -> Rope {
   if tip == :start { Rope { ..self, start: end } } else { Rope { ..self, finish: end } }
 }
 
+pub fn Rope.is_cord(self) -> Bool { @weft is not none }
+
 pub fn Rope.is_anchored(self) -> Bool { @start is :anchor(_) or @finish is :anchor(_) }
 
 pub fn Rope.is_tied_to(self, host: RopeId) -> Bool { @start.is_on(host) or @finish.is_on(host) }
 
 pub fn Rope.is_cord_between(self, lower: RopeId, upper: RopeId) -> Bool {
-  @weft is not none and @start.is_on(lower) and @finish.is_on(upper)
+  @is_cord() and @start.is_on(lower) and @finish.is_on(upper)
 }
 
 // This rope, with an end left loose if it was tied to one of these ropes or anchors.

@@ -5,7 +5,7 @@ import ../state/workshop
 import ./paths { spot }
 import ./sketch { Caption }
 
-live cable_count = workshop.design.rigging.ropes.count((_, rope) => rope.weft is none)
+live cable_count = workshop.design.rigging.cables().size
 
 pub view Hint() {
   <p class="hint">

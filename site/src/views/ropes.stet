@@ -9,7 +9,7 @@ import ./walkway { Floor, Side }
 
 pub view Ropes() {
   live walkways = workshop.weaves.filter(weave => weave.style == :walkway)
-  live cables = workshop.design.rigging.ropes.filter((_, rope) => rope.weft is none)
+  live cables = workshop.design.rigging.cables()
 
   <Anchors/>
   for weave in @walkways { <Side weave={weave}/> }
