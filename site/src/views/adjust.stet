@@ -3,9 +3,9 @@ import ../bridge/drag { Adjustment, handles }
 import ../rules/point { Point, meters }
 import ../rules/rope { End, RopeId }
 import ../state/workshop
+import ./caption { Caption }
 import ./paths { through }
 import ./ropes { Halo }
-import ./sketch { Caption }
 
 pub view Handles() {
   for i, handle in handles(workshop.design.rigging, workshop.courses) key i {

@@ -2,8 +2,8 @@
 import ../rules/point { Point }
 import ../state/pen
 import ../state/workshop
+import ./caption { Caption }
 import ./paths { spot }
-import ./sketch { Caption }
 
 live cable_count = workshop.design.rigging.cables().size
 

@@ -6,9 +6,9 @@ import ../rules/rope { RopeId }
 import ../state/pen
 import ../state/workshop
 import ./berth { Berth, Plate }
+import ./caption { Caption }
 import ./paths { spot, through }
 import ./ropes { Halo }
-import ./sketch { Caption }
 
 const most_callouts = 4
 

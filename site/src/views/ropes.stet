@@ -5,14 +5,14 @@ import ../state/pen
 import ../state/workshop
 import ./cord { Cord, width_of }
 import ./paths { dots, spot, through }
-import ./walkway { Floor, Side }
+import ./walkway { Floor, Matting }
 
 pub view Ropes() {
   live walkways = workshop.weaves.filter(weave => weave.style == :walkway)
   live cables = workshop.design.rigging.cables()
 
   <Anchors/>
-  for weave in @walkways { <Side weave={weave}/> }
+  for weave in @walkways { <Matting weave={weave}/> }
   for id in workshop.weaves.flat_map(weave => copy weave.cords) { <Hanging id={id}/> }
   for id, _ in @cables key id { <Hanging id={id}/> }
   for weave in workshop.weaves { <Hitches cords={weave.cords}/> }

@@ -3,10 +3,11 @@ import ../bridge/tying { Draft }
 import ../physics/net { Tug }
 import ../rules/cliff { Cliff }
 import ../rules/course { Course }
-import ../rules/point { Point, meters, scene_width }
+import ../rules/point { meters }
 import ../state/pen
 import ../state/workshop
 import ./adjust { AdjustSketch }
+import ./caption { Caption }
 import ./paths { through }
 import ./ropes { Halo }
 
@@ -61,15 +62,4 @@ view RopeSketch(draft: Draft) {
   }
   if draft.finish != :loose { <circle class="grip" cx={tip.x} cy={tip.y} r="0.36"/> }
   <Caption near={tip} text="{draft.course.length().to_fixed(1)} m"/>
-}
-
-// A few words above a point, kept inside the scene.
-pub view Caption(near: Point, text: Str, ...text) {
-  // In meters. The style sheet makes the letters larger on a screen that's under 34rem wide.
-  var half_a_letter = if Window.size().0 < 544 { 0.245 } else { 0.14 }
-
-  margin = 0.3 + F64(text.size) * @half_a_letter
-  (x, y) = (near.x.clamp(margin, scene_width - margin), max(near.y - 0.8, 0.7))
-
-  <text class="caption" transform="translate({x} {y}) scale(0.03)" ...>{text}</text>
 }

@@ -6,7 +6,7 @@ import ./paths { dots, through }
 
 const stick_spacing = 0.22
 
-pub view Side(weave: Weave) {
+pub view Matting(weave: Weave) {
   cords = weave.cords.filter_map(id => workshop.courses.get(id))
   feet = cords.map(cord => cord.point_at(0.0))
   heads = cords.map(cord => cord.point_at(cord.length()))
