@@ -50,6 +50,13 @@
   paint-order: stroke;
 }
 
+/* A caption's middle is at --x, unless that would bring its --letters within 30 cm of a side. */
+.caption {
+  --half-a-letter: 0.14px;
+  --margin: calc(0.3px + var(--letters) * var(--half-a-letter));
+  translate: clamp(var(--margin), var(--x), 100% - var(--margin));
+}
+
 .caption.refused { fill: #c11f1f; }
 
 .callouts { animation: call-out 4s forwards; }

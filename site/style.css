@@ -104,7 +104,7 @@ aside .loads { display: flex; flex-direction: column; min-height: 0; }
   .tools button { flex-direction: column; gap: 0.1rem; height: auto; padding: 0.35rem 0; font-size: 0.75rem; }
   .actions { width: 100%; }
   .actions > :nth-child(2) { margin-inline-end: auto; }
-  .scene .caption { font-size: 28px; stroke-width: 8px; }
+  .scene .caption { --half-a-letter: 0.245px; font-size: 28px; stroke-width: 8px; }
 }
 
 /* A touch screen has larger buttons, which have to close up to stay in one row. */
