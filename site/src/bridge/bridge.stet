@@ -288,6 +288,8 @@ fn Bridge.adjust_to(edit self, take rigging: Rigging, courses: Map<RopeId, Cours
 
 // The ropes go on from where they are.
 fn Bridge.rebuild(edit self, next: Proposal, courses: Map<RopeId, Course>) {
+  claim identical(@design, next.design)
+
   @net = Net.laid_along(next.rest.mesh, courses) else next.rest
   @rest = next.rest
   @design = next.design

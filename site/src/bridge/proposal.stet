@@ -11,6 +11,7 @@ const most_pieces = 400
 // `rest` is how the ropes will hang once they've stopped moving, with nobody on them.
 pub type Proposal { pub readonly design: Frozen<Design>, pub readonly rest: Frozen<Net> }
   claim @design.rope_used() <= 70_000 and @design.rigging.ropes.size <= 400
+  claim @rest.mesh.is_true_to(@design.rigging.ropes)
   claim Net.at_rest(Frozen.of(Mesh(@design.rigging))) is some(net)
     and identical(@rest, Frozen.of(net))
 

@@ -79,6 +79,8 @@ data Meeting { span: Span, bare: List<Weave>, knotted: List<Weave> }
 
 // A row that keeps its cords also keeps its lower cable, however the two hang now.
 fn Meeting.find(rows: [Weave], scribble: Scribble, style: Style, rigging: Rigging) -> Meeting {
+  claim every row in result.bare { is_bare(row, result.span, rigging) }
+
   flipped = Meeting.on(widened(rows, scribble.flipped, style, rigging), rows, rigging)
   if flipped.knotted.any(row => row.span.lower == flipped.span.lower) { return flipped }
   Meeting.on(widened(rows, scribble.span, style, rigging), rows, rigging)
@@ -87,6 +89,8 @@ fn Meeting.find(rows: [Weave], scribble: Scribble, style: Style, rigging: Riggin
 fn Meeting.on(span: Span, rows: [Weave], rigging: Rigging) -> Meeting {
   var bare = List<Weave>(), knotted = List<Weave>()
   for row in rows.filter(it => meets(it, span)) {
+    invariant every it in bare { is_bare(it, span, rigging) }
+
     if is_bare(row, span, rigging) { bare.push(row) } else { knotted.push(row) }
   }
 
@@ -149,6 +153,12 @@ fn finished_off(span: Span, style: Style, rigging: Rigging) -> Span {
 // Cords are cut to fit the cables at rest, and not as they happen to be swinging.
 pub fn Plan.woven_into(self, design: Design, rest: Frozen<Net>) -> Proposal {
   proved require @only_replaces_bare_cords(design.rigging)
+  claim if succeeds {
+    every i, place in @places {
+      result.design.rigging.ropes.get(design.rigging.next_id + i)?.start is some(:knot(foot))
+        and (foot.rope, foot.place) == (@span.lower, place)
+    }
+  }
 
   unwoven = @rest_without_row(design.rigging, rest)
   if @weft.style == :ties and unwoven is some(net) and @with_snug_ties(design, net) is some(woven) {
@@ -198,12 +208,6 @@ fn most_snug_pull(unwoven: Net) -> F64 { 2.0 * unwoven.hardest_pull() + 200.0 }
 
 fn Plan.with_cords(self, design: Design, courses: Map<RopeId, Course>, lift: F64) -> Proposal {
   proved require @only_replaces_bare_cords(design.rigging)
-  claim if succeeds {
-    every i, place in @places {
-      result.design.rigging.ropes.get(design.rigging.next_id + i)?.start is some(:knot(foot))
-        and (foot.rope, foot.place) == (@span.lower, place)
-    }
-  }
 
   var woven = copy design
   woven.rigging.reweave(@span.lower, @span.upper, @replaced, @cords(courses, lift: lift))

@@ -61,7 +61,7 @@ pub fn Rope.is_anchored(self) -> Bool { @start is :anchor(_) or @finish is :anch
 pub fn Rope.is_tied_to(self, host: RopeId) -> Bool { @start.is_on(host) or @finish.is_on(host) }
 
 pub fn Rope.is_cord_between(self, lower: RopeId, upper: RopeId) -> Bool {
-  @is_cord() and @start.is_on(lower) and @finish.is_on(upper)
+  @weft is not none and @start.is_on(lower) and @finish.is_on(upper)
 }
 
 // This rope, with an end left loose if it was tied to one of these ropes or anchors.
