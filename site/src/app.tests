@@ -1,6 +1,6 @@
 import test_tabs { BrowserTab, becomes_true, css, open_blank_tab, open_tab, wait }
 import ./helpers {
-  begin_stroke, choose, corners_of, draw, open_blank, open_gorge, parts, progress, scene,
+  begin_stroke, cells, choose, corners_of, draw, open_blank, open_gorge, parts, progress, scene,
 }
 import ./rules/point { Point }
 import ./shapes { vee }
@@ -40,6 +40,32 @@ test "a blank page leads from two cliffs to the first rope" {
   expect tab.texts(css(".guide text")) == ["Draw a rope from cliff to cliff"]
   draw(tab, vee)
   expect tab.count(css(".guide")) == 0 and tab.count(css(".hanging")) == 1
+}
+
+// These are the steps in README.md, key for key.
+test "the README's first bridge has the table that it shows, and the villager crosses it" {
+  set_time_limit(3m)
+  tab = open_blank()
+  tab.press("tab")
+  for step in [
+    "space shift+down*6 space",
+    "shift+right*8 space shift+up*6 space",
+    "space down shift+left*8 up space",
+    "shift+up space down shift+right*8 up space",
+    "4 shift+down down space shift+left*8 space",
+  ] {
+    for word in step.words() {
+      (key, times) = word.cut('*')
+      for _ in 0..(times?.to_int() else 1) { tab.press(key) }
+    }
+
+    wait(5s)
+  }
+
+  expect cells(tab).chunks(4).map(row => row.join(", "))
+    == ["Rope 1, 17.0 m, 104 kg, 5", "Rope 2, 17.0 m, 102 kg, 5", "Walkway 1, 35 cords, 32 kg, 1–2"]
+  expect tab.texts(css(".grass b")) == ["306 m"]
+  expect becomes_true(40s, () => progress(tab) == "It held, and the villager is safely across.")
 }
 
 test "opening an example or clearing the page can be undone, and doing it twice is one step" {
