@@ -33,11 +33,11 @@ pub data Gap { first: Sighting, second: Sighting, reading: Reading, across: Poin
 
 // Each point votes for every gap that it's in. So a scribble can stray over the lines, and pass
 // ropes that hang across its gap.
-pub fn Choice.by_vote(cables: Map<RopeId, Course>, outlooks: [Outlook]) -> Choice? {
+pub fn Choice.by_vote(outlooks: [Outlook]) -> Choice? {
   var votes = Map<Choice, F64>()
   drift = drift_of(outlooks.map(outlook => outlook.point))
   for outlook in outlooks {
-    for gap in candidates(outlook.in_view(cables), drift) {
+    for gap in candidates(outlook.in_view, drift) {
       choice = Choice { first: gap.first.rope, second: gap.second.rope, reading: gap.reading }
       votes.get_or_insert(choice, 0.0) += gap.vote()
     }

@@ -20,7 +20,7 @@ pub fn Scribble.find(rigging: Rigging, courses: Map<RopeId, Course>, stroke: Cou
   cables = rigging.cables_among(courses)
   points = stroke.sampled(max(0.2, stroke.length() / 240.0))
   outlooks = points.map(point => Outlook(cables, point))
-  Choice { first, second, reading } = try Choice.by_vote(cables, outlooks)
+  Choice { first, second, reading } = try Choice.by_vote(outlooks)
   cover = match reading {
     :upright => read_upright(cables[first], cables[second], points)
     :facing => try read_facing(cables, first, second, outlooks)
@@ -61,7 +61,8 @@ fn read_facing(
 ) -> Cover? {
   var between = List<Point>(), gaps = List<Gap>()
   for outlook in outlooks {
-    gap = Gap.between(outlook.sighting_of(first), outlook.sighting_of(second)) else continue
+    (a, b) = (outlook.sighting_of(first, cables), outlook.sighting_of(second, cables))
+    gap = Gap.between(a, b) else continue
     between.push(outlook.point)
     gaps.push(gap)
   }

@@ -11,31 +11,29 @@ const alike = 0.7
 // the point, and is negative if it passes over.
 pub data Sighting { rope: RopeId, nearest: Mark, heading: Point, breadth: F64, depth: F64? }
 
-// There's a sighting of every cable, with the nearest first.
-pub type Outlook { pub readonly point: Point, sightings: List<Sighting> }
+// The cables that aren't hidden behind a nearer one, with the nearest first. There can be hundreds
+// of others, and keeping those for every point of a scribble would slow its preview.
+pub data Outlook { point: Point, in_view: List<Sighting> }
 
 pub fn Outlook.new(cables: Map<RopeId, Course>, point: Point) -> Outlook {
   var sightings = cables.map((rope, course) => sight(rope, course, point))
   sightings.sort_by(it => it.nearest.point.distance_to(point))
-  Outlook { point, sightings }
-}
 
-pub fn Outlook.sighting_of(self, rope: RopeId) -> Sighting {
-  @sightings.first_where(it => it.rope == rope) else panic("a cable wasn't sighted")
-}
-
-// The cables that aren't hidden behind a nearer one.
-pub fn Outlook.in_view(self, cables: Map<RopeId, Course>) -> List<Sighting> {
   var in_view = List<Sighting>()
-  for far in @sightings {
+  for far in sightings {
     is_hidden = in_view.any(near => {
-      near.can_hide(far) and cables[near.rope].is_crossed_by(@point, far.nearest.point)
+      near.can_hide(far) and cables[near.rope].is_crossed_by(point, far.nearest.point)
     })
 
     if not is_hidden { in_view.push(far) }
   }
 
-  in_view
+  Outlook { point, in_view }
+}
+
+// How a cable looks from here, even if it's hidden.
+pub fn Outlook.sighting_of(self, rope: RopeId, cables: Map<RopeId, Course>) -> Sighting {
+  @in_view.first_where(it => it.rope == rope) else sight(rope, cables[rope], @point)
 }
 
 // A cable can only hide one that's seen at much the same heading, so a hanger doesn't hide the
