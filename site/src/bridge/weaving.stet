@@ -160,6 +160,13 @@ pub fn Plan.woven_into(self, design: Design, rest: Frozen<Net>) -> Proposal {
     }
   }
 
+  // Every rope that was there is just as it was, but for the cords that are replaced.
+  claim if succeeds {
+    every id, was in design.rigging.ropes {
+      result.design.rigging.ropes.get(id) == if @replaced.has(id) { none } else { was }
+    }
+  }
+
   unwoven = @rest_without_row(design.rigging, rest)
   if @weft.style == :ties and unwoven is some(net) and @with_snug_ties(design, net) is some(woven) {
     return woven
